@@ -1,0 +1,2 @@
+# chained
+Packs several dependent calls into one message block, wiring fields of earlier results into the arguments of later ones.

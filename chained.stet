@@ -1,0 +1,4 @@
+// Packs several dependent calls into one message block, wiring fields of earlier results into the
+// arguments of later ones.
+
+pub module
