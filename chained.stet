@@ -2,3 +2,5 @@
 // arguments of later ones.
 
 pub module
+
+part values, service
