@@ -3,4 +3,4 @@
 
 pub module
 
-part values, service
+part values, service, block, chain

@@ -144,6 +144,8 @@ pub fn Service.has(self, method: Method) -> Bool {
   method.fingerprint == @fingerprint and method.index < @layouts.size
 }
 
+fn Service.result_of(self, method: u16) -> read Layout { @layouts[method].result }
+
 fn find_field(fields: [(Text, Type)], name: Str, kind: Kind) -> u16 {
   index = fields.find_where(field => field.0 == name) else panic("there's no field named {name}")
   declared = fields[index].1.kind

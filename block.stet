@@ -1,0 +1,62 @@
+// The format of a block. Numbers are little-endian, and positions count from the block's start.
+//
+//   header   4 bytes   "CHB1"
+//            u32       the size of the whole block
+//            u64       the service's fingerprint
+//            u32       the number of calls
+//            u32       the number of wires
+//   calls    u16       the method's position in the service
+//            u16       how many of the wires lead into this call
+//            u32       where its arguments are
+//            u32       where its result will be
+//            u8        1 if its result is requested, and otherwise 0
+//   wires    u32       the earlier call that it comes from
+//            u16       the field of that call's result
+//            u16       the argument that it leads to
+//   data     the rest  arguments, and room for results
+//
+// Calls run in the order of their table. Wires are sorted by the call that they lead into, and then
+// by argument.
+
+part of chained
+
+const block_magic: u32 = "CHB1".bytes.load_le32(0)
+const header_size = 24
+const call_size = 13
+const wire_size = 8
+const max_block_size = 0xffff_ffff
+
+type Header { magic: u32, size: u32, fingerprint: u64, call_count: u32, wire_count: u32 }
+type CallEntry { method: u16, wire_count: u16, arguments_at: u32, result_at: u32, requested: u8 }
+type Wire { from_call: u32, from_field: u16, to_field: u16 }
+
+fn call_position(call: u32) -> Size { header_size + Int(call) * call_size }
+
+fn Header.wires_at(self) -> Size { call_position(@call_count) }
+
+fn Header.data_at(self) -> Size { @wires_at() + Int(@wire_count) * wire_size }
+
+fn Header.store(self, edit block: [u8]) {
+  edit bytes = block[..header_size]
+  bytes.store_le32(0, @magic)
+  bytes.store_le32(4, @size)
+  bytes.store_le64(8, @fingerprint)
+  bytes.store_le32(16, @call_count)
+  bytes.store_le32(20, @wire_count)
+}
+
+fn CallEntry.store(self, edit block: [u8], at: Size) {
+  edit bytes = block[at..at + call_size]
+  bytes.store_le16(0, @method)
+  bytes.store_le16(2, @wire_count)
+  bytes.store_le32(4, @arguments_at)
+  bytes.store_le32(8, @result_at)
+  bytes[12] = @requested
+}
+
+fn Wire.store(self, edit block: [u8], at: Size) {
+  edit bytes = block[at..at + wire_size]
+  bytes.store_le32(0, @from_call)
+  bytes.store_le16(4, @from_field)
+  bytes.store_le16(6, @to_field)
+}

@@ -1,0 +1,178 @@
+// The caller's side: recording calls, and packing them into a block.
+
+part of chained
+
+// A call that has been recorded. It stands for a position in its chain, so use it only with that
+// chain, and only until the chain is cleared.
+pub type Call { pub readonly index: u32, method: Method }
+
+Call is Equal
+
+// A field of a result that doesn't exist yet.
+pub type Source { call: Call, field: u16 }
+
+// One argument: a value of its field's kind, or a wire that Call.field has made.
+pub type Input =
+  | u8(u8)
+  | u16(u16)
+  | u32(u32)
+  | u64(u64)
+  | i32(i32)
+  | i64(Int)
+  | f64(F64)
+  | bytes([u8])
+  | wire(Source)
+
+// Why a call couldn't be recorded. A number is the position of the argument at fault.
+pub type BadCall = wrong_count | wrong_type(Size) | unknown_source(Size) | too_large
+
+BadCall is Shown {
+  fn text(self) -> Text {
+    match self {
+      :wrong_count => "the method takes a different number of arguments"
+      :wrong_type(position) => "argument {position} has the wrong type"
+      :unknown_source(position) => "argument {position} is wired to a call from another chain"
+      :too_large => "a block can have at most {max_block_size} bytes"
+    }
+  }
+}
+
+type Recorded { method: u16, wire_count: u16, is_requested: Bool = false }
+
+pub type Chain {
+  service: read Service,
+  calls: List<Recorded> = [],
+  wires: List<Wire> = [],
+  arguments: List<u8> = [],  // Each call's arguments in turn, with zeros for those that are wired.
+  pub readonly block_size: u32 = header_size,
+}
+
+// Wires a field of this call's result into an argument of a later call.
+pub fn Call.field<T>(self, output: Output<T>) -> Input {
+  require output.method == @method
+
+  :wire(Source { call: self, field: output.index })
+}
+
+pub fn Chain.new(service: Service) -> Chain { Chain { service } }
+
+// Forgets the calls, but keeps the memory for the next ones.
+pub fn Chain.clear(edit self) {
+  @calls.clear()
+  @wires.clear()
+  @arguments.clear()
+  @block_size = header_size
+}
+
+pub fn Chain.has(self, call: Call) -> Bool {
+  call.method.fingerprint == @service.fingerprint
+    and call.index < @calls.size
+    and @calls[call.index].method == call.method.index
+}
+
+// Records a call, with an input for each argument in order. A failure leaves the chain as it was.
+pub fn Chain.call(edit self, method: Method, inputs: [Input]) -> Call fails BadCall {
+  require @service.has(method)
+
+  layouts = @service.layouts[method.index]
+  wire_count = @check_inputs(layouts.arguments, inputs)
+  data_size = Int(layouts.arguments.size) + layouts.result.size
+  @block_size = u32.of(Int(@block_size) + call_size + Int(wire_count) * wire_size + data_size)
+    else fail :too_large
+
+  for position, input in inputs {
+    match input {
+      :u8(number) => @arguments.push(number)
+      :u16(number) => @arguments.put_le16(number)
+      :u32(number) => @arguments.put_le32(number)
+      :u64(number) => @arguments.put_le64(number)
+      :i32(number) => @arguments.put_le32(u32.wrap(number))
+      :i64(number) => @arguments.put_le_i64(number)
+      :f64(number) => @arguments.put_le64(number.bits())
+      :bytes(bytes) => @arguments.extend(bytes)
+      :wire(Source { call, field }) => {
+        @wires.push(Wire { from_call: call.index, from_field: field, to_field: u16(position) })
+        @arguments.grow_by(layouts.arguments.fields[position].size, 0)
+      }
+    }
+  }
+
+  @calls.push(Recorded { method: method.index, wire_count })
+  Call { index: u32(@calls.size - 1), method }
+}
+
+// Returns how many of the inputs are wires.
+fn Chain.check_inputs(self, arguments: Layout, inputs: [Input]) -> u16 fails BadCall {
+  if inputs.size != arguments.fields.size { fail :wrong_count }
+  var wire_count = u16(0)
+  for position, input in inputs {
+    field = arguments.fields[position]
+    fits = match input {
+      :u8(_) => field.kind is :u8
+      :u16(_) => field.kind is :u16
+      :u32(_) => field.kind is :u32
+      :u64(_) => field.kind is :u64
+      :i32(_) => field.kind is :i32
+      :i64(_) => field.kind is :i64
+      :f64(_) => field.kind is :f64
+      :bytes(bytes) => field.kind is :bytes(count) and count == bytes.size
+      :wire(source) => {
+        if not @has(source.call) { fail :unknown_source(position) }
+        wire_count += 1
+        @service.result_of(source.call.method.index).fields[source.field].type_id == field.type_id
+      }
+    }
+
+    if not fits { fail :wrong_type(position) }
+  }
+
+  wire_count
+}
+
+// Asks for a call's result to be sent back. Every call runs, whether or not it's requested.
+pub fn Chain.request(edit self, call: Call) {
+  require @has(call)
+
+  @calls[call.index].is_requested = true
+}
+
+pub fn Chain.pack(self) -> List<u8> {
+  var block = List<u8>()
+  @pack_into(edit block)
+  block
+}
+
+// Like pack, but replaces the contents of a list and reuses its memory.
+pub fn Chain.pack_into(self, edit block: List<u8>) {
+  header = Header {
+    magic: block_magic,
+    size: @block_size,
+    fingerprint: @service.fingerprint,
+    call_count: u32(@calls.size),
+    wire_count: u32(@wires.size),
+  }
+
+  block.clear()
+  block.grow_by(@block_size, 0)
+  header.store(edit block)
+  for index, wire in @wires {
+    wire.store(edit block, header.wires_at() + index * wire_size)
+  }
+
+  var free_at = header.data_at(), unpacked = @arguments[..]
+  for index, call in @calls {
+    layouts = @service.layouts[call.method]
+    entry = CallEntry {
+      method: call.method,
+      wire_count: call.wire_count,
+      arguments_at: u32(free_at),
+      result_at: u32(free_at + layouts.arguments.size),
+      requested: u8(Int(call.is_requested)),
+    }
+
+    entry.store(edit block, call_position(u32(index)))
+    block[entry.arguments_at..entry.result_at].copy_from(unpacked[..layouts.arguments.size])
+    unpacked = unpacked[layouts.arguments.size..]
+    free_at = entry.result_at + layouts.result.size
+  }
+}

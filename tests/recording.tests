@@ -1,0 +1,76 @@
+import chained { Chain, Service, Signature, Type }
+import ./bank
+
+test "the block's format, worked by hand" {
+  var chain = Chain(bank.service)
+  found = chain.call(bank.find, [:u16(0x102)])
+  chain.request(chain.call(bank.withdraw, [:u32(9), found.field(bank.found_account)]))
+  fingerprint = u64(0x934a_0535_2e94_9724).le_bytes()
+  expect chain.pack() == concat([
+    "CHB1",
+    [76, 0, 0, 0],
+    fingerprint,
+    [2, 0, 0, 0],
+    [1, 0, 0, 0],
+    [0, 0, 0, 0, 58, 0, 0, 0, 60, 0, 0, 0, 0],  // find
+    [1, 0, 1, 0, 66, 0, 0, 0, 72, 0, 0, 0, 1],  // withdraw
+    [0, 0, 0, 0, 0, 0, 1, 0],                   // the wire
+    [2, 1, 0, 0, 0, 0, 0, 0],                   // find's arguments and result
+    [9, 0, 0, 0, 0, 0, 0, 0, 0, 0],             // withdraw's
+  ])
+}
+
+test "a wire can't join types that only have the same width" {
+  var chain = Chain(bank.service)
+  found = chain.call(bank.find, [:u16(1)])
+  expect chain.call(bank.find, [found.field(bank.found_account)]) fails :wrong_type(0)
+}
+
+test "a call that's refused leaves the chain as it was" {
+  var chain = Chain(bank.service)
+  found = chain.call(bank.find, [:u16(1)])
+  before = chain.pack()
+  balance = found.field(bank.found_balance)
+  expect chain.call(bank.withdraw, [balance]) fails :wrong_count
+  expect chain.call(bank.withdraw, [balance, balance]) fails :wrong_type(1)
+  expect chain.call(bank.withdraw, [balance, :u32(1)]) fails :wrong_type(1)
+  expect chain.call(bank.withdraw, [:i32(1), :u16(1)]) fails :wrong_type(0)
+  expect chain.call(bank.withdraw, [:bytes([0, 0, 0, 0]), :u16(1)]) fails :wrong_type(0)
+  expect chain.pack() == before
+}
+
+test "a wire has to come from a call that the chain has" {
+  var other = Chain(bank.service), chain = Chain(bank.service)
+  balance = other.call(bank.find, [:u16(1)]).field(bank.found_balance)
+  expect chain.call(bank.withdraw, [balance, :u16(1)]) fails :unknown_source(0)
+  _ = chain.call(bank.withdraw, [:u32(1), :u16(1)])
+  expect chain.call(bank.withdraw, [balance, :u16(1)]) fails :unknown_source(0)
+}
+
+test "bytes have to fill their field exactly" {
+  token = Type { name: "Token", kind: :bytes(3) }
+  service = Service([Signature { name: "f", arguments: [("token", token)] }])
+  var chain = Chain(service)
+  expect chain.call(service.method("f"), [:bytes(each("ab", "abcd"))]) fails :wrong_type(0)
+  expect chain.call(service.method("f"), [:bytes("abc")]) succeeds
+}
+
+test "a chain can't outgrow a block's 32-bit positions" {
+  page = Type { name: "Page", kind: :bytes(0xffff) }
+  service = Service([Signature { name: "f", result: List.filled_by(1024, i => ("p{i}", page)) }])
+  var chain = Chain(service)
+  for _ in 0..64 { _ = chain.call(service.method("f"), []) }
+  expect chain.call(service.method("f"), []) fails :too_large
+  expect chain.block_size == 24 + 64 * (13 + 1024 * 0xffff)
+}
+
+test "nothing of a cleared chain or a reused list is left in the next block" {
+  var reused = Chain(bank.service), fresh = Chain(bank.service), block = List.filled(200, u8(255))
+  found = reused.call(bank.find, [:u16(1)])
+  reused.request(reused.call(bank.withdraw, [found.field(bank.found_balance), :u16(2)]))
+  reused.clear()
+  _ = reused.call(bank.find, [:u16(3)])
+  _ = fresh.call(bank.find, [:u16(3)])
+  reused.pack_into(edit block)
+  expect block == fresh.pack()
+}
