@@ -17,6 +17,8 @@
 //
 // Calls run in the order of their table. Wires are sorted by the call that they lead into, and then
 // by argument.
+//
+// Records may lie anywhere in the data, but each byte can belong to only one result or argument.
 
 part of chained
 
@@ -36,6 +38,17 @@ fn Header.wires_at(self) -> Size { call_position(@call_count) }
 
 fn Header.data_at(self) -> Size { @wires_at() + Int(@wire_count) * wire_size }
 
+fn Header.load(block: [u8]) -> Header {
+  bytes = block[..header_size]
+  Header {
+    magic: bytes.load_le32(0),
+    size: bytes.load_le32(4),
+    fingerprint: bytes.load_le64(8),
+    call_count: bytes.load_le32(16),
+    wire_count: bytes.load_le32(20),
+  }
+}
+
 fn Header.store(self, edit block: [u8]) {
   edit bytes = block[..header_size]
   bytes.store_le32(0, @magic)
@@ -45,6 +58,17 @@ fn Header.store(self, edit block: [u8]) {
   bytes.store_le32(20, @wire_count)
 }
 
+fn CallEntry.load(block: [u8], at: Size) -> CallEntry {
+  bytes = block[at..at + call_size]
+  CallEntry {
+    method: bytes.load_le16(0),
+    wire_count: bytes.load_le16(2),
+    arguments_at: bytes.load_le32(4),
+    result_at: bytes.load_le32(8),
+    requested: bytes[12],
+  }
+}
+
 fn CallEntry.store(self, edit block: [u8], at: Size) {
   edit bytes = block[at..at + call_size]
   bytes.store_le16(0, @method)
@@ -52,6 +76,15 @@ fn CallEntry.store(self, edit block: [u8], at: Size) {
   bytes.store_le32(4, @arguments_at)
   bytes.store_le32(8, @result_at)
   bytes[12] = @requested
+}
+
+fn Wire.load(block: [u8], at: Size) -> Wire {
+  bytes = block[at..at + wire_size]
+  Wire {
+    from_call: bytes.load_le32(0),
+    from_field: bytes.load_le16(4),
+    to_field: bytes.load_le16(6),
+  }
 }
 
 fn Wire.store(self, edit block: [u8], at: Size) {

@@ -3,4 +3,6 @@
 
 pub module
 
-part values, service, block, chain
+import bitset { BitSet }
+
+part values, service, block, chain, plan

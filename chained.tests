@@ -60,3 +60,102 @@ test "each kind of value is stored little-endian, and reads back" {
   expect stored(1.0) == [0, 0, 0, 0, 0, 0, 0xf0, 0x3f]
   expect stored(Raw<3> { bytes: [1, 2, 3] }) == [1, 2, 3]
 }
+
+const orders = Service([
+  Signature {
+    name: "open",
+    arguments: [("who", customer)],
+    result: [("id", order), ("who", customer)],
+  },
+  Signature { name: "join", arguments: [("a", order), ("b", order)], result: [("items", count)] },
+])
+
+// A block's parts, for tests to damage. As they stand, they open an order and join it to itself.
+type Parts {
+  header: Header = Header {
+    magic: block_magic,
+    size: 108,
+    fingerprint: orders.fingerprint,
+    call_count: 2,
+    wire_count: 2,
+  },
+  open: CallEntry = CallEntry {
+    method: 0,
+    wire_count: 0,
+    arguments_at: 66,
+    result_at: 74,
+    requested: 0,
+  },
+  join: CallEntry = CallEntry {
+    method: 1,
+    wire_count: 2,
+    arguments_at: 90,
+    result_at: 106,
+    requested: 1,
+  },
+  first: Wire = Wire { from_call: 0, from_field: 0, to_field: 0 },
+  second: Wire = Wire { from_call: 0, from_field: 0, to_field: 1 },
+}
+
+fn refusal(damage: fn(edit Parts)) -> (Fault, u32?)? {
+  var parts = Parts {}, block = List.filled(108, u8(0)), plan = Plan {}
+  damage(edit parts)
+  parts.header.store(edit block)
+  parts.open.store(edit block, 24)
+  parts.join.store(edit block, 37)
+  parts.first.store(edit block, 50)
+  parts.second.store(edit block, 58)
+  plan.load(orders, block) catch refused { return (refused.fault, refused.call) }
+  none
+}
+
+test "a block with a bad header is refused" {
+  expect refusal((edit _) => {}) is none
+  expect refusal((edit parts) => { parts.header.magic += 1 }) is some((:not_a_block, none))
+  expect refusal((edit parts) => { parts.header.size = each(107, 109) })
+    is some((:wrong_size, none))
+  expect refusal((edit parts) => { parts.header.call_count = 0xffff_ffff })
+    is some((:wrong_size, none))
+  expect refusal((edit parts) => { parts.header.wire_count = 0xffff_ffff })
+    is some((:wrong_size, none))
+  expect refusal((edit parts) => { parts.header.fingerprint ^= 1 }) is some((:other_service, none))
+}
+
+test "a block with a bad call is refused" {
+  expect refusal((edit parts) => { parts.join.method = 2 }) is some((:unknown_method, some(1)))
+  expect refusal((edit parts) => { parts.open.requested = 2 }) is some((:unknown_flag, some(0)))
+  expect refusal((edit parts) => { parts.join.wire_count = 3 }) is some((:wire_count, some(1)))
+  expect refusal((edit parts) => { parts.join.wire_count = 1 }) is some((:wire_count, none))
+}
+
+test "a record can't reach into the tables, or past the end" {
+  expect refusal((edit parts) => { parts.open.arguments_at = 65 })
+    is some((:out_of_bounds, some(0)))
+  expect refusal((edit parts) => { parts.join.result_at = each(64, 107, 0xffff_ffff) })
+    is some((:out_of_bounds, some(1)))
+}
+
+test "records can't overlap, even by a byte" {
+  expect refusal((edit parts) => { parts.open.result_at = 73 }) is some((:overlap, some(0)))
+  expect refusal((edit parts) => { parts.join.arguments_at = each(66, 89, 91) })
+    is some((:overlap, some(1)))
+  expect refusal((edit parts) => { parts.join.result_at = each(66, 74, 105) })
+    is some((:overlap, some(1)))
+}
+
+test "a block with a bad wire is refused" {
+  expect refusal((edit parts) => { parts.first.from_call = each(1, 2) })
+    is some((:not_earlier, some(1)))
+  expect refusal((edit parts) => { parts.first.from_field = 2 }) is some((:unknown_field, some(1)))
+  expect refusal((edit parts) => { parts.second.to_field = 2 }) is some((:unknown_field, some(1)))
+  expect refusal((edit parts) => { parts.second.to_field = 0 }) is some((:wire_order, some(1)))
+  expect refusal((edit parts) => { parts.first.from_field = 1 }) is some((:wrong_type, some(1)))
+}
+
+test "a block that's cut short anywhere is refused" {
+  var chain = Chain(orders), plan = Plan {}
+  _ = chain.call(orders.method("open"), [:u64(1)])
+  block = chain.pack()
+  for size in 0..block.size { expect plan.load(orders, block[..size]) fails Refusal { .. } }
+  expect plan.load(orders, block) succeeds
+}

@@ -1,0 +1,113 @@
+// Checks a block that may have come from anywhere, and turns its tables into a plan for running it.
+// The time and the memory that this takes are linear in the block's size.
+
+part of chained
+
+// A reply names a fault by its position in this table, so add new ones at the end.
+pub table Fault  | description: Str {
+  not_a_block    | "it isn't a block of calls"
+  wrong_size     | "its size doesn't agree with its header"
+  other_service  | "it was packed for a different service"
+  unknown_method | "the service has no such method"
+  unknown_flag   | "the byte that requests a result isn't 0 or 1"
+  out_of_bounds  | "a record lies outside the block's data"
+  overlap        | "two values would overwrite each other"
+  wire_count     | "the calls' wires don't add up to the table of wires"
+  wire_order     | "the wires are repeated or out of order"
+  not_earlier    | "a wire doesn't come from an earlier call"
+  unknown_field  | "a wire names a field that doesn't exist"
+  wrong_type     | "a wire joins fields of different types"
+}
+
+// Why none of a block's calls ran. If one call is at fault, this has its index.
+pub data Refusal { fault: Fault, call: u32? = none }
+
+Refusal is Shown {
+  fn text(self) -> Text {
+    place = if @call is some(index) { " at call {index}" } else { "" }
+    "the block was refused{place}, as {@fault.description}"
+  }
+}
+
+// A wire, with its fields turned into positions in the block.
+type Link { from_call: u32, from_at: u32, to_at: u32, size: u16 }
+
+// The links are in the same order as the block's wires. `owned` has the position of each byte that
+// some result or argument has taken.
+type Plan { calls: List<CallEntry> = [], links: List<Link> = [], owned: BitSet = BitSet() }
+
+// Replaces the plan with one for this block.
+fn Plan.load(edit self, service: Service, block: [u8]) fails Refusal {
+  header = check_header(service, block) catch fault { fail Refusal { fault } }
+  @calls.clear()
+  @links.clear()
+  @owned.clear()
+
+  var wires = block[header.wires_at()..header.data_at()]
+  for index in 0..header.call_count {
+    call = CallEntry.load(block, call_position(index))
+    wires_size = Int(call.wire_count) * wire_size
+    if wires_size > wires.size { fail Refusal { fault: :wire_count, call: index } }
+    @add_call(service, header, call, wires[..wires_size]) catch fault {
+      fail Refusal { fault, call: index }
+    }
+
+    wires = wires[wires_size..]
+  }
+
+  if not wires.is_empty() { fail Refusal { fault: :wire_count } }
+}
+
+fn check_header(service: Service, block: [u8]) -> Header fails Fault {
+  if block.le32(0) != block_magic { fail :not_a_block }
+  if block.size < header_size { fail :wrong_size }
+  header = Header.load(block)
+  if header.size != block.size or header.data_at() > block.size { fail :wrong_size }
+  if header.fingerprint != service.fingerprint { fail :other_service }
+  header
+}
+
+fn Plan.add_call(edit self, service: Service, header: Header, call: CallEntry, wires: [u8])
+    fails Fault {
+  layouts = service.layouts.get(call.method) else fail :unknown_method
+  if call.requested > 1 { fail :unknown_flag }
+  arguments_end = check_bounds(header, call.arguments_at, layouts.arguments)
+  result_end = check_bounds(header, call.result_at, layouts.result)
+
+  var next_field = 0
+  for at in 0..wires.size by wire_size {
+    wire = Wire.load(wires, at)
+    if wire.to_field < next_field { fail :wire_order }
+    next_field = Int(wire.to_field) + 1
+    @links.push(resolve(service, @calls, call, wire))
+  }
+
+  take_bytes(edit @owned, call.arguments_at, arguments_end)
+  take_bytes(edit @owned, call.result_at, result_end)
+  @calls.push(call)
+}
+
+// Returns where the record ends.
+fn check_bounds(header: Header, at: u32, layout: Layout) -> Size fails Fault {
+  end = Int(at) + layout.size
+  if at < header.data_at() or end > header.size { fail :out_of_bounds }
+  end
+}
+
+fn resolve(service: Service, earlier: [CallEntry], call: CallEntry, wire: Wire) -> Link
+    fails Fault {
+  source = earlier.get(wire.from_call) else fail :not_earlier
+  from = service.result_of(source.method).fields.get(wire.from_field) else fail :unknown_field
+  to = service.layouts[call.method].arguments.fields.get(wire.to_field) else fail :unknown_field
+  if from.type_id != to.type_id { fail :wrong_type }
+  Link {
+    from_call: wire.from_call,
+    from_at: source.result_at + from.offset,
+    to_at: call.arguments_at + to.offset,
+    size: to.size,
+  }
+}
+
+fn take_bytes(edit owned: BitSet, start: Size, end: Size) fails Fault {
+  if owned.add_range(start, end) != end - start { fail :overlap }
+}
