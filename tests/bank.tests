@@ -1,5 +1,5 @@
 // A small service that the tests share.
-import chained { Service, Signature, Type }
+import chained { Failure, Frame, Receiver, Service, Signature, Type }
 
 const account = Type { name: "Account", kind: :u16 }
 const branch = Type { name: "Branch", kind: :u16 }
@@ -36,3 +36,28 @@ pub const left = service.output<u32>(withdraw, "left")
 pub const audit = service.method("audit")
 pub const audit_balance = service.argument<u32>(audit, "balance")
 pub const fee = service.output<u32>(audit, "fee")
+
+pub const no_such_branch: u32 = 404
+pub const overdrawn: u32 = 402
+
+// Branch n has the account n + 100, which holds 50 cents. Branch 0 doesn't exist.
+pub fn handle(edit frame: Frame) fails Failure {
+  if frame.method == find {
+    // This is written before the failure, so that a test would notice if it got out.
+    frame.set(found_account, frame.get(find_branch) +% 100)
+    if frame.get(find_branch) == 0 { fail Failure { code: no_such_branch } }
+    frame.set(found_balance, 50)
+  } else if frame.method == withdraw {
+    if frame.get(withdraw_amount) > 50 { fail Failure { code: overdrawn } }
+    frame.set(left, 50 - frame.get(withdraw_amount))
+  } else if frame.get(audit_balance) < 10 {
+    frame.set(fee, 3)
+  }
+}
+
+// Returns the reply to a block.
+pub fn visit(block: [u8]) -> List<u8> {
+  var receiver = Receiver(service), received = block.list(), reply = List<u8>()
+  receiver.run(edit received, edit reply, handle) catch _ {}  // The reply reports it.
+  reply
+}

@@ -1,0 +1,57 @@
+import chained { Chain, Receiver, Refusal }
+import ./bank
+
+test "a wire carries a result into a later call, and only requested results come back" {
+  var chain = Chain(bank.service), receiver = Receiver(bank.service)
+  found = chain.call(bank.find, [:u16(7)])
+  chain.request(chain.call(bank.withdraw, [:u32(20), found.field(bank.found_account)]))
+
+  var block = chain.pack(), reply = List<u8>(), accounts = List<u16>()
+  receiver.run(edit block, edit reply, (edit frame) => {
+    if frame.method == bank.withdraw { accounts.push(frame.get(bank.withdraw_account)) }
+    bank.handle(edit frame)
+  })
+
+  expect accounts == [107]
+  expect reply == concat(["CHR1", [0], [0, 30, 0, 0, 0]])
+}
+
+test "a failure skips the calls that depend on it, even through others, and no more" {
+  var chain = Chain(bank.service)
+  missing = chain.call(bank.find, [:u16(0)])
+  found = chain.call(bank.find, [:u16(1)])
+  direct =
+    chain.call(bank.withdraw, [found.field(bank.found_balance), missing.field(bank.found_account)])
+  indirect = chain.call(bank.audit, [:u16(1), direct.field(bank.left)])
+  unrelated = chain.call(bank.withdraw, [:u32(1), found.field(bank.found_account)])
+  for call in [missing, direct, indirect, unrelated] { chain.request(call) }
+  expect bank.visit(chain.pack())
+    == concat(["CHR1", [1, 0x94, 1, 0, 0], [0], [2], [2], [0, 49, 0, 0, 0]])
+}
+
+test "a sender can't plant a value in a result" {
+  var chain = Chain(bank.service)
+  chain.request(chain.call(bank.audit, [:u16(1), :u32(50)]))
+  var block = chain.pack()
+  block.store_le32(block.size - 4, 999)
+  expect bank.visit(block) == concat(["CHR1", [0, 0, 0, 0, 0]])
+}
+
+test "a fault in the last call stops the first from running, and the reply says why" {
+  var chain = Chain(bank.service), receiver = Receiver(bank.service)
+  _ = chain.call(bank.find, [:u16(1)])
+  _ = chain.call(bank.find, [:u16(2)])
+  var block = chain.pack(), reply = List.filled(9, u8(9)), calls = 0
+  block[24 + 13] = 99  // This is the second call's method.
+  expect receiver.run(edit block, edit reply, (edit _) => { calls += 1 }) fails Refusal {
+    fault: :unknown_method,
+    call: some(1),
+  }
+
+  expect calls == 0
+  expect reply == concat(["CHX1", [3, 1, 0, 0, 0]])
+}
+
+test "an empty chain has an empty reply" {
+  expect bank.visit(Chain(bank.service).pack()) == "CHR1".bytes
+}
