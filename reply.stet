@@ -22,3 +22,129 @@ fn put_refusal(refusal: Refusal, edit reply: List<u8>) {
   reply.push(u8(Int(refusal.fault)))
   reply.put_le32(refusal.call else no_call)
 }
+
+// How a call ended. A skipped call names the earliest failed call that it depends on.
+pub type Outcome = done | failed(u32) | skipped(Call)
+
+// Why a reply doesn't have a call's result. Only :not_requested means that the call succeeded.
+pub type NoResult = failed(u32) | skipped(Call) | not_requested
+
+NoResult is Shown {
+  fn text(self) -> Text {
+    match self {
+      :failed(code) => "the call failed with code {code}"
+      :skipped(cause) => "the call was skipped, as call {cause.index} failed"
+      :not_requested => "the call succeeded, but its result wasn't requested"
+    }
+  }
+}
+
+// After :refused, no call has run. After :malformed, there's no telling which have.
+pub type BadReply = refused(Refusal) | malformed
+
+BadReply is Shown {
+  fn text(self) -> Text {
+    match self {
+      :refused(refusal) => "{refusal}"
+      :malformed => "the reply is damaged, or is for another chain"
+    }
+  }
+}
+
+// These hold the position of the result, nothing, the code, and the index of the failed call.
+type Ending = returned(Size) | unrequested | failed(u32) | skipped(u32)
+
+type Answer { method: u16, ending: Ending }
+
+// Results are read straight from the bytes that were received.
+pub type Reply { bytes: [u8], fingerprint: u64, answers: List<Answer> }
+
+// Reads the reply to this chain's block. It's refused unless it skips exactly the calls that depend
+// on a failure, and has exactly the requested results of those that succeeded.
+pub fn Chain.read_reply(self, bytes: [u8]) -> Reply fails BadReply {
+  from bytes
+
+  if bytes.le32(0) == refusal_magic { fail :refused(read_refusal(bytes) else fail :malformed) }
+  if bytes.le32(0) != reply_magic { fail :malformed }
+  var answers = List<Answer>(), later_wires = @wires[..], at = 4, has_failures = false
+  answers.reserve_exact(@calls.size)
+  for call in @calls {
+    wires = later_wires[..call.wire_count]
+    later_wires = later_wires[call.wire_count..]
+    cause = if has_failures { earliest_failure(answers, wires) } else { none }
+    mark = bytes.get(at) else fail :malformed
+    at += 1
+
+    var ending = Ending.unrequested
+    if cause is some(failed_call) {
+      if mark != skipped_mark { fail :malformed }
+      ending = :skipped(failed_call)
+    } else if mark == failed_mark {
+      ending = :failed(bytes.le32(at) else fail :malformed)
+      at += 4
+      has_failures = true
+    } else if mark != done_mark {
+      fail :malformed
+    } else if call.is_requested {
+      ending = :returned(at)
+      at += @service.result_of(call.method).size
+    }
+
+    answers.push(Answer { method: call.method, ending })
+  }
+
+  if at != bytes.size { fail :malformed }
+  Reply { bytes, fingerprint: @service.fingerprint, answers }
+}
+
+fn read_refusal(bytes: [u8]) -> Refusal? {
+  if bytes.size != 9 { return none }
+  call = bytes.load_le32(5)
+  Refusal { fault: try Fault.all.get(bytes[4]), call: if call == no_call { none } else { call } }
+}
+
+// Returns the earliest failed call that the wires lead back to, if there's one.
+fn earliest_failure(answers: [Answer], wires: [Wire]) -> u32? {
+  var earliest: u32? = none
+  for wire in wires {
+    cause = match answers[wire.from_call].ending {
+      :failed(_) => wire.from_call
+      :skipped(failed_call) => failed_call
+      :returned(_) | :unrequested => continue
+    }
+
+    earliest = min(earliest else cause, cause)
+  }
+
+  earliest
+}
+
+pub fn Reply.has(self, call: Call) -> Bool {
+  call.index < @answers.size and call == @call_at(call.index)
+}
+
+fn Reply.call_at(self, index: u32) -> Call {
+  Call { index, method: Method { fingerprint: @fingerprint, index: @answers[index].method } }
+}
+
+pub fn Reply.outcome(self, call: Call) -> Outcome {
+  require @has(call)
+
+  match @answers[call.index].ending {
+    :returned(_) | :unrequested => :done
+    :failed(code) => :failed(code)
+    :skipped(cause) => :skipped(@call_at(cause))
+  }
+}
+
+// Reads one field of a requested result.
+pub fn Reply.get<T: Value>(self, call: Call, output: Output<T>) -> T fails NoResult {
+  require @has(call), output.method == call.method
+
+  match @answers[call.index].ending {
+    :returned(at) => T.load(@bytes, at + output.offset)
+    :unrequested => fail :not_requested
+    :failed(code) => fail :failed(code)
+    :skipped(cause) => fail :skipped(@call_at(cause))
+  }
+}

@@ -24,7 +24,7 @@ pub data Type { name: Text, kind: Kind }
 pub data Raw<n> { bytes: [u8; n] }
 
 // The Stet types that fields are read and written as, one for each Kind.
-pub trait Value {
+pub trait Value: Plain {
   internal kind() -> Kind
   internal load(bytes: [u8], at: Size) -> Self
   internal store(self, edit bytes: [u8], at: Size)

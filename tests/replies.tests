@@ -1,0 +1,125 @@
+import chained { Call, Chain, Failure, Raw, Receiver, Refusal, Service, Signature, Type }
+import ./bank
+
+// Records a call that ends in each way: unrequested, returned, failed, and skipped.
+fn record_every_ending(edit chain: Chain) -> [Call; 4] {
+  found = chain.call(bank.find, [:u16(1)])
+  small = chain.call(bank.withdraw, [:u32(20), found.field(bank.found_account)])
+  large = chain.call(bank.withdraw, [:u32(99), found.field(bank.found_account)])
+  audited = chain.call(bank.audit, [:u16(1), large.field(bank.left)])
+  for call in [small, large, audited] { chain.request(call) }
+  [found, small, large, audited]
+}
+
+test "a reply says how each call ended" {
+  var chain = Chain(bank.service)
+  [found, small, large, audited] = record_every_ending(edit chain)
+  bytes = bank.visit(chain.pack())
+  reply = chain.read_reply(bytes)
+  expect reply.outcome(found) == :done and reply.outcome(small) == :done
+  expect reply.outcome(large) == :failed(bank.overdrawn)
+  expect reply.outcome(audited) == :skipped(large)
+
+  expect reply.get(found, bank.found_balance) fails :not_requested
+  expect reply.get(small, bank.left) == 30
+  expect reply.get(large, bank.left) fails :failed(402)
+  expect reply.get(audited, bank.fee) fails :skipped(_)
+}
+
+test "a skipped call names the earliest failure behind it" {
+  var chain = Chain(bank.service)
+  first = chain.call(bank.find, [:u16(0)])
+  second = chain.call(bank.find, [:u16(0)])
+  middle = chain.call(bank.withdraw, [:u32(1), first.field(bank.found_account)])
+  last = chain.call(bank.audit, [second.field(bank.found_account), middle.field(bank.left)])
+  bytes = bank.visit(chain.pack())
+  expect chain.read_reply(bytes).outcome(last) == :skipped(first)
+}
+
+test "a refusal reaches the caller" {
+  chain = Chain(bank.service)
+  expect chain.read_reply(bank.visit("hello")) fails :refused(Refusal {
+    fault: :not_a_block,
+    call: none,
+  })
+
+  expect chain.read_reply(concat(["CHX1", [6, 2, 0, 0, 0]])) fails :refused(Refusal {
+    fault: :overlap,
+    call: some(2),
+  })
+
+  expect chain.read_reply(concat(["CHX1", [99, 2, 0, 0, 0]])) fails :malformed
+}
+
+test "a reply that's too short or too long is refused" {
+  var chain = Chain(bank.service)
+  _ = record_every_ending(edit chain)
+  chain.request(chain.call(bank.find, [:u16(1)]))
+  bytes = bank.visit(chain.pack())
+  for size in 0..bytes.size { expect chain.read_reply(bytes[..size]) fails :malformed }
+  expect chain.read_reply(concat([bytes, [0]])) fails :malformed
+}
+
+test "a reply that skips the wrong calls is refused" {
+  var chain = Chain(bank.service)
+  found = chain.call(bank.find, [:u16(1)])
+  _ = chain.call(bank.withdraw, [:u32(1), found.field(bank.found_account)])
+  expect chain.read_reply(concat(["CHR1", [1, 7, 0, 0, 0], [2]])) succeeds
+  expect chain.read_reply(concat(["CHR1", [1, 7, 0, 0, 0], [0]])) fails :malformed
+  expect chain.read_reply(concat(["CHR1", [0], [2]])) fails :malformed
+  expect chain.read_reply(concat(["CHR1", [0], [3]])) fails :malformed
+}
+
+const every_kind: List<(Text, Type)> = [
+  ("a", Type { name: "A", kind: :u8 }),
+  ("b", Type { name: "B", kind: :u16 }),
+  ("c", Type { name: "C", kind: :u32 }),
+  ("d", Type { name: "D", kind: :u64 }),
+  ("e", Type { name: "E", kind: :i32 }),
+  ("f", Type { name: "F", kind: :i64 }),
+  ("g", Type { name: "G", kind: :f64 }),
+  ("h", Type { name: "H", kind: :bytes(3) }),
+]
+
+const mirror = Service([Signature { name: "echo", arguments: every_kind, result: every_kind }])
+const echo = mirror.method("echo")
+
+fn echo_field<T: chained.Value>(edit frame: chained.Frame, name: Str) {
+  frame.set(mirror.output<T>(echo, name), frame.get(mirror.argument<T>(echo, name)))
+}
+
+test "a value of each kind makes the round trip" (
+  a: u8,
+  b: u16,
+  c: u32,
+  d: u64,
+  e: i32,
+  f: Int,
+  g: F64,
+  h: [u8; 3],
+) {
+  var chain = Chain(mirror), receiver = Receiver(mirror)
+  call = chain.call(echo, [:u8(a), :u16(b), :u32(c), :u64(d), :i32(e), :i64(f), :f64(g), :bytes(h)])
+  chain.request(call)
+  var block = chain.pack(), bytes = List<u8>()
+  receiver.run(edit block, edit bytes, (edit frame) => {
+    echo_field<u8>(edit frame, "a")
+    echo_field<u16>(edit frame, "b")
+    echo_field<u32>(edit frame, "c")
+    echo_field<u64>(edit frame, "d")
+    echo_field<i32>(edit frame, "e")
+    echo_field<Int>(edit frame, "f")
+    echo_field<F64>(edit frame, "g")
+    echo_field<Raw<3>>(edit frame, "h")
+  })
+
+  reply = chain.read_reply(bytes)
+  expect reply.get(call, mirror.output<u8>(echo, "a")) == a
+  expect reply.get(call, mirror.output<u16>(echo, "b")) == b
+  expect reply.get(call, mirror.output<u32>(echo, "c")) == c
+  expect reply.get(call, mirror.output<u64>(echo, "d")) == d
+  expect reply.get(call, mirror.output<i32>(echo, "e")) == e
+  expect reply.get(call, mirror.output<Int>(echo, "f")) == f
+  expect reply.get(call, mirror.output<F64>(echo, "g")).bits() == g.bits()
+  expect reply.get(call, mirror.output<Raw<3>>(echo, "h")).bytes == h
+}
