@@ -19,6 +19,7 @@
 // by argument.
 //
 // Records may lie anywhere in the data, but each byte can belong to only one result or argument.
+// The exception is that a wired argument may lie exactly on its source, and then shares its bytes.
 
 part of chained
 

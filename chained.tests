@@ -143,6 +143,15 @@ test "records can't overlap, even by a byte" {
     is some((:overlap, some(1)))
 }
 
+test "an argument can share bytes only with the field that it's wired to" {
+  // The second argument lies on the order's id, and the first on the eight bytes before that.
+  expect refusal((edit parts) => { (parts.open.result_at, parts.join.arguments_at) = (82, 74) })
+    is none
+
+  // The first lies on the id, so copying the id into the second would overwrite the customer.
+  expect refusal((edit parts) => { parts.join.arguments_at = 74 }) is some((:overlap, some(1)))
+}
+
 test "a block with a bad wire is refused" {
   expect refusal((edit parts) => { parts.first.from_call = each(1, 2) })
     is some((:not_earlier, some(1)))

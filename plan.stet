@@ -32,6 +32,8 @@ Refusal is Shown {
 // A wire, with its fields turned into positions in the block.
 type Link { from_call: u32, from_at: u32, to_at: u32, size: u16 }
 
+fn Link.is_shared(self) -> Bool { @from_at == @to_at }
+
 // The links are in the same order as the block's wires. `owned` has the position of each byte that
 // some result or argument has taken.
 type Plan { calls: List<CallEntry> = [], links: List<Link> = [], owned: BitSet = BitSet() }
@@ -74,15 +76,23 @@ fn Plan.add_call(edit self, service: Service, header: Header, call: CallEntry, w
   arguments_end = check_bounds(header, call.arguments_at, layouts.arguments)
   result_end = check_bounds(header, call.result_at, layouts.result)
 
-  var next_field = 0
+  // An argument that lies exactly on its wire's source takes no bytes of its own. That can't change
+  // an answer: the source owns those bytes, so nothing else writes them, and it runs first.
+  var next_field = 0, untaken_at: Size = call.arguments_at
   for at in 0..wires.size by wire_size {
     wire = Wire.load(wires, at)
     if wire.to_field < next_field { fail :wire_order }
     next_field = Int(wire.to_field) + 1
-    @links.push(resolve(service, @calls, call, wire))
+    link = resolve(service, @calls, call, wire)
+    if link.is_shared() {
+      take_bytes(edit @owned, untaken_at, link.to_at)
+      untaken_at = Int(link.to_at) + link.size
+    }
+
+    @links.push(link)
   }
 
-  take_bytes(edit @owned, call.arguments_at, arguments_end)
+  take_bytes(edit @owned, untaken_at, arguments_end)
   take_bytes(edit @owned, call.result_at, result_end)
   @calls.push(call)
 }

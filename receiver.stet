@@ -80,7 +80,9 @@ inline fn Frame.run(
   edit reply: List<u8>,
   handle: fn(edit Frame) fails Failure,
 ) -> Bool {
-  for link in links { @block.copy_items(link.from_at, link.to_at, link.size) }
+  for link in links {
+    if not link.is_shared() { @block.copy_items(link.from_at, link.to_at, link.size) }
+  }
 
   // Otherwise the sender could choose the value of a field that the handler leaves alone.
   result_end = Int(call.result_at) + result_size

@@ -1,0 +1,112 @@
+// A sender needn't use this package, and can put its records anywhere. These tests pack blocks by
+// themselves, in layouts that are often wrong.
+import chained { Chain, Receiver, Refusal }
+import random
+import ./model { Script, Unit }
+
+// Positions count from the start of the block's data.
+data Place { arguments: Int, result: Int }
+
+fn offset_of(units: [Unit], field: Int) -> Int { units[..field].sum(unit => unit.size) }
+
+fn size_of(units: [Unit]) -> Int { offset_of(units, units.size) }
+
+fn source_at(script: Script, places: [Place], call: Int, field: Int) -> Int {
+  places[call].result + offset_of(script.shapes[script.steps[call].method].result, field)
+}
+
+// Spreads the records out, then slides some arguments over a source, and now and then nudges one.
+fn random_places(edit rng: random.Rng, script: Script) -> List<Place> {
+  var places = List<Place>()
+  for index, step in script.steps {
+    var place = Place { arguments: 200 * index + 100, result: 200 * index + 200 }
+    for position, given in step.inputs {
+      if given is :wired(call, field) and rng.below(2) == 0 {
+        offset = offset_of(script.shapes[step.method].arguments, position)
+        place.arguments = source_at(script, places, call, field) - offset
+      }
+    }
+
+    match rng.below(16) {
+      0 => place.arguments += rng.below(9) - 4
+      1 => place.result = max(50, place.arguments + rng.below(33) - 16)
+      2 if index > 0 => place.result = max(50, places[rng.below(index)].result + rng.below(33) - 16)
+      else => {}
+    }
+
+    places.push(place)
+  }
+
+  places
+}
+
+// Whether some byte would be written for two different values.
+fn has_conflict(script: Script, places: [Place]) -> Bool {
+  var written = List<Int>()
+  for index, step in script.steps {
+    shape = script.shapes[step.method]
+    for byte in 0..size_of(shape.result) { written.push(places[index].result + byte) }
+    for position, given in step.inputs {
+      at = places[index].arguments + offset_of(shape.arguments, position)
+      if given is :wired(call, field) and source_at(script, places, call, field) == at { continue }
+      for byte in 0..shape.arguments[position].size { written.push(at + byte) }
+    }
+  }
+
+  Set.of(written).size < written.size
+}
+
+fn pack(script: Script, places: [Place], fingerprint: [u8]) -> List<u8> {
+  wire_count = script.steps.sum(step => step.inputs.count(given => given is :wired(_, _)))
+  data_at = 24 + 13 * script.steps.size + 8 * wire_count
+  var calls = List<u8>(), wires = List<u8>(), data = List.filled(200 * places.size + 200, u8(0xaa))
+  for index, step in script.steps {
+    calls.put_le16(u16(step.method))
+    calls.put_le16(u16(step.inputs.count(given => given is :wired(_, _))))
+    calls.put_le32(u32(data_at + places[index].arguments))
+    calls.put_le32(u32(data_at + places[index].result))
+    calls.push(if step.is_requested { 1 } else { 0 })
+
+    units = script.shapes[step.method].arguments
+    for position, given in step.inputs {
+      (at, size) = (places[index].arguments + offset_of(units, position), units[position].size)
+      match given {
+        :value(number) => data[at..at + size].copy_from(number.le_bytes()[..size])
+        :wired(call, field) => {
+          wires.put_le32(u32(call))
+          wires.put_le16(u16(field))
+          wires.put_le16(u16(position))
+        }
+      }
+    }
+  }
+
+  var block = copy "CHB1".bytes
+  block.put_le32(u32(data_at + data.size))
+  block.extend(fingerprint)
+  block.put_le32(u32(script.steps.size))
+  block.put_le32(u32(wire_count))
+  concat([block, calls, wires, data])
+}
+
+test "any layout either is refused for a real conflict, or gives the separate calls' answers" (
+  seed: Int,
+) {
+  var rng = random.new(seed)
+  script = model.random_script(edit rng, 7)
+  service = model.service_for(script.shapes)
+  empty = Chain(service).pack()
+  var receiver = Receiver(service)
+  for _ in 0..12 {
+    places = random_places(edit rng, script)
+    var block = pack(script, places, empty[8..16]), reply = List<u8>()
+    if has_conflict(script, places) {
+      expect receiver.run(edit block, edit reply, (edit _) => panic("a call ran")) fails Refusal {
+        fault: :overlap,
+        ..,
+      }
+    } else {
+      expect model.run_block(service, script, edit receiver, block) == model.call_separately(script)
+    }
+  }
+}
