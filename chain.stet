@@ -37,13 +37,21 @@ BadCall is Shown {
   }
 }
 
-type Recorded { method: u16, wire_count: u16, is_requested: Bool = false }
+// The room on either side of the result is for later calls that share its bytes.
+type Recorded {
+  method: u16,
+  wire_count: u16,
+  sharing: Sharing?,
+  room_before: u32 = 0,
+  room_after: u32 = 0,
+  is_requested: Bool = false,
+}
 
 pub type Chain {
   service: read Service,
   calls: List<Recorded> = [],
   wires: List<Wire> = [],
-  arguments: List<u8> = [],  // Each call's arguments in turn, with zeros for those that are wired.
+  arguments: List<u8> = [],  // Each call's unshared arguments, with zeros for the wired ones.
   pub readonly block_size: u32 = header_size,
 }
 
@@ -76,7 +84,8 @@ pub fn Chain.call(edit self, method: Method, inputs: [Input]) -> Call fails BadC
 
   layouts = @service.layouts[method.index]
   wire_count = @check_inputs(layouts.arguments, inputs)
-  data_size = Int(layouts.arguments.size) + layouts.result.size
+  sharing = @best_sharing(layouts.arguments, inputs)
+  data_size = Int(layouts.arguments.size) - (sharing?.shared else 0) + layouts.result.size
   @block_size = u32.of(Int(@block_size) + call_size + Int(wire_count) * wire_size + data_size)
     else fail :too_large
 
@@ -92,12 +101,15 @@ pub fn Chain.call(edit self, method: Method, inputs: [Input]) -> Call fails BadC
       :bytes(bytes) => @arguments.extend(bytes)
       :wire(Source { call, field }) => {
         @wires.push(Wire { from_call: call.index, from_field: field, to_field: u16(position) })
-        @arguments.grow_by(layouts.arguments.fields[position].size, 0)
+        argument = layouts.arguments.fields[position]
+        is_shared = sharing is some(chosen) and chosen.covers(argument.offset)
+        if not is_shared { @arguments.grow_by(argument.size, 0) }
       }
     }
   }
 
-  @calls.push(Recorded { method: method.index, wire_count })
+  if sharing is some(chosen) { @reserve_room(chosen) }
+  @calls.push(Recorded { method: method.index, wire_count, sharing })
   Call { index: u32(@calls.size - 1), method }
 }
 
@@ -162,17 +174,35 @@ pub fn Chain.pack_into(self, edit block: List<u8>) {
   var free_at = header.data_at(), unpacked = @arguments[..]
   for index, call in @calls {
     layouts = @service.layouts[call.method]
+    var arguments_at = free_at
+    if call.sharing is some(sharing) {
+      source = CallEntry.load(block, call_position(sharing.from_call))
+      shared_at = Int(source.result_at) + sharing.from_offset
+      arguments_at = shared_at - sharing.head
+      unpacked = place(unpacked, sharing.head, edit block, arguments_at)
+      unpacked = place(unpacked, sharing.tail, edit block, shared_at + sharing.shared)
+    } else {
+      unpacked = place(unpacked, layouts.arguments.size, edit block, arguments_at)
+      free_at += layouts.arguments.size
+    }
+
     entry = CallEntry {
       method: call.method,
       wire_count: call.wire_count,
-      arguments_at: u32(free_at),
-      result_at: u32(free_at + layouts.arguments.size),
-      requested: u8(Int(call.is_requested)),
+      arguments_at: u32(arguments_at),
+      result_at: u32(free_at + call.room_before),
+      requested: if call.is_requested { 1 } else { 0 },
     }
 
     entry.store(edit block, call_position(u32(index)))
-    block[entry.arguments_at..entry.result_at].copy_from(unpacked[..layouts.arguments.size])
-    unpacked = unpacked[layouts.arguments.size..]
-    free_at = entry.result_at + layouts.result.size
+    free_at = Int(entry.result_at) + layouts.result.size + call.room_after
   }
+}
+
+// Copies the first `size` of the bytes into the block, and returns the rest.
+fn place(bytes: [u8], size: u32, edit block: [u8], at: Size) -> [u8] {
+  from bytes
+
+  block[at..at + size].copy_from(bytes[..size])
+  bytes[size..]
 }

@@ -5,4 +5,4 @@ pub module
 
 import bitset { BitSet }
 
-part values, service, block, chain, plan, receiver, reply
+part values, service, block, chain, sharing, plan, receiver, reply

@@ -15,6 +15,8 @@ pub data Signature {
 // Fields have the same type_id exactly when they have the same Type.
 type Field { type_id: Size, kind: Kind, offset: u32, size: ByteCount }
 
+fn Field.end(self) -> u32 { @offset + @size }
+
 // A record's fields lie in the order they were declared, with no padding.
 type Layout { fields: List<Field>, size: u32 }
 

@@ -8,15 +8,18 @@ test "the block's format, worked by hand" {
   fingerprint = u64(0x934a_0535_2e94_9724).le_bytes()
   expect chain.pack() == concat([
     "CHB1",
-    [76, 0, 0, 0],
+    [74, 0, 0, 0],
     fingerprint,
     [2, 0, 0, 0],
     [1, 0, 0, 0],
-    [0, 0, 0, 0, 58, 0, 0, 0, 60, 0, 0, 0, 0],  // find
-    [1, 0, 1, 0, 66, 0, 0, 0, 72, 0, 0, 0, 1],  // withdraw
+    [0, 0, 0, 0, 58, 0, 0, 0, 64, 0, 0, 0, 0],  // find
+    [1, 0, 1, 0, 60, 0, 0, 0, 70, 0, 0, 0, 1],  // withdraw
     [0, 0, 0, 0, 0, 0, 1, 0],                   // the wire
-    [2, 1, 0, 0, 0, 0, 0, 0],                   // find's arguments and result
-    [9, 0, 0, 0, 0, 0, 0, 0, 0, 0],             // withdraw's
+    [2, 1],                                     // find's argument
+    [9, 0, 0, 0],                               // withdraw's amount
+    [0, 0],                                     // the account that find returns and withdraw takes
+    [0, 0, 0, 0],                               // the rest of find's result
+    [0, 0, 0, 0],                               // withdraw's result
   ])
 }
 
