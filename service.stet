@@ -13,7 +13,7 @@ pub data Signature {
 }
 
 // Fields have the same type_id exactly when they have the same Type.
-type Field { type_id: Size, kind: Kind, offset: u32, size: ByteCount }
+type Field { type_id: Size, kind: Kind, offset: u32, size: u16 }
 
 fn Field.end(self) -> u32 { @offset + @size }
 

@@ -3,11 +3,9 @@
 
 part of chained
 
-pub type ByteCount = u16 where it > 0
+pub type Kind = | u8 | u16 | u32 | u64 | i32 | i64 | f64 | bytes(u16)
 
-pub type Kind = | u8 | u16 | u32 | u64 | i32 | i64 | f64 | bytes(ByteCount)
-
-fn Kind.size(self) -> ByteCount {
+fn Kind.size(self) -> u16 {
   match self {
     :u8 => 1
     :u16 => 2

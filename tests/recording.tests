@@ -77,3 +77,15 @@ test "nothing of a cleared chain or a reused list is left in the next block" {
   reused.pack_into(edit block)
   expect block == fresh.pack()
 }
+
+test "a field of no bytes can be wired like any other" {
+  fields: List<(Text, Type)> = [("mark", Type { name: "Mark", kind: :bytes(0) })]
+  service = Service([Signature { name: "f", arguments: fields, result: fields }])
+  method = service.method("f")
+  var chain = Chain(service), receiver = chained.Receiver(service)
+  first = chain.call(method, [:bytes("")])
+  second = chain.call(method, [first.field(service.output<chained.Raw<0>>(method, "mark"))])
+  var block = chain.pack(), reply = List<u8>()
+  receiver.run(edit block, edit reply, (edit _) => fail chained.Failure { code: 1 })
+  expect chain.read_reply(reply).outcome(second) == :skipped(first)
+}
