@@ -1,0 +1,89 @@
+// Damaged input, and input that's as large as the format allows.
+import chained { Chain, Input, Receiver, Service, Signature, Type }
+import random
+import ./bank
+import ./model
+
+fn damage(edit rng: random.Rng, edit bytes: List<u8>) {
+  for _ in 0..=rng.below(3) {
+    edit byte = bytes[rng.below(bytes.size)]
+    byte = match rng.below(4) {
+      0 => byte +% 1
+      1 => byte -% 1
+      2 => 0
+      else => u8(rng.below(256))
+    }
+  }
+}
+
+test "a damaged block either runs or is refused untouched, and the receiver carries on" (
+  seed: Int,
+) {
+  var rng = random.new(seed)
+  script = model.random_script(edit rng, 6)
+  service = model.service_for(script.shapes)
+  var chain = Chain(service), receiver = Receiver(service), reply = List<u8>()
+  _ = model.record(service, script, edit chain)
+  for _ in 0..50 {
+    var block = chain.pack(), call_count = 0
+    damage(edit rng, edit block)
+    sent = copy block
+    receiver.run(edit block, edit reply, (edit _) => { call_count += 1 }) catch refusal {
+      expect call_count == 0 and block == sent
+      expect chain.read_reply(reply) fails :refused(reported) and reported == refusal
+      continue
+    }
+
+    expect call_count == sent.load_le32(16)
+  }
+
+  expect model.run_block(service, script, edit receiver, chain.pack())
+    == model.call_separately(script)
+}
+
+test "a damaged reply is refused, or can be read to its end" (seed: Int) {
+  var rng = random.new(seed), chain = Chain(bank.service)
+  found = chain.call(bank.find, [:u16(u16(rng.below(2)))])
+  taken = chain.call(bank.withdraw, [:u32(u32(rng.below(99))), found.field(bank.found_account)])
+  audited = chain.call(bank.audit, [found.field(bank.found_account), taken.field(bank.left)])
+  chain.request(audited)
+  for _ in 0..20 {
+    var bytes = bank.visit(chain.pack())
+    damage(edit rng, edit bytes)
+    reply = chain.read_reply(bytes) catch _ { continue }
+    if reply.outcome(audited) is :done {
+      expect reply.outcome(found) is :done and reply.outcome(taken) is :done
+      expect reply.get(audited, bank.fee) == bytes.load_le32(bytes.size - 4)
+    }
+  }
+}
+
+test "a failure is traced through a hundred thousand calls" {
+  var chain = Chain(bank.service)
+  first = chain.call(bank.withdraw, [:u32(99), :u16(1)])
+  var last = first
+  for _ in 0..100_000 {
+    last = chain.call(bank.withdraw, [last.field(bank.left), :u16(1)])
+  }
+
+  bytes = bank.visit(chain.pack())
+  expect chain.read_reply(bytes).outcome(last) == :skipped(first)
+}
+
+test "the last of the most methods can have the most arguments, all of them wired" {
+  byte = Type { name: "Byte", kind: :u8 }
+  fields: List<(Text, Type)> = List.filled_by(0xffff, i => ("{i}", byte))
+  var signatures = List.filled_by(0xfffe, i => Signature { name: "{i}" })
+  signatures.push(Signature { name: "widest", arguments: fields, result: fields })
+  service = Service(signatures)
+  method = service.method("widest")
+  (argument, output) = (service.argument<u8>(method, "65534"), service.output<u8>(method, "65534"))
+
+  var chain = Chain(service), receiver = Receiver(service)
+  first = chain.call(method, List.filled(0xffff, Input.u8(5)))
+  second = chain.call(method, List.filled(0xffff, first.field(output)))
+  chain.request(second)
+  var block = chain.pack(), reply = List<u8>()
+  receiver.run(edit block, edit reply, (edit frame) => frame.set(output, frame.get(argument) + 1))
+  expect chain.read_reply(reply).get(second, output) == 7
+}
