@@ -81,6 +81,14 @@ pub fn Chain.has(self, call: Call) -> Bool {
 // Records a call, with an input for each argument in order. A failure leaves the chain as it was.
 pub fn Chain.call(edit self, method: Method, inputs: [Input]) -> Call fails BadCall {
   require @service.has(method)
+  claim if fails { identical(self, old self) }
+  claim if succeeds {
+    (old self).accepts(@service.layouts[method.index].arguments, inputs)
+  }
+
+  claim if (old self).accepts(@service.layouts[method.index].arguments, inputs) {
+    succeeds or fails :too_large
+  }
 
   layouts = @service.layouts[method.index]
   wire_count = @check_inputs(layouts.arguments, inputs)
@@ -115,6 +123,8 @@ pub fn Chain.call(edit self, method: Method, inputs: [Input]) -> Call fails BadC
 
 // Returns how many of the inputs are wires.
 fn Chain.check_inputs(self, arguments: Layout, inputs: [Input]) -> u16 fails BadCall {
+  claim succeeds == @accepts(arguments, inputs)
+
   if inputs.size != arguments.fields.size { fail :wrong_count }
   var wire_count = u16(0)
   for position, input in inputs {
@@ -205,4 +215,23 @@ fn place(bytes: [u8], size: u32, edit block: [u8], at: Size) -> [u8] {
 
   block[at..at + size].copy_from(bytes[..size])
   bytes[size..]
+}
+
+// Whether there's an input for each argument, and each has the argument's type.
+spec fn Chain.accepts(self, arguments: Layout, inputs: [Input]) -> Bool {
+  inputs.size == arguments.fields.size
+    and every position, input in inputs { @fits(input, arguments.fields[position]) }
+}
+
+spec fn Chain.fits(self, input: Input, argument: Field) -> Bool {
+  match (input, argument.kind) {
+    (:u8(_), :u8) | (:u16(_), :u16) | (:u32(_), :u32) | (:u64(_), :u64) => true
+    (:i32(_), :i32) | (:i64(_), :i64) | (:f64(_), :f64) => true
+    (:bytes(bytes), :bytes(count)) => bytes.size == count
+    (:wire(source), _) => {
+      @has(source.call)
+        and result_type(@service, source.call.method.index, source.field) == argument.type_id
+    }
+    else => false
+  }
 }

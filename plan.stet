@@ -40,6 +40,9 @@ type Plan { calls: List<CallEntry> = [], links: List<Link> = [], owned: BitSet =
 
 // Replaces the plan with one for this block.
 fn Plan.load(edit self, service: Service, block: [u8]) fails Refusal {
+  claim never panics
+  claim terminates
+
   header = check_header(service, block) catch fault { fail Refusal { fault } }
   @calls.clear()
   @links.clear()
@@ -47,6 +50,8 @@ fn Plan.load(edit self, service: Service, block: [u8]) fails Refusal {
 
   var wires = block[header.wires_at()..header.data_at()]
   for index in 0..header.call_count {
+    invariant every earlier in @calls { is_inside(service, earlier, block.size) }
+
     call = CallEntry.load(block, call_position(index))
     wires_size = Int(call.wire_count) * wire_size
     if wires_size > wires.size { fail Refusal { fault: :wire_count, call: index } }
@@ -120,4 +125,11 @@ fn resolve(service: Service, earlier: [CallEntry], call: CallEntry, wire: Wire) 
 
 fn take_bytes(edit owned: BitSet, start: Size, end: Size) fails Fault {
   if owned.add_range(start, end) != end - start { fail :overlap }
+}
+
+// Whether a call's method exists, and both of its records end inside the block.
+spec fn is_inside(service: Service, call: CallEntry, block_size: Int) -> Bool {
+  call.method < service.layouts.size
+    and call.arguments_at + service.layouts[call.method].arguments.size <= block_size
+    and call.result_at + service.layouts[call.method].result.size <= block_size
 }

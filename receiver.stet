@@ -42,6 +42,8 @@ pub fn Receiver.run(
   edit reply: List<u8>,
   handle: fn(edit Frame) fails Failure,
 ) fails Refusal {
+  claim if fails { Frame.run never called and block == old block }
+
   reply.clear()
   @plan.load(@service, block) catch refusal {
     put_refusal(refusal, edit reply)

@@ -19,6 +19,7 @@ fn Field.end(self) -> u32 { @offset + @size }
 
 // A record's fields lie in the order they were declared, with no padding.
 type Layout { fields: List<Field>, size: u32 }
+  claim every field in @fields { field.offset + field.size <= @size }
 
 type Layouts { arguments: Layout, result: Layout }
 
@@ -153,4 +154,9 @@ fn find_field(fields: [(Text, Type)], name: Str, kind: Kind) -> u16 {
   declared = fields[index].1.kind
   if declared != kind { panic("the kind of {name} is {declared}, and not {kind}") }
   u16(index)
+}
+
+// For claims: the type of a field of a method's result, or none if there's no such field.
+spec fn result_type(service: Service, method: Int, field: Int) -> Int? {
+  (try (try service.layouts.get(method)).result.fields.get(field)).type_id
 }
