@@ -42,6 +42,10 @@ type Plan { calls: List<CallEntry> = [], links: List<Link> = [], owned: BitSet =
 fn Plan.load(edit self, service: Service, block: [u8]) fails Refusal {
   claim never panics
   claim terminates
+  claim if succeeds {
+    @calls.size == number32(block, 16)
+      and every call in 0..@calls.size { has_sound_wires(service, block, call) }
+  }
 
   header = check_header(service, block) catch fault { fail Refusal { fault } }
   @calls.clear()
@@ -51,12 +55,31 @@ fn Plan.load(edit self, service: Service, block: [u8]) fails Refusal {
   var wires = block[header.wires_at()..header.data_at()]
   for index in 0..header.call_count {
     invariant every earlier in @calls { is_inside(service, earlier, block.size) }
+    invariant @calls.size == index
+    invariant every call in 0..index { @calls[call].method == method_of(block, call) }
+    invariant every call in 0..index { has_sound_wires(service, block, call) }
+    invariant wires_start(block, index) <= header.data_at()
+    invariant wires == block[wires_start(block, index)..header.data_at()]
 
     call = CallEntry.load(block, call_position(index))
     wires_size = Int(call.wire_count) * wire_size
     if wires_size > wires.size { fail Refusal { fault: :wire_count, call: index } }
     @add_call(service, header, call, wires[..wires_size]) catch fault {
       fail Refusal { fault, call: index }
+    }
+
+    prove has_sound_wires(service, block, index) by {
+      prove every number in 0..call.wire_count {
+        is_sound_wire(service, block, index, wires_start(block, index) + 8 * number)
+      } by {
+        prove joins_like_fields(
+          service,
+          @calls[..index],
+          call.method,
+          wires[..wires_size],
+          8 * number,
+        )
+      }
     }
 
     wires = wires[wires_size..]
@@ -76,6 +99,12 @@ fn check_header(service: Service, block: [u8]) -> Header fails Fault {
 
 fn Plan.add_call(edit self, service: Service, header: Header, call: CallEntry, wires: [u8])
     fails Fault {
+  claim if succeeds {
+    every number in 0..call.wire_count {
+      joins_like_fields(service, old @calls, call.method, wires, 8 * number)
+    }
+  }
+
   layouts = service.layouts.get(call.method) else fail :unknown_method
   if call.requested > 1 { fail :unknown_flag }
   arguments_end = check_bounds(header, call.arguments_at, layouts.arguments)
@@ -84,8 +113,12 @@ fn Plan.add_call(edit self, service: Service, header: Header, call: CallEntry, w
   // An argument that lies exactly on its wire's source takes no bytes of its own. That can't change
   // an answer: the source owns those bytes, so nothing else writes them, and it runs first.
   var next_field = 0, untaken_at: Size = call.arguments_at
-  for at in 0..wires.size by wire_size {
-    wire = Wire.load(wires, at)
+  for number in 0..Int(call.wire_count) {
+    invariant every done in 0..number {
+      joins_like_fields(service, @calls, call.method, wires, 8 * done)
+    }
+
+    wire = Wire.load(wires, number * wire_size)
     if wire.to_field < next_field { fail :wire_order }
     next_field = Int(wire.to_field) + 1
     link = resolve(service, @calls, call, wire)
@@ -132,4 +165,52 @@ spec fn is_inside(service: Service, call: CallEntry, block_size: Int) -> Bool {
   call.method < service.layouts.size
     and call.arguments_at + service.layouts[call.method].arguments.size <= block_size
     and call.result_at + service.layouts[call.method].result.size <= block_size
+}
+
+// The rest of this file reads a block for the claims, straight from the description of its format.
+
+// Whether each wire into a call comes from an earlier one, and joins two fields of the same type.
+spec fn has_sound_wires(service: Service, block: [u8], call: Int) -> Bool {
+  every wire in 0..wire_count_of(block, call) {
+    is_sound_wire(service, block, call, wires_start(block, call) + 8 * wire)
+  }
+}
+
+spec fn is_sound_wire(service: Service, block: [u8], call: Int, at: Int) -> Bool {
+  source = number32(block, at)
+  from = result_type(service, method_of(block, source), number16(block, at + 4))
+  to = argument_type(service, method_of(block, call), number16(block, at + 6))
+  source < call and from is not none and from == to
+}
+
+// The same, in terms of the calls that have been read so far.
+spec fn joins_like_fields(
+  service: Service,
+  earlier: [CallEntry],
+  method: Int,
+  wires: [u8],
+  at: Int,
+) -> Bool {
+  source = earlier.get(number32(wires, at)) else return false
+  from = result_type(service, source.method, number16(wires, at + 4))
+  from is not none and from == argument_type(service, method, number16(wires, at + 6))
+}
+
+spec fn wires_start(block: [u8], call: Int) -> Int {
+  claim result >= 0
+
+  if call <= 0 { return 24 + 13 * number32(block, 16) }
+  wires_start(block, call - 1) + 8 * wire_count_of(block, call - 1)
+}
+
+spec fn method_of(block: [u8], call: Int) -> Int { number16(block, 24 + 13 * call) }
+
+spec fn wire_count_of(block: [u8], call: Int) -> Int { number16(block, 24 + 13 * call + 2) }
+
+spec fn number16(block: [u8], at: Int) -> Int {
+  if 0 <= at <= block.size - 2 { block[at] + 256 * block[at + 1] } else { 0 }
+}
+
+spec fn number32(block: [u8], at: Int) -> Int {
+  number16(block, at) + 65536 * number16(block, at + 2)
 }

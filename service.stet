@@ -160,3 +160,7 @@ fn find_field(fields: [(Text, Type)], name: Str, kind: Kind) -> u16 {
 spec fn result_type(service: Service, method: Int, field: Int) -> Int? {
   (try (try service.layouts.get(method)).result.fields.get(field)).type_id
 }
+
+spec fn argument_type(service: Service, method: Int, field: Int) -> Int? {
+  (try (try service.layouts.get(method)).arguments.fields.get(field)).type_id
+}
