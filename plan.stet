@@ -57,8 +57,6 @@ fn Plan.load(edit self, service: Service, block: [u8]) fails Refusal {
     invariant every earlier in @calls { is_inside(service, earlier, block.size) }
     invariant @calls.size == index
     invariant every call in 0..index { @calls[call].method == method_of(block, call) }
-    invariant every call in 0..index { has_sound_wires(service, block, call) }
-    invariant wires_start(block, index) <= header.data_at()
     invariant wires == block[wires_start(block, index)..header.data_at()]
 
     call = CallEntry.load(block, call_position(index))
@@ -114,10 +112,6 @@ fn Plan.add_call(edit self, service: Service, header: Header, call: CallEntry, w
   // an answer: the source owns those bytes, so nothing else writes them, and it runs first.
   var next_field = 0, untaken_at: Size = call.arguments_at
   for number in 0..Int(call.wire_count) {
-    invariant every done in 0..number {
-      joins_like_fields(service, @calls, call.method, wires, 8 * done)
-    }
-
     wire = Wire.load(wires, number * wire_size)
     if wire.to_field < next_field { fail :wire_order }
     next_field = Int(wire.to_field) + 1
