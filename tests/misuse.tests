@@ -1,0 +1,53 @@
+// A handle that's used in the wrong place would read or write another field's bytes, so it panics.
+import chained { BadReply, Chain, NoResult, Receiver, Refusal, Service, Signature }
+import sim
+import tasks
+import ./bank
+
+type Misuse =
+  | unknown_method
+  | unknown_field
+  | wrong_kind
+  | other_service
+  | wire_from_other_method
+  | get_from_other_method
+  | set_on_other_method
+  | read_from_other_method
+
+fn commit(misuse: Misuse?) {
+  var chain = Chain(bank.service), receiver = Receiver(bank.service), reply = List<u8>()
+  found = chain.call(bank.find, [:u16(1)])
+  chain.request(found)
+  var block = chain.pack()
+  receiver.run(edit block, edit reply, (edit frame) => {
+    if misuse == :get_from_other_method { _ = frame.get(bank.withdraw_amount) }
+    if misuse == :set_on_other_method { frame.set(bank.left, 1) }
+  })
+
+  chosen = misuse else return
+  match chosen {
+    :unknown_method => _ = bank.service.method("rob")
+    :unknown_field => _ = bank.service.output<u16>(bank.find, "branch")
+    :wrong_kind => _ = bank.service.output<i32>(bank.find, "balance")
+    :other_service => _ = chain.call(Service([Signature { name: "find" }]).method("find"), [])
+    :wire_from_other_method => _ = found.field(bank.left)
+    :read_from_other_method => _ = chain.read_reply(reply).get(found, bank.left)
+    :get_from_other_method | :set_on_other_method => {}
+  }
+}
+
+test "a handle only works where it belongs" {
+  expect commit(none) succeeds
+  misuse = each(Misuse.all)
+  sim.allow_panics(1)
+  expect tasks.isolated(() => commit(misuse)) fails tasks.StopReport { .. }
+}
+
+test "failures say what went wrong" {
+  expect "{BadReply.refused(Refusal { fault: :wrong_type, call: 2 })}"
+    == "the block was refused at call 2, as a wire joins fields of different types"
+  expect "{Refusal { fault: :other_service }}"
+    == "the block was refused, as it was packed for a different service"
+  expect "{NoResult.failed(402)}" == "the call failed with code 402"
+  expect "{chained.BadCall.wrong_type(1)}" == "argument 1 has the wrong type"
+}
