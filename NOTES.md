@@ -12,3 +12,12 @@
 4. Sharing bytes never gives a different answer from making the calls separately, whoever laid out the block.
 5. Only the results that I asked for come back.
 6. A bad block is refused before any of its calls runs, and no bytes can crash the side that reads them.
+
+## Other rules
+- Both sides need exactly the same service, including its names and the order of its methods. Any difference, even an added method, gets the block refused as `:other_service`.
+- A field of a result that its handler doesn't set is zero.
+- A call fails with a 32-bit code and nothing else. Whatever its handler had set is dropped.
+- A skipped call that depends on several failures names the earliest.
+- A Call stands for a position in its chain. One from another chain, or from before `clear`, is only noticed if that position is empty or holds another method.
+- If a handler panics, there's no reply to send, and the calls before it stay done.
+- A call shares bytes with at most one earlier result, which is the one that saves the most.
