@@ -120,27 +120,30 @@ fn describe(name: Str, edit described: List<u8>) {
   described.extend(name)
 }
 
-// Panics if there's no such method.
+// Names are written in the program, so a wrong one here or below is the programmer's mistake.
 pub fn Service.method(self, name: Str) -> Method {
-  index = @signatures.find_where(signature => signature.name == name)
-    else panic("there's no method named {name}")
+  require @signatures.any(signature => signature.name == name)
+
+  index = @signatures.find_where(signature => signature.name == name) else never
   Method { fingerprint: @fingerprint, index: u16(index) }
 }
 
-// Panics if the method has no such argument, or if its kind isn't T's.
+// The method needs an argument with this name, and with T's kind.
 pub fn Service.argument<T: Value>(self, method: Method, name: Str) -> Argument<T> {
   require @has(method)
+  require find_field(@signatures[method.index].arguments, name, T.kind()) is not none
 
-  index = find_field(@signatures[method.index].arguments, name, T.kind())
+  index = find_field(@signatures[method.index].arguments, name, T.kind()) else never
   Argument { method, offset: @layouts[method.index].arguments.fields[index].offset }
 }
 
-// Panics if the method's result has no such field, or if its kind isn't T's.
+// The method's result needs a field with this name, and with T's kind.
 pub fn Service.output<T: Value>(self, method: Method, name: Str) -> Output<T> {
   require @has(method)
+  require find_field(@signatures[method.index].result, name, T.kind()) is not none
 
-  index = find_field(@signatures[method.index].result, name, T.kind())
-  Output { method, index, offset: @layouts[method.index].result.fields[index].offset }
+  index = find_field(@signatures[method.index].result, name, T.kind()) else never
+  Output { method, index: u16(index), offset: @layouts[method.index].result.fields[index].offset }
 }
 
 pub fn Service.has(self, method: Method) -> Bool {
@@ -149,11 +152,8 @@ pub fn Service.has(self, method: Method) -> Bool {
 
 fn Service.result_of(self, method: u16) -> read Layout { @layouts[method].result }
 
-fn find_field(fields: [(Text, Type)], name: Str, kind: Kind) -> u16 {
-  index = fields.find_where(field => field.0 == name) else panic("there's no field named {name}")
-  declared = fields[index].1.kind
-  if declared != kind { panic("the kind of {name} is {declared}, and not {kind}") }
-  u16(index)
+fn find_field(fields: [(Text, Type)], name: Str, kind: Kind) -> Int? {
+  fields.find_where(field => field.0 == name and field.1.kind == kind)
 }
 
 // For claims: the type of a field of a method's result, or none if there's no such field.

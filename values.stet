@@ -24,8 +24,12 @@ pub data Raw<n> { bytes: [u8; n] }
 // The Stet types that fields are read and written as, one for each Kind.
 pub trait Value: Plain {
   internal kind() -> Kind
+
   internal load(bytes: [u8], at: Size) -> Self
+    require at + Self.kind().size() <= bytes.size
+
   internal store(self, edit bytes: [u8], at: Size)
+    require at + Self.kind().size() <= bytes.size
 }
 
 u8 is Value {
