@@ -7,6 +7,9 @@ import ./model { Script, Unit }
 // Positions count from the start of the block's data.
 data Place { arguments: Int, result: Int }
 
+// Records start this far apart, which is twice the size of the largest.
+const spacing = 1500
+
 fn offset_of(units: [Unit], field: Int) -> Int { units[..field].sum(unit => unit.size) }
 
 fn size_of(units: [Unit]) -> Int { offset_of(units, units.size) }
@@ -19,7 +22,7 @@ fn source_at(script: Script, places: [Place], call: Int, field: Int) -> Int {
 fn random_places(edit rng: random.Rng, script: Script) -> List<Place> {
   var places = List<Place>()
   for index, step in script.steps {
-    var place = Place { arguments: 200 * index + 100, result: 200 * index + 200 }
+    var place = Place { arguments: spacing * (2 * index + 1), result: spacing * (2 * index + 2) }
     for position, given in step.inputs {
       if given is :wired(call, field) and rng.below(2) == 0 {
         offset = offset_of(script.shapes[step.method].arguments, position)
@@ -29,8 +32,9 @@ fn random_places(edit rng: random.Rng, script: Script) -> List<Place> {
 
     match rng.below(16) {
       0 => place.arguments += rng.below(9) - 4
-      1 => place.result = max(50, place.arguments + rng.below(33) - 16)
-      2 if index > 0 => place.result = max(50, places[rng.below(index)].result + rng.below(33) - 16)
+      1 => place.result = max(spacing / 2 + 10, place.arguments + rng.below(33) - 16)
+      2 if index > 0 =>
+        place.result = max(spacing / 2 + 10, places[rng.below(index)].result + rng.below(33) - 16)
       else => {}
     }
 
@@ -59,7 +63,8 @@ fn has_conflict(script: Script, places: [Place]) -> Bool {
 fn pack(script: Script, places: [Place], fingerprint: [u8]) -> List<u8> {
   wire_count = script.steps.sum(step => step.inputs.count(given => given is :wired(_, _)))
   data_at = 24 + 13 * script.steps.size + 8 * wire_count
-  var calls = List<u8>(), wires = List<u8>(), data = List.filled(200 * places.size + 200, u8(0xaa))
+  var calls = List<u8>(), wires = List<u8>()
+  var data = List.filled(2 * spacing * (places.size + 1), u8(0xaa))
   for index, step in script.steps {
     calls.put_le16(u16(step.method))
     calls.put_le16(u16(step.inputs.count(given => given is :wired(_, _))))
@@ -71,7 +76,7 @@ fn pack(script: Script, places: [Place], fingerprint: [u8]) -> List<u8> {
     for position, given in step.inputs {
       (at, size) = (places[index].arguments + offset_of(units, position), units[position].size)
       match given {
-        :value(number) => data[at..at + size].copy_from(number.le_bytes()[..size])
+        :value(bytes) => data[at..at + size].copy_from(bytes)
         :wired(call, field) => {
           wires.put_le32(u32(call))
           wires.put_le16(u16(field))

@@ -1,30 +1,35 @@
 // Random services and chains, and a plain version that makes their calls one at a time. The plain
-// version passes lists of numbers, and knows nothing about blocks.
-import chained { Call, Chain, Failure, Frame, Input, Method, Receiver, Service, Signature, Type }
+// version passes each value as a list of bytes, and knows nothing about blocks.
+import chained { Call, Chain, Failure, Frame, Input, Raw, Receiver, Service, Signature, Type }
 import random
 
 // With so few types, layouts often agree. Two have the same width, so only their names differ.
+// A token is wider than any number, and a page is wider than two words of the receiver's bit set.
 pub table Unit | size: Int {
   left         | 1
   right        | 1
   medium       | 4
   wide         | 8
+  empty        | 0
+  token        | 19
+  page         | 150
 }
 
 pub data Shape { arguments: List<Unit>, result: List<Unit> }
-pub type Given = value(u64) | wired(Int, Int)
+pub type Value = List<u8>
+pub type Given = value(Value) | wired(Int, Int)
 pub data Step { method: Int, inputs: List<Given>, is_requested: Bool }
 pub data Script { shapes: List<Shape>, steps: List<Step> }
 
-// A result is none unless it was requested.
-pub type Ending = done(List<u64>?) | failed(u32) | skipped
+// A result is none unless it was requested. A skipped call names the earliest failure behind it.
+pub type Ending = done(List<Value>?) | failed(u32) | skipped(Int)
 
 // The method and the arguments of each call that ran, in order, and what the caller learned.
-pub data History { ran: List<(Int, List<u64>)> = [], endings: List<Ending> = [] }
+pub data History { ran: List<(Int, List<Value>)> = [], endings: List<Ending> = [] }
 
 pub fn random_script(edit rng: random.Rng, max_steps: Int) -> Script {
   // Records are cut from one row of types, so that one often overlaps another.
-  row = List.filled_by(5, _ => Unit.all[rng.below(4)])
+  row = List.filled_by(5, _ => Unit.all[rng.below(Unit.all.size)])
   shapes =
     List.filled_by(4, _ => Shape { arguments: cut(edit rng, row), result: cut(edit rng, row) })
   var script = Script { shapes, steps: [] }
@@ -59,7 +64,7 @@ fn random_inputs(edit rng: random.Rng, script: Script, arguments: [Unit]) -> Lis
     } else if not sources.is_empty() and rng.below(3) > 0 {
       inputs.push(sources[rng.below(sources.size)])
     } else {
-      inputs.push(:value(fit(unit, mix(1, u64(rng.below(1000))))))
+      inputs.push(:value(value_from(unit, u64(rng.below(1000)))))
     }
   }
 
@@ -68,34 +73,40 @@ fn random_inputs(edit rng: random.Rng, script: Script, arguments: [Unit]) -> Lis
 
 fn mix(hash: u64, number: u64) -> u64 { ((hash ^ number) *% 0x9e37_79b9_7f4a_7c15).rotate_left(29) }
 
-fn fit(unit: Unit, number: u64) -> u64 { number >> (64 - 8 * unit.size) }
+fn value_from(unit: Unit, seed: u64) -> Value {
+  List.filled_by(unit.size, i => u8.wrap(mix(mix(1, seed), u64(i))))
+}
 
 // The work that every method does depends on each bit of its arguments. It fails one time in six,
 // and leaves some fields of its result unset.
-data Work { result: List<u64?>, code: u32? }
+data Work { result: List<Value?>, code: u32? }
 
-fn work(shapes: [Shape], method: Int, arguments: [u64]) -> Work {
+fn work(shapes: [Shape], method: Int, arguments: [Value]) -> Work {
   var hash = mix(7, u64(method))
-  for argument in arguments { hash = mix(hash, argument) }
-  result: List<u64?> = shapes[method].result.map(unit => {
+  for argument in arguments {
+    for byte in argument { hash = mix(hash, u64(byte)) }
+  }
+
+  result: List<Value?> = shapes[method].result.map(unit => {
     hash = mix(hash, 3)
-    if hash % 8 == 0 { none } else { some(fit(unit, hash)) }
+    if hash % 8 == 0 { none } else { some(value_from(unit, hash)) }
   })
 
   Work { result, code: if mix(hash, 5) % 6 == 0 { u32.wrap(hash) } else { none } }
 }
 
 pub fn call_separately(script: Script) -> History {
-  var history = History {}, results = List<List<u64>?>()
-  for step in script.steps {
+  var history = History {}, results = List<List<Value>?>()
+  for index, step in script.steps {
     arguments = step.inputs.filter_map(input => match input {
-      :value(number) => some(number)
+      :value(bytes) => some(bytes)
       :wired(call, field) => results[call].map(result => result[field])
     })
 
     if arguments.size < step.inputs.size {
       results.push(none)
-      history.endings.push(:skipped)
+      cause = ancestors(script, index).filter(call => history.endings[call] is :failed(_)).min()
+      history.endings.push(:skipped(cause else panic("only a failure leaves an input missing")))
       continue
     }
 
@@ -105,13 +116,28 @@ pub fn call_separately(script: Script) -> History {
       results.push(none)
       history.endings.push(:failed(code))
     } else {
-      result = done.result.map(field => field else 0)
+      units = script.shapes[step.method].result
+      result =
+        List.filled_by(units.size, i => done.result[i] else List.filled(units[i].size, u8(0)))
       results.push(result)
       history.endings.push(:done(if step.is_requested { result } else { none }))
     }
   }
 
   history
+}
+
+// The calls that this one depends on, directly or through others.
+fn ancestors(script: Script, index: Int) -> List<Int> {
+  var found = List<Int>()
+  for call in reverse 0..=index {
+    if call != index and not found.has(call) { continue }
+    for input in script.steps[call].inputs {
+      if input is :wired(source, _) { found.push_unique(source) }
+    }
+  }
+
+  found
 }
 
 // The rest of this file runs a Script through the package.
@@ -130,6 +156,7 @@ fn declare(units: [Unit]) -> List<(Text, Type)> {
       :left | :right => :u8
       :medium => :u32
       :wide => :u64
+      :empty | :token | :page => :bytes(u16(units[i].size))
     }
 
     ("{i}", Type { name: units[i].name, kind })
@@ -141,19 +168,23 @@ pub fn record(service: Service, script: Script, edit chain: Chain) -> List<Call>
   for step in script.steps {
     var inputs = List<Input>()
     for position, given in step.inputs {
-      size = script.shapes[step.method].arguments[position].size
+      unit = script.shapes[step.method].arguments[position]
       inputs.push(match given {
-        :value(n) => match size {
-          1 => :u8(u8(n))
-          4 => :u32(u32(n))
-          else => :u64(n)
+        :value(bytes) => match unit {
+          :left | :right => :u8(bytes[0])
+          :medium => :u32(bytes.load_le32(0))
+          :wide => :u64(bytes.load_le64(0))
+          :empty | :token | :page => :bytes(bytes)
         }
         :wired(call, field) => {
-          source = service.method("{script.steps[call].method}")
-          match size {
-            1 => calls[call].field(service.output<u8>(source, "{field}"))
-            4 => calls[call].field(service.output<u32>(source, "{field}"))
-            else => calls[call].field(service.output<u64>(source, "{field}"))
+          (source, name) = (service.method("{script.steps[call].method}"), "{field}")
+          match unit {
+            :left | :right => calls[call].field(service.output<u8>(source, name))
+            :medium => calls[call].field(service.output<u32>(source, name))
+            :wide => calls[call].field(service.output<u64>(source, name))
+            :empty => calls[call].field(service.output<Raw<0>>(source, name))
+            :token => calls[call].field(service.output<Raw<19>>(source, name))
+            :page => calls[call].field(service.output<Raw<150>>(source, name))
           }
         }
       })
@@ -186,7 +217,7 @@ pub fn run_block(
     history.endings.push(match reply.outcome(call) {
       :done => :done(read_result(service, script, reply, call))
       :failed(code) => :failed(code)
-      :skipped(_) => :skipped
+      :skipped(cause) => :skipped(cause.index)
     })
   }
 
@@ -202,11 +233,14 @@ fn handle(service: Service, shapes: [Shape], edit frame: Frame, edit history: Hi
   history.ran.push((index, arguments))
   done = work(shapes, index, arguments)
   for i, field in done.result {
-    number = field else continue
-    match shapes[index].result[i].size {
-      1 => frame.set(service.output<u8>(method, "{i}"), u8(number))
-      4 => frame.set(service.output<u32>(method, "{i}"), u32(number))
-      else => frame.set(service.output<u64>(method, "{i}"), number)
+    (bytes, name) = (field else continue, "{i}")
+    match shapes[index].result[i] {
+      :left | :right => frame.set(service.output<u8>(method, name), bytes[0])
+      :medium => frame.set(service.output<u32>(method, name), bytes.load_le32(0))
+      :wide => frame.set(service.output<u64>(method, name), bytes.load_le64(0))
+      :empty => frame.set(service.output<Raw<0>>(method, name), raw<0>(bytes))
+      :token => frame.set(service.output<Raw<19>>(method, name), raw<19>(bytes))
+      :page => frame.set(service.output<Raw<150>>(method, name), raw<150>(bytes))
     }
   }
 
@@ -214,22 +248,35 @@ fn handle(service: Service, shapes: [Shape], edit frame: Frame, edit history: Hi
   if done.code is some(code) { fail Failure { code } }
 }
 
-fn read_arguments(service: Service, units: [Unit], frame: Frame) -> List<u64> {
-  List.filled_by(units.size, i => match units[i].size {
-    1 => u64(frame.get(service.argument<u8>(frame.method, "{i}")))
-    4 => u64(frame.get(service.argument<u32>(frame.method, "{i}")))
-    else => frame.get(service.argument<u64>(frame.method, "{i}"))
+fn raw<n>(bytes: [u8]) -> Raw<n> {
+  var value = Raw<n> { bytes: [0; n] }
+  value.bytes.copy_from(bytes)
+  value
+}
+
+fn read_arguments(service: Service, units: [Unit], frame: Frame) -> List<Value> {
+  method = frame.method
+  List.filled_by(units.size, i => match units[i] {
+    :left | :right => [frame.get(service.argument<u8>(method, "{i}"))].list()
+    :medium => frame.get(service.argument<u32>(method, "{i}")).le_bytes().list()
+    :wide => frame.get(service.argument<u64>(method, "{i}")).le_bytes().list()
+    :empty => frame.get(service.argument<Raw<0>>(method, "{i}")).bytes.list()
+    :token => frame.get(service.argument<Raw<19>>(method, "{i}")).bytes.list()
+    :page => frame.get(service.argument<Raw<150>>(method, "{i}")).bytes.list()
   })
 }
 
-fn read_result(service: Service, script: Script, reply: chained.Reply, call: Call) -> List<u64>? {
+fn read_result(service: Service, script: Script, reply: chained.Reply, call: Call) -> List<Value>? {
   step = script.steps[call.index]
   if not step.is_requested { return none }
   (method, units) = (service.method("{step.method}"), script.shapes[step.method].result)
-  List.filled_by(units.size, i => match units[i].size {
-    1 => u64(reply.get(call, service.output<u8>(method, "{i}")))
-    4 => u64(reply.get(call, service.output<u32>(method, "{i}")))
-    else => reply.get(call, service.output<u64>(method, "{i}"))
+  List.filled_by(units.size, i => match units[i] {
+    :left | :right => [reply.get(call, service.output<u8>(method, "{i}"))].list()
+    :medium => reply.get(call, service.output<u32>(method, "{i}")).le_bytes().list()
+    :wide => reply.get(call, service.output<u64>(method, "{i}")).le_bytes().list()
+    :empty => reply.get(call, service.output<Raw<0>>(method, "{i}")).bytes.list()
+    :token => reply.get(call, service.output<Raw<19>>(method, "{i}")).bytes.list()
+    :page => reply.get(call, service.output<Raw<150>>(method, "{i}")).bytes.list()
   })
 }
 

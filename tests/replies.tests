@@ -32,8 +32,10 @@ test "a skipped call names the earliest failure behind it" {
   second = chain.call(bank.find, [:u16(0)])
   middle = chain.call(bank.withdraw, [:u32(1), first.field(bank.found_account)])
   last = chain.call(bank.audit, [second.field(bank.found_account), middle.field(bank.left)])
+  swapped = chain.call(bank.withdraw, [middle.field(bank.left), second.field(bank.found_account)])
   bytes = bank.visit(chain.pack())
   expect chain.read_reply(bytes).outcome(last) == :skipped(first)
+  expect chain.read_reply(bytes).outcome(swapped) == :skipped(first)
 }
 
 test "a refusal reaches the caller" {

@@ -31,8 +31,8 @@ type Planned = (List<Unit>, List<Given>)
 
 const whole: Planned = ([:medium, :wide, :left], [:wired(0, 0), :wired(0, 1), :wired(0, 2)])
 const middle: Planned = ([:wide], [:wired(0, 1)])
-const with_head: Planned = ([:right, :medium], [:value(5), :wired(0, 0)])
-const with_tail: Planned = ([:left, :right], [:wired(0, 2), :value(6)])
+const with_head: Planned = ([:right, :medium], [:value([5]), :wired(0, 0)])
+const with_tail: Planned = ([:left, :right], [:wired(0, 2), :value([6])])
 
 test "any number of calls share all or part of one result" {
   expect bytes_saved([whole]) == 13
@@ -45,14 +45,14 @@ test "other arguments can stick out at either end, for one call at each" {
   expect bytes_saved([
     (
       [:right, :medium, :wide, :left, :wide],
-      [:value(1), :wired(0, 0), :wired(0, 1), :wired(0, 2), :wired(1, 1)],
+      [:value([1]), :wired(0, 0), :wired(0, 1), :wired(0, 2), :wired(1, 1)],
     ),
   ]) == 13
 }
 
 test "nothing is shared if another argument would land on the result" {
-  expect bytes_saved([([:medium, :wide], [:wired(0, 0), :value(1)])]) == 0
-  expect bytes_saved([([:medium, :wide], [:value(1), :wired(0, 1)])]) == 0
+  expect bytes_saved([([:medium, :wide], [:wired(0, 0), :value([1, 0, 0, 0, 0, 0, 0, 0])])]) == 0
+  expect bytes_saved([([:medium, :wide], [:value([1, 0, 0, 0]), :wired(0, 1)])]) == 0
   expect bytes_saved([([:medium, :wide], [:wired(0, 0), :wired(1, 1)])]) == 0
   expect bytes_saved([([:wide, :wide], [:wired(0, 1), :wired(0, 1)])]) == 0
 }
