@@ -43,6 +43,21 @@ test "any change to a signature changes the fingerprint" {
   expect Set.of(signatures.map(signature => Service([signature]).fingerprint)).size == 8
 }
 
+test "each kind has its own fingerprint, even among kinds of one size" {
+  numbers: List<Kind> = [:u8, :u16, :u32, :u64, :i32, :i64, :f64]
+  kinds = numbers + [0, 1, 2, 4, 8, 0x101].map(size => Kind.bytes(u16(size)))
+  fingerprints = kinds.map(kind => Service([taking([("a", Type { name: "A", kind })])]).fingerprint)
+  expect Set.of(fingerprints).size == kinds.size
+}
+
+test "the order of methods and of fields is part of the fingerprint" {
+  (f, g) = (Signature { name: "f" }, Signature { name: "g" })
+  expect Service([f, g]).fingerprint != Service([g, f]).fingerprint
+  expect Service([f, g]).fingerprint != Service([f]).fingerprint
+  expect Service([taking([("a", order), ("b", count)])]).fingerprint
+    != Service([taking([("b", count), ("a", order)])]).fingerprint
+}
+
 fn stored<T: Value + Equal>(value: T) -> List<u8> {
   var bytes = List.filled(1 + T.kind().size(), u8(0))
   value.store(edit bytes, 1)

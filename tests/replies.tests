@@ -86,6 +86,10 @@ const every_kind: List<(Text, Type)> = [
 const mirror = Service([Signature { name: "echo", arguments: every_kind, result: every_kind }])
 const echo = mirror.method("echo")
 
+test "the fingerprint of every kind, which another version of this package has to agree on" {
+  expect Chain(mirror).pack().load_le64(8) == 0x3960_3f50_3db7_3bf0
+}
+
 fn echo_field<T: chained.Value>(edit frame: chained.Frame, name: Str) {
   frame.set(mirror.output<T>(echo, name), frame.get(mirror.argument<T>(echo, name)))
 }

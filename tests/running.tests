@@ -1,4 +1,4 @@
-import chained { Chain, Receiver, Refusal }
+import chained { Chain, Kind, Receiver, Refusal, Service, Signature, Type }
 import ./bank
 
 test "a wire carries a result into a later call, and only requested results come back" {
@@ -50,6 +50,21 @@ test "a fault in the last call stops the first from running, and the reply says 
 
   expect calls == 0
   expect reply == concat(["CHX1", [3, 1, 0, 0, 0]])
+}
+
+fn service_returning(kind: Kind) -> Service {
+  Service([Signature { name: "f", result: [("a", Type { name: "A", kind })] }])
+}
+
+test "a block is refused by a service whose field has another kind of the same size" {
+  kinds: List<Kind> = [:u64, :i64, :f64, :bytes(8)]
+  (sent, expected) = (kinds[each(0..4)], kinds[each(0..4)])
+  (ours, theirs) = (service_returning(sent), service_returning(expected))
+  var chain = Chain(ours), receiver = Receiver(theirs)
+  _ = chain.call(ours.method("f"), [])
+  var block = chain.pack(), reply = List<u8>(), fault: chained.Fault? = none
+  receiver.run(edit block, edit reply, (edit _) => {}) catch refusal { fault = refusal.fault }
+  expect fault == if sent == expected { none } else { some(chained.Fault.other_service) }
 }
 
 test "an empty chain has an empty reply" {
