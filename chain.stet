@@ -73,6 +73,8 @@ pub fn Chain.clear(edit self) {
 }
 
 pub fn Chain.has(self, call: Call) -> Bool {
+  claim result == @is_own(call)
+
   call.method.fingerprint == @service.fingerprint
     and call.index < @calls.size
     and @calls[call.index].method == call.method.index
@@ -217,6 +219,12 @@ fn place(bytes: [u8], size: u32, edit block: [u8], at: Size) -> [u8] {
   bytes[size..]
 }
 
+// Whether the call is of this chain's service, and the chain has its method at its position.
+spec fn Chain.is_own(self, call: Call) -> Bool {
+  @calls.get(call.index) is some(recorded)
+    and call.method == Method { fingerprint: @service.fingerprint, index: recorded.method }
+}
+
 // Whether there's an input for each argument, and each has the argument's type.
 spec fn Chain.accepts(self, arguments: Layout, inputs: [Input]) -> Bool {
   inputs.size == arguments.fields.size
@@ -229,7 +237,7 @@ spec fn Chain.fits(self, input: Input, argument: Field) -> Bool {
     (:i32(_), :i32) | (:i64(_), :i64) | (:f64(_), :f64) => true
     (:bytes(bytes), :bytes(count)) => bytes.size == count
     (:wire(source), _) => {
-      @has(source.call)
+      @is_own(source.call)
         and result_type(@service, source.call.method.index, source.field) == argument.type_id
     }
     else => false

@@ -5,7 +5,7 @@ const account = Type { name: "Account", kind: :u16 }
 const branch = Type { name: "Branch", kind: :u16 }
 const cents = Type { name: "Cents", kind: :u32 }
 
-pub const service = Service([
+const signatures: List<Signature> = [
   Signature {
     name: "find",
     arguments: [("branch", branch)],
@@ -21,7 +21,12 @@ pub const service = Service([
     arguments: [("account", account), ("balance", cents)],
     result: [("fee", cents)],
   },
-])
+]
+
+pub const service = Service(signatures)
+
+// A later version, whose first methods have the same positions and the same layouts.
+pub const newer = Service(signatures + [Signature { name: "close" }])
 
 pub const find = service.method("find")
 pub const find_branch = service.argument<u16>(find, "branch")

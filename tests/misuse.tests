@@ -43,6 +43,40 @@ test "a handle only works where it belongs" {
   expect tasks.isolated(() => commit(misuse)) fails tasks.StopReport { .. }
 }
 
+// How a Call differs from the one that the chain has.
+type Stranger = of_other_service | of_other_method | at_later_position
+type Use = request | outcome | get
+
+fn use_call(use: Use, stranger: Stranger?) {
+  var chain = Chain(bank.service)
+  chain.request(chain.call(bank.find, [:u16(1)]))
+  bytes = bank.visit(chain.pack())
+  reply = chain.read_reply(bytes)
+
+  service = if stranger == :of_other_service { bank.newer } else { bank.service }
+  var other = Chain(service)
+  if stranger == :at_later_position { _ = other.call(bank.find, [:u16(1)]) }
+  (call, output) = if stranger == :of_other_method {
+    (other.call(bank.withdraw, [:u32(1), :u16(1)]), bank.left)
+  } else {
+    find = service.method("find")
+    (other.call(find, [:u16(1)]), service.output<u32>(find, "balance"))
+  }
+
+  match use {
+    :request => chain.request(call)
+    :outcome => _ = reply.outcome(call)
+    :get => _ = reply.get(call, output)
+  }
+}
+
+test "a Call that the chain doesn't have can't be requested or looked up" {
+  (use, stranger) = (each(Use.all), each(Stranger.all))
+  expect use_call(use, none) succeeds
+  sim.allow_panics(1)
+  expect tasks.isolated(() => use_call(use, stranger)) fails tasks.StopReport { .. }
+}
+
 test "failures say what went wrong" {
   expect "{BadReply.refused(Refusal { fault: :wrong_type, call: 2 })}"
     == "the block was refused at call 2, as a wire joins fields of different types"

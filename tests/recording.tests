@@ -50,6 +50,16 @@ test "a wire has to come from a call that the chain has" {
   expect chain.call(bank.withdraw, [balance, :u16(1)]) fails :unknown_source(0)
 }
 
+test "a wire can't come from another service's chain, even at the same position" {
+  var other = Chain(bank.newer), chain = Chain(bank.service)
+  find = bank.newer.method("find")
+  foreign = other.call(find, [:u16(1)])
+  own = chain.call(bank.find, [:u16(1)])
+  expect chain.has(own) and not chain.has(foreign)
+  balance = foreign.field(bank.newer.output<u32>(find, "balance"))
+  expect chain.call(bank.withdraw, [balance, :u16(1)]) fails :unknown_source(0)
+}
+
 test "bytes have to fill their field exactly" {
   token = Type { name: "Token", kind: :bytes(3) }
   service = Service([Signature { name: "f", arguments: [("token", token)] }])
