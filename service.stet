@@ -20,12 +20,20 @@ fn Field.end(self) -> u32 { @offset + @size }
 // A record's fields lie in the order they were declared, with no padding.
 type Layout { fields: List<Field>, size: u32 }
   claim every field in @fields { field.offset + field.size <= @size }
+  claim @fields.size <= max_count and lie_in_order(@fields, @size)
 
 type Layouts { arguments: Layout, result: Layout }
 
 // Make a Service a constant, along with its methods and fields. Names are then looked up while the
 // program is built, and a wrong one stops the build.
-pub type Service { signatures: List<Signature>, layouts: List<Layouts>, fingerprint: u64 }
+pub type Service {
+  signatures: List<Signature>,
+  layouts: List<Layouts>,
+  fingerprint: u64,
+  type_ids: ProofOnly<Map<Type, Size>>,
+}
+  claim @layouts.size == @signatures.size <= max_count
+  claim has_numbered_types(@signatures, @layouts, @type_ids)
 
 pub type Method { fingerprint: u64, index: u16 }
 
@@ -58,21 +66,43 @@ BadService is Shown {
 pub fn Service.new(take signatures: List<Signature>) -> Service fails BadService {
   if signatures.size > max_count { fail :too_many_methods }
   var names = Set<Text>(), type_ids = Map<Type, Size>(), layouts = List<Layouts>()
-  for signature in signatures {
+  for index, signature in signatures {
+    invariant layouts.size == index and are_distinct(type_ids)
+    invariant every method in 0..index {
+      is_numbered(signatures[method].arguments, layouts[method].arguments.fields, type_ids)
+        and is_numbered(signatures[method].result, layouts[method].result.fields, type_ids)
+    }
+
     if not names.add(signature.name) { fail :repeated_method(signature.name) }
     arguments = lay_out(signature.name, signature.arguments, edit type_ids)
     result = lay_out(signature.name, signature.result, edit type_ids)
     layouts.push(Layouts { arguments, result })
   }
 
-  Service { fingerprint: fingerprint_of(signatures), signatures, layouts }
+  Service {
+    fingerprint: fingerprint_of(signatures),
+    signatures,
+    layouts,
+    type_ids: proof_only(type_ids),
+  }
 }
 
 fn lay_out(method: Str, declared: [(Text, Type)], edit type_ids: Map<Type, Size>) -> Layout
     fails BadService {
+  proved require are_distinct(type_ids)
+  claim if succeeds {
+    are_distinct(type_ids) and is_numbered(declared, result.fields, type_ids)
+  }
+
+  claim every known, id in old type_ids { type_ids.get(known) == id }
+
   if declared.size > max_count { fail :too_many_fields(method) }
   var names = Set<Text>(), fields = List<Field>(), offset = u32(0)
-  for (name, field_type) in declared {
+  for index, (name, field_type) in declared {
+    invariant are_distinct(type_ids) and is_numbered(declared[..index], fields, type_ids)
+    invariant every known, id in old type_ids { type_ids.get(known) == id }
+    invariant lie_in_order(fields, offset)
+
     if not names.add(name) { fail :repeated_field(method) }
     type_id = type_ids.get_or_insert(field_type, type_ids.size)
     size = field_type.kind.size()
@@ -156,7 +186,76 @@ fn find_field(fields: [(Text, Type)], name: Str, kind: Kind) -> Int? {
   fields.find_where(field => field.0 == name and field.1.kind == kind)
 }
 
-// For claims: the type of a field of a method's result, or none if there's no such field.
+// The rest of this file is for claims.
+
+// Whether the fields fill a record of this size from its start to its end, one after another.
+spec fn lie_in_order(fields: [Field], size: Int) -> Bool {
+  size == offset_after(fields, fields.size) and every index, field in fields {
+    field.offset == offset_after(fields, index)
+      and field.size == field.kind.size()
+      and field.offset + field.size <= size
+      and every earlier in 0..index {
+        fields[earlier].offset + fields[earlier].size <= field.offset
+      }
+  }
+}
+
+// Where the first `count` fields end.
+spec fn offset_after(fields: [Field], count: Int) -> Int {
+  if fields.get(count - 1) is some(last) { last.offset + last.size } else { 0 }
+}
+
+// Whether each field has the number of the type that it was declared with, and no two types have
+// the same number.
+spec fn has_numbered_types(
+  signatures: [Signature],
+  layouts: [Layouts],
+  type_ids: Map<Type, Size>,
+) -> Bool {
+  opaque
+
+  layouts.size == signatures.size
+    and are_distinct(type_ids)
+    and every method, signature in signatures {
+      is_numbered(signature.arguments, layouts[method].arguments.fields, type_ids)
+        and is_numbered(signature.result, layouts[method].result.fields, type_ids)
+    }
+}
+
+spec fn is_numbered(declared: [(Text, Type)], fields: [Field], type_ids: Map<Type, Size>) -> Bool {
+  fields.size == declared.size and every index, field in fields {
+    type_ids.get(declared[index].1) == field.type_id and field.kind == declared[index].1.kind
+  }
+}
+
+spec fn are_distinct(type_ids: Map<Type, Size>) -> Bool {
+  every one, id in type_ids {
+    id < type_ids.size and every other, other_id in type_ids { id != other_id or one == other }
+  }
+}
+
+// A field of a result and an argument have the same number exactly when they were declared with the
+// same Type, and then they have the same size.
+pub proof fn numbers_stand_for_types(
+  service: Service,
+  source: Int,
+  from: Int,
+  target: Int,
+  to: Int,
+) {
+  require result_type(service, source, from) is not none
+  require argument_type(service, target, to) is not none
+
+  spec output = service.layouts[source].result.fields[from]
+  spec argument = service.layouts[target].arguments.fields[to]
+  claim (output.type_id == argument.type_id)
+    == (service.signatures[source].result[from].1 == service.signatures[target].arguments[to].1)
+  claim if output.type_id == argument.type_id { output.size == argument.size }
+
+  unfold has_numbered_types(service.signatures, service.layouts, service.type_ids)
+}
+
+// The type of a field of a method's result, or none if there's no such field.
 spec fn result_type(service: Service, method: Int, field: Int) -> Int? {
   (try (try service.layouts.get(method)).result.fields.get(field)).type_id
 }
