@@ -3,6 +3,6 @@
 
 pub module
 
-import bitset { BitSet }
+import ./byte_set { ByteSet }
 
 part values, service, block, chain, sharing, plan, receiver, reply

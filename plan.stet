@@ -36,7 +36,7 @@ fn Link.is_shared(self) -> Bool { @from_at == @to_at }
 
 // The links are in the same order as the block's wires. `owned` has the position of each byte that
 // some result or argument has taken.
-type Plan { calls: List<CallEntry> = [], links: List<Link> = [], owned: BitSet = BitSet() }
+type Plan { calls: List<CallEntry> = [], links: List<Link> = [], owned: ByteSet = ByteSet() }
 
 // Replaces the plan with one for this block.
 fn Plan.load(edit self, service: Service, block: [u8]) fails Refusal {
@@ -50,12 +50,12 @@ fn Plan.load(edit self, service: Service, block: [u8]) fails Refusal {
   header = check_header(service, block) catch fault { fail Refusal { fault } }
   @calls.clear()
   @links.clear()
-  @owned.clear()
+  @owned.reset(header.size)
 
   var wires = block[header.wires_at()..header.data_at()]
   for index in 0..header.call_count {
     invariant every earlier in @calls { is_inside(service, earlier, block.size) }
-    invariant @calls.size == index
+    invariant @calls.size == index and @owned.size() >= header.size
     invariant every call in 0..index { @calls[call].method == method_of(block, call) }
     invariant wires == block[wires_start(block, index)..header.data_at()]
 
@@ -97,6 +97,8 @@ fn check_header(service: Service, block: [u8]) -> Header fails Fault {
 
 fn Plan.add_call(edit self, service: Service, header: Header, call: CallEntry, wires: [u8])
     fails Fault {
+  proved require @owned.size() >= header.size
+  claim @owned.size() == (old @owned).size()
   claim if succeeds {
     every number in 0..call.wire_count {
       joins_like_fields(service, old @calls, call.method, wires, 8 * number)
@@ -112,6 +114,9 @@ fn Plan.add_call(edit self, service: Service, header: Header, call: CallEntry, w
   // an answer: the source owns those bytes, so nothing else writes them, and it runs first.
   var next_field = 0, untaken_at: Size = call.arguments_at
   for number in 0..Int(call.wire_count) {
+    invariant untaken_at <= call.arguments_at + offset_after(layouts.arguments.fields, next_field)
+    invariant next_field <= layouts.arguments.fields.size and @owned.size() == (old @owned).size()
+
     wire = Wire.load(wires, number * wire_size)
     if wire.to_field < next_field { fail :wire_order }
     next_field = Int(wire.to_field) + 1
@@ -150,8 +155,10 @@ fn resolve(service: Service, earlier: [CallEntry], call: CallEntry, wire: Wire) 
   }
 }
 
-fn take_bytes(edit owned: BitSet, start: Size, end: Size) fails Fault {
-  if owned.add_range(start, end) != end - start { fail :overlap }
+fn take_bytes(edit owned: ByteSet, start: Size, end: Size) fails Fault {
+  proved require start <= end <= owned.size()
+
+  if not owned.add(start, end) { fail :overlap }
 }
 
 // Whether a call's method exists, and both of its records end inside the block.

@@ -1,0 +1,72 @@
+// A set of positions in a block, with one bit for each. It stands in for bitset's BitSet, since a
+// proof can't tell from that whether two ranges overlap.
+
+pub type ByteSet { words: List<u64> }
+
+pub fn ByteSet.new() -> ByteSet { ByteSet { words: [] } }
+
+// The set has room for the positions below this.
+pub spec fn ByteSet.size(self) -> Int { 64 * @words.size }
+
+pub spec fn ByteSet.has(self, byte: Int) -> Bool {
+  0 <= byte < @size() and has_bit(@words[byte / 64], byte % 64)
+}
+
+// Empties the set, and makes room for a block of this size.
+pub fn ByteSet.reset(edit self, size: u32) {
+  claim @size() >= size and every byte: Int { not @has(byte) }
+  claim never panics
+
+  @words.clear()
+  @words.grow_by(Int(size).ceil_div(64), 0)
+}
+
+// Adds a range, unless the set has some of it. It then returns false, and may have added a part.
+pub fn ByteSet.add(edit self, start: Size, end: Size) -> Bool {
+  proved require start <= end <= @size()
+  claim never panics
+  claim terminates
+  claim @size() == (old self).size()
+  claim result == every byte in start..end { not (old self).has(byte) }
+  claim if result {
+    every byte: Int { @has(byte) == ((old self).has(byte) or start <= byte < end) }
+  }
+
+  var at = start
+  while at < end {
+    invariant start <= at <= end and @size() == (old self).size()
+    invariant every byte in start..at { not (old self).has(byte) }
+    invariant every byte: Int { @has(byte) == ((old self).has(byte) or start <= byte < at) }
+
+    (word, low) = (at / 64, at % 64)
+    high = min(end - 64 * word, 64)
+    if not add_bits(edit @words[word], low, high) {
+      prove every bit in low..high { @has(64 * word + bit) == has_bit(@words[word], bit) }
+      return false
+    }
+
+    at = 64 * word + high
+  }
+
+  true
+}
+
+// Sets the bits from `low` up to `high`, unless one of them is set already.
+inline fn add_bits(edit word: u64, low: Int, high: Int) -> Bool {
+  require 0 <= low < high <= 64
+  claim result == every bit in low..high { not has_bit(old word, bit) }
+  claim every bit in 0..64 {
+    has_bit(word, bit) == (has_bit(old word, bit) or (result and low <= bit < high))
+  }
+
+  mask = (u64.max_value() <<% low) & (u64.max_value() >> (64 - high))
+  prove every bit in 0..64 { has_bit(mask, bit) == (low <= bit < high) }
+  if (word & mask) != 0 {
+    spec first = (word & mask).trailing_zeros()
+    prove first < 64 and has_bit(word, first) and has_bit(mask, first)
+    return false
+  }
+
+  word |= mask
+  true
+}
