@@ -42,42 +42,33 @@ type Plan { calls: List<CallEntry> = [], links: List<Link> = [], owned: ByteSet 
 fn Plan.load(edit self, service: Service, block: [u8]) fails Refusal {
   claim never panics
   claim terminates
-  claim if succeeds {
-    @calls.size == number32(block, 16)
-      and every call in 0..@calls.size { has_sound_wires(service, block, call) }
-  }
+  claim succeeds == is_valid(service, block)
+  claim if succeeds { @holds(service, calls_in(block), calls_in(block).size) }
 
   header = check_header(service, block) catch fault { fail Refusal { fault } }
   @calls.clear()
   @links.clear()
   @owned.reset(header.size)
 
+  spec listed = calls_in(block)
   var wires = block[header.wires_at()..header.data_at()]
   for index in 0..header.call_count {
-    invariant every earlier in @calls { is_inside(service, earlier, block.size) }
-    invariant @calls.size == index and @owned.size() >= header.size
-    invariant every call in 0..index { @calls[call].method == method_of(block, call) }
+    invariant @holds(service, listed, index) and @owned.size() >= header.size
+    invariant every byte: Int { @owned.has(byte) == is_taken(service, listed, index, byte) }
+    invariant every earlier in 0..index {
+      is_sound(service, listed, earlier, data_start(block), block.size)
+    }
+
+    invariant wires_start(block, index) <= header.data_at()
     invariant wires == block[wires_start(block, index)..header.data_at()]
 
+    proof entry_is_read(block, index)
+    proof wires_start_grows(block, index + 1, listed.size)
     call = CallEntry.load(block, call_position(index))
     wires_size = Int(call.wire_count) * wire_size
     if wires_size > wires.size { fail Refusal { fault: :wire_count, call: index } }
-    @add_call(service, header, call, wires[..wires_size]) catch fault {
+    @add_call(service, header, call, wires[..wires_size], proof_only(listed)) catch fault {
       fail Refusal { fault, call: index }
-    }
-
-    prove has_sound_wires(service, block, index) by {
-      prove every number in 0..call.wire_count {
-        is_sound_wire(service, block, index, wires_start(block, index) + 8 * number)
-      } by {
-        prove joins_like_fields(
-          service,
-          @calls[..index],
-          call.method,
-          wires[..wires_size],
-          8 * number,
-        )
-      }
     }
 
     wires = wires[wires_size..]
@@ -87,6 +78,13 @@ fn Plan.load(edit self, service: Service, block: [u8]) fails Refusal {
 }
 
 fn check_header(service: Service, block: [u8]) -> Header fails Fault {
+  claim succeeds == has_valid_header(service, block)
+  claim if succeeds {
+    result.size == block.size
+      and result.call_count == number32(block, 16)
+      and result.wire_count == number32(block, 20)
+  }
+
   if block.le32(0) != block_magic { fail :not_a_block }
   if block.size < header_size { fail :wrong_size }
   header = Header.load(block)
@@ -95,13 +93,31 @@ fn check_header(service: Service, block: [u8]) -> Header fails Fault {
   header
 }
 
-fn Plan.add_call(edit self, service: Service, header: Header, call: CallEntry, wires: [u8])
-    fails Fault {
+// `listed` has all of the block's calls, of which this is the next.
+fn Plan.add_call(
+  edit self,
+  service: Service,
+  header: Header,
+  call: CallEntry,
+  wires: [u8],
+  listed: ProofOnly<List<Listed>>,
+) fails Fault {
+  spec index = old @calls.size
+  proved require index < listed.size and @holds(service, listed, index)
+  proved require every earlier in 0..index { is_inside(service, listed[earlier], 0, header.size) }
+  proved require is_entry_for(call, listed[index]) and wires.size == 8 * call.wire_count
+  proved require every number, wire in listed[index].wires { wire == wire_in(wires, 8 * number) }
   proved require @owned.size() >= header.size
-  claim @owned.size() == (old @owned).size()
+  proved require every byte: Int { @owned.has(byte) == is_taken(service, listed, index, byte) }
+  claim never panics
+  claim succeeds == is_sound(service, listed, index, header.data_at(), header.size)
   claim if succeeds {
-    every number in 0..call.wire_count {
-      joins_like_fields(service, old @calls, call.method, wires, 8 * number)
+    @holds(service, listed, index + 1) and @owned.size() >= header.size
+  }
+
+  claim if succeeds {
+    every byte: Int {
+      @owned.has(byte) == is_taken(service, listed, index + 1, byte)
     }
   }
 
@@ -110,18 +126,58 @@ fn Plan.add_call(edit self, service: Service, header: Header, call: CallEntry, w
   arguments_end = check_bounds(header, call.arguments_at, layouts.arguments)
   result_end = check_bounds(header, call.result_at, layouts.result)
 
+  spec this = listed[index]
+  proof {
+    unfold is_well_wired(service, listed, index)
+    unfold has_no_overlap(service, listed, index)
+  }
+
   // An argument that lies exactly on its wire's source takes no bytes of its own. That can't change
   // an answer: the source owns those bytes, so nothing else writes them, and it runs first.
   var next_field = 0, untaken_at: Size = call.arguments_at
   for number in 0..Int(call.wire_count) {
-    invariant untaken_at <= call.arguments_at + offset_after(layouts.arguments.fields, next_field)
-    invariant next_field <= layouts.arguments.fields.size and @owned.size() == (old @owned).size()
+    invariant next_field == if number == 0 { 0 } else { this.wires[number - 1].to_field + 1 }
+    invariant next_field <= layouts.arguments.fields.size and @owned.size() >= header.size
+    invariant call.arguments_at
+      <= untaken_at
+      <= call.arguments_at + offset_after(layouts.arguments.fields, next_field)
+    invariant @links == old @links + links_of(service, listed, this)[..number]
+    invariant every later in 0..number {
+      is_sound_wire(service, listed, index, this.wires[later])
+        and this.wires[later].to_field < next_field
+        and every earlier in 0..later { this.wires[earlier].to_field < this.wires[later].to_field }
+    }
+
+    invariant every byte: Int {
+      if byte >= untaken_at { is_unshared(service, listed, this, number, byte) }
+    }
+
+    invariant every byte: Int {
+      if byte < untaken_at and is_unshared(service, listed, this, number, byte) {
+        @owned.has(byte) and not (old @owned).has(byte)
+      } else {
+        @owned.has(byte) == (old @owned).has(byte)
+      }
+    }
 
     wire = Wire.load(wires, number * wire_size)
+    prove wire == this.wires[number]
     if wire.to_field < next_field { fail :wire_order }
     next_field = Int(wire.to_field) + 1
     link = resolve(service, @calls, call, wire)
+    spec route = route_of(service, listed, this, wire)
+    prove link.from_at == route.from_at and link.to_at == route.to_at and link.size == route.size
     if link.is_shared() {
+      prove if is_well_wired(service, listed, index) {
+        every byte in untaken_at..link.to_at { owns_as_argument(service, listed, this, byte) }
+      } by {
+        prove every byte in untaken_at..link.to_at {
+          owns_as_argument(service, listed, this, byte)
+        } by {
+          gap_is_owned(service, listed, index, number, byte)
+        }
+      }
+
       take_bytes(edit @owned, untaken_at, link.to_at)
       untaken_at = Int(link.to_at) + link.size
     }
@@ -159,59 +215,4 @@ fn take_bytes(edit owned: ByteSet, start: Size, end: Size) fails Fault {
   proved require start <= end <= owned.size()
 
   if not owned.add(start, end) { fail :overlap }
-}
-
-// Whether a call's method exists, and both of its records end inside the block.
-spec fn is_inside(service: Service, call: CallEntry, block_size: Int) -> Bool {
-  call.method < service.layouts.size
-    and call.arguments_at + service.layouts[call.method].arguments.size <= block_size
-    and call.result_at + service.layouts[call.method].result.size <= block_size
-}
-
-// The rest of this file reads a block for the claims, straight from the description of its format.
-
-// Whether each wire into a call comes from an earlier one, and joins two fields of the same type.
-spec fn has_sound_wires(service: Service, block: [u8], call: Int) -> Bool {
-  every wire in 0..wire_count_of(block, call) {
-    is_sound_wire(service, block, call, wires_start(block, call) + 8 * wire)
-  }
-}
-
-spec fn is_sound_wire(service: Service, block: [u8], call: Int, at: Int) -> Bool {
-  source = number32(block, at)
-  from = result_type(service, method_of(block, source), number16(block, at + 4))
-  to = argument_type(service, method_of(block, call), number16(block, at + 6))
-  source < call and from is not none and from == to
-}
-
-// The same, in terms of the calls that have been read so far.
-spec fn joins_like_fields(
-  service: Service,
-  earlier: [CallEntry],
-  method: Int,
-  wires: [u8],
-  at: Int,
-) -> Bool {
-  source = earlier.get(number32(wires, at)) else return false
-  from = result_type(service, source.method, number16(wires, at + 4))
-  from is not none and from == argument_type(service, method, number16(wires, at + 6))
-}
-
-spec fn wires_start(block: [u8], call: Int) -> Int {
-  claim result >= 0
-
-  if call <= 0 { return 24 + 13 * number32(block, 16) }
-  wires_start(block, call - 1) + 8 * wire_count_of(block, call - 1)
-}
-
-spec fn method_of(block: [u8], call: Int) -> Int { number16(block, 24 + 13 * call) }
-
-spec fn wire_count_of(block: [u8], call: Int) -> Int { number16(block, 24 + 13 * call + 2) }
-
-spec fn number16(block: [u8], at: Int) -> Int {
-  if 0 <= at <= block.size - 2 { block[at] + 256 * block[at + 1] } else { 0 }
-}
-
-spec fn number32(block: [u8], at: Int) -> Int {
-  number16(block, at) + 65536 * number16(block, at + 2)
 }

@@ -62,8 +62,8 @@ pub fn Receiver.run(
     links = later_links[..call.wire_count]
     later_links = later_links[call.wire_count..]
     if links.all(link => @is_done[link.from_call]) {
-      result_size = @service.result_of(call.method).size
-      @is_done.push(frame.run(call, links, result_size, edit reply, handle))
+      size = @service.result_of(call.method).size
+      @is_done.push(frame.run(call, links, size, edit reply, handle))
     } else {
       reply.push(skipped_mark)
       @is_done.push(false)
@@ -78,7 +78,7 @@ inline fn Frame.run(
   edit self,
   call: CallEntry,
   links: [Link],
-  result_size: u32,
+  size: u32,
   edit reply: List<u8>,
   handle: fn(edit Frame) fails Failure,
 ) -> Bool {
@@ -87,7 +87,7 @@ inline fn Frame.run(
   }
 
   // Otherwise the sender could choose the value of a field that the handler leaves alone.
-  result_end = Int(call.result_at) + result_size
+  result_end = Int(call.result_at) + size
   @block[call.result_at..result_end].fill(0)
 
   @method.index = call.method

@@ -263,3 +263,27 @@ spec fn result_type(service: Service, method: Int, field: Int) -> Int? {
 spec fn argument_type(service: Service, method: Int, field: Int) -> Int? {
   (try (try service.layouts.get(method)).arguments.fields.get(field)).type_id
 }
+
+// Where a field is in its record. One that doesn't exist is empty.
+spec data Span { offset: Int, size: Int }
+
+spec fn argument_span(service: Service, method: Int, field: Int) -> Span {
+  span_in(if service.layouts.get(method) is some(both) { both.arguments.fields } else { [] }, field)
+}
+
+spec fn result_span(service: Service, method: Int, field: Int) -> Span {
+  span_in(if service.layouts.get(method) is some(both) { both.result.fields } else { [] }, field)
+}
+
+spec fn span_in(fields: [Field], index: Int) -> Span {
+  field = fields.get(index) else return Span { offset: 0, size: 0 }
+  Span { offset: field.offset, size: field.size }
+}
+
+spec fn arguments_size(service: Service, method: Int) -> Int {
+  if service.layouts.get(method) is some(both) { both.arguments.size } else { 0 }
+}
+
+spec fn result_size(service: Service, method: Int) -> Int {
+  if service.layouts.get(method) is some(both) { both.result.size } else { 0 }
+}
