@@ -11,26 +11,50 @@ pub unique type Frame {
   pub readonly method: Method,
   block: List<u8>,
   arguments_at: u32 = 0,
+  arguments_size: u32 = 0,
   result_at: u32 = 0,
+  result_size: u32 = 0,
 }
+  claim every pub method { @differs_only_in_result(old self) }
+
+spec fn Frame.differs_only_in_result(self, before: Frame) -> Bool {
+  @method == before.method
+    and (@arguments_at, @arguments_size) == (before.arguments_at, before.arguments_size)
+    and (@result_at, @result_size) == (before.result_at, before.result_size)
+    and is_same_outside(before.block, @block, @result_at, @result_at + @result_size)
+}
+
+inline fn Frame.arguments(self) -> [u8] {
+  @block[@arguments_at..Int(@arguments_at) + @arguments_size]
+}
+
+inline fn Frame.result(self) -> edit [u8] { @block[@result_at..Int(@result_at) + @result_size] }
 
 pub fn Frame.get<T: Value>(self, argument: Argument<T>) -> T {
   require argument.method == @method
 
-  T.load(@block, Int(@arguments_at) + argument.offset)
+  T.load(@arguments(), argument.offset)
 }
 
 // A field that's never set is zero.
 pub fn Frame.set<T: Value>(edit self, output: Output<T>, value: T) {
   require output.method == @method
 
-  value.store(edit @block, Int(@result_at) + output.offset)
+  value.store(edit @result(), output.offset)
 }
 
-// A Receiver carries nothing from one block to the next but its spare memory.
-pub type Receiver { service: read Service, plan: Plan = Plan {}, is_done: List<Bool> = [] }
+// A Receiver carries nothing from one block to the next but its spare memory. `history` is what
+// became of each call in the last block that ran.
+pub type Receiver {
+  internal readonly service: read Service,
+  plan: Plan = Plan {},
+  is_done: List<Bool> = [],
+  history: ProofOnly<List<Turn>> = proof_only([]),
+}
 
 pub fn Receiver.new(service: Service) -> Receiver { Receiver { service } }
+
+internal spec fn Receiver.visit_count(self) -> Int { @history.count(turn => turn is :ran(_)) }
 
 // Checks the whole block, and then has `handle` run each call whose inputs exist, in order.
 //
@@ -42,7 +66,15 @@ pub fn Receiver.run(
   edit reply: List<u8>,
   handle: fn(edit Frame) fails Failure,
 ) fails Refusal {
+  spec sent = old block
+  spec calls = calls_in(sent)
+  claim succeeds == is_valid(@service, sent)
   claim if fails { Frame.run never called and block == old block }
+  claim if succeeds {
+    @history.size == calls.size and ran_separately(@service, sent, @history)
+  }
+
+  claim if succeeds { reply == reply_for(calls, @history) }
 
   reply.clear()
   @plan.load(@service, block) catch refusal {
@@ -52,21 +84,36 @@ pub fn Receiver.run(
 
   reply.put_le32(reply_magic)
   @is_done.clear()
+  @history = proof_only([])
   var frame = Frame {
     method: Method { fingerprint: @service.fingerprint, index: 0 },
     block: block.take(),
   }
 
+  prove are_sound(@service, calls, sent.size)
   var later_links = @plan.links[..]
-  for call in @plan.calls {
+  for index, call in @plan.calls {
+    invariant @history.size == @is_done.size == index
+    invariant every earlier in 0..index { @is_done[earlier] == has_succeeded(@history, earlier) }
+    invariant later_links == calls[index..].flat_map(later => links_of(@service, calls, later))
+    invariant frame.method.fingerprint == @service.fingerprint and frame.block.size == sent.size
+    invariant is_intact(@service, sent, @history, frame.block)
+    invariant ran_separately(@service, sent, @history) and reply == reply_for(calls, @history)
+
     links = later_links[..call.wire_count]
     later_links = later_links[call.wire_count..]
+    prove links == links_of(@service, calls, calls[index])
+    proof links_can_be_copied(@service, calls, sent.size, index)
     if links.all(link => @is_done[link.from_call]) {
-      size = @service.result_of(call.method).size
-      @is_done.push(frame.run(call, links, size, edit reply, handle))
+      @is_done.push(
+        frame.run(@service, call, links, edit reply, handle, proof_only(sent), edit @history)
+      )
     } else {
+      proof turn_leaves_intact(@service, sent, @history, :skipped, frame.block, frame.block)
+      prove is_right_turn(@service, sent, calls[index], @history, :skipped)
       reply.push(skipped_mark)
       @is_done.push(false)
+      @history = proof_only(@history + [:skipped])
     }
   }
 
@@ -76,30 +123,110 @@ pub fn Receiver.run(
 // Runs one call, adds it to the reply, and returns whether it succeeded.
 inline fn Frame.run(
   edit self,
+  service: Service,
   call: CallEntry,
   links: [Link],
-  size: u32,
   edit reply: List<u8>,
   handle: fn(edit Frame) fails Failure,
+  sent: ProofOnly<List<u8>>,
+  edit history: ProofOnly<List<Turn>>,
 ) -> Bool {
-  for link in links {
-    if not link.is_shared() { @block.copy_items(link.from_at, link.to_at, link.size) }
+  spec calls = calls_in(sent)
+  spec index = (old history).size
+  proved require are_sound(service, calls, sent.size) and index < calls.size
+  proved require is_entry_for(call, calls[index])
+    and links == links_of(service, calls, calls[index])
+  proved require @method.fingerprint == service.fingerprint and @block.size == sent.size
+  proved require is_intact(service, sent, history, @block)
+    and has_inputs(calls[index].wires, history)
+  claim history.size == index + 1 and history[..index] == old history
+  claim is_right_turn(service, sent, calls[index], old history, history[index])
+  claim reply == old reply + report_of(history[index], call.requested == 1)
+  claim result == has_succeeded(history, index)
+  claim @method.fingerprint == service.fingerprint and @block.size == sent.size
+  claim is_intact(service, sent, history, @block)
+
+  proof {
+    call_is_inside(service, calls, sent.size, index)
+    links_can_be_copied(service, calls, sent.size, index)
   }
 
-  // Otherwise the sender could choose the value of a field that the handler leaves alone.
-  result_end = Int(call.result_at) + size
-  @block[call.result_at..result_end].fill(0)
+  copy_links(links, edit @block)
+  spec copied = @block
+  proof copies_are_inputs(service, sent, history, old @block, copied)
 
+  layouts = service.layouts[call.method]
   @method.index = call.method
-  @arguments_at = call.arguments_at
-  @result_at = call.result_at
-  handle(edit self) catch failure {
+  (@arguments_at, @arguments_size) = (call.arguments_at, layouts.arguments.size)
+  (@result_at, @result_size) = (call.result_at, layouts.result.size)
+
+  // Otherwise the sender could choose the value of a field that the handler leaves alone.
+  @result().fill(0)
+  failure = @visit(handle, edit history)
+  prove every byte in @arguments_at..@arguments_at + @arguments_size {
+    not (@result_at <= byte < @result_at + @result_size)
+  } by {
+    arguments_are_safe(service, calls, sent.size, index, byte)
+  }
+
+  prove history[index] is :ran(visit)
+    and visit.arguments == copied[@arguments_at..@arguments_at + @arguments_size]
+    and visit.arguments_after == visit.arguments
+  proof turn_leaves_intact(service, sent, old history, history[index], old @block, @block)
+  proof unfold is_right_turn(service, sent, calls[index], old history, history[index])
+  if failure is some(code) {
     reply.push(failed_mark)
-    reply.put_le32(failure.code)
+    reply.put_le32(code)
     return false
   }
 
   reply.push(done_mark)
-  if call.requested == 1 { reply.extend(@block[call.result_at..result_end]) }
+  if call.requested == 1 { reply.extend(@result()) }
   true
+}
+
+inline fn copy_links(links: [Link], edit block: [u8]) {
+  proved require can_copy(links, block.size)
+  claim never panics
+  claim is_copied(links, old block, block)
+
+  for number, link in links {
+    invariant is_copied(links[..number], old block, block)
+
+    if not link.is_shared() { block.copy_items(link.from_at, link.to_at, link.size) }
+  }
+}
+
+// Calls the handler, and returns its failure's code. Nothing else may call the handler, since the
+// claims only know of the calls that this adds to the history.
+inline fn Frame.visit(
+  edit self,
+  handle: fn(edit Frame) fails Failure,
+  edit history: ProofOnly<List<Turn>>,
+) -> u32? {
+  proved require @arguments_at + @arguments_size <= @block.size
+  proved require @result_at + @result_size <= @block.size
+  claim @differs_only_in_result(old self)
+  claim history == old history + [:ran(visit_between(old self, self, result))]
+
+  spec before = self
+  var code: u32? = none
+  handle(edit self) catch failure { code = failure.code }
+  history = proof_only(history + [:ran(visit_between(before, self, code))])
+  code
+}
+
+spec fn visit_between(before: Frame, after: Frame, failure: u32?) -> Visit {
+  Visit {
+    method: before.method,
+    arguments: bytes_at(before.block, before.arguments_at, before.arguments_size),
+    arguments_after: bytes_at(after.block, after.arguments_at, after.arguments_size),
+    result_before: bytes_at(before.block, before.result_at, before.result_size),
+    result: bytes_at(after.block, after.result_at, after.result_size),
+    failure,
+  }
+}
+
+spec fn bytes_at(bytes: [u8], at: Int, size: Int) -> [u8] {
+  if 0 <= at <= at + size <= bytes.size { bytes[at..at + size] } else { [] }
 }

@@ -40,10 +40,10 @@ pub type Method { fingerprint: u64, index: u16 }
 Method is Equal
 
 // A field of a method's arguments, which is read as a T.
-pub type Argument<T> { method: Method, offset: u32 }
+pub type Argument<T> { internal readonly method: Method, offset: u32 }
 
 // A field of a method's result, which is read and written as a T.
-pub type Output<T> { method: Method, index: u16, offset: u32 }
+pub type Output<T> { internal readonly method: Method, index: u16, offset: u32 }
 
 // Each Text is the name of a method.
 pub type BadService =
@@ -162,6 +162,10 @@ pub fn Service.method(self, name: Str) -> Method {
 pub fn Service.argument<T: Value>(self, method: Method, name: Str) -> Argument<T> {
   require @has(method)
   require find_field(@signatures[method.index].arguments, name, T.kind()) is not none
+  claim result.method == method and @has_argument(result)
+  claim any index, (declared, _) in @signatures[method.index].arguments {
+    declared == name and result.offset == argument_span(self, method.index, index).offset
+  }
 
   index = find_field(@signatures[method.index].arguments, name, T.kind()) else never
   Argument { method, offset: @layouts[method.index].arguments.fields[index].offset }
@@ -171,6 +175,9 @@ pub fn Service.argument<T: Value>(self, method: Method, name: Str) -> Argument<T
 pub fn Service.output<T: Value>(self, method: Method, name: Str) -> Output<T> {
   require @has(method)
   require find_field(@signatures[method.index].result, name, T.kind()) is not none
+  claim result.method == method and @has_output(result)
+  claim @signatures[method.index].result.get(result.index) is some((declared, _))
+    and declared == name
 
   index = find_field(@signatures[method.index].result, name, T.kind()) else never
   Output { method, index: u16(index), offset: @layouts[method.index].result.fields[index].offset }
@@ -187,6 +194,23 @@ fn find_field(fields: [(Text, Type)], name: Str, kind: Kind) -> Int? {
 }
 
 // The rest of this file is for claims.
+
+// Whether the service's method has an argument of T's kind at that place.
+internal spec fn Service.has_argument<T: Value>(self, argument: Argument<T>) -> Bool {
+  argument.method.fingerprint == @fingerprint
+    and @layouts.get(argument.method.index) is some(both)
+    and any field in both.arguments.fields {
+      field.offset == argument.offset and field.kind == T.kind()
+    }
+}
+
+internal spec fn Service.has_output<T: Value>(self, output: Output<T>) -> Bool {
+  output.method.fingerprint == @fingerprint
+    and @layouts.get(output.method.index) is some(both)
+    and both.result.fields.get(output.index) is some(field)
+    and field.offset == output.offset
+    and field.kind == T.kind()
+}
 
 // Whether the fields fill a record of this size from its start to its end, one after another.
 spec fn lie_in_order(fields: [Field], size: Int) -> Bool {

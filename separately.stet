@@ -1,0 +1,105 @@
+// What it means for a block's calls to run as if each were made separately. This is for claims.
+// Values here are lists of bytes that nothing shares, and no result is ever read from a block.
+
+part of chained
+
+// What became of one call. A history has a Turn for each call so far.
+spec type Turn = skipped | ran(Visit)
+
+// One call of the handler: what it found, and what it left.
+spec data Visit {
+  method: Method,
+  arguments: List<u8>,
+  arguments_after: List<u8>,
+  result_before: List<u8>,
+  result: List<u8>,
+  failure: u32?,
+}
+
+// Whether each call in the history took its turn as a separate call would have.
+spec fn ran_separately(service: Service, sent: [u8], history: [Turn]) -> Bool {
+  calls = calls_in(sent)
+  history.size <= calls.size and every index in 0..history.size {
+    is_right_turn(service, sent, calls[index], history[..index], history[index])
+  }
+}
+
+// A call runs exactly when all of its inputs exist. Its handler then finds those inputs, which stay
+// as they are, and a result that's all zeros.
+spec fn is_right_turn(
+  service: Service,
+  sent: [u8],
+  call: Listed,
+  earlier: [Turn],
+  turn: Turn,
+) -> Bool {
+  opaque
+
+  :ran(visit) = turn else return not has_inputs(call.wires, earlier)
+  size = result_size(service, call.method)
+  has_inputs(call.wires, earlier)
+    and visit.method == Method { fingerprint: service.fingerprint, index: call.method }
+    and are_inputs(service, sent, call, earlier, visit.arguments)
+    and visit.arguments_after == visit.arguments
+    and visit.result_before == repeated_byte(0, size)
+    and visit.result.size == size
+}
+
+spec fn has_inputs(wires: [Wire], earlier: [Turn]) -> Bool {
+  every wire in wires { has_succeeded(earlier, wire.from_call) }
+}
+
+spec fn has_succeeded(history: [Turn], index: Int) -> Bool {
+  history.get(index) is some(:ran(visit)) and visit.failure is none
+}
+
+// Whether each wired argument is what its source's handler returned, and the rest are as sent.
+spec fn are_inputs(
+  service: Service,
+  sent: [u8],
+  call: Listed,
+  earlier: [Turn],
+  arguments: [u8],
+) -> Bool {
+  arguments.size == arguments_size(service, call.method)
+    and every wire in call.wires {
+      earlier.get(wire.from_call) is some(:ran(source))
+        and have_same_bytes(
+          arguments,
+          argument_span(service, call.method, wire.to_field),
+          source.result,
+          result_span(service, source.method.index, wire.from_field),
+        )
+    }
+    and every offset, byte in arguments {
+      is_wired(service, call.method, call.wires, offset)
+        or sent.get(call.arguments_at + offset) == byte
+    }
+}
+
+spec fn is_wired(service: Service, method: Int, wires: [Wire], offset: Int) -> Bool {
+  any wire in wires { argument_span(service, method, wire.to_field).has(offset) }
+}
+
+spec fn Span.has(self, offset: Int) -> Bool { @offset <= offset < @offset + @size }
+
+spec fn have_same_bytes(one: [u8], span: Span, other: [u8], other_span: Span) -> Bool {
+  span.size == other_span.size
+    and 0 <= span.offset <= span.offset + span.size <= one.size
+    and 0 <= other_span.offset <= other.size - span.size
+    and one[span.offset..span.offset + span.size]
+      == other[other_span.offset..other_span.offset + span.size]
+}
+
+// The whole of the reply. It has a result only if that was requested, and its call succeeded.
+spec fn reply_for(calls: [Listed], history: [Turn]) -> [u8] {
+  last = history.last() else return "CHR1".bytes
+  is_requested = calls.get(history.size - 1) is some(call) and call.requested == 1
+  reply_for(calls, history[..history.size - 1]) + report_of(last, is_requested)
+}
+
+spec fn report_of(turn: Turn, is_requested: Bool) -> [u8] {
+  :ran(visit) = turn else return [2]
+  if visit.failure is some(code) { return [1] + code.le_bytes() }
+  if is_requested { [0] + visit.result } else { [0] }
+}
