@@ -32,6 +32,7 @@ inline fn Frame.result(self) -> edit [u8] { @block[@result_at..Int(@result_at) +
 
 pub fn Frame.get<T: Value>(self, argument: Argument<T>) -> T {
   require argument.method == @method
+  claim identical(result, T.load(bytes_at(@block, @arguments_at, @arguments_size), argument.offset))
 
   T.load(@arguments(), argument.offset)
 }
@@ -39,6 +40,9 @@ pub fn Frame.get<T: Value>(self, argument: Argument<T>) -> T {
 // A field that's never set is zero.
 pub fn Frame.set<T: Value>(edit self, output: Output<T>, value: T) {
   require output.method == @method
+  spec at = old @result_at + output.offset
+  claim identical(T.load(bytes_at(@block, @result_at, @result_size), output.offset), value)
+  claim is_same_outside(old @block, @block, at, at + T.kind().size())
 
   value.store(edit @result(), output.offset)
 }

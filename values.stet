@@ -27,9 +27,13 @@ pub trait Value: Plain {
 
   internal load(bytes: [u8], at: Size) -> Self
     require at + Self.kind().size() <= bytes.size
+    claim never panics
 
   internal store(self, edit bytes: [u8], at: Size)
     require at + Self.kind().size() <= bytes.size
+    claim never panics
+    claim identical(Self.load(bytes, at), self)
+    claim is_same_outside(old bytes, bytes, at, at + Self.kind().size())
 }
 
 u8 is Value {
