@@ -53,7 +53,9 @@ pub type Chain {
   wires: List<Wire> = [],
   arguments: List<u8> = [],  // Each call's unshared arguments, with zeros for the wired ones.
   pub readonly block_size: u32 = header_size,
+  given: ProofOnly<List<Given>> = proof_only([]),
 }
+  claim are_recorded(@service, @given, @calls, @wires)
 
 // Wires a field of this call's result into an argument of a later call.
 pub fn Call.field<T>(self, output: Output<T>) -> Input {
@@ -62,10 +64,17 @@ pub fn Call.field<T>(self, output: Output<T>) -> Input {
   :wire(Source { call: self, field: output.index })
 }
 
-pub fn Chain.new(service: Service) -> Chain { Chain { service } }
+pub fn Chain.new(service: Service) -> Chain {
+  claim result.given.is_empty()
+
+  Chain { service }
+}
 
 // Forgets the calls, but keeps the memory for the next ones.
 pub fn Chain.clear(edit self) {
+  claim @given.is_empty()
+
+  @given = proof_only([])
   @calls.clear()
   @wires.clear()
   @arguments.clear()
@@ -92,44 +101,70 @@ pub fn Chain.call(edit self, method: Method, inputs: [Input]) -> Call fails BadC
     succeeds or fails :too_large
   }
 
+  claim if succeeds {
+    result == Call { index: u32(old @calls.size), method }
+      and @given == old @given + [given_by(@service, method.index, inputs)]
+      and @requests() == (old self).requests() + [false]
+  }
+
   layouts = @service.layouts[method.index]
   wire_count = @check_inputs(layouts.arguments, inputs)
+  proof accepted_call_follows_on(self, method.index, inputs)
   sharing = @best_sharing(layouts.arguments, inputs)
   data_size = Int(layouts.arguments.size) - (sharing?.shared else 0) + layouts.result.size
-  @block_size = u32.of(Int(@block_size) + call_size + Int(wire_count) * wire_size + data_size)
+  block_size = u32.of(Int(@block_size) + call_size + Int(wire_count) * wire_size + data_size)
     else fail :too_large
 
+  put_inputs(layouts.arguments.fields, inputs, sharing, edit @wires, edit @arguments)
+  if sharing is some(chosen) { @calls[chosen.from_call].reserve_room(chosen) }
+  @calls.push(Recorded { method: method.index, wire_count, sharing })
+  @block_size = block_size
+  @given = proof_only(@given + [given_by(@service, method.index, inputs)])
+  Call { index: u32(@calls.size - 1), method }
+}
+
+// Adds a call's wires, and the bytes of the arguments that it doesn't share.
+inline fn put_inputs(
+  fields: [Field],
+  inputs: [Input],
+  sharing: Sharing?,
+  edit wires: List<Wire>,
+  edit unshared: List<u8>,
+) {
+  claim wires == old wires + wires_among(inputs)
+
   for position, input in inputs {
+    invariant wires == old wires + wires_among(inputs[..position])
+
     match input {
-      :u8(number) => @arguments.push(number)
-      :u16(number) => @arguments.put_le16(number)
-      :u32(number) => @arguments.put_le32(number)
-      :u64(number) => @arguments.put_le64(number)
-      :i32(number) => @arguments.put_le32(u32.wrap(number))
-      :i64(number) => @arguments.put_le_i64(number)
-      :f64(number) => @arguments.put_le64(number.bits())
-      :bytes(bytes) => @arguments.extend(bytes)
+      :u8(number) => unshared.push(number)
+      :u16(number) => unshared.put_le16(number)
+      :u32(number) => unshared.put_le32(number)
+      :u64(number) => unshared.put_le64(number)
+      :i32(number) => unshared.put_le32(u32.wrap(number))
+      :i64(number) => unshared.put_le_i64(number)
+      :f64(number) => unshared.put_le64(number.bits())
+      :bytes(bytes) => unshared.extend(bytes)
       :wire(Source { call, field }) => {
-        @wires.push(Wire { from_call: call.index, from_field: field, to_field: u16(position) })
-        argument = layouts.arguments.fields[position]
+        wires.push(Wire { from_call: call.index, from_field: field, to_field: u16(position) })
+        argument = fields[position]
         is_shared = sharing is some(chosen) and chosen.covers(argument.offset)
-        if not is_shared { @arguments.grow_by(argument.size, 0) }
+        if not is_shared { unshared.grow_by(argument.size, 0) }
       }
     }
   }
-
-  if sharing is some(chosen) { @reserve_room(chosen) }
-  @calls.push(Recorded { method: method.index, wire_count, sharing })
-  Call { index: u32(@calls.size - 1), method }
 }
 
 // Returns how many of the inputs are wires.
 fn Chain.check_inputs(self, arguments: Layout, inputs: [Input]) -> u16 fails BadCall {
   claim succeeds == @accepts(arguments, inputs)
+  claim if succeeds { result == wires_among(inputs).size }
 
   if inputs.size != arguments.fields.size { fail :wrong_count }
   var wire_count = u16(0)
   for position, input in inputs {
+    invariant wire_count == wires_among(inputs[..position]).size
+
     field = arguments.fields[position]
     fits = match input {
       :u8(_) => field.kind is :u8
@@ -156,6 +191,7 @@ fn Chain.check_inputs(self, arguments: Layout, inputs: [Input]) -> u16 fails Bad
 // Asks for a call's result to be sent back. Every call runs, whether or not it's requested.
 pub fn Chain.request(edit self, call: Call) {
   require @has(call)
+  claim @given == old @given and @requests() == (old self).requests().with_item_at(call.index, true)
 
   @calls[call.index].is_requested = true
 }
@@ -218,6 +254,8 @@ fn place(bytes: [u8], size: u32, edit block: [u8], at: Size) -> [u8] {
   block[at..at + size].copy_from(bytes[..size])
   bytes[size..]
 }
+
+spec fn Chain.requests(self) -> [Bool] { @calls.map(call => call.is_requested) }
 
 // Whether the call is of this chain's service, and the chain has its method at its position.
 spec fn Chain.is_own(self, call: Call) -> Bool {

@@ -6,4 +6,4 @@ pub module
 import ./byte_set { ByteSet }
 
 part values, service, block, chain, sharing, plan, receiver, reply
-part meaning, separately, proofs/checking, proofs/running
+part meaning, separately, given, proofs/checking, proofs/running, proofs/recording

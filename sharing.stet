@@ -49,10 +49,9 @@ fn follows(input: Input, source: Source, distance: Int) -> Bool {
     and next.field == source.field + distance
 }
 
-fn Chain.reserve_room(edit self, sharing: Sharing) {
-  edit source = @calls[sharing.from_call]
-  if sharing.head > 0 { source.room_before = sharing.head }
-  if sharing.tail > 0 { source.room_after = sharing.tail }
+fn Recorded.reserve_room(edit self, sharing: Sharing) {
+  if sharing.head > 0 { @room_before = sharing.head }
+  if sharing.tail > 0 { @room_after = sharing.tail }
 }
 
 // Whether the argument at this offset is among the shared bytes.

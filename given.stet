@@ -1,0 +1,43 @@
+// What a caller asked for when it recorded a chain. This is for claims.
+
+part of chained
+
+// One call as it was given. `values` is the whole of its arguments, with zeros for the wired ones.
+spec data Given { method: u16, wires: List<Wire>, values: List<u8> }
+
+spec fn given_by(service: Service, method: u16, inputs: [Input]) -> Given {
+  Given { method, wires: wires_among(inputs), values: values_among(service, method, inputs) }
+}
+
+spec fn wires_among(inputs: [Input]) -> [Wire] {
+  claim result.size <= inputs.size
+
+  last = inputs.last() else return []
+  earlier = wires_among(inputs[..inputs.size - 1])
+  :wire(source) = last else return earlier
+  earlier + [wire_from(source, inputs.size - 1)]
+}
+
+spec fn wire_from(source: Source, position: Int) -> Wire {
+  Wire { from_call: source.call.index, from_field: source.field, to_field: u16.of(position) else 0 }
+}
+
+spec fn values_among(service: Service, method: Int, inputs: [Input]) -> [u8] {
+  last = inputs.last() else return []
+  values_among(service, method, inputs[..inputs.size - 1])
+    + bytes_of(last, argument_span(service, method, inputs.size - 1).size)
+}
+
+spec fn bytes_of(input: Input, size: Int) -> [u8] {
+  match input {
+    :u8(number) => [number]
+    :u16(number) => number.le_bytes()
+    :u32(number) => number.le_bytes()
+    :u64(number) => number.le_bytes()
+    :i32(number) => u32.wrap(number).le_bytes()
+    :i64(number) => u64.wrap(number).le_bytes()
+    :f64(number) => number.bits().le_bytes()
+    :bytes(bytes) => bytes
+    :wire(_) => repeated_byte(0, size)
+  }
+}

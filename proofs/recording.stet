@@ -1,0 +1,78 @@
+// Helps to prove that a chain's fields always hold the calls that it was given.
+
+part of chained
+
+// Whether each call's method exists, and its wires are sound and in order.
+spec fn are_recorded(service: Service, given: [Given], calls: [Recorded], wires: [Wire]) -> Bool {
+  given.size == calls.size
+    and wires == given.flat_map(call => call.wires)
+    and every index, call in given {
+      calls[index].method == call.method
+        and calls[index].wire_count == call.wires.size
+        and call.method < service.layouts.size
+        and call.values.size == arguments_size(service, call.method)
+        and follows_on(service, given[..index], call)
+    }
+}
+
+spec fn follows_on(service: Service, earlier: [Given], call: Given) -> Bool {
+  opaque
+
+  every number, wire in call.wires {
+    earlier.get(wire.from_call) is some(source)
+      and result_type(service, source.method, wire.from_field) is some(type_id)
+      and argument_type(service, call.method, wire.to_field) == type_id
+      and every before in 0..number { call.wires[before].to_field < wire.to_field }
+  }
+}
+
+proof fn wires_match_inputs(inputs: [Input]) {
+  require inputs.size <= max_count
+
+  spec wires = wires_among(inputs)
+  claim every number, wire in wires {
+    inputs.get(wire.to_field) is some(:wire(source))
+      and wire == wire_from(source, wire.to_field)
+      and every before in 0..number { wires[before].to_field < wire.to_field }
+  }
+
+  claim every position, input in inputs {
+    if input is :wire(source) { wires.has(wire_from(source, position)) }
+  }
+
+  if inputs.size > 0 { wires_match_inputs(inputs[..inputs.size - 1]) }
+}
+
+// Whether each input takes as many bytes as its argument.
+spec fn have_right_sizes(service: Service, method: Int, inputs: [Input]) -> Bool {
+  service.layouts.get(method) is some(both)
+    and inputs.size <= both.arguments.fields.size
+    and every position, input in inputs {
+      bytes_of(input, both.arguments.fields[position].size).size
+        == both.arguments.fields[position].size
+    }
+}
+
+proof fn values_fill_fields(service: Service, method: Int, inputs: [Input]) {
+  require have_right_sizes(service, method, inputs)
+  claim values_among(service, method, inputs).size
+    == offset_after(service.layouts[method].arguments.fields, inputs.size)
+
+  if inputs.size > 0 {
+    values_fill_fields(service, method, inputs[..inputs.size - 1])
+  }
+}
+
+proof fn accepted_call_follows_on(chain: Chain, method: u16, inputs: [Input]) {
+  require method < chain.service.layouts.size
+  require chain.accepts(chain.service.layouts[method].arguments, inputs)
+
+  spec call = given_by(chain.service, method, inputs)
+  claim follows_on(chain.service, chain.given, call)
+  claim have_right_sizes(chain.service, method, inputs)
+  claim call.values.size == arguments_size(chain.service, method)
+
+  wires_match_inputs(inputs)
+  values_fill_fields(chain.service, method, inputs)
+  unfold follows_on(chain.service, chain.given, call)
+}
