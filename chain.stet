@@ -56,6 +56,7 @@ pub type Chain {
   given: ProofOnly<List<Given>> = proof_only([]),
 }
   claim are_recorded(@service, @given, @calls, @wires)
+  claim are_shared_well(@service, @given, @calls, @arguments, @block_size)
 
 // Wires a field of this call's result into an argument of a later call.
 pub fn Call.field<T>(self, output: Output<T>) -> Input {
@@ -110,32 +111,49 @@ pub fn Chain.call(edit self, method: Method, inputs: [Input]) -> Call fails BadC
   layouts = @service.layouts[method.index]
   wire_count = @check_inputs(layouts.arguments, inputs)
   proof accepted_call_follows_on(self, method.index, inputs)
-  sharing = @best_sharing(layouts.arguments, inputs)
+  sharing = @best_sharing(method.index, inputs)
   data_size = Int(layouts.arguments.size) - (sharing?.shared else 0) + layouts.result.size
   block_size = u32.of(Int(@block_size) + call_size + Int(wire_count) * wire_size + data_size)
     else fail :too_large
 
-  put_inputs(layouts.arguments.fields, inputs, sharing, edit @wires, edit @arguments)
+  spec given = given_by(@service, method.index, inputs)
+  put_inputs(@service, method.index, inputs, sharing, edit @wires, edit @arguments)
   if sharing is some(chosen) { @calls[chosen.from_call].reserve_room(chosen) }
-  @calls.push(Recorded { method: method.index, wire_count, sharing })
+  recorded = Recorded { method: method.index, wire_count, sharing }
+  proof {
+    reserving_makes_room(@service, old @calls, @calls, recorded)
+    unshared_ignores_later(@given, sharings_of(old @calls), given, sharing, @given.size)
+  }
+
+  @calls.push(recorded)
   @block_size = block_size
-  @given = proof_only(@given + [given_by(@service, method.index, inputs)])
+  @given = proof_only(@given + [given])
   Call { index: u32(@calls.size - 1), method }
 }
 
 // Adds a call's wires, and the bytes of the arguments that it doesn't share.
 inline fn put_inputs(
-  fields: [Field],
+  service: Service,
+  method: u16,
   inputs: [Input],
   sharing: Sharing?,
   edit wires: List<Wire>,
   edit unshared: List<u8>,
 ) {
+  proved require have_right_sizes(service, method, inputs)
+  proved require if sharing is some(chosen) {
+    splits_between_fields(service.layouts[method].arguments.fields, inputs, chosen)
+  }
+
   claim wires == old wires + wires_among(inputs)
+  claim unshared == old unshared + unshared_of(values_among(service, method, inputs), sharing)
 
   for position, input in inputs {
     invariant wires == old wires + wires_among(inputs[..position])
+    invariant unshared
+      == old unshared + unshared_of(values_among(service, method, inputs[..position]), sharing)
 
+    proof values_fill_fields(service, method, inputs[..position])
     match input {
       :u8(number) => unshared.push(number)
       :u16(number) => unshared.put_le16(number)
@@ -147,7 +165,7 @@ inline fn put_inputs(
       :bytes(bytes) => unshared.extend(bytes)
       :wire(Source { call, field }) => {
         wires.push(Wire { from_call: call.index, from_field: field, to_field: u16(position) })
-        argument = fields[position]
+        argument = service.layouts[method].arguments.fields[position]
         is_shared = sharing is some(chosen) and chosen.covers(argument.offset)
         if not is_shared { unshared.grow_by(argument.size, 0) }
       }
@@ -194,6 +212,11 @@ pub fn Chain.request(edit self, call: Call) {
   claim @given == old @given and @requests() == (old self).requests().with_item_at(call.index, true)
 
   @calls[call.index].is_requested = true
+  prove sharings_of(@calls) == sharings_of(old @calls)
+  prove have_room(@calls) by {
+    unfold have_room(@calls)
+    unfold have_room(old @calls)
+  }
 }
 
 pub fn Chain.pack(self) -> List<u8> {

@@ -6,4 +6,5 @@ pub module
 import ./byte_set { ByteSet }
 
 part values, service, block, chain, sharing, plan, receiver, reply
-part meaning, separately, given, proofs/checking, proofs/running, proofs/recording
+part meaning, separately, given
+part proofs/checking, proofs/running, proofs/recording, proofs/sharing

@@ -18,13 +18,24 @@ type Sharing { from_call: u32, from_offset: u32, head: u32, shared: u32, tail: u
 
 // Returns the sharing that saves the most bytes, or the first of those that tie. The inputs have
 // been checked, so fields that are wired together have the same size.
-fn Chain.best_sharing(self, arguments: Layout, inputs: [Input]) -> Sharing? {
+fn Chain.best_sharing(self, method: u16, inputs: [Input]) -> Sharing? {
+  proved require method < @service.layouts.size
+    and @accepts(@service.layouts[method].arguments, inputs)
+  claim @can_share(method, inputs, result)
+
+  arguments = @service.layouts[method].arguments
   var best: Sharing? = none, end = 0
   while end < inputs.size {
+    invariant @can_share(method, inputs, best)
+
     start = end
     end += 1
     :wire(source) = inputs[start] else continue
-    while end < inputs.size and follows(inputs[end], source, end - start) { end += 1 }
+    while end < inputs.size and follows(inputs[end], source, end - start) {
+      invariant is_run(inputs, source, start, end)
+
+      end += 1
+    }
 
     head = arguments.fields[start].offset
     shared = arguments.fields[end - 1].end() - head
@@ -35,7 +46,9 @@ fn Chain.best_sharing(self, arguments: Layout, inputs: [Input]) -> Sharing? {
     head_fits = head == 0 or (from_offset == 0 and earlier.room_before == 0)
     tail_fits = tail == 0 or (from_offset + shared == result.size and earlier.room_after == 0)
     if head_fits and tail_fits and shared > (best?.shared else 0) {
-      best = Sharing { from_call: source.call.index, from_offset, head, shared, tail }
+      sharing = Sharing { from_call: source.call.index, from_offset, head, shared, tail }
+      proof run_can_be_shared(self, method, inputs, source, start, end, sharing)
+      best = sharing
     }
   }
 
