@@ -1,0 +1,246 @@
+// Says where a chain's records go in its block, and proves that those places are sound.
+
+part of chained
+
+// The calls as the chain's block lists them.
+spec fn Chain.listed(self) -> [Listed] {
+  opaque
+
+  claim result.size == @calls.size
+  claim every index in 0..result.size { result[index] == @listed_call(index) }
+
+  range_list(0, @calls.size).map(index => @listed_call(index))
+}
+
+spec fn Chain.listed_call(self, index: Int) -> Listed {
+  require 0 <= index < @calls.size
+
+  Listed {
+    method: @given[index].method,
+    arguments_at: @arguments_at(index),
+    result_at: @result_at(index),
+    requested: if @calls[index].is_requested { 1 } else { 0 },
+    wires: @given[index].wires,
+  }
+}
+
+spec fn Chain.data_at(self) -> Int { 24 + 13 * @calls.size + 8 * @wires.size }
+
+spec fn Chain.slot_at(self, index: Int) -> Int {
+  opaque
+
+  @data_at() + @calls[..index.clamp(0, @calls.size)].sum(call => slot_size(@service, call))
+}
+
+spec fn Chain.result_at(self, index: Int) -> Int {
+  call = @calls.get(index) else return 0
+  @slot_at(index) + lone_size(@service, call) + call.room_before
+}
+
+spec fn Chain.arguments_at(self, index: Int) -> Int {
+  sharing = @calls.get(index)?.sharing else return @slot_at(index)
+  @result_at(sharing.from_call) + sharing.from_offset - sharing.head
+}
+
+// Whether the byte is in the part of the call's arguments that isn't shared.
+spec fn Chain.is_placed(self, index: Int, byte: Int) -> Bool {
+  call = @calls.get(index) else return false
+  offset = byte - @arguments_at(index)
+  0 <= offset < arguments_size(@service, call.method)
+    and not (call.sharing is some(sharing)
+      and sharing.head <= offset < sharing.head + sharing.shared)
+}
+
+spec fn Chain.is_result(self, index: Int, byte: Int) -> Bool {
+  @calls.get(index) is some(call)
+    and @result_at(index) <= byte < @result_at(index) + result_size(@service, call.method)
+}
+
+proof fn slots_fill_data(chain: Chain) {
+  claim chain.slot_at(0) == chain.data_at() and chain.slot_at(chain.calls.size) == chain.block_size
+  claim chain.data_at() <= chain.block_size
+
+  unfold chain.slot_at(0)
+  unfold chain.slot_at(chain.calls.size)
+}
+
+proof fn slots_adjoin(chain: Chain, index: Int) {
+  require 0 <= index < chain.calls.size
+  claim chain.slot_at(index + 1)
+    == chain.slot_at(index) + slot_size(chain.service, chain.calls[index])
+
+  unfold chain.slot_at(index)
+  unfold chain.slot_at(index + 1)
+}
+
+proof fn slots_rise(chain: Chain, earlier: Int, later: Int) {
+  require 0 <= earlier <= later <= chain.calls.size
+  decreases later
+  claim chain.slot_at(earlier) <= chain.slot_at(later)
+
+  if earlier < later {
+    slots_adjoin(chain, later - 1)
+    slots_rise(chain, earlier, later - 1)
+  }
+}
+
+proof fn slots_are_apart(chain: Chain, one: Int, other: Int) {
+  require 0 <= one < chain.calls.size, 0 <= other < chain.calls.size
+  claim one == other
+    or chain.slot_at(one) + slot_size(chain.service, chain.calls[one]) <= chain.slot_at(other)
+    or chain.slot_at(other) + slot_size(chain.service, chain.calls[other]) <= chain.slot_at(one)
+
+  if one != other {
+    slots_adjoin(chain, min(one, other))
+    slots_rise(chain, min(one, other) + 1, max(one, other))
+  }
+}
+
+// The call whose slot has this one's arguments.
+spec fn Chain.host_of(self, index: Int) -> Int {
+  if @calls.get(index)?.sharing is some(sharing) { sharing.from_call } else { index }
+}
+
+proof fn sharing_has_room(chain: Chain, index: Int) {
+  require 0 <= index < chain.calls.size
+
+  spec call = chain.calls[index]
+  claim if call.sharing is some(sharing) {
+    sharing.from_call < index
+      and (sharing.head == 0 or chain.calls[sharing.from_call].room_before == sharing.head)
+      and (sharing.tail == 0 or chain.calls[sharing.from_call].room_after == sharing.tail)
+      and sticks_out(
+        sharing,
+        arguments_size(chain.service, call.method),
+        result_size(chain.service, chain.calls[sharing.from_call].method),
+      )
+  }
+
+  unfold have_room(chain.calls)
+  if call.sharing is some(sharing) {
+    unfold lies_on_source(chain.service, chain.given[..index], chain.given[index], sharing)
+  }
+}
+
+proof fn slot_is_inside(chain: Chain, index: Int) {
+  require 0 <= index < chain.calls.size
+  claim chain.data_at()
+    <= chain.slot_at(index)
+    <= chain.block_size - slot_size(chain.service, chain.calls[index])
+
+  slots_fill_data(chain)
+  slots_adjoin(chain, index)
+  slots_rise(chain, 0, index)
+  slots_rise(chain, index + 1, chain.calls.size)
+}
+
+proof fn records_are_inside(chain: Chain, index: Int) {
+  require 0 <= index < chain.calls.size
+  claim is_inside(chain.service, chain.listed_call(index), chain.data_at(), chain.block_size)
+
+  sharing_has_room(chain, index)
+  slot_is_inside(chain, index)
+  slot_is_inside(chain, chain.host_of(index))
+}
+
+proof fn records_are_apart(chain: Chain, one: Int, other: Int, byte: Int) {
+  require 0 <= one < chain.calls.size, 0 <= other < chain.calls.size
+  claim not (chain.is_placed(one, byte) and chain.is_result(other, byte))
+  claim one == other or not (chain.is_result(one, byte) and chain.is_result(other, byte))
+  claim one == other or not (chain.is_placed(one, byte) and chain.is_placed(other, byte))
+
+  sharing_has_room(chain, one)
+  sharing_has_room(chain, other)
+  slots_are_apart(chain, one, other)
+  slots_are_apart(chain, chain.host_of(one), other)
+  slots_are_apart(chain, chain.host_of(one), chain.host_of(other))
+  if one != other and chain.calls[max(one, other)].sharing is some(sharing) {
+    prove not compete(chain.calls[min(one, other)].sharing, sharing) by {
+      unfold have_room(chain.calls)
+    }
+  }
+}
+
+// A byte of the arguments that isn't placed is wired, and lies on its source.
+proof fn the_rest_is_shared(chain: Chain, index: Int, byte: Int) {
+  require 0 <= index < chain.calls.size
+
+  spec calls = chain.listed()
+  spec call = calls[index]
+
+  require call.arguments_at <= byte < call.arguments_at + arguments_size(chain.service, call.method)
+  require not chain.is_placed(index, byte)
+
+  claim not owns_as_argument(chain.service, calls, call, byte)
+  claim is_wired(chain.service, call.method, call.wires, byte - call.arguments_at)
+
+  if chain.calls[index].sharing is some(sharing) {
+    unfold lies_on_source(chain.service, chain.given[..index], chain.given[index], sharing)
+    offset = byte - call.arguments_at
+    prove sharing.from_call < index and sharing.head <= offset < sharing.head + sharing.shared
+    prove any wire in call.wires {
+      argument_span(chain.service, call.method, wire.to_field).has(offset)
+        and is_aligned(chain.service, calls[sharing.from_call].method, call.method, wire, sharing)
+    }
+  }
+}
+
+proof fn owned_is_placed(chain: Chain, index: Int, byte: Int) {
+  require 0 <= index < chain.calls.size
+
+  spec calls = chain.listed()
+  claim owns_as_result(chain.service, calls[index], byte) == chain.is_result(index, byte)
+  claim if owns_as_argument(chain.service, calls, calls[index], byte) {
+    chain.is_placed(index, byte)
+  }
+
+  if owns_as_argument(chain.service, calls, calls[index], byte)
+      and not chain.is_placed(index, byte) {
+    the_rest_is_shared(chain, index, byte)
+  }
+}
+
+proof fn byte_has_one_owner(chain: Chain, index: Int, byte: Int) {
+  require 0 <= index < chain.calls.size
+
+  spec calls = chain.listed()
+  spec service = chain.service
+  claim not (owns_as_result(service, calls[index], byte)
+    and owns_as_argument(service, calls, calls[index], byte))
+  claim every earlier in 0..index {
+    not (owns(service, calls, calls[index], byte) and owns(service, calls, calls[earlier], byte))
+  } by {
+    owned_is_placed(chain, index, byte)
+    owned_is_placed(chain, earlier, byte)
+    records_are_apart(chain, index, earlier, byte)
+    records_are_apart(chain, earlier, index, byte)
+  }
+
+  owned_is_placed(chain, index, byte)
+  records_are_apart(chain, index, index, byte)
+}
+
+// Every chain's calls would pass the receiver's check, at the places that they're given here.
+pub proof fn listed_call_is_sound(chain: Chain, index: Int) {
+  require 0 <= index < chain.calls.size
+
+  spec calls = chain.listed()
+  claim is_sound(chain.service, calls, index, chain.data_at(), chain.block_size)
+
+  records_are_inside(chain, index)
+  prove is_well_wired(chain.service, calls, index) by {
+    unfold is_well_wired(chain.service, calls, index)
+    unfold follows_on(chain.service, chain.given[..index], chain.given[index])
+  }
+
+  prove every byte: Int {
+    not (owns_as_result(chain.service, calls[index], byte)
+        and owns_as_argument(chain.service, calls, calls[index], byte))
+      and not (owns(chain.service, calls, calls[index], byte)
+        and is_taken(chain.service, calls, index, byte))
+  } by {
+    byte_has_one_owner(chain, index, byte)
+  }
+
+  unfold has_no_overlap(chain.service, calls, index)
+}
