@@ -71,6 +71,12 @@ fn CallEntry.load(block: [u8], at: Size) -> CallEntry {
 }
 
 fn CallEntry.store(self, edit block: [u8], at: Size) {
+  claim every call: Listed {
+    if is_entry_for(self, call) { is_entry_at(block, at, call) }
+  }
+
+  claim is_same_outside(old block, block, at, at + 13)
+
   edit bytes = block[at..at + call_size]
   bytes.store_le16(0, @method)
   bytes.store_le16(2, @wire_count)
@@ -89,6 +95,8 @@ fn Wire.load(block: [u8], at: Size) -> Wire {
 }
 
 fn Wire.store(self, edit block: [u8], at: Size) {
+  claim is_wire_at(block, at, self) and is_same_outside(old block, block, at, at + 8)
+
   edit bytes = block[at..at + wire_size]
   bytes.store_le32(0, @from_call)
   bytes.store_le16(4, @from_field)

@@ -41,3 +41,17 @@ spec fn bytes_of(input: Input, size: Int) -> [u8] {
     :wire(_) => repeated_byte(0, size)
   }
 }
+
+// Whether the block lists the chain's calls and no others, with the values that they were given.
+spec fn Chain.is_packed_in(self, block: [u8]) -> Bool {
+  calls = calls_in(block)
+  calls.size == @given.size and every index, call in calls {
+    call.method == @given[index].method
+      and call.wires == @given[index].wires
+      and (call.requested == 1) == @calls[index].is_requested
+      and every offset, byte in @given[index].values {
+        is_wired(@service, call.method, call.wires, offset)
+          or block.get(call.arguments_at + offset) == byte
+      }
+  }
+}

@@ -221,7 +221,7 @@ proof fn byte_has_one_owner(chain: Chain, index: Int, byte: Int) {
 }
 
 // Every chain's calls would pass the receiver's check, at the places that they're given here.
-pub proof fn listed_call_is_sound(chain: Chain, index: Int) {
+proof fn listed_call_is_sound(chain: Chain, index: Int) {
   require 0 <= index < chain.calls.size
 
   spec calls = chain.listed()
