@@ -103,3 +103,48 @@ spec fn report_of(turn: Turn, is_requested: Bool) -> [u8] {
   if visit.failure is some(code) { return [1] + code.le_bytes() }
   if is_requested { [0] + visit.result } else { [0] }
 }
+
+// Whether a call has a wire from the other, or from a call that depends on it.
+spec fn depends_on(calls: [Listed], index: Int, other: Int) -> Bool {
+  decreases index
+  claim if result { 0 <= other < index }
+
+  call = calls.get(index) else return false
+  any wire in call.wires {
+    wire.from_call < index and (wire.from_call == other or depends_on(calls, wire.from_call, other))
+  }
+}
+
+spec fn has_failed(history: [Turn], index: Int) -> Bool {
+  history.get(index) is some(:ran(visit)) and visit.failure is not none
+}
+
+// A failure skips exactly the calls that depend on it, directly or through others.
+pub proof fn skips_are_exact(service: Service, sent: [u8], history: [Turn], index: Int) {
+  require is_valid(service, sent), ran_separately(service, sent, history), 0 <= index < history.size
+
+  spec calls = calls_in(sent)
+
+  decreases index
+
+  claim (history[index] is :skipped) == any other in 0..index {
+    has_failed(history, other) and depends_on(calls, index, other)
+  }
+
+  unfold is_right_turn(service, sent, calls[index], history[..index], history[index])
+  unfold is_well_wired(service, calls, index)
+  prove every wire in calls[index].wires {
+    wire.from_call < index
+      and (history[wire.from_call] is :skipped) == any other in 0..wire.from_call {
+        has_failed(history, other) and depends_on(calls, wire.from_call, other)
+      }
+  } by {
+    skips_are_exact(service, sent, history, wire.from_call)
+  }
+
+  prove every other in 0..index {
+    depends_on(calls, index, other) == any wire in calls[index].wires {
+      wire.from_call == other or depends_on(calls, wire.from_call, other)
+    }
+  }
+}
