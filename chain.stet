@@ -4,7 +4,7 @@ part of chained
 
 // A call that has been recorded. It stands for a position in its chain, so use it only with that
 // chain, and only until the chain is cleared.
-pub type Call { pub readonly index: u32, method: Method }
+pub type Call { pub readonly index: u32, internal readonly method: Method }
 
 Call is Equal
 
@@ -48,7 +48,7 @@ type Recorded {
 }
 
 pub type Chain {
-  service: read Service,
+  internal readonly service: read Service,
   calls: List<Recorded> = [],
   wires: List<Wire> = [],
   arguments: List<u8> = [],  // Each call's unshared arguments, with zeros for the wired ones.

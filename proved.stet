@@ -1,6 +1,9 @@
 // Laws about several calls of the package. This file is only here for its proofs, and users can't
 // import it.
-import ./chained { Argument, Failure, Frame, Output, Receiver, Refusal, Service }
+import ./chained {
+  Argument, BadReply, Call, Chain, Failure, Frame, Outcome, Output, Receiver, Refusal, Service,
+  Value,
+}
 
 // What a handler does in one call. Any value is some bytes, so a list of these can do to a block
 // whatever a handler can do through its Frame's methods.
@@ -49,4 +52,21 @@ pub fn run_any_handler(
     next +%= 1
     behave(edit frame, behavior)
   })
+}
+
+// No bytes can make a caller panic as it reads a reply, and then looks up a call and a field.
+pub fn read_any_reply<T: Value>(
+  chain: Chain,
+  bytes: [u8],
+  call: Call,
+  output: Output<T>,
+) -> (Outcome, T?) fails BadReply {
+  proved require chain.has(call)
+    and chain.service.has_output(output)
+    and output.method == call.method
+  claim never panics
+  claim terminates
+
+  reply = chain.read_reply(bytes)
+  (reply.outcome(call), some(reply.get(call, output)) catch _ { none })
 }

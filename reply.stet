@@ -63,14 +63,32 @@ pub type Reply { bytes: [u8], fingerprint: u64, answers: List<Answer> }
 // on a failure, and has exactly the requested results of those that succeeded.
 pub fn Chain.read_reply(self, bytes: [u8]) -> Reply fails BadReply {
   from bytes
+  claim never panics
+  claim terminates
+  claim if succeeds {
+    result.bytes == bytes
+      and result.fingerprint == @service.fingerprint
+      and result.answers.size == @calls.size
+      and answer_calls(@service, @listed(), result.answers, bytes.size)
+      and blame_rightly(@listed(), result.answers)
+  }
 
   if bytes.le32(0) == refusal_magic { fail :refused(read_refusal(bytes) else fail :malformed) }
   if bytes.le32(0) != reply_magic { fail :malformed }
   var answers = List<Answer>(), later_wires = @wires[..], at = 4, has_failures = false
   answers.reserve_exact(@calls.size)
-  for call in @calls {
+  spec listed = @listed()
+  for index, call in @calls {
+    invariant answers.size == index and 4 <= at <= bytes.size + max_block_size
+    invariant later_wires == @given[index..].flat_map(later => later.wires)
+    invariant answer_calls(@service, listed, answers, at) and blame_rightly(listed, answers)
+    invariant has_failures
+      or every answer in answers { answer.ending is :returned(_) | :unrequested }
+
+    proof wires_lead_back(self, index)
     wires = later_wires[..call.wire_count]
     later_wires = later_wires[call.wire_count..]
+    prove wires == listed[index].wires
     cause = if has_failures { earliest_failure(answers, wires) } else { none }
     mark = bytes.get(at) else fail :malformed
     at += 1
@@ -90,7 +108,9 @@ pub fn Chain.read_reply(self, bytes: [u8]) -> Reply fails BadReply {
       at += @service.result_of(call.method).size
     }
 
-    answers.push(Answer { method: call.method, ending })
+    answer = Answer { method: call.method, ending }
+    proof least_cause_is_earliest(listed, answers, answer)
+    answers.push(answer)
   }
 
   if at != bytes.size { fail :malformed }
@@ -105,8 +125,13 @@ fn read_refusal(bytes: [u8]) -> Refusal? {
 
 // Returns the earliest failed call that the wires lead back to, if there's one.
 fn earliest_failure(answers: [Answer], wires: [Wire]) -> u32? {
+  proved require every wire in wires { wire.from_call < answers.size }
+  claim is_least_cause(answers, wires, result)
+
   var earliest: u32? = none
-  for wire in wires {
+  for number, wire in wires {
+    invariant is_least_cause(answers, wires[..number], earliest)
+
     cause = match answers[wire.from_call].ending {
       :failed(_) => wire.from_call
       :skipped(failed_call) => failed_call
@@ -147,4 +172,35 @@ pub fn Reply.get<T: Value>(self, call: Call, output: Output<T>) -> T fails NoRes
     :failed(code) => fail :failed(code)
     :skipped(cause) => fail :skipped(@call_at(cause))
   }
+}
+
+// The rest of this file is for claims.
+
+// Whether a call is skipped exactly when it depends on a failure, and then names the earliest.
+spec fn blame_rightly(calls: [Listed], answers: [Answer]) -> Bool {
+  opaque
+
+  every index, answer in answers {
+    is_earliest_failure(calls, answers, index, answer.ending.cause())
+  }
+}
+
+// Whether this is the earliest failed call that a call depends on, or none if there's no such call.
+spec fn is_earliest_failure(
+  calls: [Listed],
+  answers: [Answer],
+  index: Int,
+  earliest: u32?,
+) -> Bool {
+  every other in 0..(earliest.map(cause => Int(cause)) else index) {
+    not is_failure_behind(calls, answers, index, other)
+  } and if earliest is some(cause) { is_failure_behind(calls, answers, index, cause) } else { true }
+}
+
+spec fn is_failure_behind(calls: [Listed], answers: [Answer], index: Int, other: Int) -> Bool {
+  answers.get(other)?.ending is some(:failed(_)) and depends_on(calls, index, other)
+}
+
+spec fn Ending.cause(self) -> u32? {
+  if self is :skipped(cause) { cause } else { none }
 }

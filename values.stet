@@ -28,6 +28,7 @@ pub trait Value: Plain {
   internal load(bytes: [u8], at: Size) -> Self
     require at + Self.kind().size() <= bytes.size
     claim never panics
+    claim terminates
 
   internal store(self, edit bytes: [u8], at: Size)
     require at + Self.kind().size() <= bytes.size
