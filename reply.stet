@@ -73,6 +73,22 @@ pub fn Chain.read_reply(self, bytes: [u8]) -> Reply fails BadReply {
       and blame_rightly(@listed(), result.answers)
   }
 
+  // What a receiver really sends is accepted, and is read as it was meant.
+  claim every history: List<Turn> {
+    if @is_reply(history, bytes) { succeeds and @is_told(history, bytes, result.answers) }
+  }
+
+  prove every history: List<Turn> {
+    if @is_reply(history, bytes) {
+      history.size == @calls.size
+        and bytes.le32(0) == reply_magic
+        and @report_at(history, 0) == 4
+        and @report_at(history, @calls.size) == bytes.size
+    }
+  } by {
+    reply_has_ends(self, history, bytes)
+  }
+
   if bytes.le32(0) == refusal_magic { fail :refused(read_refusal(bytes) else fail :malformed) }
   if bytes.le32(0) != reply_magic { fail :malformed }
   var answers = List<Answer>(), later_wires = @wires[..], at = 4, has_failures = false
@@ -85,11 +101,34 @@ pub fn Chain.read_reply(self, bytes: [u8]) -> Reply fails BadReply {
     invariant has_failures
       or every answer in answers { answer.ending is :returned(_) | :unrequested }
 
+    invariant every history: List<Turn> {
+      if @is_reply(history, bytes) {
+        at == @report_at(history, index) and @is_told(history, bytes, answers)
+      }
+    }
+
     proof wires_lead_back(self, index)
     wires = later_wires[..call.wire_count]
     later_wires = later_wires[call.wire_count..]
     prove wires == listed[index].wires
     cause = if has_failures { earliest_failure(answers, wires) } else { none }
+    prove every history: List<Turn> {
+      if @is_reply(history, bytes) {
+        (history[index] is :skipped) == (cause is not none)
+          and is_report(
+            bytes,
+            at,
+            @report_at(history, index + 1),
+            history[index],
+            call.is_requested,
+            result_size(@service, call.method),
+          )
+      }
+    } by {
+      report_is_next(self, history, bytes, index)
+      skips_agree(self, history, bytes, answers, cause)
+    }
+
     mark = bytes.get(at) else fail :malformed
     at += 1
 
@@ -203,4 +242,38 @@ spec fn is_failure_behind(calls: [Listed], answers: [Answer], index: Int, other:
 
 spec fn Ending.cause(self) -> u32? {
   if self is :skipped(cause) { cause } else { none }
+}
+
+// Whether these bytes are what a receiver sends, if that's what became of the chain's calls.
+spec fn Chain.is_reply(self, history: [Turn], bytes: [u8]) -> Bool {
+  opaque
+
+  calls = @listed()
+  history.size == calls.size
+    and bytes == reply_for(calls, history)
+    and every index, turn in history {
+      (turn is not :skipped) == has_inputs(calls[index].wires, history[..index])
+        and if turn is :ran(visit) {
+          visit.result.size == result_size(@service, calls[index].method)
+        } else {
+          true
+        }
+    }
+}
+
+// Whether each answer so far says what became of its call.
+spec fn Chain.is_told(self, history: [Turn], bytes: [u8], answers: [Answer]) -> Bool {
+  answers.size <= min(history.size, @calls.size) and every index, answer in answers {
+    answer.ending.tells(history[index], @calls[index].is_requested, bytes)
+  }
+}
+
+spec fn Ending.tells(self, turn: Turn, is_requested: Bool, bytes: [u8]) -> Bool {
+  :ran(visit) = turn else return self is :skipped(_)
+  if visit.failure is some(code) { return self == :failed(code) }
+  if is_requested {
+    self is :returned(at) and appears_at(bytes, visit.result, at)
+  } else {
+    self is :unrequested
+  }
 }

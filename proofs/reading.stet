@@ -66,3 +66,98 @@ proof fn least_cause_is_earliest(calls: [Listed], answers: [Answer], answer: Ans
     )
   }
 }
+
+proof fn earlier_reply_is_prefix(calls: [Listed], history: [Turn], count: Int) {
+  require 0 <= count <= history.size
+  decreases history.size
+  claim reply_for(calls, history[..count]).is_prefix_of(reply_for(calls, history))
+
+  if count < history.size {
+    earlier_reply_is_prefix(calls, history[..history.size - 1], count)
+  }
+}
+
+// Where the report of a call starts in the reply.
+spec fn Chain.report_at(self, history: [Turn], index: Int) -> Int {
+  opaque
+
+  reply_for(@listed(), history[..index.clamp(0, history.size)]).size
+}
+
+proof fn reply_has_ends(chain: Chain, history: [Turn], bytes: [u8]) {
+  require chain.is_reply(history, bytes)
+  claim history.size == chain.calls.size and bytes.size >= 4 and number32(bytes, 0) == reply_magic
+  claim chain.report_at(history, 0) == 4 and chain.report_at(history, history.size) == bytes.size
+
+  unfold chain.is_reply(history, bytes)
+  earlier_reply_is_prefix(chain.listed(), history, 0)
+  unfold chain.report_at(history, 0)
+  unfold chain.report_at(history, history.size)
+}
+
+// Whether the bytes from `at` to `end` report this turn.
+spec fn is_report(
+  bytes: [u8],
+  at: Int,
+  end: Int,
+  turn: Turn,
+  is_requested: Bool,
+  size: Int,
+) -> Bool {
+  if not (0 <= at < end <= bytes.size) { return false }
+  :ran(visit) = turn else return bytes[at] == 2 and end == at + 1
+  if visit.failure is some(code) {
+    return bytes[at] == 1 and end == at + 5 and number32(bytes, at + 1) == code
+  }
+
+  bytes[at] == 0
+    and if is_requested {
+      end == at + 1 + size and appears_at(bytes, visit.result, at + 1)
+    } else {
+      end == at + 1
+    }
+}
+
+proof fn report_is_next(chain: Chain, history: [Turn], bytes: [u8], index: Int) {
+  require chain.is_reply(history, bytes), 0 <= index < chain.calls.size
+
+  spec call = chain.calls[index]
+  spec at = chain.report_at(history, index)
+  spec end = chain.report_at(history, index + 1)
+  claim index < history.size
+    and is_report(
+      bytes,
+      at,
+      end,
+      history[index],
+      call.is_requested,
+      result_size(chain.service, call.method),
+    )
+
+  unfold chain.is_reply(history, bytes)
+  earlier_reply_is_prefix(chain.listed(), history, index + 1)
+  unfold chain.report_at(history, index)
+  unfold chain.report_at(history, index + 1)
+  report = report_of(history[index], call.is_requested)
+  prove reply_for(chain.listed(), history[..index + 1])
+    == reply_for(chain.listed(), history[..index]) + report
+  prove bytes[at..end] == report
+}
+
+// The reader expects a skip exactly where the receiver makes one.
+proof fn skips_agree(chain: Chain, history: [Turn], bytes: [u8], answers: [Answer], cause: u32?) {
+  spec index = answers.size
+
+  require chain.is_reply(history, bytes),
+    chain.is_told(history, bytes, answers),
+    index < chain.calls.size
+  require is_least_cause(answers, chain.given[index].wires, cause)
+
+  claim index < history.size and (history[index] is :skipped) == (cause is not none)
+
+  unfold chain.is_reply(history, bytes)
+  wires_lead_back(chain, index)
+  prove every wire in chain.given[index].wires {
+    has_succeeded(history[..index], wire.from_call) == (cause_at(answers, wire.from_call) is none)
+  }
+}
