@@ -8,4 +8,4 @@ import ./byte_set { ByteSet }
 part values, service, block, chain, sharing, plan, receiver, reply
 part meaning, separately, given
 part proofs/checking, proofs/running, proofs/recording, proofs/sharing, proofs/placing
-part proofs/packing, proofs/reading
+part proofs/packing, proofs/reading, proofs/visiting

@@ -55,3 +55,53 @@ spec fn Chain.is_packed_in(self, block: [u8]) -> Bool {
       }
   }
 }
+
+// Whether each of the chain's calls took its turn as it would have by itself, with the values that
+// it was given. No block appears here, so neither does any sharing.
+internal spec fn Receiver.has_run(self, chain: Chain) -> Bool {
+  @history.size == chain.given.size and every index, given in chain.given {
+    is_right_turn(chain.service, given.values, given.alone(), @history[..index], @history[index])
+  }
+}
+
+// The call as it would be listed if its own values were all that was sent.
+spec fn Given.alone(self) -> Listed {
+  Listed { method: @method, arguments_at: 0, result_at: 0, requested: 0, wires: @wires }
+}
+
+// Whether that's how the call ended. If it was skipped, the cause is the earliest failure behind
+// it.
+internal spec fn Receiver.has_outcome(self, chain: Chain, call: Call, outcome: Outcome) -> Bool {
+  index = call.index
+  match outcome {
+    :done => has_succeeded(@history, index)
+    :failed(code) => @history.get(index) is some(:ran(visit)) and visit.failure == code
+    :skipped(cause) => {
+      @history.get(index) is some(:skipped)
+        and chain.is_own(cause)
+        and has_failed(@history, cause.index)
+        and depends_on(chain.listed(), index, cause.index)
+        and every other in 0..cause.index {
+          not (has_failed(@history, other) and depends_on(chain.listed(), index, other))
+        }
+    }
+  }
+}
+
+// Whether there's a value exactly when the call was requested and succeeded, and it's what the
+// handler left in that field.
+internal spec fn Receiver.has_field<T: Value>(
+  self,
+  chain: Chain,
+  call: Call,
+  output: Output<T>,
+  value: T?,
+) -> Bool {
+  is_returned = has_succeeded(@history, call.index) and chain.requests().get(call.index) == true
+  found = value else return not is_returned
+  size = T.kind().size()
+  is_returned
+    and @history[call.index] is :ran(visit)
+    and output.offset + size <= visit.result.size
+    and identical(found, T.load(bytes_at(visit.result, output.offset, size), 0))
+}

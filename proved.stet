@@ -70,3 +70,29 @@ pub fn read_any_reply<T: Value>(
   reply = chain.read_reply(bytes)
   (reply.outcome(call), some(reply.get(call, output)) catch _ { none })
 }
+
+// A whole visit, for any chain. Its block is accepted, its calls run as if each were made
+// separately, and the caller learns what really became of any one of them.
+pub fn visit<T: Value>(
+  chain: Chain,
+  edit receiver: Receiver,
+  behaviors: [Behavior],
+  call: Call,
+  output: Output<T>,
+) -> (Outcome, T?) fails Refusal | BadReply {
+  proved require identical(receiver.service, chain.service)
+  proved require every behavior in behaviors { behavior.is_for(receiver.service) }
+  proved require chain.has(call)
+    and chain.service.has_output(output)
+    and output.method == call.method
+  claim never panics
+  claim succeeds and receiver.has_run(chain)
+  claim succeeds and receiver.has_outcome(chain, call, result.0)
+  claim succeeds and receiver.has_field(chain, call, output, result.1)
+
+  var block = chain.pack(), bytes = List<u8>()
+  spec sent = block
+  run_any_handler(edit receiver, edit block, edit bytes, behaviors)
+  proof chained.receiver_ran_chain(chain, sent, receiver, bytes)
+  read_any_reply(chain, bytes, call, output)
+}

@@ -206,7 +206,10 @@ pub fn Reply.get<T: Value>(self, call: Call, output: Output<T>) -> T fails NoRes
   require @has(call), output.method == call.method
 
   match @answers[call.index].ending {
-    :returned(at) => T.load(@bytes, at + output.offset)
+    :returned(at) => {
+      start = at + output.offset
+      T.load(@bytes[start..start + T.kind().size()], 0)
+    }
     :unrequested => fail :not_requested
     :failed(code) => fail :failed(code)
     :skipped(cause) => fail :skipped(@call_at(cause))
