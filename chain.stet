@@ -61,6 +61,7 @@ pub type Chain {
 // Wires a field of this call's result into an argument of a later call.
 pub fn Call.field<T>(self, output: Output<T>) -> Input {
   require output.method == @method
+  claim result is :wire(source) and source.call == self and source.field == output.index
 
   :wire(Source { call: self, field: output.index })
 }
@@ -100,6 +101,16 @@ pub fn Chain.call(edit self, method: Method, inputs: [Input]) -> Call fails BadC
 
   claim if (old self).accepts(@service.layouts[method.index].arguments, inputs) {
     succeeds or fails :too_large
+  }
+
+  // A call is too large only if it wouldn't fit even with nothing shared.
+  claim if fails :too_large {
+    old @block_size
+        + 13
+        + 8 * wires_among(inputs).size
+        + arguments_size(@service, method.index)
+        + result_size(@service, method.index)
+      > 0xffff_ffff
   }
 
   claim if succeeds {
