@@ -13,6 +13,17 @@ type Misuse =
   | get_from_other_method
   | set_on_other_method
   | read_from_other_method
+  | argument_of_other_service
+  | output_of_other_service
+  | wire_from_other_service
+  | get_from_other_service
+  | set_on_other_service
+  | read_from_other_service
+
+// These have the same positions and offsets as the bank's own, so only the fingerprint differs.
+const newer_find = bank.newer.method("find")
+const newer_branch = bank.newer.argument<u16>(newer_find, "branch")
+const newer_balance = bank.newer.output<u32>(newer_find, "balance")
 
 fn commit(misuse: Misuse?) {
   var chain = Chain(bank.service), receiver = Receiver(bank.service), reply = List<u8>()
@@ -22,6 +33,8 @@ fn commit(misuse: Misuse?) {
   receiver.run(edit block, edit reply, (edit frame) => {
     if misuse == :get_from_other_method { _ = frame.get(bank.withdraw_amount) }
     if misuse == :set_on_other_method { frame.set(bank.left, 1) }
+    if misuse == :get_from_other_service { _ = frame.get(newer_branch) }
+    if misuse == :set_on_other_service { frame.set(newer_balance, 1) }
   })
 
   chosen = misuse else return
@@ -30,9 +43,14 @@ fn commit(misuse: Misuse?) {
     :unknown_field => _ = bank.service.output<u16>(bank.find, "branch")
     :wrong_kind => _ = bank.service.output<i32>(bank.find, "balance")
     :other_service => _ = chain.call(Service([Signature { name: "find" }]).method("find"), [])
+    :argument_of_other_service => _ = bank.service.argument<u16>(newer_find, "branch")
+    :output_of_other_service => _ = bank.service.output<u32>(newer_find, "balance")
+    :wire_from_other_service => _ = found.field(newer_balance)
+    :read_from_other_service => _ = chain.read_reply(reply).get(found, newer_balance)
     :wire_from_other_method => _ = found.field(bank.left)
     :read_from_other_method => _ = chain.read_reply(reply).get(found, bank.left)
     :get_from_other_method | :set_on_other_method => {}
+    :get_from_other_service | :set_on_other_service => {}
   }
 }
 

@@ -23,7 +23,7 @@ test "a reply says how each call ended" {
   expect reply.get(found, bank.found_balance) fails :not_requested
   expect reply.get(small, bank.left) == 30
   expect reply.get(large, bank.left) fails :failed(402)
-  expect reply.get(audited, bank.fee) fails :skipped(_)
+  expect reply.get(audited, bank.fee) fails :skipped(cause) and cause == large
 }
 
 test "a skipped call names the earliest failure behind it" {
@@ -51,6 +51,31 @@ test "a refusal reaches the caller" {
   })
 
   expect chain.read_reply(concat(["CHX1", [99, 2, 0, 0, 0]])) fails :malformed
+}
+
+test "each fault keeps its number in a reply, and a refusal has exactly nine bytes" {
+  faults: List<chained.Fault> = [
+    :not_a_block,
+    :wrong_size,
+    :other_service,
+    :unknown_method,
+    :unknown_flag,
+    :out_of_bounds,
+    :overlap,
+    :wire_count,
+    :wire_order,
+    :not_earlier,
+    :unknown_field,
+    :wrong_type,
+  ]
+
+  chain = Chain(bank.service)
+  for number, fault in faults {
+    bytes = concat(["CHX1", [u8(number), 255, 255, 255, 255]])
+    expect chain.read_reply(bytes) fails :refused(refusal) and refusal == Refusal { fault }
+    expect chain.read_reply(bytes[..8]) fails :malformed
+    expect chain.read_reply(concat([bytes, [0]])) fails :malformed
+  }
 }
 
 test "a reply that's too short or too long is refused" {
