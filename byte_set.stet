@@ -1,19 +1,22 @@
 // A set of positions in a block, with one bit for each. It stands in for bitset's BitSet, since a
 // proof can't tell from that whether two ranges overlap.
+//
+// Keep these names internal. If a `pub` function had a `proved require`, each user of the package
+// would have to prove all of its claims again, for their own handler.
 
-pub type ByteSet { words: List<u64> }
+internal type ByteSet { words: List<u64> }
 
-pub fn ByteSet.new() -> ByteSet { ByteSet { words: [] } }
+internal fn ByteSet.new() -> ByteSet { ByteSet { words: [] } }
 
 // The set has room for the positions below this.
-pub spec fn ByteSet.size(self) -> Int { 64 * @words.size }
+internal spec fn ByteSet.size(self) -> Int { 64 * @words.size }
 
-pub spec fn ByteSet.has(self, byte: Int) -> Bool {
+internal spec fn ByteSet.has(self, byte: Int) -> Bool {
   0 <= byte < @size() and has_bit(@words[byte / 64], byte % 64)
 }
 
 // Empties the set, and makes room for a block of this size.
-pub fn ByteSet.reset(edit self, size: u32) {
+internal fn ByteSet.reset(edit self, size: u32) {
   claim @size() >= size and every byte: Int { not @has(byte) }
   claim never panics
 
@@ -22,7 +25,7 @@ pub fn ByteSet.reset(edit self, size: u32) {
 }
 
 // Adds a range, unless the set has some of it. It then returns false, and may have added a part.
-pub fn ByteSet.add(edit self, start: Size, end: Size) -> Bool {
+internal fn ByteSet.add(edit self, start: Size, end: Size) -> Bool {
   proved require start <= end <= @size()
   claim never panics
   claim terminates

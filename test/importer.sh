@@ -1,0 +1,24 @@
+#!/bin/sh
+# The package's proofs mustn't become a user's job. This builds the README's example in a project of
+# its own, with a recursive handler that the prover can't see into, and proves and runs it.
+set -eu
+package=$PWD
+project=$(mktemp -d)
+trap 'rm -rf "$project"' EXIT
+cd "$project"
+stet new . tool empty >/dev/null
+stet add "$package" local/chained >/dev/null 2>&1
+
+sed -n '/^```stet$/,/^```$/p' "$package/README.md" | grep -v '^```' |
+  sed 's/edit reply, handle)/edit reply, (edit frame) => nested(edit frame, Env.args().size))/' >src/main.stet
+grep -q 'nested(edit frame' src/main.stet
+cat >>src/main.stet <<'END'
+
+fn nested(edit frame: Frame, depth: Int) fails Failure {
+  if depth > 0 { nested(edit frame, depth - 1) }
+  handle(edit frame)
+}
+END
+
+stet prove
+test "$(stet run src/main.stet)" = 2800
