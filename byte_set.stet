@@ -38,15 +38,11 @@ internal fn ByteSet.add(edit self, start: Size, end: Size) -> Bool {
   var at = start
   while at < end {
     invariant start <= at <= end and @size() == (old self).size()
-    invariant every byte in start..at { not (old self).has(byte) }
     invariant every byte: Int { @has(byte) == ((old self).has(byte) or start <= byte < at) }
 
     (word, low) = (at / 64, at % 64)
     high = min(end - 64 * word, 64)
-    if not add_bits(edit @words[word], low, high) {
-      prove every bit in low..high { @has(64 * word + bit) == has_bit(@words[word], bit) }
-      return false
-    }
+    if not add_bits(edit @words[word], low, high) { return false }
 
     at = 64 * word + high
   }
@@ -63,12 +59,7 @@ inline fn add_bits(edit word: u64, low: Int, high: Int) -> Bool {
   }
 
   mask = (u64.max_value() <<% low) & (u64.max_value() >> (64 - high))
-  prove every bit in 0..64 { has_bit(mask, bit) == (low <= bit < high) }
-  if (word & mask) != 0 {
-    spec first = (word & mask).trailing_zeros()
-    prove first < 64 and has_bit(word, first) and has_bit(mask, first)
-    return false
-  }
+  if (word & mask) != 0 { return false }
 
   word |= mask
   true

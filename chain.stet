@@ -223,11 +223,6 @@ pub fn Chain.request(edit self, call: Call) {
   claim @given == old @given and @requests() == (old self).requests().with_item_at(call.index, true)
 
   @calls[call.index].is_requested = true
-  prove sharings_of(@calls) == sharings_of(old @calls)
-  prove have_room(@calls) by {
-    unfold have_room(@calls)
-    unfold have_room(old @calls)
-  }
 }
 
 pub fn Chain.pack(self) -> List<u8> {
@@ -307,8 +302,6 @@ inline fn Chain.pack_call(
   proof {
     sharing_has_room(self, index)
     records_are_inside(self, index)
-    slots_adjoin(self, index)
-    slot_is_inside(self, index)
   }
 
   call = @calls[index]
@@ -317,7 +310,6 @@ inline fn Chain.pack_call(
   if call.sharing is some(sharing) {
     proof entry_is_packed(self, block, index, sharing.from_call)
     source = CallEntry.load(block, call_position(sharing.from_call))
-    prove source.result_at == @result_at(sharing.from_call)
     shared_at = Int(source.result_at) + sharing.from_offset
     arguments_at = shared_at - sharing.head
     rest = place(rest, sharing.head, edit block, arguments_at)
@@ -335,12 +327,7 @@ inline fn Chain.pack_call(
     requested: if call.is_requested { 1 } else { 0 },
   }
 
-  prove is_entry_for(entry, @listed_call(index))
   entry.store(edit block, call_position(u32(index)))
-  proof {
-    unfold @has_entry(block, index)
-    unfold @has_values(block, index)
-  }
 
   (Int(entry.result_at) + layouts.result.size + call.room_after, rest)
 }

@@ -59,7 +59,6 @@ fn Plan.load(edit self, service: Service, block: [u8]) fails Refusal {
       is_sound(service, listed, earlier, data_start(block), block.size)
     }
 
-    invariant wires_start(block, index) <= header.data_at()
     invariant wires == block[wires_start(block, index)..header.data_at()]
 
     proof entry_is_read(block, index)

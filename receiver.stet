@@ -100,14 +100,14 @@ pub fn Receiver.run(
     invariant @history.size == @is_done.size == index
     invariant every earlier in 0..index { @is_done[earlier] == has_succeeded(@history, earlier) }
     invariant later_links == calls[index..].flat_map(later => links_of(@service, calls, later))
-    invariant frame.method.fingerprint == @service.fingerprint and frame.block.size == sent.size
-    invariant is_intact(@service, sent, @history, frame.block)
     invariant ran_separately(@service, sent, @history) and reply == reply_for(calls, @history)
+
+    // This is why sharing is safe: no call disturbs an earlier result or a later call's values.
+    invariant is_intact(@service, sent, @history, frame.block)
 
     links = later_links[..call.wire_count]
     later_links = later_links[call.wire_count..]
     prove links == links_of(@service, calls, calls[index])
-    proof links_can_be_copied(@service, calls, sent.size, index)
     if links.all(link => @is_done[link.from_call]) {
       @is_done.push(
         frame.run(@service, call, links, edit reply, handle, proof_only(sent), edit @history)
@@ -150,10 +150,7 @@ inline fn Frame.run(
   claim @method.fingerprint == service.fingerprint and @block.size == sent.size
   claim is_intact(service, sent, history, @block)
 
-  proof {
-    call_is_inside(service, calls, sent.size, index)
-    links_can_be_copied(service, calls, sent.size, index)
-  }
+  proof { links_can_be_copied(service, calls, sent.size, index) }
 
   copy_links(links, edit @block)
   spec copied = @block
@@ -173,11 +170,7 @@ inline fn Frame.run(
     arguments_are_safe(service, calls, sent.size, index, byte)
   }
 
-  prove history[index] is :ran(visit)
-    and visit.arguments == copied[@arguments_at..@arguments_at + @arguments_size]
-    and visit.arguments_after == visit.arguments
   proof turn_leaves_intact(service, sent, old history, history[index], old @block, @block)
-  proof unfold is_right_turn(service, sent, calls[index], old history, history[index])
   if failure is some(code) {
     reply.push(failed_mark)
     reply.put_le32(code)
@@ -194,9 +187,7 @@ inline fn copy_links(links: [Link], edit block: [u8]) {
   claim never panics
   claim is_copied(links, old block, block)
 
-  for number, link in links {
-    invariant is_copied(links[..number], old block, block)
-
+  for link in links {
     if not link.is_shared() { block.copy_items(link.from_at, link.to_at, link.size) }
   }
 }

@@ -168,9 +168,7 @@ fn earliest_failure(answers: [Answer], wires: [Wire]) -> u32? {
   claim is_least_cause(answers, wires, result)
 
   var earliest: u32? = none
-  for number, wire in wires {
-    invariant is_least_cause(answers, wires[..number], earliest)
-
+  for wire in wires {
     cause = match answers[wire.from_call].ending {
       :failed(_) => wire.from_call
       :skipped(failed_call) => failed_call

@@ -141,10 +141,4 @@ pub proof fn skips_are_exact(service: Service, sent: [u8], history: [Turn], inde
   } by {
     skips_are_exact(service, sent, history, wire.from_call)
   }
-
-  prove every other in 0..index {
-    depends_on(calls, index, other) == any wire in calls[index].wires {
-      wire.from_call == other or depends_on(calls, wire.from_call, other)
-    }
-  }
 }

@@ -100,7 +100,6 @@ fn lay_out(method: Str, declared: [(Text, Type)], edit type_ids: Map<Type, Size>
   var names = Set<Text>(), fields = List<Field>(), offset = u32(0)
   for index, (name, field_type) in declared {
     invariant are_distinct(type_ids) and is_numbered(declared[..index], fields, type_ids)
-    invariant every known, id in old type_ids { type_ids.get(known) == id }
     invariant lie_in_order(fields, offset)
 
     if not names.add(name) { fail :repeated_field(method) }
@@ -275,8 +274,6 @@ pub proof fn numbers_stand_for_types(
   claim (output.type_id == argument.type_id)
     == (service.signatures[source].result[from].1 == service.signatures[target].arguments[to].1)
   claim if output.type_id == argument.type_id { output.size == argument.size }
-
-  unfold has_numbered_types(service.signatures, service.layouts, service.type_ids)
 }
 
 // The type of a field of a method's result, or none if there's no such field.

@@ -26,16 +26,10 @@ fn Chain.best_sharing(self, method: u16, inputs: [Input]) -> Sharing? {
   arguments = @service.layouts[method].arguments
   var best: Sharing? = none, end = 0
   while end < inputs.size {
-    invariant @can_share(method, inputs, best)
-
     start = end
     end += 1
     :wire(source) = inputs[start] else continue
-    while end < inputs.size and follows(inputs[end], source, end - start) {
-      invariant is_run(inputs, source, start, end)
-
-      end += 1
-    }
+    while end < inputs.size and follows(inputs[end], source, end - start) { end += 1 }
 
     head = arguments.fields[start].offset
     shared = arguments.fields[end - 1].end() - head

@@ -57,8 +57,6 @@ proof fn entry_is_read(block: [u8], index: Int) {
   spec call = calls_in(block)[index]
   claim is_entry_for(CallEntry.load(block, 24 + 13 * index), call)
   claim call.wires == wires_in(block, wires_start(block, index), wire_count_of(block, index))
-
-  unfold call_in(block, index)
 }
 
 proof fn wires_start_grows(block: [u8], earlier: Int, later: Int) {
@@ -76,6 +74,4 @@ proof fn gap_is_owned(service: Service, calls: [Listed], index: Int, number: Int
   require byte < route_of(service, calls, call, call.wires[number]).to_at
 
   claim owns_as_argument(service, calls, call, byte)
-
-  unfold is_well_wired(service, calls, index)
 }

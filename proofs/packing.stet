@@ -60,18 +60,12 @@ proof fn wire_is_kept(before: [u8], after: [u8], at: Int, wire: Wire) {
   require is_wire_at(before, at, wire), after.size == before.size
   require every byte in at..at + 8 { after.get(byte) == before.get(byte) }
   claim is_wire_at(after, at, wire)
-
-  unfold is_wire_at(before, at, wire)
-  unfold is_wire_at(after, at, wire)
-  prove after[at..at + 8] == before[at..at + 8]
 }
 
 proof fn header_is_kept(chain: Chain, before: [u8], after: [u8]) {
   require chain.has_header(before), after.size == before.size
   require every byte in 0..24 { after[byte] == before[byte] }
   claim chain.has_header(after)
-
-  prove after[..24] == before[..24]
 }
 
 proof fn entry_is_kept(chain: Chain, before: [u8], after: [u8], index: Int) {
@@ -82,10 +76,6 @@ proof fn entry_is_kept(chain: Chain, before: [u8], after: [u8], index: Int) {
   require every byte in at..at + 13 { after.get(byte) == before.get(byte) }
 
   claim chain.has_entry(after, index)
-
-  unfold chain.has_entry(before, index)
-  unfold chain.has_entry(after, index)
-  prove after[at..at + 13] == before[at..at + 13]
 }
 
 // Whether nothing has changed but one call's entry, and the arguments that it doesn't share.
@@ -101,8 +91,6 @@ proof fn values_are_kept(chain: Chain, before: [u8], after: [u8], earlier: Int, 
   claim chain.has_values(after, earlier)
 
   records_are_inside(chain, earlier)
-  unfold chain.has_values(before, earlier)
-  unfold chain.has_values(after, earlier)
   prove every byte in 0..after.size {
     not (chain.is_placed(earlier, byte) and chain.is_placed(index, byte))
   } by {
@@ -116,8 +104,6 @@ proof fn one_more_is_packed(chain: Chain, before: [u8], after: [u8], index: Int)
   require chain.has_entry(after, index), chain.has_values(after, index)
   claim chain.has_packed(after, index + 1)
 
-  unfold chain.has_packed(before, index)
-  unfold chain.has_packed(after, index + 1)
   records_are_inside(chain, index)
   prove every byte in 0..chain.data_at() {
     0 <= byte - 24 - 13 * index < 13 or after[byte] == before[byte]
@@ -143,7 +129,6 @@ proof fn entry_is_packed(chain: Chain, block: [u8], count: Int, index: Int) {
   claim index < chain.calls.size and is_entry_at(block, 24 + 13 * index, chain.listed_call(index))
 
   unfold chain.has_packed(block, count)
-  unfold chain.has_entry(block, index)
 }
 
 // The bytes that the earlier calls don't share come first.
@@ -162,9 +147,7 @@ proof fn wires_start_in_step(chain: Chain, block: [u8], index: Int) {
   claim wires_start(block, index)
     == 24 + 13 * chain.calls.size + 8 * chain.given[..index].flat_map(call => call.wires).size
 
-  if index == 0 {
-    unfold chain.has_packed(block, chain.calls.size)
-  } else {
+  if index > 0 {
     entry_is_packed(chain, block, chain.calls.size, index - 1)
     wires_start_in_step(chain, block, index - 1)
   }
@@ -178,20 +161,10 @@ proof fn call_reads_back(chain: Chain, block: [u8], index: Int) {
   wires_start_in_step(chain, block, index)
   unfold chain.has_packed(block, chain.calls.size)
   wires = chain.given[index].wires
-  first = chain.given[..index].flat_map(call => call.wires).size
   prove chain.wires
     == chain.given[..index].flat_map(call => call.wires)
       + wires
       + chain.given[index + 1..].flat_map(call => call.wires)
-  prove every number, wire in wires {
-    wire_in(block, wires_start(block, index) + 8 * number) == wire
-  } by {
-    prove chain.wires[first + number] == wire
-    unfold is_wire_at(block, 24 + 13 * chain.calls.size + 8 * (first + number), wire)
-  }
-
-  prove wires_in(block, wires_start(block, index), wires.size) == wires
-  unfold call_in(block, index)
 }
 
 proof fn value_reads_back(chain: Chain, block: [u8], index: Int, offset: Int) {
@@ -216,10 +189,6 @@ proof fn packed_block_is_valid(chain: Chain, block: [u8]) {
   claim calls_in(block) == chain.listed()
     and is_valid(chain.service, block)
     and chain.is_packed_in(block)
-
-  prove chain.has_header(block) and block.size == chain.block_size by {
-    unfold chain.has_packed(block, chain.calls.size)
-  }
 
   prove every index in 0..chain.calls.size { calls_in(block)[index] == chain.listed()[index] } by {
     call_reads_back(chain, block, index)

@@ -59,18 +59,6 @@ spec fn Chain.is_result(self, index: Int, byte: Int) -> Bool {
 proof fn slots_fill_data(chain: Chain) {
   claim chain.slot_at(0) == chain.data_at() and chain.slot_at(chain.calls.size) == chain.block_size
   claim chain.data_at() <= chain.block_size
-
-  unfold chain.slot_at(0)
-  unfold chain.slot_at(chain.calls.size)
-}
-
-proof fn slots_adjoin(chain: Chain, index: Int) {
-  require 0 <= index < chain.calls.size
-  claim chain.slot_at(index + 1)
-    == chain.slot_at(index) + slot_size(chain.service, chain.calls[index])
-
-  unfold chain.slot_at(index)
-  unfold chain.slot_at(index + 1)
 }
 
 proof fn slots_rise(chain: Chain, earlier: Int, later: Int) {
@@ -78,10 +66,7 @@ proof fn slots_rise(chain: Chain, earlier: Int, later: Int) {
   decreases later
   claim chain.slot_at(earlier) <= chain.slot_at(later)
 
-  if earlier < later {
-    slots_adjoin(chain, later - 1)
-    slots_rise(chain, earlier, later - 1)
-  }
+  if earlier < later { slots_rise(chain, earlier, later - 1) }
 }
 
 proof fn slots_are_apart(chain: Chain, one: Int, other: Int) {
@@ -90,10 +75,7 @@ proof fn slots_are_apart(chain: Chain, one: Int, other: Int) {
     or chain.slot_at(one) + slot_size(chain.service, chain.calls[one]) <= chain.slot_at(other)
     or chain.slot_at(other) + slot_size(chain.service, chain.calls[other]) <= chain.slot_at(one)
 
-  if one != other {
-    slots_adjoin(chain, min(one, other))
-    slots_rise(chain, min(one, other) + 1, max(one, other))
-  }
+  if one != other { slots_rise(chain, min(one, other) + 1, max(one, other)) }
 }
 
 // The call whose slot has this one's arguments.
@@ -115,11 +97,6 @@ proof fn sharing_has_room(chain: Chain, index: Int) {
         result_size(chain.service, chain.calls[sharing.from_call].method),
       )
   }
-
-  unfold have_room(chain.calls)
-  if call.sharing is some(sharing) {
-    unfold lies_on_source(chain.service, chain.given[..index], chain.given[index], sharing)
-  }
 }
 
 proof fn slot_is_inside(chain: Chain, index: Int) {
@@ -128,19 +105,14 @@ proof fn slot_is_inside(chain: Chain, index: Int) {
     <= chain.slot_at(index)
     <= chain.block_size - slot_size(chain.service, chain.calls[index])
 
-  slots_fill_data(chain)
-  slots_adjoin(chain, index)
   slots_rise(chain, 0, index)
-  slots_rise(chain, index + 1, chain.calls.size)
 }
 
 proof fn records_are_inside(chain: Chain, index: Int) {
   require 0 <= index < chain.calls.size
   claim is_inside(chain.service, chain.listed_call(index), chain.data_at(), chain.block_size)
 
-  sharing_has_room(chain, index)
   slot_is_inside(chain, index)
-  slot_is_inside(chain, chain.host_of(index))
 }
 
 proof fn records_are_apart(chain: Chain, one: Int, other: Int, byte: Int) {
@@ -154,11 +126,6 @@ proof fn records_are_apart(chain: Chain, one: Int, other: Int, byte: Int) {
   slots_are_apart(chain, one, other)
   slots_are_apart(chain, chain.host_of(one), other)
   slots_are_apart(chain, chain.host_of(one), chain.host_of(other))
-  if one != other and chain.calls[max(one, other)].sharing is some(sharing) {
-    prove not compete(chain.calls[min(one, other)].sharing, sharing) by {
-      unfold have_room(chain.calls)
-    }
-  }
 }
 
 // A byte of the arguments that isn't placed is wired, and lies on its source.
@@ -176,12 +143,6 @@ proof fn the_rest_is_shared(chain: Chain, index: Int, byte: Int) {
 
   if chain.calls[index].sharing is some(sharing) {
     unfold lies_on_source(chain.service, chain.given[..index], chain.given[index], sharing)
-    offset = byte - call.arguments_at
-    prove sharing.from_call < index and sharing.head <= offset < sharing.head + sharing.shared
-    prove any wire in call.wires {
-      argument_span(chain.service, call.method, wire.to_field).has(offset)
-        and is_aligned(chain.service, calls[sharing.from_call].method, call.method, wire, sharing)
-    }
   }
 }
 
@@ -210,7 +171,6 @@ proof fn byte_has_one_owner(chain: Chain, index: Int, byte: Int) {
   claim every earlier in 0..index {
     not (owns(service, calls, calls[index], byte) and owns(service, calls, calls[earlier], byte))
   } by {
-    owned_is_placed(chain, index, byte)
     owned_is_placed(chain, earlier, byte)
     records_are_apart(chain, index, earlier, byte)
     records_are_apart(chain, earlier, index, byte)
@@ -228,10 +188,6 @@ proof fn listed_call_is_sound(chain: Chain, index: Int) {
   claim is_sound(chain.service, calls, index, chain.data_at(), chain.block_size)
 
   records_are_inside(chain, index)
-  prove is_well_wired(chain.service, calls, index) by {
-    unfold is_well_wired(chain.service, calls, index)
-    unfold follows_on(chain.service, chain.given[..index], chain.given[index])
-  }
 
   prove every byte: Int {
     not (owns_as_result(chain.service, calls[index], byte)
@@ -241,6 +197,4 @@ proof fn listed_call_is_sound(chain: Chain, index: Int) {
   } by {
     byte_has_one_owner(chain, index, byte)
   }
-
-  unfold has_no_overlap(chain.service, calls, index)
 }

@@ -31,8 +31,6 @@ spec fn is_least_cause(answers: [Answer], wires: [Wire], least: u32?) -> Bool {
 proof fn wires_lead_back(chain: Chain, index: Int) {
   require 0 <= index < chain.calls.size
   claim every wire in chain.given[index].wires { wire.from_call < index }
-
-  unfold follows_on(chain.service, chain.given[..index], chain.given[index])
 }
 
 // The least of the causes behind a call's wires is the earliest failure that it depends on.
@@ -47,24 +45,6 @@ proof fn least_cause_is_earliest(calls: [Listed], answers: [Answer], answer: Ans
   require is_least_cause(answers, wires, answer.ending.cause())
 
   claim blame_rightly(calls, answers + [answer])
-
-  unfold blame_rightly(calls, answers)
-  unfold blame_rightly(calls, answers + [answer])
-  prove every other in 0..index {
-    depends_on(calls, index, other) == any wire in wires {
-      wire.from_call == other or depends_on(calls, wire.from_call, other)
-    }
-  }
-
-  prove is_earliest_failure(calls, answers, index, answer.ending.cause())
-  prove every earlier in 0..=index {
-    is_earliest_failure(
-      calls,
-      answers + [answer],
-      earlier,
-      (answers + [answer])[earlier].ending.cause(),
-    )
-  }
 }
 
 proof fn earlier_reply_is_prefix(calls: [Listed], history: [Turn], count: Int) {
@@ -89,10 +69,7 @@ proof fn reply_has_ends(chain: Chain, history: [Turn], bytes: [u8]) {
   claim history.size == chain.calls.size and bytes.size >= 4 and number32(bytes, 0) == reply_magic
   claim chain.report_at(history, 0) == 4 and chain.report_at(history, history.size) == bytes.size
 
-  unfold chain.is_reply(history, bytes)
   earlier_reply_is_prefix(chain.listed(), history, 0)
-  unfold chain.report_at(history, 0)
-  unfold chain.report_at(history, history.size)
 }
 
 // Whether the bytes from `at` to `end` report this turn.
@@ -134,14 +111,10 @@ proof fn report_is_next(chain: Chain, history: [Turn], bytes: [u8], index: Int) 
       result_size(chain.service, call.method),
     )
 
-  unfold chain.is_reply(history, bytes)
   earlier_reply_is_prefix(chain.listed(), history, index + 1)
-  unfold chain.report_at(history, index)
-  unfold chain.report_at(history, index + 1)
   report = report_of(history[index], call.is_requested)
   prove reply_for(chain.listed(), history[..index + 1])
     == reply_for(chain.listed(), history[..index]) + report
-  prove bytes[at..end] == report
 }
 
 // The reader expects a skip exactly where the receiver makes one.
@@ -154,10 +127,4 @@ proof fn skips_agree(chain: Chain, history: [Turn], bytes: [u8], answers: [Answe
   require is_least_cause(answers, chain.given[index].wires, cause)
 
   claim index < history.size and (history[index] is :skipped) == (cause is not none)
-
-  unfold chain.is_reply(history, bytes)
-  wires_lead_back(chain, index)
-  prove every wire in chain.given[index].wires {
-    has_succeeded(history[..index], wire.from_call) == (cause_at(answers, wire.from_call) is none)
-  }
 }

@@ -74,5 +74,4 @@ proof fn accepted_call_follows_on(chain: Chain, method: u16, inputs: [Input]) {
 
   wires_match_inputs(inputs)
   values_fill_fields(chain.service, method, inputs)
-  unfold follows_on(chain.service, chain.given, call)
 }

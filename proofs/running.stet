@@ -82,13 +82,7 @@ proof fn wire_is_placed(service: Service, calls: [Listed], size: Int, index: Int
   claim to.offset + to.size <= arguments_size(service, call.method)
 
   unfold are_sound(service, calls, size)
-  unfold is_well_wired(service, calls, index)
   numbers_stand_for_types(service, source.method, wire.from_field, call.method, wire.to_field)
-}
-
-proof fn call_is_inside(service: Service, calls: [Listed], size: Int, index: Int) {
-  require are_sound(service, calls, size), 0 <= index < calls.size
-  claim is_inside(service, calls[index], 0, size) and size <= max_block_size
 }
 
 proof fn links_are_in_order(
@@ -106,9 +100,6 @@ proof fn links_are_in_order(
   claim links[first].to_at + links[first].size <= links[second].to_at
 
   unfold are_sound(service, calls, size)
-  unfold is_well_wired(service, calls, index)
-  wire_is_placed(service, calls, size, index, first)
-  wire_is_placed(service, calls, size, index, second)
 }
 
 // A call writes only bytes that it owns, which no earlier call does.
@@ -121,22 +112,7 @@ proof fn writes_are_private(service: Service, calls: [Listed], size: Int, index:
   claim if owns(service, calls, call, byte) { not is_taken(service, calls, index, byte) }
   claim not (owns_as_result(service, call, byte) and owns_as_argument(service, calls, call, byte))
 
-  call_is_inside(service, calls, size, index)
   prove has_no_overlap(service, calls, index) by { unfold are_sound(service, calls, size) }
-  unfold has_no_overlap(service, calls, index)
-  if links.find_where(
-    link => link.from_at != link.to_at and link.to_at <= byte < link.to_at + link.size
-  ) is some(copied) {
-    wire_is_placed(service, calls, size, index, copied)
-    prove every number in 0..call.wires.size {
-      not shares(route_of(service, calls, call, call.wires[number]), byte)
-    } by {
-      wire_is_placed(service, calls, size, index, number)
-      if number != copied {
-        links_are_in_order(service, calls, size, index, min(number, copied), max(number, copied))
-      }
-    }
-  }
 }
 
 // A wire's source is an earlier result, which the call doesn't write.
@@ -158,8 +134,6 @@ proof fn source_is_safe(
   claim not is_overwritten(links, byte) and not owns_as_result(service, calls[index], byte)
 
   wire_is_placed(service, calls, size, index, number)
-  call_is_inside(service, calls, size, links[number].from_call)
-  prove owns(service, calls, calls[links[number].from_call], byte)
   writes_are_private(service, calls, size, index, byte)
 }
 
@@ -170,12 +144,10 @@ proof fn links_can_be_copied(service: Service, calls: [Listed], size: Int, index
   claim can_copy(links, size)
   claim every link in links { link.from_call < index }
 
-  call_is_inside(service, calls, size, index)
   prove every number, link in links {
     link.from_call < index and link.from_at + link.size <= size and link.to_at + link.size <= size
   } by {
     wire_is_placed(service, calls, size, index, number)
-    call_is_inside(service, calls, size, link.from_call)
   }
 
   prove every number, link in links {
@@ -201,12 +173,10 @@ proof fn arguments_are_safe(service: Service, calls: [Listed], size: Int, index:
 
   claim not owns_as_result(service, call, byte)
 
-  call_is_inside(service, calls, size, index)
   writes_are_private(service, calls, size, index, byte)
   if call.wires.find_where(wire => shares(route_of(service, calls, call, wire), byte))
       is some(number) {
     wire_is_placed(service, calls, size, index, number)
-    source_is_safe(service, calls, size, index, number, byte)
   }
 }
 
@@ -233,7 +203,6 @@ proof fn copies_are_inputs(
   spec arguments = copied[call.arguments_at..end]
   claim are_inputs(service, sent, call, history, arguments)
 
-  unfold is_intact(service, sent, history, before)
   prove every number, wire in call.wires {
     history.get(wire.from_call) is some(:ran(source))
       and have_same_bytes(
@@ -244,10 +213,6 @@ proof fn copies_are_inputs(
       )
   } by {
     wire_is_placed(service, calls, sent.size, index, number)
-    call_is_inside(service, calls, sent.size, wire.from_call)
-    link = links[number]
-    prove copied[link.to_at..link.to_at + link.size]
-      == before[link.from_at..link.from_at + link.size]
   }
 
   prove every offset, byte in arguments {
@@ -255,15 +220,6 @@ proof fn copies_are_inputs(
       or sent.get(call.arguments_at + offset) == byte
   } by {
     writes_are_private(service, calls, sent.size, index, call.arguments_at + offset)
-    prove every number in 0..links.size {
-      not (links[number].to_at
-        <= call.arguments_at + offset
-        < links[number].to_at + links[number].size)
-    } by {
-      wire_is_placed(service, calls, sent.size, index, number)
-    }
-
-    prove owns_as_argument(service, calls, call, call.arguments_at + offset)
   }
 }
 
@@ -298,24 +254,10 @@ proof fn turn_leaves_intact(
 
   claim is_intact(service, sent, history + [turn], after)
 
-  unfold is_intact(service, sent, history, before)
-  unfold is_intact(service, sent, history + [turn], after)
   prove every byte in 0..after.size {
     after[byte] == before[byte]
       or (owns(service, calls, call, byte) and not is_taken(service, calls, index, byte))
   } by {
     writes_are_private(service, calls, sent.size, index, byte)
-  }
-
-  prove every earlier, other in history {
-    if other is :ran(visit) { appears_at(after, visit.result, calls[earlier].result_at) }
-  } by {
-    call_is_inside(service, calls, sent.size, earlier)
-    at = calls[earlier].result_at
-    prove every byte in at..at + result_size(service, calls[earlier].method) {
-      after[byte] == before[byte]
-    } by {
-      prove owns(service, calls, calls[earlier], byte)
-    }
   }
 }

@@ -277,7 +277,4 @@ proof fn reserving_makes_room(
   claim after.sum(each => slot_size(service, each))
     == before.sum(each => slot_size(service, each))
       + if call.sharing is some(chosen) { chosen.head + chosen.tail } else { 0 }
-
-  unfold have_room(before)
-  unfold have_room(after + [call])
 }
