@@ -135,29 +135,10 @@ fn Plan.add_call(
   // an answer: the source owns those bytes, so nothing else writes them, and it runs first.
   var next_field = 0, untaken_at: Size = call.arguments_at
   for number in 0..Int(call.wire_count) {
-    invariant next_field == if number == 0 { 0 } else { this.wires[number - 1].to_field + 1 }
-    invariant next_field <= layouts.arguments.fields.size and @owned.size() >= header.size
-    invariant call.arguments_at
-      <= untaken_at
-      <= call.arguments_at + offset_after(layouts.arguments.fields, next_field)
+    invariant are_wires_checked(service, listed, index, number, next_field)
     invariant @links == old @links + links_of(service, listed, this)[..number]
-    invariant every later in 0..number {
-      is_sound_wire(service, listed, index, this.wires[later])
-        and this.wires[later].to_field < next_field
-        and every earlier in 0..later { this.wires[earlier].to_field < this.wires[later].to_field }
-    }
-
-    invariant every byte: Int {
-      if byte >= untaken_at { is_unshared(service, listed, this, number, byte) }
-    }
-
-    invariant every byte: Int {
-      if byte < untaken_at and is_unshared(service, listed, this, number, byte) {
-        @owned.has(byte) and not (old @owned).has(byte)
-      } else {
-        @owned.has(byte) == (old @owned).has(byte)
-      }
-    }
+    invariant untaken_at <= call.arguments_at + offset_after(layouts.arguments.fields, next_field)
+    invariant are_gaps_taken(service, listed, this, number, untaken_at, old @owned, @owned)
 
     wire = Wire.load(wires, number * wire_size)
     prove wire == this.wires[number]
@@ -167,16 +148,7 @@ fn Plan.add_call(
     spec route = route_of(service, listed, this, wire)
     prove link.from_at == route.from_at and link.to_at == route.to_at and link.size == route.size
     if link.is_shared() {
-      prove if is_well_wired(service, listed, index) {
-        every byte in untaken_at..link.to_at { owns_as_argument(service, listed, this, byte) }
-      } by {
-        prove every byte in untaken_at..link.to_at {
-          owns_as_argument(service, listed, this, byte)
-        } by {
-          gap_is_owned(service, listed, index, number, byte)
-        }
-      }
-
+      proof gap_is_owned(service, listed, index, number)
       take_bytes(edit @owned, untaken_at, link.to_at)
       untaken_at = Int(link.to_at) + link.size
     }

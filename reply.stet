@@ -78,17 +78,7 @@ pub fn Chain.read_reply(self, bytes: [u8]) -> Reply fails BadReply {
     if @is_reply(history, bytes) { succeeds and @is_told(history, bytes, result.answers) }
   }
 
-  prove every history: List<Turn> {
-    if @is_reply(history, bytes) {
-      history.size == @calls.size
-        and bytes.le32(0) == reply_magic
-        and @report_at(history, 0) == 4
-        and @report_at(history, @calls.size) == bytes.size
-    }
-  } by {
-    reply_has_ends(self, history, bytes)
-  }
-
+  proof replies_have_ends(self, bytes)
   if bytes.le32(0) == refusal_magic { fail :refused(read_refusal(bytes) else fail :malformed) }
   if bytes.le32(0) != reply_magic { fail :malformed }
   var answers = List<Answer>(), later_wires = @wires[..], at = 4, has_failures = false
@@ -112,23 +102,7 @@ pub fn Chain.read_reply(self, bytes: [u8]) -> Reply fails BadReply {
     later_wires = later_wires[call.wire_count..]
     prove wires == listed[index].wires
     cause = if has_failures { earliest_failure(answers, wires) } else { none }
-    prove every history: List<Turn> {
-      if @is_reply(history, bytes) {
-        (history[index] is :skipped) == (cause is not none)
-          and is_report(
-            bytes,
-            at,
-            @report_at(history, index + 1),
-            history[index],
-            call.is_requested,
-            result_size(@service, call.method),
-          )
-      }
-    } by {
-      report_is_next(self, history, bytes, index)
-      skips_agree(self, history, bytes, answers, cause)
-    }
-
+    proof reports_are_next(self, bytes, answers, cause)
     mark = bytes.get(at) else fail :malformed
     at += 1
 

@@ -64,14 +64,59 @@ proof fn wires_start_grows(block: [u8], earlier: Int, later: Int) {
   claim wires_start(block, earlier) <= wires_start(block, later)
 }
 
+// Whether the first `count` wires into a call are sound and in order, and end before `next_field`.
+spec fn are_wires_checked(
+  service: Service,
+  calls: [Listed],
+  index: Int,
+  count: Int,
+  next_field: Int,
+) -> Bool {
+  call = calls.get(index) else return false
+  wires = call.wires
+  0 <= count <= wires.size
+    and next_field == (if count == 0 { 0 } else { wires[count - 1].to_field + 1 })
+    and every number in 0..count {
+      is_sound_wire(service, calls, index, wires[number])
+        and wires[number].to_field < next_field
+        and every earlier in 0..number { wires[earlier].to_field < wires[number].to_field }
+    }
+}
+
+// Whether the set has gained exactly the call's unshared bytes up to `end`, all of them new, and
+// its first `count` wires share nothing beyond that.
+spec fn are_gaps_taken(
+  service: Service,
+  calls: [Listed],
+  call: Listed,
+  count: Int,
+  end: Int,
+  before: ByteSet,
+  after: ByteSet,
+) -> Bool {
+  call.arguments_at <= end
+    and after.size() == before.size()
+    and every byte: Int { byte < end or is_unshared(service, calls, call, count, byte) }
+    and every byte: Int {
+      if byte < end and is_unshared(service, calls, call, count, byte) {
+        after.has(byte) and not before.has(byte)
+      } else {
+        after.has(byte) == before.has(byte)
+      }
+    }
+}
+
 // The bytes between one shared argument and the next are the call's own.
-proof fn gap_is_owned(service: Service, calls: [Listed], index: Int, number: Int, byte: Int) {
-  require 0 <= index < calls.size, is_well_wired(service, calls, index)
+proof fn gap_is_owned(service: Service, calls: [Listed], index: Int, number: Int) {
+  require 0 <= index < calls.size
 
   spec call = calls[index]
 
-  require 0 <= number < call.wires.size, is_unshared(service, calls, call, number, byte)
-  require byte < route_of(service, calls, call, call.wires[number]).to_at
+  require 0 <= number < call.wires.size
 
-  claim owns_as_argument(service, calls, call, byte)
+  claim every byte in 0..route_of(service, calls, call, call.wires[number]).to_at {
+    if is_well_wired(service, calls, index) and is_unshared(service, calls, call, number, byte) {
+      owns_as_argument(service, calls, call, byte)
+    }
+  }
 }

@@ -128,3 +128,43 @@ proof fn skips_agree(chain: Chain, history: [Turn], bytes: [u8], answers: [Answe
 
   claim index < history.size and (history[index] is :skipped) == (cause is not none)
 }
+
+proof fn replies_have_ends(chain: Chain, bytes: [u8]) {
+  claim every history: List<Turn> {
+    if chain.is_reply(history, bytes) {
+      history.size == chain.calls.size
+        and bytes.size >= 4
+        and number32(bytes, 0) == reply_magic
+        and chain.report_at(history, 0) == 4
+        and chain.report_at(history, history.size) == bytes.size
+    }
+  } by {
+    reply_has_ends(chain, history, bytes)
+  }
+}
+
+// The next bytes of a real reply report the next call, and skip it if the reader expects that.
+proof fn reports_are_next(chain: Chain, bytes: [u8], answers: [Answer], cause: u32?) {
+  spec index = answers.size
+
+  require index < chain.calls.size, is_least_cause(answers, chain.given[index].wires, cause)
+
+  spec call = chain.calls[index]
+  claim every history: List<Turn> {
+    if chain.is_reply(history, bytes) and chain.is_told(history, bytes, answers) {
+      index < history.size
+        and (history[index] is :skipped) == (cause is not none)
+        and is_report(
+          bytes,
+          chain.report_at(history, index),
+          chain.report_at(history, index + 1),
+          history[index],
+          call.is_requested,
+          result_size(chain.service, call.method),
+        )
+    }
+  } by {
+    report_is_next(chain, history, bytes, index)
+    skips_agree(chain, history, bytes, answers, cause)
+  }
+}
