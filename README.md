@@ -75,17 +75,30 @@ The formats are described at the top of block.stet and reply.stet. They allow 65
 By bench/main.stet, recording, packing, checking, running and reading a chain of four calls takes about 0.3 µs in all, and a chain of a million takes about 0.1 s. Once its lists have grown, the package allocates only once for each visit, to read the reply. The largest block, with 46 million calls, took 4.5 s and 8 GB.
 
 ## What's proved
-- No bytes can make the receiver's check of a block panic or loop forever.
-- In any block that passes that check, each wire comes from an earlier call, and joins two fields of the same type.
-- A refused block runs no call, and is left as it was. This is proved for the handlers in this project.
-- A chain records a call only if its inputs match the method's arguments in count and type, and refuses such a call only as too large. A refused call leaves the chain as it was.
+For any chain, and any block or reply from anywhere:
+- **A call runs only once all its inputs exist, and at most once.** Calls run in order, and a failure skips exactly those that depend on it, directly or through others.
+- **Sharing changes no answer, whoever laid out the block.** A handler finds each wired argument as its source's handler left it, the other arguments as they were sent, and a result of zeros. Nothing that it sets changes its arguments or another call's result.
+- **Only requested results come back.** A reply has how each call ended, the results of the requested calls that succeeded, and no other bytes but its header.
+- **A wire only joins fields that were declared with the same Type.** A chain records a call only if its inputs match the method's arguments in count and type, and its wires come from calls that the chain has. It refuses such a call only if it wouldn't fit in a block with nothing shared, and a refused call leaves the chain as it was.
+- **The receiver accepts exactly the valid blocks,** as meaning.stet defines them. A refused block runs no call, and is left as it was.
+- **A packed chain is always a valid block,** with the calls, wires, values and requests that were recorded. The reply to it is always accepted. `outcome` then says how a call really ended, and names the earliest failure behind a skip. `get` returns what the handler left in the field, exactly when the call was requested and succeeded.
+- **No bytes can make either side panic or loop forever,** in checking a block, running it, reading a reply, or looking up its outcomes and fields. Packing can't panic either.
 
-These proofs compare types by the numbers that a Service gives them. That numbering is only tested, and so is that good blocks pass the check.
+`visit` in proved.stet joins these into one claim about a whole visit. given.stet, meaning.stet and separately.stet define the claims' terms, and proofs/ only has their reasons.
+
+### Where the proofs stop
+- **Your handler.** Running is proved for a stand-in that reads arguments, sets any bytes of its result, and succeeds or fails as it likes. `set` is proved to change nothing outside the result, so a Frame offers no more than that. The proofs don't cover a handler that panics, or that swaps its Frame for another one.
+- **The record of what handlers did.** The claims read a history that `Frame.visit` keeps. It's proved to have one visit for each call of the handler, but that it notes the handler's own failure code is only tested.
+- **Which service is which.** The proofs take both sides, and their fields, to come from the same Service. That's decided by a 64-bit fingerprint, which catches accidents and not forgeries.
 
 ## What's only tested
-- Calls run only once their inputs exist, a failure skips exactly the calls that depend on it, only requested results come back, and sharing changes no answer. Random chains are compared with a plain version that makes each call separately.
-- The same holds for layouts that another sender chose, and those are refused exactly when two values would overwrite each other.
-- Packing, the choice of what to share, and reading replies, including that damaged blocks and replies cause no panic.
+- That services which differ in a name, a kind or an order have different fingerprints.
+- The size of each kind, and that a handler reads an input such as `:i32(-2)` as that same value. The proofs follow its bytes.
+- That sharing happens at all, and picks the result that saves the most.
+- Which fault a refusal names, that it reaches the caller, and which reason `get` gives when it has no result.
+- That building a service and recording a call don't panic, even at the format's limits.
+
+The tests also compare random chains, and random layouts of them, with a plain version that makes each call separately.
 
 ## What's checked at run time
-Using a method with another service, or a field with another method, panics. The positions that a block's calls read and write keep their bounds checks.
+It panics to use a method with another service, a field with another method, or a Call that the chain or the reply doesn't have. A wire from such a Call fails as `:unknown_source`. A Frame checks that each field is inside its record.
