@@ -38,7 +38,6 @@ internal fn ByteSet.add(edit self, start: Size, end: Size) -> Bool {
   var at = start
   while at < end {
     invariant start <= at <= end and @size() == (old self).size()
-    invariant every byte: Int { @has(byte) == ((old self).has(byte) or start <= byte < at) }
 
     (word, low) = (at / 64, at % 64)
     high = min(end - 64 * word, 64)

@@ -114,7 +114,6 @@ pub fn Receiver.run(
         frame.run(@service, call, links, edit reply, handle, proof_only(sent), edit @history)
       )
     } else {
-      proof turn_leaves_intact(@service, sent, @history, :skipped, frame.block, frame.block)
       prove is_right_turn(@service, sent, calls[index], @history, :skipped)
       reply.push(skipped_mark)
       @is_done.push(false)

@@ -105,9 +105,6 @@ proof fn one_more_is_packed(chain: Chain, before: [u8], after: [u8], index: Int)
   claim chain.has_packed(after, index + 1)
 
   records_are_inside(chain, index)
-  prove every byte in 0..chain.data_at() {
-    0 <= byte - 24 - 13 * index < 13 or after[byte] == before[byte]
-  }
 
   header_is_kept(chain, before, after)
   prove every number, wire in chain.wires {
@@ -127,8 +124,6 @@ proof fn one_more_is_packed(chain: Chain, before: [u8], after: [u8], index: Int)
 proof fn entry_is_packed(chain: Chain, block: [u8], count: Int, index: Int) {
   require chain.has_packed(block, count), 0 <= index < count
   claim index < chain.calls.size and is_entry_at(block, 24 + 13 * index, chain.listed_call(index))
-
-  unfold chain.has_packed(block, count)
 }
 
 // The bytes that the earlier calls don't share come first.
@@ -159,7 +154,6 @@ proof fn call_reads_back(chain: Chain, block: [u8], index: Int) {
 
   entry_is_packed(chain, block, chain.calls.size, index)
   wires_start_in_step(chain, block, index)
-  unfold chain.has_packed(block, chain.calls.size)
   wires = chain.given[index].wires
   prove chain.wires
     == chain.given[..index].flat_map(call => call.wires)

@@ -104,8 +104,6 @@ proof fn slot_is_inside(chain: Chain, index: Int) {
   claim chain.data_at()
     <= chain.slot_at(index)
     <= chain.block_size - slot_size(chain.service, chain.calls[index])
-
-  slots_rise(chain, 0, index)
 }
 
 proof fn records_are_inside(chain: Chain, index: Int) {
@@ -122,7 +120,6 @@ proof fn records_are_apart(chain: Chain, one: Int, other: Int, byte: Int) {
   claim one == other or not (chain.is_placed(one, byte) and chain.is_placed(other, byte))
 
   sharing_has_room(chain, one)
-  sharing_has_room(chain, other)
   slots_are_apart(chain, one, other)
   slots_are_apart(chain, chain.host_of(one), other)
   slots_are_apart(chain, chain.host_of(one), chain.host_of(other))

@@ -112,9 +112,6 @@ proof fn report_is_next(chain: Chain, history: [Turn], bytes: [u8], index: Int) 
     )
 
   earlier_reply_is_prefix(chain.listed(), history, index + 1)
-  report = report_of(history[index], call.is_requested)
-  prove reply_for(chain.listed(), history[..index + 1])
-    == reply_for(chain.listed(), history[..index]) + report
 }
 
 // The reader expects a skip exactly where the receiver makes one.

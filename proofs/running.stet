@@ -82,6 +82,8 @@ proof fn wire_is_placed(service: Service, calls: [Listed], size: Int, index: Int
   claim to.offset + to.size <= arguments_size(service, call.method)
 
   unfold are_sound(service, calls, size)
+
+  // Fields of one type have one size, so the copy fills the argument and no more.
   numbers_stand_for_types(service, source.method, wire.from_field, call.method, wire.to_field)
 }
 
@@ -112,6 +114,7 @@ proof fn writes_are_private(service: Service, calls: [Listed], size: Int, index:
   claim if owns(service, calls, call, byte) { not is_taken(service, calls, index, byte) }
   claim not (owns_as_result(service, call, byte) and owns_as_argument(service, calls, call, byte))
 
+  // This is what the receiver's check for overlap found.
   prove has_no_overlap(service, calls, index) by { unfold are_sound(service, calls, size) }
 }
 
