@@ -87,7 +87,7 @@ For any chain, and any block or reply from anywhere:
 `visit` in proved.stet joins these into one claim about a whole visit. given.stet, meaning.stet and separately.stet define the claims' terms, and proofs/ only has their reasons.
 
 ### Where the proofs stop
-- **Your handler.** Running is proved for a stand-in that reads arguments, sets any bytes of its result, and succeeds or fails as it likes. `set` is proved to change nothing outside the result, so a Frame offers no more than that. The proofs don't cover a handler that panics, or that swaps its Frame for another one.
+- **Your handler.** Running is proved for a stand-in that reads any of its arguments' bytes, sets any of its result's (singly, or as a u64 or a Raw), and succeeds or fails as it likes. `set` is proved to change nothing outside the result, so a Frame offers no more than that. The proofs don't cover a handler that panics, or that swaps its Frame for another one.
 - **The record of what handlers did.** The claims read a history that `Frame.visit` keeps. It's proved to have one visit for each call of the handler, but that it notes the handler's own failure code is only tested.
 - **Which service is which.** The proofs take both sides, and their fields, to come from the same Service. That's decided by a 64-bit fingerprint, which catches accidents and not forgeries.
 

@@ -1,33 +1,45 @@
 // Laws about several calls of the package. This file is only here for its proofs, and users can't
 // import it.
 import ./chained {
-  Argument, BadReply, Call, Chain, Failure, Frame, Outcome, Output, Receiver, Refusal, Service,
+  Argument, BadReply, Call, Chain, Failure, Frame, Outcome, Output, Raw, Receiver, Refusal, Service,
   Value,
 }
 
 // What a handler does in one call. Any value is some bytes, so a list of these can do to a block
-// whatever a handler can do through its Frame's methods.
+// whatever a handler can do through its Frame. The other two kinds try a number and a Raw.
 pub data Behavior {
-  reads: List<Argument<u64>> = [],
-  writes: List<(Output<u8>, u8)> = [],
+  bytes: Fields<u8> = Fields {},
+  numbers: Fields<u64> = Fields {},
+  tokens: Fields<Raw<19>> = Fields {},
   failure: Failure? = none,
 }
 
-// Whether each field that it uses is one that the service could have given out.
+pub data Fields<T> { gets: List<Argument<T>> = [], sets: List<(Output<T>, T)> = [] }
+
 spec fn Behavior.is_for(self, service: Service) -> Bool {
-  every argument in @reads { service.has_argument(argument) }
-    and every (output, _) in @writes { service.has_output(output) }
+  are_inside(@bytes, service) and are_inside(@numbers, service) and are_inside(@tokens, service)
 }
 
-fn behave(edit frame: Frame, behavior: Behavior) fails Failure {
-  for argument in behavior.reads {
+// Whether each field is inside its record, as all those that a service gives out are.
+spec fn are_inside<T: Value>(fields: Fields<T>, service: Service) -> Bool {
+  every argument in fields.gets { service.has_argument(argument) }
+    and every (output, _) in fields.sets { service.has_output(output) }
+}
+
+fn use_fields<T: Value>(edit frame: Frame, fields: Fields<T>) {
+  for argument in fields.gets {
     if argument.method == frame.method { _ = frame.get(argument) }
   }
 
-  for (output, byte) in behavior.writes {
-    if output.method == frame.method { frame.set(output, byte) }
+  for (output, value) in fields.sets {
+    if output.method == frame.method { frame.set(output, value) }
   }
+}
 
+fn behave(edit frame: Frame, behavior: Behavior) fails Failure {
+  use_fields(edit frame, behavior.bytes)
+  use_fields(edit frame, behavior.numbers)
+  use_fields(edit frame, behavior.tokens)
   if behavior.failure is some(failure) { fail failure }
 }
 

@@ -162,8 +162,10 @@ pub fn Service.argument<T: Value>(self, method: Method, name: Str) -> Argument<T
   require @has(method)
   require find_field(@signatures[method.index].arguments, name, T.kind()) is not none
   claim result.method == method and @has_argument(result)
-  claim any index, (declared, _) in @signatures[method.index].arguments {
-    declared == name and result.offset == argument_span(self, method.index, index).offset
+  claim any index, (declared, field_type) in @signatures[method.index].arguments {
+    declared == name
+      and field_type.kind == T.kind()
+      and result.offset == argument_span(self, method.index, index).offset
   }
 
   index = find_field(@signatures[method.index].arguments, name, T.kind()) else never
@@ -175,7 +177,9 @@ pub fn Service.output<T: Value>(self, method: Method, name: Str) -> Output<T> {
   require @has(method)
   require find_field(@signatures[method.index].result, name, T.kind()) is not none
   claim result.method == method and @has_output(result)
-  claim @signatures[method.index].result.get(result.index) is some((declared, _))
+  claim result.offset == result_span(self, method.index, result.index).offset
+  claim @signatures[method.index].result.get(result.index) is some((declared, field_type))
+    and field_type.kind == T.kind()
     and declared == name
 
   index = find_field(@signatures[method.index].result, name, T.kind()) else never
@@ -194,21 +198,14 @@ fn find_field(fields: [(Text, Type)], name: Str, kind: Kind) -> Int? {
 
 // The rest of this file is for claims.
 
-// Whether the service's method has an argument of T's kind at that place.
+// Whether a T at that place is inside the arguments of one of the service's methods.
 internal spec fn Service.has_argument<T: Value>(self, argument: Argument<T>) -> Bool {
-  argument.method.fingerprint == @fingerprint
-    and @layouts.get(argument.method.index) is some(both)
-    and any field in both.arguments.fields {
-      field.offset == argument.offset and field.kind == T.kind()
-    }
+  @has(argument.method)
+    and argument.offset + T.kind().size() <= arguments_size(self, argument.method.index)
 }
 
 internal spec fn Service.has_output<T: Value>(self, output: Output<T>) -> Bool {
-  output.method.fingerprint == @fingerprint
-    and @layouts.get(output.method.index) is some(both)
-    and both.result.fields.get(output.index) is some(field)
-    and field.offset == output.offset
-    and field.kind == T.kind()
+  @has(output.method) and output.offset + T.kind().size() <= result_size(self, output.method.index)
 }
 
 // Whether the fields fill a record of this size from its start to its end, one after another.
