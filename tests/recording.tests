@@ -50,6 +50,15 @@ test "a wire has to come from a call that the chain has" {
   expect chain.call(bank.withdraw, [balance, :u16(1)]) fails :unknown_source(0)
 }
 
+test "a wire can't come from before the chain was cleared, even if the same method is there now" {
+  var chain = Chain(bank.service)
+  anns_account = chain.call(bank.find, [:u16(1)]).field(bank.found_account)
+  chain.clear()
+  bobs_account = chain.call(bank.find, [:u16(2)]).field(bank.found_account)
+  expect chain.call(bank.withdraw, [:u32(5), anns_account]) fails :unknown_source(1)
+  expect chain.call(bank.withdraw, [:u32(5), bobs_account]) succeeds
+}
+
 test "a wire can't come from another service's chain, even at the same position" {
   var other = Chain(bank.newer), chain = Chain(bank.service)
   find = bank.newer.method("find")

@@ -38,6 +38,21 @@ test "a skipped call names the earliest failure behind it" {
   expect chain.read_reply(bytes).outcome(swapped) == :skipped(first)
 }
 
+test "each reply of a reused chain has its own calls, and not the other's" {
+  var chain = Chain(bank.service)
+  missing = chain.call(bank.find, [:u16(0)])
+  first_bytes = bank.visit(chain.pack())
+  first = chain.read_reply(first_bytes)
+
+  chain.clear()
+  found = chain.call(bank.find, [:u16(1)])
+  second_bytes = bank.visit(chain.pack())
+  second = chain.read_reply(second_bytes)
+
+  expect first.outcome(missing) == :failed(bank.no_such_branch) and second.outcome(found) == :done
+  expect not second.has(missing) and not first.has(found)
+}
+
 test "a refusal reaches the caller" {
   chain = Chain(bank.service)
   expect chain.read_reply(bank.visit("hello")) fails :refused(Refusal {
