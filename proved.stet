@@ -1,8 +1,8 @@
 // Laws about several calls of the package. This file is only here for its proofs, and users can't
 // import it.
 import ./chained {
-  Argument, BadReply, Call, Chain, Failure, Frame, Outcome, Output, Raw, Receiver, Refusal, Service,
-  Value,
+  Argument, BadReply, Call, Chain, Failure, Frame, Input, Method, Outcome, Output, Raw, Receiver,
+  Refusal, Service, Value,
 }
 
 // What a handler does in one call. Any value is some bytes, so a list of these can do to a block
@@ -107,4 +107,21 @@ pub fn visit<T: Value>(
   run_any_handler(edit receiver, edit block, edit bytes, behaviors)
   proof chained.receiver_ran_chain(chain, sent, receiver, bytes)
   read_any_reply(chain, bytes, call, output)
+}
+
+// Each way to change a chain.
+pub type Change = call(Method, List<Input>) | request(Call) | clear
+
+// A Call from before `clear` is never taken for one from after it, whatever is recorded.
+pub fn reuse(edit chain: Chain, changes: [Change]) {
+  claim every call: Call { not ((old chain).has(call) and chain.has(call)) }
+
+  chain.clear()
+  for change in changes {
+    match change {
+      :call(method, inputs) => _ = chain.call(method, inputs) catch _ { continue }
+      :request(call) => chain.request(call)
+      :clear => chain.clear()
+    }
+  }
 }

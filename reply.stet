@@ -73,6 +73,10 @@ pub fn Chain.read_reply(self, bytes: [u8]) -> Reply fails BadReply {
       and blame_rightly(@listed(), result.answers)
   }
 
+  claim if succeeds {
+    every call: Call { result.has(call) == @has(call) }
+  }
+
   // What a receiver really sends is accepted, and is read as it was meant.
   claim every history: List<Turn> {
     if @is_reply(history, bytes) { succeeds and @is_told(history, bytes, result.answers) }
