@@ -18,6 +18,6 @@
 - A field of a result that its handler doesn't set is zero.
 - A call fails with a 32-bit code and nothing else. Whatever its handler had set is dropped.
 - A skipped call that depends on several failures names the earliest.
-- A Call stands for a position in its chain. One from another chain, or from before `clear`, is only noticed if that position is empty or holds another method, or if it's from another service.
+- A Call stands for a position in its chain. One from before `clear` is always refused, though a Reply that was read before then keeps its own. One from another chain is only noticed if that position is empty or holds another method, or if the chains differ in their service or in how often they were cleared.
 - If a handler panics, there's no reply to send, and the calls before it stay done.
 - A call shares bytes with at most one earlier result, which is the one that saves the most.

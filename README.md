@@ -80,6 +80,7 @@ For any chain, and any block or reply from anywhere:
 - **Sharing changes no answer, whoever laid out the block.** A handler finds each wired argument as its source's handler left it, the other arguments as they were sent, and a result of zeros. Nothing that it sets changes its arguments or another call's result.
 - **Only requested results come back.** A reply has how each call ended, the results of the requested calls that succeeded, and no other bytes but its header.
 - **A wire only joins fields that were declared with the same Type.** A chain records a call only if its inputs match the method's arguments in count and type, and its wires come from calls that the chain has. It refuses such a call only if it wouldn't fit in a block with nothing shared, and a refused call leaves the chain as it was.
+- **A Call from before `clear` is never taken for a later one,** by the chain or by a reply that it reads.
 - **The receiver accepts exactly the valid blocks,** as meaning.stet defines them. A refused block runs no call, and is left as it was.
 - **A packed chain is always a valid block,** with the calls, wires, values and requests that were recorded. The reply to it is always accepted. `outcome` then says how a call really ended, and names the earliest failure behind a skip. `get` returns what the handler left in the field, exactly when the call was requested and succeeded.
 - **No bytes can make either side panic or loop forever,** in checking a block, running it, reading a reply, or looking up its outcomes and fields. Packing can't panic either.

@@ -2,9 +2,9 @@
 
 part of chained
 
-// A call that has been recorded. It stands for a position in its chain, so use it only with that
-// chain, and only until the chain is cleared.
-pub type Call { pub readonly index: u32, internal readonly method: Method }
+// A call that has been recorded. It stands for a position in its chain, until that's cleared. Use
+// it only with that chain, since another may take it for its own call at the same position.
+pub type Call { pub readonly index: u32, internal readonly method: Method, generation: Int }
 
 Call is Equal
 
@@ -31,7 +31,8 @@ BadCall is Shown {
     match self {
       :wrong_count => "the method takes a different number of arguments"
       :wrong_type(position) => "argument {position} has the wrong type"
-      :unknown_source(position) => "argument {position} is wired to a call from another chain"
+      :unknown_source(position) =>
+        "argument {position} is wired to a call that the chain doesn't have"
       :too_large => "a block can have at most {max_block_size} bytes"
     }
   }
@@ -53,6 +54,7 @@ pub type Chain {
   wires: List<Wire> = [],
   arguments: List<u8> = [],  // Each call's unshared arguments, with zeros for the wired ones.
   pub readonly block_size: u32 = header_size,
+  generation: Int = 0,  // How many times it's been cleared.
   given: ProofOnly<List<Given>> = proof_only([]),
 }
   claim are_recorded(@service, @given, @calls, @wires)
@@ -72,10 +74,12 @@ pub fn Chain.new(service: Service) -> Chain {
   Chain { service }
 }
 
-// Forgets the calls, but keeps the memory for the next ones.
+// Forgets the calls, but keeps the memory for the next ones. The Calls that it gave out are no
+// longer its own.
 pub fn Chain.clear(edit self) {
   claim @given.is_empty()
 
+  @generation += 1
   @given = proof_only([])
   @calls.clear()
   @wires.clear()
@@ -86,7 +90,8 @@ pub fn Chain.clear(edit self) {
 pub fn Chain.has(self, call: Call) -> Bool {
   claim result == @is_own(call)
 
-  call.method.fingerprint == @service.fingerprint
+  call.generation == @generation
+    and call.method.fingerprint == @service.fingerprint
     and call.index < @calls.size
     and @calls[call.index].method == call.method.index
 }
@@ -114,7 +119,7 @@ pub fn Chain.call(edit self, method: Method, inputs: [Input]) -> Call fails BadC
   }
 
   claim if succeeds {
-    result == Call { index: u32(old @calls.size), method }
+    result == Call { index: u32(old @calls.size), method, generation: @generation }
       and @given == old @given + [given_by(@service, method.index, inputs)]
       and @requests() == (old self).requests() + [false]
   }
@@ -139,7 +144,7 @@ pub fn Chain.call(edit self, method: Method, inputs: [Input]) -> Call fails BadC
   @calls.push(recorded)
   @block_size = block_size
   @given = proof_only(@given + [given])
-  Call { index: u32(@calls.size - 1), method }
+  Call { index: u32(@calls.size - 1), method, generation: @generation }
 }
 
 // Adds a call's wires, and the bytes of the arguments that it doesn't share.
@@ -342,9 +347,11 @@ fn place(bytes: [u8], size: u32, edit block: [u8], at: Size) -> [u8] {
 
 spec fn Chain.requests(self) -> [Bool] { @calls.map(call => call.is_requested) }
 
-// Whether the call is of this chain's service, and the chain has its method at its position.
+// Whether the call is of this chain's service and generation, and the chain has its method at its
+// position.
 spec fn Chain.is_own(self, call: Call) -> Bool {
   @calls.get(call.index) is some(recorded)
+    and call.generation == @generation
     and call.method == Method { fingerprint: @service.fingerprint, index: recorded.method }
 }
 

@@ -57,7 +57,7 @@ type Ending = returned(Size) | unrequested | failed(u32) | skipped(u32)
 type Answer { method: u16, ending: Ending }
 
 // Results are read straight from the bytes that were received.
-pub type Reply { bytes: [u8], fingerprint: u64, answers: List<Answer> }
+pub type Reply { bytes: [u8], fingerprint: u64, generation: Int, answers: List<Answer> }
 
 // Reads the reply to this chain's block. It's refused unless it skips exactly the calls that depend
 // on a failure, and has exactly the requested results of those that succeeded.
@@ -131,7 +131,7 @@ pub fn Chain.read_reply(self, bytes: [u8]) -> Reply fails BadReply {
   }
 
   if at != bytes.size { fail :malformed }
-  Reply { bytes, fingerprint: @service.fingerprint, answers }
+  Reply { bytes, fingerprint: @service.fingerprint, generation: @generation, answers }
 }
 
 fn read_refusal(bytes: [u8]) -> Refusal? {
@@ -164,7 +164,8 @@ pub fn Reply.has(self, call: Call) -> Bool {
 }
 
 fn Reply.call_at(self, index: u32) -> Call {
-  Call { index, method: Method { fingerprint: @fingerprint, index: @answers[index].method } }
+  method = Method { fingerprint: @fingerprint, index: @answers[index].method }
+  Call { index, method, generation: @generation }
 }
 
 pub fn Reply.outcome(self, call: Call) -> Outcome {

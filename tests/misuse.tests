@@ -62,7 +62,7 @@ test "a handle only works where it belongs" {
 }
 
 // How a Call differs from the one that the chain has.
-type Stranger = of_other_service | of_other_method | at_later_position
+type Stranger = of_other_service | of_other_method | at_later_position | of_other_generation
 type Use = request | outcome | get
 
 fn use_call(use: Use, stranger: Stranger?) {
@@ -73,6 +73,7 @@ fn use_call(use: Use, stranger: Stranger?) {
 
   service = if stranger == :of_other_service { bank.newer } else { bank.service }
   var other = Chain(service)
+  if stranger == :of_other_generation { other.clear() }
   if stranger == :at_later_position { _ = other.call(bank.find, [:u16(1)]) }
   (call, output) = if stranger == :of_other_method {
     (other.call(bank.withdraw, [:u32(1), :u16(1)]), bank.left)
