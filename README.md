@@ -76,7 +76,7 @@ By bench/main.stet, recording, packing, checking, running and reading a chain of
 
 ## What's proved
 For any chain, and any block or reply from anywhere:
-- **A call runs only once all its inputs exist, and at most once.** Calls run in order, and a failure skips exactly those that depend on it, directly or through others.
+- **A call runs only once all its inputs exist, and at most once.** Calls run in order, a call fails exactly when its handler does and with the same code, and a failure skips exactly those that depend on it, directly or through others.
 - **Sharing changes no answer, whoever laid out the block.** A handler finds each wired argument as its source's handler left it, the other arguments as they were sent, and a result of zeros. Nothing that it sets changes its arguments or another call's result.
 - **Only requested results come back.** A reply has how each call ended, the results of the requested calls that succeeded, and no other bytes but its header.
 - **A wire only joins fields that were declared with the same Type.** A chain records a call only if its inputs match the method's arguments in count and type, and its wires come from calls that the chain has. It refuses such a call only if it wouldn't fit in a block with nothing shared, and a refused call leaves the chain as it was.
@@ -89,7 +89,6 @@ For any chain, and any block or reply from anywhere:
 
 ### Where the proofs stop
 - **Your handler.** Running is proved for a stand-in that reads any of its arguments' bytes, sets any of its result's (singly, or as a u64 or a Raw), and succeeds or fails as it likes. `set` is proved to change nothing outside the result, so a Frame offers no more than that. The proofs don't cover a handler that panics, or that swaps its Frame for another one.
-- **The record of what handlers did.** The claims read a history that `Frame.visit` keeps. It's proved to have one visit for each call of the handler, but that it notes the handler's own failure code is only tested.
 - **Which service is which.** The proofs take both sides, and their fields, to come from the same Service. That's decided by a 64-bit fingerprint, which catches accidents and not forgeries.
 
 ## What's only tested

@@ -204,11 +204,23 @@ inline fn Frame.visit(
   claim @differs_only_in_result(old self)
   claim history == old history + [:ran(visit_between(old self, self, result))]
 
+  // The record is the handler's own doing: it's given this frame, and nothing that it sets, or
+  // fails with, is changed afterward.
+  claim call_handler.calls.size == 1
+  claim before call_handler(given, _) { identical(given, old self) }
+  claim every call_handler(left, _) returned _ { result is none and identical(left, self) }
+  claim every call_handler(_, _) failed failure { result == failure.code }
+
   spec before = self
   var code: u32? = none
-  handle(edit self) catch failure { code = failure.code }
+  call_handler(edit self, handle) catch failure { code = failure.code }
   history = proof_only(history + [:ran(visit_between(before, self, code))])
   code
+}
+
+// A claim can't name the calls of a parameter, so they go through this.
+inline fn call_handler(edit frame: Frame, handle: fn(edit Frame) fails Failure) fails Failure {
+  handle(edit frame)
 }
 
 spec fn visit_between(before: Frame, after: Frame, failure: u32?) -> Visit {

@@ -1,6 +1,6 @@
 #!/bin/sh
 # The package's proofs mustn't become a user's job. This builds the README's example in a project of
-# its own, with a recursive handler that the prover can't see into, and proves and runs it.
+# its own, with a handler that's recursive and runs a block of its own, and proves and runs it.
 set -eu
 package=$PWD
 project=$(mktemp -d)
@@ -16,6 +16,8 @@ cat >>src/main.stet <<'END'
 
 fn nested(edit frame: Frame, depth: Int) fails Failure {
   if depth > 0 { nested(edit frame, depth - 1) }
+  var inner = Receiver(shop), block = Chain(shop).pack(), reply = List<u8>()
+  inner.run(edit block, edit reply, handle) catch refusal { panic("{refusal}") }
   handle(edit frame)
 }
 END

@@ -29,6 +29,17 @@ test "a failure skips the calls that depend on it, even through others, and no m
     == concat(["CHR1", [1, 0x94, 1, 0, 0], [0], [2], [2], [0, 49, 0, 0, 0]])
 }
 
+test "a failure with any code, even 0, is reported and skips what depends on it" {
+  code = u32(each(0, 1, 0xffff_ffff))
+  var chain = Chain(bank.service), receiver = Receiver(bank.service)
+  found = chain.call(bank.find, [:u16(1)])
+  chain.request(found)
+  _ = chain.call(bank.withdraw, [:u32(1), found.field(bank.found_account)])
+  var block = chain.pack(), reply = List<u8>()
+  receiver.run(edit block, edit reply, (edit _) => fail chained.Failure { code })
+  expect reply == concat(["CHR1", [1], code.le_bytes(), [2]])
+}
+
 test "a sender can't plant a value in a result" {
   var chain = Chain(bank.service)
   chain.request(chain.call(bank.audit, [:u16(1), :u32(50)]))
