@@ -79,6 +79,7 @@ For any chain, and any block or reply from anywhere:
 - **A call runs only once all its inputs exist, and at most once.** Calls run in order, a call fails exactly when its handler does and with the same code, and a failure skips exactly those that depend on it, directly or through others.
 - **Sharing changes no answer, whoever laid out the block.** A handler finds each wired argument as its source's handler left it, the other arguments as they were sent, and a result of zeros. Nothing that it sets changes its arguments or another call's result.
 - **Only requested results come back.** A reply has how each call ended, the results of the requested calls that succeeded, and no other bytes but its header.
+- **A name finds the method or the field that was declared with it.**
 - **A wire only joins fields that were declared with the same Type.** A chain records a call only if its inputs match the method's arguments in count and type, and its wires come from calls that the chain has. It refuses such a call only if it wouldn't fit in a block with nothing shared, and a refused call leaves the chain as it was.
 - **A Call from before `clear` is never taken for a later one,** by the chain or by a reply that it reads.
 - **The receiver accepts exactly the valid blocks,** as meaning.stet defines them. A refused block runs no call, and is left as it was.

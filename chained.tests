@@ -23,6 +23,12 @@ test "a service with a repeated name is refused" {
   expect Service([taking([("a", count), ("a", order)])]) fails :repeated_field("f")
 }
 
+test "a method is found by the whole of its name" {
+  names = ["refund_all", "Refund", "refund", ""]
+  service = Service(names.list().map(name => Signature { name }))
+  for index, name in names { expect service.method(name).index == index }
+}
+
 test "a service can't have more methods or fields than a block can number" {
   expect Service(List.filled(0x10000, taking([]))) fails :too_many_methods
   expect Service([taking(List.filled(0x10000, ("a", count)))]) fails :too_many_fields("f")

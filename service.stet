@@ -64,6 +64,8 @@ BadService is Shown {
 }
 
 pub fn Service.new(take signatures: List<Signature>) -> Service fails BadService {
+  claim if succeeds { result.signatures == old signatures }
+
   if signatures.size > max_count { fail :too_many_methods }
   var names = Set<Text>(), type_ids = Map<Type, Size>(), layouts = List<Layouts>()
   for index, signature in signatures {
@@ -113,7 +115,7 @@ fn lay_out(method: Str, declared: [(Text, Type)], edit type_ids: Map<Type, Size>
 }
 
 // A hash of every name and kind, so that two sides notice if their services differ. It's part of
-// the format: each list and each text is hashed after its size.
+// the format: each list of fields and each text is hashed after its size.
 fn fingerprint_of(signatures: [Signature]) -> u64 {
   var described = List<u8>()
   for signature in signatures {
@@ -152,6 +154,7 @@ fn describe(name: Str, edit described: List<u8>) {
 // Names are written in the program, so a wrong one here or below is the programmer's mistake.
 pub fn Service.method(self, name: Str) -> Method {
   require @signatures.any(signature => signature.name == name)
+  claim @has(result) and @signatures[result.index].name == name
 
   index = @signatures.find_where(signature => signature.name == name) else never
   Method { fingerprint: @fingerprint, index: u16(index) }
