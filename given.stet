@@ -42,6 +42,25 @@ spec fn bytes_of(input: Input, size: Int) -> [u8] {
   }
 }
 
+// Wherever a number's bytes lie in a record, they're read as that same number, by its kind's type.
+pub proof fn numbers_are_read_as_given(input: Input, record: [u8], at: Size) {
+  require appears_at(record, bytes_of(input, 0), at)
+  claim match input {
+    :u8(number) => is_read_as(record, at, :u8, number)
+    :u16(number) => is_read_as(record, at, :u16, number)
+    :u32(number) => is_read_as(record, at, :u32, number)
+    :u64(number) => is_read_as(record, at, :u64, number)
+    :i32(number) => is_read_as(record, at, :i32, number)
+    :i64(number) => is_read_as(record, at, :i64, number)
+    :f64(number) => is_read_as(record, at, :f64, number)
+    :bytes(_) | :wire(_) => true
+  }
+}
+
+spec fn is_read_as<T: Value>(record: [u8], at: Size, kind: Kind, value: T) -> Bool {
+  T.kind() == kind and at + kind.size() <= record.size and identical(T.load(record, at), value)
+}
+
 // Whether the block lists the chain's calls and no others, with the values that they were given.
 spec fn Chain.is_packed_in(self, block: [u8]) -> Bool {
   calls = calls_in(block)
