@@ -74,7 +74,7 @@ pub fn Receiver.run(
   spec calls = calls_in(sent)
   claim succeeds == is_valid(@service, sent)
   claim if fails { Frame.run never called and block == old block }
-  claim if fails { reply.size == 9 and reply[..4] == "CHX1".bytes }
+  claim if fails refusal { is_refusal(reply, refusal) }
   claim if succeeds {
     @history.size == calls.size and ran_separately(@service, sent, @history)
   }

@@ -77,6 +77,13 @@ pub fn Chain.read_reply(self, bytes: [u8]) -> Reply fails BadReply {
     every call: Call { result.has(call) == @has(call) }
   }
 
+  // A caller may send a refused block again, so a refusal is never mixed up with anything else.
+  claim if succeeds { bytes.starts_with("CHR1") }
+  claim if fails :refused(refusal) { is_refusal(bytes, refusal) }
+  claim every refusal: Refusal {
+    if is_refusal(bytes, refusal) { fails :refused(refusal) }
+  }
+
   // What a receiver really sends is accepted, and is read as it was meant.
   claim every history: List<Turn> {
     if @is_reply(history, bytes) { succeeds and @is_told(history, bytes, result.answers) }
@@ -222,6 +229,15 @@ spec fn is_failure_behind(calls: [Listed], answers: [Answer], index: Int, other:
 
 spec fn Ending.cause(self) -> u32? {
   if self is :skipped(cause) { cause } else { none }
+}
+
+// Whether these bytes are what a receiver sends, if it refuses a block for that reason.
+spec fn is_refusal(bytes: [u8], refusal: Refusal) -> Bool {
+  bytes.size == 9
+    and bytes[..4] == "CHX1".bytes
+    and bytes[4] == Int(refusal.fault)
+    and refusal.call != 0xffff_ffff
+    and number32(bytes, 5) == (refusal.call else 0xffff_ffff)
 }
 
 // Whether these bytes are what a receiver sends, if that's what became of the chain's calls.

@@ -102,6 +102,14 @@ test "a reply that's too short or too long is refused" {
   expect chain.read_reply(concat([bytes, [0]])) fails :malformed
 }
 
+test "a reply with any other header is refused" {
+  var chain = Chain(bank.service)
+  _ = record_every_ending(edit chain)
+  var bytes = bank.visit(chain.pack())
+  bytes[each(0..4)] ^= 1
+  expect chain.read_reply(bytes) fails :malformed
+}
+
 test "a reply that skips the wrong calls is refused" {
   var chain = Chain(bank.service)
   found = chain.call(bank.find, [:u16(1)])
