@@ -84,7 +84,7 @@ For any chain, and any block or reply from anywhere:
 - **A number such as `:i32(-2)` is read from its bytes as that same number.**
 - **A Call from before `clear` is never taken for a later one,** by the chain or by a reply that it reads.
 - **The receiver accepts exactly the valid blocks,** as meaning.stet defines them. A refused block runs no call, and is left as it was. Its caller reads that same refusal, and only a refusal's bytes are read as one.
-- **A packed chain is always a valid block,** with the calls, wires, values and requests that were recorded. The reply to it is always accepted. `outcome` then says how a call really ended, and names the earliest failure behind a skip. `get` returns what the handler left in the field, exactly when the call was requested and succeeded.
+- **A packed chain is always a valid block,** with the calls, wires, values and requests that were recorded. The reply to it is always accepted. `outcome` then says how a call really ended, and names the earliest failure behind a skip. `get` returns what the handler left in the field, exactly when the call was requested and succeeded, and otherwise gives the true reason.
 - **No bytes can make either side panic or loop forever,** in checking a block, running it, reading a reply, or looking up its outcomes and fields. Packing can't panic either.
 
 `visit` in proved.stet joins these into one claim about a whole visit. given.stet, meaning.stet and separately.stet define the claims' terms, and proofs/ only has their reasons.
@@ -97,7 +97,7 @@ For any chain, and any block or reply from anywhere:
 - That services which differ in a name, a kind or an order have different fingerprints.
 - That a `:bytes` input is read as a Raw of those same bytes.
 - That sharing happens at all, and picks the result that saves the most.
-- Which fault a refusal names, and which reason `get` gives when it has no result.
+- Which fault a refusal names.
 - That a reply is refused if it has bytes left over, or a wrong mark for a call.
 - That building a service and recording a call don't panic, even at the format's limits.
 

@@ -189,6 +189,13 @@ pub fn Reply.outcome(self, call: Call) -> Outcome {
 pub fn Reply.get<T: Value>(self, call: Call, output: Output<T>) -> T fails NoResult {
   require @has(call), output.method == call.method
 
+  // A caller may take :not_requested to mean that the call worked, so the reason has to be right.
+  claim match @outcome(call) {
+    :done => succeeds or fails :not_requested
+    :failed(code) => fails :failed(code)
+    :skipped(cause) => fails :skipped(cause)
+  }
+
   match @answers[call.index].ending {
     :returned(at) => {
       start = at + output.offset
