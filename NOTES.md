@@ -1,6 +1,9 @@
 # Notes
 
 ## Open questions
+- Should a reply name the block that it answers? It doesn't, so it's read against the chain as that is now. If you request a 4-byte result after packing, and the next call failed, that call can read as `:done`. A hash of the block in the reply would catch this and replies to other blocks, but both sides would need a new format.
+- Should every chain have an id of its own? It has none, so a Call from another chain, or from a copy, can pass for this one's call at the same position, and wire in another customer's order. A random id would catch that, for about 15 ns a chain, but every user would have to grant the package `Random`.
+- Should a handler be kept from swapping Frames? One that runs a block of its own can `swap` the two, and its caller then gets the other block's results. We assume that handlers are trusted. A Frame that held a borrow couldn't be swapped, but then a handler's state couldn't hold a Chain or a Receiver. A random id on each Frame would catch it at run time, with the same grant.
 - SPEC.md says that only the requested results come back. Does that also hide whether an unrequested call worked? We assume not: a reply says how every call ended, since a caller has to learn that a charge failed even if it wanted no receipt.
 - Is a "matching type" the same width, or the same meaning? We assume both, so an OrderId can't be wired into a CustomerId, though each is a u64.
 - Can a call depend on another without reading one of its fields? We assume not. To ship only after a charge, wire the charge's receipt into the shipment.

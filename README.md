@@ -67,12 +67,13 @@ A field's kind is `:u8`, `:u16`, `:u32`, `:u64`, `:i32`, `:i64` (read as an Int)
 - **Sharing needs no setup.** If neighboring arguments are wired to neighboring fields of one result, they lie on that result's bytes, and nothing is copied. sharing.stet has the exact rule. Other wires are copied just before their call runs.
 - **A chain isn't a transaction.** Calls that succeeded stay done when a later one fails, and a block that's sent twice runs twice.
 - **A handler should check its arguments as it would for a lone call,** since a sender can put any value in place of a wire.
-- **Matching replies to blocks is your transport's job.** Two chains of the same shape would accept each other's replies.
+- **Read a reply with the chain just as it was packed,** and have your transport match replies to blocks. A reply doesn't name its block, so any chain whose sizes happen to fit accepts it. After a late `request`, even a failed call can read as `:done`.
+- **Keep each Call with its own chain.** One from before `clear` is refused, but one from another chain can pass for the call at the same position.
 
 The formats are described at the top of block.stet and reply.stet. They allow 65,535 methods, 65,535 fields in a record, 65,535 bytes in a field, and blocks of just under 4 GiB.
 
 ## Speed
-By bench/main.stet, recording, packing, checking, running and reading a chain of four calls takes about 0.3 µs in all, and a chain of a million takes about 0.1 s. Once its lists have grown, the package allocates only once for each visit, to read the reply. The largest block, with 46 million calls, took 4.5 s and 8 GB.
+By bench/main.stet, recording, packing, checking, running and reading a chain of four calls takes about 0.3 µs in all, and a chain of a million takes about 0.1 s. Once its lists have grown, the package allocates only once for each visit, to read the reply. A block of the largest size, with 46 million calls of two wires each, took 6 to 14 s and 11 GB.
 
 ## What's proved
 For any chain, and any block or reply from anywhere:
@@ -90,7 +91,8 @@ For any chain, and any block or reply from anywhere:
 `visit` in proved.stet joins these into one claim about a whole visit. given.stet, meaning.stet and separately.stet define the claims' terms, and proofs/ only has their reasons.
 
 ### Where the proofs stop
-- **Your handler.** Running is proved for a stand-in that reads any of its arguments' bytes, sets any of its result's (singly, or as a u64 or a Raw), and succeeds or fails as it likes. `set` is proved to change nothing outside the result, so a Frame offers no more than that. The proofs don't cover a handler that panics, or that swaps its Frame for another one.
+- **Your handler.** Running is proved for a stand-in that reads any of its arguments' bytes, sets any of its result's (singly, or as a u64 or a Raw), and succeeds or fails as it likes. `set` is proved to change nothing outside the result, so a Frame offers no more than that. The proofs don't cover a handler that panics, or that swaps its Frame for another one, which can send its caller another block's results.
+- **Which chain is which.** The proofs take a reply to be read by the unchanged chain that packed its block. To them, a chain "has" any Call of its service with the right position and method, if both chains were cleared equally often.
 - **Which service is which.** The proofs take both sides, and their fields, to come from the same Service. That's decided by a 64-bit fingerprint, which catches accidents and not forgeries.
 
 ## What's only tested

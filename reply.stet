@@ -60,7 +60,10 @@ type Answer { method: u16, ending: Ending }
 pub type Reply { bytes: [u8], fingerprint: u64, generation: Int, answers: List<Answer> }
 
 // Reads the reply to this chain's block. It's refused unless it skips exactly the calls that depend
-// on a failure, and has exactly the requested results of those that succeeded.
+// on a failure, and has just the room for the requested results of those that succeeded.
+//
+// The chain has to be as it was packed, with no later requests. A reply doesn't name its block, so
+// one for any other block is misread if its sizes happen to fit.
 pub fn Chain.read_reply(self, bytes: [u8]) -> Reply fails BadReply {
   from bytes
   claim never panics
