@@ -39,14 +39,15 @@ NoResult is Shown {
   }
 }
 
-// After :refused, no call has run. After :malformed, there's no telling which have.
-pub type BadReply = refused(Refusal) | malformed
+// After :refused, none of the chain's calls has run. After the others, there's no telling.
+pub type BadReply = refused(Refusal) | malformed | other_block
 
 BadReply is Shown {
   fn text(self) -> Text {
     match self {
       :refused(refusal) => "{refusal}"
       :malformed => "the reply is damaged, or is for another chain"
+      :other_block => "the reply is for a different block"
     }
   }
 }

@@ -1,0 +1,101 @@
+// A checkout service has many chains in flight, nearly all of the same shape.
+import chained { Call, Chain, Failure, Frame, Receiver, Service, Signature, Type }
+
+const customer_id = Type { name: "CustomerId", kind: :u32 }
+const order_id = Type { name: "OrderId", kind: :u32 }
+const receipt_id = Type { name: "ReceiptId", kind: :u32 }
+
+const signatures: List<Signature> = [
+  Signature { name: "open", arguments: [("customer", customer_id)], result: [("order", order_id)] },
+  Signature { name: "charge", arguments: [("order", order_id)], result: [("receipt", receipt_id)] },
+]
+
+const shop = Service(signatures)
+const newer_shop = Service(signatures + [Signature { name: "refund" }])
+
+const open = shop.method("open")
+const customer = shop.argument<u32>(open, "customer")
+const order = shop.output<u32>(open, "order")
+
+const charge = shop.method("charge")
+const charged_order = shop.argument<u32>(charge, "order")
+const receipt = shop.output<u32>(charge, "receipt")
+
+// Customer 2's card is declined.
+fn handle(edit frame: Frame) fails Failure {
+  if frame.method == open {
+    frame.set(order, 100 + frame.get(customer))
+  } else {
+    if frame.get(charged_order) == 102 { fail Failure { code: 402 } }
+    frame.set(receipt, 1000 + frame.get(charged_order))
+  }
+}
+
+// Returns the reply to the chain's block.
+fn send(chain: Chain, service: Service = shop) -> List<u8> {
+  var receiver = Receiver(service), block = chain.pack(), reply = List<u8>()
+  receiver.run(edit block, edit reply, handle) catch _ {}  // The reply reports it.
+  reply
+}
+
+// Opens an order and charges it. Returns the charge, which is the only call that's requested.
+fn check_out(edit chain: Chain, who: u32) -> Call {
+  opened = chain.call(open, [:u32(who)])
+  charged = chain.call(charge, [opened.field(order)])
+  chain.request(charged)
+  charged
+}
+
+test "two checkouts don't read each other's replies, and can still read their own" {
+  var first = Chain(shop), second = Chain(shop)
+  (paid, declined) = (check_out(edit first, 1), check_out(edit second, 2))
+  (first_bytes, second_bytes) = (send(first), send(second))
+  expect second.read_reply(first_bytes) fails :other_block
+  expect first.read_reply(second_bytes) fails :other_block
+
+  expect first.read_reply(first_bytes).get(paid, receipt) == 1101
+  expect second.read_reply(second_bytes).outcome(declined) == :failed(402)
+}
+
+test "a request after packing makes it another block" {
+  var chain = Chain(shop)
+  opened = chain.call(open, [:u32(2)])
+  charged = chain.call(charge, [opened.field(order)])
+  early = send(chain)
+  chain.request(opened)
+  expect chain.read_reply(early) fails :other_block
+
+  bytes = send(chain)
+  reply = chain.read_reply(bytes)
+  expect reply.get(opened, order) == 102 and reply.outcome(charged) == :failed(402)
+}
+
+test "a slow reply isn't read as the next customer's" {
+  var chain = Chain(shop)
+  _ = check_out(edit chain, 1)
+  slow = send(chain)
+  chain.clear()
+  _ = check_out(edit chain, 2)
+  expect chain.read_reply(slow) fails :other_block
+}
+
+test "any chain that has the same calls and requests reads the reply" {
+  var chain = Chain(shop), fresh = Chain(shop)
+  charged = check_out(edit chain, 1)
+  bytes = send(chain)
+  chain.request(charged)
+  expect chain.call(open, [:u64(1)]) fails :wrong_type(0)
+  expect chain.read_reply(bytes).get(charged, receipt) == 1101
+
+  charged_again = check_out(edit fresh, 1)
+  expect fresh.read_reply(bytes).get(charged_again, receipt) == 1101
+}
+
+test "only the checkout that was refused is told that nothing ran" {
+  var first = Chain(shop), third = Chain(shop)
+  _ = check_out(edit first, 1)
+  _ = check_out(edit third, 3)
+  bytes = send(first, newer_shop)
+  expect first.read_reply(bytes) fails :refused(refusal) and refusal.fault == :other_service
+  expect third.read_reply(bytes) fails :other_block
+}
