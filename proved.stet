@@ -4,6 +4,7 @@ import ./chained {
   Argument, BadReply, Call, Chain, Failure, Frame, Input, Method, Outcome, Output, Raw, Receiver,
   Refusal, Service, Value,
 }
+import xxh
 
 // What a handler does in one call. Any value is some bytes, so a list of these can do to a block
 // whatever a handler can do through its Frame. The other two kinds try a number and a Raw.
@@ -107,6 +108,31 @@ pub fn visit<T: Value>(
   run_any_handler(edit receiver, edit block, edit bytes, behaviors)
   proof chained.receiver_ran_chain(chain, sent, receiver, bytes)
   read_any_reply(chain, bytes, call, output)
+}
+
+// Any bytes reach a receiver of any service, and its reply reaches any chain. Returns why the
+// receiver refused the block, and why the chain failed to read the reply, if they did.
+pub fn deliver_anywhere(
+  edit block: List<u8>,
+  edit receiver: Receiver,
+  behaviors: [Behavior],
+  chain: Chain,
+) -> (Refusal?, BadReply?) {
+  proved require every behavior in behaviors { behavior.is_for(receiver.service) }
+
+  // A chain learns nothing from the reply to a block that isn't its own, unless their hashes
+  // collide.
+  claim (result.1 is some(:other_block))
+    == (xxh.xxh64_spec(old block, 0) != xxh.xxh64_spec(chain.pack(), 0))
+
+  // It's only told that nothing ran if that's so, and it's always told if its own block is refused.
+  claim if result.1 is some(:refused(refusal)) { result.0 == refusal }
+  claim if old block == chain.pack() and result.0 is some(refusal) { result.1 == :refused(refusal) }
+
+  var bytes = List<u8>(), refused: Refusal? = none
+  run_any_handler(edit receiver, edit block, edit bytes, behaviors) catch why { refused = why }
+  _ = chain.read_reply(bytes) catch why { return (refused, why) }
+  (refused, none)
 }
 
 // Each way to change a chain.

@@ -47,7 +47,7 @@ fn cut(edit rng: random.Rng, row: [Unit]) -> List<Unit> {
   row[min(a, b)..max(a, b)].list()
 }
 
-fn random_inputs(edit rng: random.Rng, script: Script, arguments: [Unit]) -> List<Given> {
+pub fn random_inputs(edit rng: random.Rng, script: Script, arguments: [Unit]) -> List<Given> {
   var inputs = List<Given>()
   for unit in arguments {
     var sources = List<Given>()

@@ -1,0 +1,76 @@
+// Chains that are nearly the same, and are handed each other's things.
+import chained { Chain, Receiver, Service, Signature }
+import random
+import ./model { Script }
+
+// Returns a random script, and others that each differ from an earlier one in at most one respect.
+fn similar_scripts(seed: Int) -> List<Script> {
+  var rng = random.new(seed)
+  var first = model.random_script(edit rng, 6)
+
+  // Each method gets a twin of the same shape, so that a step can differ in its method alone.
+  first.shapes = first.shapes + first.shapes
+  var scripts: List<Script> = [first]
+  for _ in 0..10 {
+    scripts.push(varied(edit rng, scripts[rng.below(scripts.size)]))
+  }
+
+  scripts
+}
+
+type Variation = nothing | method | bit | source | zeros | order | request | length
+
+fn varied(edit rng: random.Rng, take script: Script) -> Script {
+  if script.steps.is_empty() { return script }
+  index = rng.below(script.steps.size)
+  earlier = Script { ..script, steps: script.steps[..index].list() }
+  units = script.shapes[script.steps[index].method].arguments
+  (at, other) = (rng.below(max(units.size, 1)), rng.below(max(units.size, 1)))
+  edit step = script.steps[index]
+  match Variation.all[rng.below(Variation.all.size)] {
+    :nothing => {}
+    :method => step.method = (step.method + earlier.shapes.size / 2) % earlier.shapes.size
+    :request => step.is_requested = not step.is_requested
+    :length => return earlier
+    _ if units.is_empty() => {}
+    :bit => if edit step.inputs[at] is :value(bytes) and not bytes.is_empty() {
+      bytes[rng.below(bytes.size)] ^= u8(1 << rng.below(8))
+    }
+    :source => step.inputs[at] = model.random_inputs(edit rng, earlier, units)[at]
+    :zeros => step.inputs[at] = :value(List.filled(units[at].size, u8(0)))  // As a wire is packed.
+    :order => if units[at] == units[other] { step.inputs.swap(at, other) }
+  }
+
+  script
+}
+
+fn reply_to(take block: List<u8>, service: Service) -> List<u8> {
+  var receiver = Receiver(service), reply = List<u8>()
+  receiver.run(edit block, edit reply, (edit _) => {}) catch _ {}  // The reply reports it.
+  reply
+}
+
+test "a chain reads a reply or a refusal exactly if it recorded the same as the sender" (
+  seed: Int,
+) {
+  scripts = similar_scripts(seed)
+  service = model.service_for(scripts[0].shapes)
+  stranger = Service([Signature { name: "stranger" }])
+  var reader = Chain(service)
+  for sent in scripts {
+    var sender = Chain(service)
+    _ = model.record(service, sent, edit sender)
+    (reply, refusal) = (reply_to(sender.pack(), service), reply_to(sender.pack(), stranger))
+    for script in scripts {
+      reader.clear()
+      _ = model.record(service, script, edit reader)
+      if script == sent {
+        expect reader.read_reply(reply) succeeds
+        expect reader.read_reply(refusal) fails :refused(why) and why.fault == :other_service
+      } else {
+        expect reader.read_reply(reply) fails :other_block
+        expect reader.read_reply(refusal) fails :other_block
+      }
+    }
+  }
+}
