@@ -1,7 +1,6 @@
 # Notes
 
 ## Open questions
-- Should a reply name the block that it answers? It doesn't, so it's read against the chain as that is now. If you request a 4-byte result after packing, and the next call failed, that call can read as `:done`. A hash of the block in the reply would catch this and replies to other blocks, but both sides would need a new format.
 - Should every chain have an id of its own? It has none, so a Call from another chain, or from a copy, can pass for this one's call at the same position, and wire in another customer's order. A random id would catch that, for about 15 ns a chain, but every user would have to grant the package `Random`.
 - Should a handler be kept from swapping Frames? One that runs a block of its own can `swap` the two, and its caller then gets the other block's results. We assume that handlers are trusted. A Frame that held a borrow couldn't be swapped, but then a handler's state couldn't hold a Chain or a Receiver. A random id on each Frame would catch it at run time, with the same grant.
 - SPEC.md says that only the requested results come back. Does that also hide whether an unrequested call worked? We assume not: a reply says how every call ended, since a caller has to learn that a charge failed even if it wanted no receipt.
@@ -15,9 +14,13 @@
 4. Sharing bytes never gives a different answer from making the calls separately, whoever laid out the block.
 5. Only the results that I asked for come back.
 6. A bad block is refused before any of its calls runs, and no bytes can crash the side that reads them.
+7. What a reply tells me, even that nothing ran, is about the block that my chain packs, and never a different one.
+8. The true reply to my unchanged chain is always accepted.
 
 ## Other rules
 - Both sides need exactly the same service, including its names and the order of its methods. Any difference, even an added method, gets the block refused as `:other_service`.
+- A block in the first format (CHB1) is refused as `:not_a_block`, and a reply in that format (CHR1 or CHX1) is `:malformed`.
+- Bytes with a reply's header that names another block are `:other_block`, whatever follows it. A refusal also has to be well formed, or it's `:malformed`.
 - A field of a result that its handler doesn't set is zero.
 - A call fails with a 32-bit code and nothing else. Whatever its handler had set is dropped.
 - A skipped call that depends on several failures names the earliest.

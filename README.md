@@ -58,7 +58,7 @@ demo/ has a longer checkout, in which a charge fails. Build it with `stet build 
 | `chain.request(call)` | Asks for a call's result. The others still run. |
 | `chain.pack()` | Returns the block. `pack_into` and `clear` reuse memory. |
 | `receiver.run(block, reply, handle)` | Checks the whole block, and then runs its calls in order. Keep the Receiver to reuse its memory. |
-| `chain.read_reply(bytes)` | Checks a reply against the chain. It fails with `:refused` if no call ran. |
+| `chain.read_reply(bytes)` | Checks a reply against the chain. It fails with `:refused` if no call ran, `:other_block` if it's another block's reply, and `:malformed` if it's no reply at all. |
 | `reply.outcome(call)` | Returns `:done`, `:failed(code)` or `:skipped(failed_call)`. |
 | `reply.get(call, output)` | Reads a field of a requested result, or fails with the reason that there's none. |
 
@@ -67,7 +67,8 @@ A field's kind is `:u8`, `:u16`, `:u32`, `:u64`, `:i32`, `:i64` (read as an Int)
 - **Sharing needs no setup.** If neighboring arguments are wired to neighboring fields of one result, they lie on that result's bytes, and nothing is copied. sharing.stet has the exact rule. Other wires are copied just before their call runs.
 - **A chain isn't a transaction.** Calls that succeeded stay done when a later one fails, and a block that's sent twice runs twice.
 - **A handler should check its arguments as it would for a lone call,** since a sender can put any value in place of a wire.
-- **Read a reply with the chain just as it was packed,** and have your transport match replies to blocks. A reply doesn't name its block, so any chain whose sizes happen to fit accepts it. After a late `request`, even a failed call can read as `:done`.
+- **A reply names its block by a hash of its bytes.** Any chain with the same calls, values, wires and requests can read it, and the others get `:other_block`. So does your own after a late `request`, or if its block was changed on the way. Calls may have run then, so only `:refused` means that it's safe to send again.
+- **Chains that recorded exactly the same can't be told apart, and nor can two sendings of one block.** If you need to, pass a call a value that differs, such as a request id.
 - **Keep each Call with its own chain.** One from before `clear` is refused, but one from another chain can pass for the call at the same position.
 
 The formats are described at the top of block.stet and reply.stet. They allow 65,535 methods, 65,535 fields in a record, 65,535 bytes in a field, and blocks of just under 4 GiB.
@@ -84,7 +85,8 @@ For any chain, and any block or reply from anywhere:
 - **A wire only joins fields that were declared with the same Type.** A chain records a call only if its inputs match the method's arguments in count and type, and its wires come from calls that the chain has. It refuses such a call only if it wouldn't fit in a block with nothing shared, and a refused call leaves the chain as it was.
 - **A number such as `:i32(-2)` is read from its bytes as that same number.**
 - **A Call from before `clear` is never taken for a later one,** by the chain or by a reply that it reads.
-- **The receiver accepts exactly the valid blocks,** as meaning.stet defines them. A refused block runs no call, and is left as it was. Its caller reads that same refusal, and only a refusal's bytes are read as one.
+- **The receiver accepts exactly the valid blocks,** as meaning.stet defines them. A refused block runs no call, and is left as it was. The chain that packed it reads that same refusal, and only a refusal's bytes are read as one.
+- **A chain only reads the reply or the refusal of the block that it would pack now.** Any other block's fails as `:other_block`, unless the two blocks have the same hash.
 - **A packed chain is always a valid block,** with the calls, wires, values and requests that were recorded. The reply to it is always accepted. `outcome` then says how a call really ended, and names the earliest failure behind a skip. `get` returns what the handler left in the field, exactly when the call was requested and succeeded, and otherwise gives the true reason.
 - **No bytes can make either side panic or loop forever,** in checking a block, running it, reading a reply, or looking up its outcomes and fields. Packing can't panic either.
 
@@ -92,11 +94,13 @@ For any chain, and any block or reply from anywhere:
 
 ### Where the proofs stop
 - **Your handler.** Running is proved for a stand-in that reads any of its arguments' bytes, sets any of its result's (singly, or as a u64 or a Raw), and succeeds or fails as it likes. `set` is proved to change nothing outside the result, so a Frame offers no more than that. The proofs don't cover a handler that panics, or that swaps its Frame for another one, which can send its caller another block's results.
-- **Which chain is which.** The proofs take a reply to be read by the unchanged chain that packed its block. To them, a chain "has" any Call of its service with the right position and method, if both chains were cleared equally often.
+- **Which block is which.** That's decided by a 64-bit hash, which catches accidents and not forgeries. It covers the block, and not the rest of the reply, so your transport still has to deliver that intact.
+- **Which chain is which.** To the proofs, a chain "has" any Call of its service with the right position and method, if both chains were cleared equally often.
 - **Which service is which.** The proofs take both sides, and their fields, to come from the same Service. That's decided by a 64-bit fingerprint, which catches accidents and not forgeries.
 
 ## What's only tested
 - That services which differ in a name, a kind or an order have different fingerprints.
+- That different blocks have different hashes, and that two chains which recorded the same pack the same block.
 - That a `:bytes` input is read as a Raw of those same bytes.
 - That sharing happens at all, and picks the result that saves the most.
 - Which fault a refusal names.

@@ -1,6 +1,6 @@
 // The format of a block. Numbers are little-endian, and positions count from the block's start.
 //
-//   header   4 bytes   "CHB1"
+//   header   4 bytes   "CHB2"
 //            u32       the size of the whole block
 //            u64       the service's fingerprint
 //            u32       the number of calls
@@ -23,7 +23,7 @@
 
 part of chained
 
-const block_magic: u32 = "CHB1".bytes.load_le32(0)
+const block_magic: u32 = "CHB2".bytes.load_le32(0)
 const header_size = 24
 const call_size = 13
 const wire_size = 8

@@ -3,6 +3,7 @@
 
 pub module
 
+import xxh
 import ./byte_set { ByteSet }
 
 part values, service, block, chain, sharing, plan, receiver, reply

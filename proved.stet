@@ -120,8 +120,7 @@ pub fn deliver_anywhere(
 ) -> (Refusal?, BadReply?) {
   proved require every behavior in behaviors { behavior.is_for(receiver.service) }
 
-  // A chain learns nothing from the reply to a block that isn't its own, unless their hashes
-  // collide.
+  // A chain learns nothing from the reply to another block, unless their hashes collide.
   claim (result.1 is some(:other_block))
     == (xxh.xxh64_spec(old block, 0) != xxh.xxh64_spec(chain.pack(), 0))
 

@@ -63,7 +63,8 @@ internal spec fn Receiver.visit_count(self) -> Int { @history.count(turn => turn
 // Checks the whole block, and then has `handle` run each call whose inputs exist, in order.
 //
 // It replaces the contents of `reply` with what to send back, even when it fails with a Refusal, in
-// which case no call has run. Don't send the block back, since it's left holding every result.
+// which case no call has run. Don't send the block back or run it again, since it's left holding
+// every result.
 pub fn Receiver.run(
   edit self,
   edit block: List<u8>,
@@ -74,20 +75,22 @@ pub fn Receiver.run(
   spec calls = calls_in(sent)
   claim succeeds == is_valid(@service, sent)
   claim if fails { Frame.run never called and block == old block }
+  claim names_block(reply, sent)
   claim if fails refusal { is_refusal(reply, refusal) }
   claim if succeeds {
     @history.size == calls.size and ran_separately(@service, sent, @history)
   }
 
-  claim if succeeds { reply == reply_for(calls, @history) }
+  claim if succeeds { is_reply_for(reply, calls, @history) }
 
   reply.clear()
   @plan.load(@service, block) catch refusal {
-    put_refusal(refusal, edit reply)
+    put_refusal(refusal, block, edit reply)
     fail refusal
   }
 
-  reply.put_le32(reply_magic)
+  put_reply_header(reply_magic, block, edit reply)
+  spec header = reply
   @is_done.clear()
   @history = proof_only([])
   var frame = Frame {
@@ -101,7 +104,8 @@ pub fn Receiver.run(
     invariant @history.size == @is_done.size == index
     invariant every earlier in 0..index { @is_done[earlier] == has_succeeded(@history, earlier) }
     invariant later_links == calls[index..].flat_map(later => links_of(@service, calls, later))
-    invariant ran_separately(@service, sent, @history) and reply == reply_for(calls, @history)
+    invariant ran_separately(@service, sent, @history)
+      and reply == header + reports_for(calls, @history)
 
     // This is why sharing is safe: no call disturbs an earlier result or a later call's values.
     invariant is_intact(@service, sent, @history, frame.block)

@@ -1,24 +1,33 @@
 // The format of a reply. Numbers are little-endian.
 //
-//   If the block ran, "CHR1", and then for each call one of these:
+//   It starts with "CHR2" if the block ran, or "CHX2" if it was refused. Then a u64 names the
+//   block. That's the XXH64 hash, with a seed of 0, of all its bytes as they were received.
+//
+//   If the block ran, each call then has one of these:
 //     0, and its result if that was requested    it succeeded
 //     1, and a u32 code                          it failed
 //     2                                          it was skipped
 //
-//   If the block was refused, "CHX1", a byte for the Fault, and the u32 index of the call at fault,
-//   which is 0xffffffff if there's none.
+//   If it was refused, there's a byte for the Fault, and the u32 index of the call at fault, which
+//   is 0xffffffff if there's none.
 
 part of chained
 
-const reply_magic: u32 = "CHR1".bytes.load_le32(0)
-const refusal_magic: u32 = "CHX1".bytes.load_le32(0)
+const reply_magic: u32 = "CHR2".bytes.load_le32(0)
+const refusal_magic: u32 = "CHX2".bytes.load_le32(0)
+const reply_header_size = 12
 const done_mark: u8 = 0
 const failed_mark: u8 = 1
 const skipped_mark: u8 = 2
 const no_call: u32 = 0xffff_ffff
 
-fn put_refusal(refusal: Refusal, edit reply: List<u8>) {
-  reply.put_le32(refusal_magic)
+fn put_reply_header(magic: u32, block: [u8], edit reply: List<u8>) {
+  reply.put_le32(magic)
+  reply.put_le64(xxh.xxh64(block))
+}
+
+fn put_refusal(refusal: Refusal, block: [u8], edit reply: List<u8>) {
+  put_reply_header(refusal_magic, block, edit reply)
   reply.push(u8(Int(refusal.fault)))
   reply.put_le32(refusal.call else no_call)
 }
@@ -46,7 +55,7 @@ BadReply is Shown {
   fn text(self) -> Text {
     match self {
       :refused(refusal) => "{refusal}"
-      :malformed => "the reply is damaged, or is for another chain"
+      :malformed => "the reply is damaged, or isn't a reply at all"
       :other_block => "the reply is for a different block"
     }
   }
@@ -63,10 +72,11 @@ pub type Reply { bytes: [u8], fingerprint: u64, generation: Int, answers: List<A
 // Reads the reply to this chain's block. It's refused unless it skips exactly the calls that depend
 // on a failure, and has just the room for the requested results of those that succeeded.
 //
-// The chain has to be as it was packed, with no later requests. A reply doesn't name its block, so
-// one for any other block is misread if its sizes happen to fit.
+// It fails with :other_block unless the reply names the block that the chain would pack now. To
+// find that out it packs the block again, which takes as much time and memory as `pack` does.
 pub fn Chain.read_reply(self, bytes: [u8]) -> Reply fails BadReply {
   from bytes
+  spec block = @pack()
   claim never panics
   claim terminates
   claim if succeeds {
@@ -82,25 +92,38 @@ pub fn Chain.read_reply(self, bytes: [u8]) -> Reply fails BadReply {
   }
 
   // A caller may send a refused block again, so a refusal is never mixed up with anything else.
-  claim if succeeds { bytes.starts_with("CHR1") }
+  claim if succeeds { bytes.starts_with("CHR2") }
   claim if fails :refused(refusal) { is_refusal(bytes, refusal) }
   claim every refusal: Refusal {
-    if is_refusal(bytes, refusal) { fails :refused(refusal) }
+    if is_refusal(bytes, refusal) and names_block(bytes, block) { fails :refused(refusal) }
   }
+
+  // Nothing is learned from the reply to another block, whatever follows its header.
+  claim if succeeds or fails :refused(_) { names_block(bytes, block) }
+  claim (fails :other_block) == (is_some_reply(bytes) and not names_block(bytes, block))
 
   // What a receiver really sends is accepted, and is read as it was meant.
   claim every history: List<Turn> {
-    if @is_reply(history, bytes) { succeeds and @is_told(history, bytes, result.answers) }
+    if @is_reply(history, bytes) and names_block(bytes, block) {
+      succeeds and @is_told(history, bytes, result.answers)
+    }
   }
 
   proof replies_have_ends(self, bytes)
-  if bytes.le32(0) == refusal_magic { fail :refused(read_refusal(bytes) else fail :malformed) }
-  if bytes.le32(0) != reply_magic { fail :malformed }
-  var answers = List<Answer>(), later_wires = @wires[..], at = 4, has_failures = false
+  refusal = read_refusal(bytes)
+  if refusal is none and bytes.le32(0) != reply_magic { fail :malformed }
+  block_hash = bytes.le64(4) else fail :malformed
+  if block_hash != xxh.xxh64(@pack()) { fail :other_block }
+  if refusal is some(own) { fail :refused(own) }
+
+  var answers = List<Answer>()
+  var later_wires = @wires[..]
+  var at = reply_header_size
+  var has_failures = false
   answers.reserve_exact(@calls.size)
   spec listed = @listed()
   for index, call in @calls {
-    invariant answers.size == index and 4 <= at <= bytes.size + max_block_size
+    invariant answers.size == index and 12 <= at <= bytes.size + max_block_size
     invariant later_wires == @given[index..].flat_map(later => later.wires)
     invariant answer_calls(@service, listed, answers, at) and blame_rightly(listed, answers)
     invariant has_failures
@@ -146,9 +169,10 @@ pub fn Chain.read_reply(self, bytes: [u8]) -> Reply fails BadReply {
 }
 
 fn read_refusal(bytes: [u8]) -> Refusal? {
-  if bytes.size != 9 { return none }
-  call = bytes.load_le32(5)
-  Refusal { fault: try Fault.all.get(bytes[4]), call: if call == no_call { none } else { call } }
+  if bytes.le32(0) != refusal_magic or bytes.size != reply_header_size + 5 { return none }
+  body = bytes[reply_header_size..]
+  call = body.load_le32(1)
+  Refusal { fault: try Fault.all.get(body[0]), call: if call == no_call { none } else { call } }
 }
 
 // Returns the earliest failed call that the wires lead back to, if there's one.
@@ -242,22 +266,34 @@ spec fn Ending.cause(self) -> u32? {
   if self is :skipped(cause) { cause } else { none }
 }
 
-// Whether these bytes are what a receiver sends, if it refuses a block for that reason.
-spec fn is_refusal(bytes: [u8], refusal: Refusal) -> Bool {
-  bytes.size == 9
-    and bytes[..4] == "CHX1".bytes
-    and bytes[4] == Int(refusal.fault)
-    and refusal.call != 0xffff_ffff
-    and number32(bytes, 5) == (refusal.call else 0xffff_ffff)
+// Whether a reply or a refusal has this block's hash.
+spec fn names_block(bytes: [u8], block: [u8]) -> Bool {
+  bytes.size >= 12 and bytes.load_le64(4) == xxh.xxh64_spec(block, 0)
 }
 
-// Whether these bytes are what a receiver sends, if that's what became of the chain's calls.
+// Whether these bytes could answer some block, as far as one can tell without that block.
+spec fn is_some_reply(bytes: [u8]) -> Bool {
+  (bytes.size >= 12 and bytes[..4] == "CHR2".bytes)
+    or (bytes.size == 17 and bytes[..4] == "CHX2".bytes and bytes[12] < Fault.all.size)
+}
+
+// Whether these bytes are what a receiver sends, if it refuses some block for that reason.
+spec fn is_refusal(bytes: [u8], refusal: Refusal) -> Bool {
+  bytes.size == 17
+    and bytes[..4] == "CHX2".bytes
+    and bytes[12] == Int(refusal.fault)
+    and refusal.call != 0xffff_ffff
+    and number32(bytes, 13) == (refusal.call else 0xffff_ffff)
+}
+
+// Whether these bytes are what a receiver sends, if that's what became of the chain's calls. It
+// leaves open which block they name.
 spec fn Chain.is_reply(self, history: [Turn], bytes: [u8]) -> Bool {
   opaque
 
   calls = @listed()
   history.size == calls.size
-    and bytes == reply_for(calls, history)
+    and is_reply_for(bytes, calls, history)
     and every index, turn in history {
       (turn is not :skipped) == has_inputs(calls[index].wires, history[..index])
         and if turn is :ran(visit) {

@@ -91,11 +91,16 @@ spec fn have_same_bytes(one: [u8], span: Span, other: [u8], other_span: Span) ->
       == other[other_span.offset..other_span.offset + span.size]
 }
 
-// The whole of the reply. It has a result only if that was requested, and its call succeeded.
-spec fn reply_for(calls: [Listed], history: [Turn]) -> [u8] {
-  last = history.last() else return "CHR1".bytes
+// Whether this is the whole of the reply, apart from the eight bytes that name its block.
+spec fn is_reply_for(bytes: [u8], calls: [Listed], history: [Turn]) -> Bool {
+  bytes.size >= 12 and bytes[..4] == "CHR2".bytes and bytes[12..] == reports_for(calls, history)
+}
+
+// These have a result only if that was requested, and its call succeeded.
+spec fn reports_for(calls: [Listed], history: [Turn]) -> [u8] {
+  last = history.last() else return []
   is_requested = calls.get(history.size - 1) is some(call) and call.requested == 1
-  reply_for(calls, history[..history.size - 1]) + report_of(last, is_requested)
+  reports_for(calls, history[..history.size - 1]) + report_of(last, is_requested)
 }
 
 spec fn report_of(turn: Turn, is_requested: Bool) -> [u8] {

@@ -37,6 +37,12 @@ fn handle(edit frame: Frame) fails Failure {
 fn time_stages(call_count: Int, wiring: Wiring) {
   var chain = Chain(service), receiver = Receiver(service), block = List<u8>(), bytes = List<u8>()
   var last = record(edit chain, call_count, wiring)
+
+  // Running changes the block, so only the reply to its first run is the chain's.
+  chain.pack_into(edit block)
+  receiver.run(edit block, edit bytes, handle)
+  true_reply = copy bytes
+
   counts = timing.inputs([call_count])
   report = timing.run(timing.Options { rounds: 20 }, (edit bench) => {
     bench.time("record", counts, count => {
@@ -54,7 +60,7 @@ fn time_stages(call_count: Int, wiring: Wiring) {
       bytes.size
     })
 
-    bench.time("read the reply", counts, _ => chain.read_reply(bytes).get(last, b))
+    bench.time("read the reply", counts, _ => chain.read_reply(true_reply).get(last, b))
   })
 
   Console.print("{call_count} calls, with {wiring} wires, in {block.size} bytes")

@@ -47,13 +47,13 @@ proof fn least_cause_is_earliest(calls: [Listed], answers: [Answer], answer: Ans
   claim blame_rightly(calls, answers + [answer])
 }
 
-proof fn earlier_reply_is_prefix(calls: [Listed], history: [Turn], count: Int) {
+proof fn earlier_reports_are_prefix(calls: [Listed], history: [Turn], count: Int) {
   require 0 <= count <= history.size
   decreases history.size
-  claim reply_for(calls, history[..count]).is_prefix_of(reply_for(calls, history))
+  claim reports_for(calls, history[..count]).is_prefix_of(reports_for(calls, history))
 
   if count < history.size {
-    earlier_reply_is_prefix(calls, history[..history.size - 1], count)
+    earlier_reports_are_prefix(calls, history[..history.size - 1], count)
   }
 }
 
@@ -61,15 +61,15 @@ proof fn earlier_reply_is_prefix(calls: [Listed], history: [Turn], count: Int) {
 spec fn Chain.report_at(self, history: [Turn], index: Int) -> Int {
   opaque
 
-  reply_for(@listed(), history[..index.clamp(0, history.size)]).size
+  12 + reports_for(@listed(), history[..index.clamp(0, history.size)]).size
 }
 
 proof fn reply_has_ends(chain: Chain, history: [Turn], bytes: [u8]) {
   require chain.is_reply(history, bytes)
-  claim history.size == chain.calls.size and bytes.size >= 4 and number32(bytes, 0) == reply_magic
-  claim chain.report_at(history, 0) == 4 and chain.report_at(history, history.size) == bytes.size
+  claim history.size == chain.calls.size and bytes.size >= 12 and number32(bytes, 0) == reply_magic
+  claim chain.report_at(history, 0) == 12 and chain.report_at(history, history.size) == bytes.size
 
-  earlier_reply_is_prefix(chain.listed(), history, 0)
+  earlier_reports_are_prefix(chain.listed(), history, 0)
 }
 
 // Whether the bytes from `at` to `end` report this turn.
@@ -111,7 +111,7 @@ proof fn report_is_next(chain: Chain, history: [Turn], bytes: [u8], index: Int) 
       result_size(chain.service, call.method),
     )
 
-  earlier_reply_is_prefix(chain.listed(), history, index + 1)
+  earlier_reports_are_prefix(chain.listed(), history, index + 1)
 }
 
 // The reader expects a skip exactly where the receiver makes one.
@@ -130,9 +130,9 @@ proof fn replies_have_ends(chain: Chain, bytes: [u8]) {
   claim every history: List<Turn> {
     if chain.is_reply(history, bytes) {
       history.size == chain.calls.size
-        and bytes.size >= 4
+        and bytes.size >= 12
         and number32(bytes, 0) == reply_magic
-        and chain.report_at(history, 0) == 4
+        and chain.report_at(history, 0) == 12
         and chain.report_at(history, history.size) == bytes.size
     }
   } by {

@@ -7,7 +7,7 @@ internal proof fn receiver_ran_chain(chain: Chain, sent: [u8], receiver: Receive
 
   require chain.is_packed_in(sent), calls_in(sent) == chain.listed()
   require history.size == chain.calls.size, ran_separately(chain.service, sent, history)
-  require reply == reply_for(calls_in(sent), history)
+  require is_reply_for(reply, calls_in(sent), history)
 
   claim receiver.has_run(chain) and chain.is_reply(history, reply)
 }

@@ -1,5 +1,6 @@
 // A small service that the tests share.
-import chained { Failure, Frame, Receiver, Service, Signature, Type }
+import chained { Chain, Failure, Frame, Receiver, Service, Signature, Type }
+import xxh
 
 const account = Type { name: "Account", kind: :u16 }
 const branch = Type { name: "Branch", kind: :u16 }
@@ -59,6 +60,12 @@ pub fn handle(edit frame: Frame) fails Failure {
     frame.set(fee, 3)
   }
 }
+
+// What a reply to this chain's block starts with, if that ran.
+pub fn ran(chain: Chain) -> List<u8> { concat(["CHR2", xxh.xxh64(chain.pack()).le_bytes()]) }
+
+// What the refusal of a block starts with.
+pub fn refused(block: [u8]) -> List<u8> { concat(["CHX2", xxh.xxh64(block).le_bytes()]) }
 
 // Returns the reply to a block.
 pub fn visit(block: [u8]) -> List<u8> {

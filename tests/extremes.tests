@@ -30,11 +30,14 @@ test "a damaged block either runs or is refused untouched, and the receiver carr
     sent = copy block
     receiver.run(edit block, edit reply, (edit _) => { call_count += 1 }) catch refusal {
       expect call_count == 0 and block == sent
-      expect chain.read_reply(reply) fails :refused(reported) and reported == refusal
+      expect chain.read_reply(reply) fails :other_block
+      readable = model.readdressed(reply, chain)
+      expect chain.read_reply(readable) fails :refused(reported) and reported == refusal
       continue
     }
 
     expect call_count == sent.load_le32(16)
+    if sent != chain.pack() { expect chain.read_reply(reply) fails :other_block }
   }
 
   expect model.run_block(service, script, edit receiver, chain.pack())

@@ -86,7 +86,7 @@ fn pack(script: Script, places: [Place], fingerprint: [u8]) -> List<u8> {
     }
   }
 
-  var block = copy "CHB1".bytes
+  var block = copy "CHB2".bytes
   block.put_le32(u32(data_at + data.size))
   block.extend(fingerprint)
   block.put_le32(u32(script.steps.size))

@@ -2,6 +2,7 @@
 // version passes each value as a list of bytes, and knows nothing about blocks.
 import chained { Call, Chain, Failure, Frame, Input, Raw, Receiver, Service, Signature, Type }
 import random
+import xxh
 
 // With so few types, layouts often agree. Two have the same width, so only their names differ.
 // A token is wider than any number, and a page is wider than two words of the receiver's bit set.
@@ -198,6 +199,11 @@ pub fn record(service: Service, script: Script, edit chain: Chain) -> List<Call>
   calls
 }
 
+// Returns the reply as it would be if it named the chain's block, so that a test can read the rest.
+pub fn readdressed(reply: [u8], chain: Chain) -> List<u8> {
+  concat([reply[..4], xxh.xxh64(chain.pack()).le_bytes(), reply[12..]])
+}
+
 // Runs a block that holds the script's calls. The receiver may have run others before.
 pub fn run_block(
   service: Service,
@@ -206,12 +212,18 @@ pub fn run_block(
   take block: List<u8>,
 ) -> History {
   var history = History {}, bytes = List<u8>(), chain = Chain(service)
+  calls = record(service, script, edit chain)
+  is_laid_out_by_chain = block == chain.pack()
   receiver.run(
     edit block,
     edit bytes,
     (edit frame) => handle(service, script.shapes, edit frame, edit history),
   )
-  calls = record(service, script, edit chain)
+  if not is_laid_out_by_chain {
+    expect chain.read_reply(bytes) fails :other_block
+    bytes = readdressed(bytes, chain)
+  }
+
   reply = chain.read_reply(bytes)
   for call in calls {
     history.endings.push(match reply.outcome(call) {

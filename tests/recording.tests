@@ -7,7 +7,7 @@ test "the block's format, worked by hand" {
   chain.request(chain.call(bank.withdraw, [:u32(9), found.field(bank.found_account)]))
   fingerprint = u64(0x934a_0535_2e94_9724).le_bytes()
   expect chain.pack() == concat([
-    "CHB1",
+    "CHB2",
     [74, 0, 0, 0],
     fingerprint,
     [2, 0, 0, 0],

@@ -55,20 +55,39 @@ test "each reply of a reused chain has its own calls, and not the other's" {
 
 test "a refusal reaches the caller" {
   chain = Chain(bank.service)
-  expect chain.read_reply(bank.visit("hello")) fails :refused(Refusal {
+  header = bank.refused(chain.pack())
+  expect chain.read_reply(concat([header, bank.visit("hello")[12..]])) fails :refused(Refusal {
     fault: :not_a_block,
     call: none,
   })
 
-  expect chain.read_reply(concat(["CHX1", [6, 2, 0, 0, 0]])) fails :refused(Refusal {
+  expect chain.read_reply(concat([header, [6, 2, 0, 0, 0]])) fails :refused(Refusal {
     fault: :overlap,
     call: some(2),
   })
 
-  expect chain.read_reply(concat(["CHX1", [99, 2, 0, 0, 0]])) fails :malformed
+  expect chain.read_reply(concat([header, [99, 2, 0, 0, 0]])) fails :malformed
 }
 
-test "each fault keeps its number in a reply, and a refusal has exactly nine bytes" {
+test "a refusal is another block's only if it's well formed" {
+  chain = Chain(bank.service)
+  bytes = bank.visit("hello")
+  expect chain.read_reply(bytes) fails :other_block
+  for size in 0..bytes.size { expect chain.read_reply(bytes[..size]) fails :malformed }
+  expect chain.read_reply(concat([bytes, [0]])) fails :malformed
+  expect chain.read_reply(concat([bytes[..12], [99, 2, 0, 0, 0]])) fails :malformed
+}
+
+test "a reply in the first format is malformed" {
+  var chain = Chain(bank.service)
+  for _ in 0..20 {
+    expect chain.read_reply(concat(["CHR1", bank.visit(chain.pack())[12..]])) fails :malformed
+    expect chain.read_reply(concat(["CHX1", [2, 255, 255, 255, 255]])) fails :malformed
+    _ = chain.call(bank.find, [:u16(1)])
+  }
+}
+
+test "each fault keeps its number in a reply, and a refusal has exactly 17 bytes" {
   faults: List<chained.Fault> = [
     :not_a_block,
     :wrong_size,
@@ -86,9 +105,9 @@ test "each fault keeps its number in a reply, and a refusal has exactly nine byt
 
   chain = Chain(bank.service)
   for number, fault in faults {
-    bytes = concat(["CHX1", [u8(number), 255, 255, 255, 255]])
+    bytes = concat([bank.refused(chain.pack()), [u8(number), 255, 255, 255, 255]])
     expect chain.read_reply(bytes) fails :refused(refusal) and refusal == Refusal { fault }
-    expect chain.read_reply(bytes[..8]) fails :malformed
+    expect chain.read_reply(bytes[..16]) fails :malformed
     expect chain.read_reply(concat([bytes, [0]])) fails :malformed
   }
 }
@@ -106,18 +125,20 @@ test "a reply with any other header is refused" {
   var chain = Chain(bank.service)
   _ = record_every_ending(edit chain)
   var bytes = bank.visit(chain.pack())
-  bytes[each(0..4)] ^= 1
-  expect chain.read_reply(bytes) fails :malformed
+  at = each(0..12)
+  bytes[at] ^= 1
+  expect chain.read_reply(bytes) fails reason
+    and reason == if at < 4 { :malformed } else { :other_block }
 }
 
 test "a reply that skips the wrong calls is refused" {
   var chain = Chain(bank.service)
   found = chain.call(bank.find, [:u16(1)])
   _ = chain.call(bank.withdraw, [:u32(1), found.field(bank.found_account)])
-  expect chain.read_reply(concat(["CHR1", [1, 7, 0, 0, 0], [2]])) succeeds
-  expect chain.read_reply(concat(["CHR1", [1, 7, 0, 0, 0], [0]])) fails :malformed
-  expect chain.read_reply(concat(["CHR1", [0], [2]])) fails :malformed
-  expect chain.read_reply(concat(["CHR1", [0], [3]])) fails :malformed
+  expect chain.read_reply(concat([bank.ran(chain), [1, 7, 0, 0, 0], [2]])) succeeds
+  expect chain.read_reply(concat([bank.ran(chain), [1, 7, 0, 0, 0], [0]])) fails :malformed
+  expect chain.read_reply(concat([bank.ran(chain), [0], [2]])) fails :malformed
+  expect chain.read_reply(concat([bank.ran(chain), [0], [3]])) fails :malformed
 }
 
 const every_kind: List<(Text, Type)> = [
