@@ -1,5 +1,7 @@
 // A checkout service has many chains in flight, nearly all of the same shape.
 import chained { Call, Chain, Failure, Frame, Receiver, Service, Signature, Type }
+import sim
+import tasks
 
 const customer_id = Type { name: "CustomerId", kind: :u32 }
 const order_id = Type { name: "OrderId", kind: :u32 }
@@ -98,4 +100,60 @@ test "only the checkout that was refused is told that nothing ran" {
   bytes = send(first, newer_shop)
   expect first.read_reply(bytes) fails :refused(refusal) and refusal.fault == :other_service
   expect third.read_reply(bytes) fails :other_block
+}
+
+test "one customer's order can't be wired into another's charge" {
+  var first = Chain(shop), third = Chain(shop)
+  foreign = first.call(open, [:u32(1)])
+  _ = third.call(open, [:u32(3)])
+  before = copy third
+  expect third.call(charge, [foreign.field(order)]) fails :unknown_source(0)
+  expect third.pack() == before.pack()
+}
+
+test "a charge isn't another checkout's, though it has the same method and the same wire" {
+  var first = Chain(shop), third = Chain(shop)
+  (first_charge, third_charge) = (check_out(edit first, 1), check_out(edit third, 3))
+  (first_bytes, third_bytes) = (send(first), send(third))
+  (first_reply, third_reply) = (first.read_reply(first_bytes), third.read_reply(third_bytes))
+  expect first.has(first_charge) and first_reply.has(first_charge)
+  expect not first.has(third_charge) and not first_reply.has(third_charge)
+  expect not third.has(first_charge) and not third_reply.has(first_charge)
+}
+
+type Use = request | outcome | get
+
+fn use_charge(use: Use, is_own: Bool) {
+  var first = Chain(shop), third = Chain(shop)
+  (own, foreign) = (check_out(edit first, 1), check_out(edit third, 3))
+  call = if is_own { own } else { foreign }
+  bytes = send(first)
+  match use {
+    :request => first.request(call)
+    :outcome => _ = first.read_reply(bytes).outcome(call)
+    :get => _ = first.read_reply(bytes).get(call, receipt)
+  }
+}
+
+test "another checkout's charge can't be requested or looked up" {
+  use = each(Use.all)
+  expect use_charge(use, is_own: true) succeeds
+  sim.allow_panics(1)
+  expect tasks.isolated(() => use_charge(use, is_own: false)) fails tasks.StopReport { .. }
+}
+
+fn receipt_for(take chain: Chain, opened: Call) -> u32 {
+  charged = chain.call(charge, [opened.field(order)])
+  chain.request(charged)
+  bytes = send(chain)
+  chain.read_reply(bytes).get(charged, receipt)
+}
+
+test "a copy shares the Calls from before it was copied, and no later ones" {
+  var original = Chain(shop)
+  opened = original.call(open, [:u32(1)])
+  var copied = copy original
+  (third, fourth) = (original.call(open, [:u32(3)]), copied.call(open, [:u32(4)]))
+  expect not original.has(fourth) and not copied.has(third)
+  expect receipt_for(original, opened) == 1101 and receipt_for(copied, opened) == 1101
 }
