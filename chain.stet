@@ -124,6 +124,11 @@ pub fn Chain.call(edit self, method: Method, inputs: [Input]) -> Call fails BadC
       and @requests() == (old self).requests() + [false]
   }
 
+  // The chain gains the Call that's returned, and no other, and keeps those that it had.
+  claim if succeeds {
+    every call: Call { @has(call) == (call == result or (old self).has(call)) }
+  }
+
   layouts = @service.layouts[method.index]
   wire_count = @check_inputs(layouts.arguments, inputs)
   proof accepted_call_follows_on(self, method.index, inputs)
@@ -226,6 +231,7 @@ fn Chain.check_inputs(self, arguments: Layout, inputs: [Input]) -> u16 fails Bad
 pub fn Chain.request(edit self, call: Call) {
   require @has(call)
   claim @given == old @given and @requests() == (old self).requests().with_item_at(call.index, true)
+  claim every other: Call { @has(other) == (old self).has(other) }
 
   @calls[call.index].is_requested = true
 }

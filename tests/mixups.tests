@@ -1,7 +1,7 @@
 // Chains that are nearly the same, and are handed each other's things.
 import chained { Chain, Receiver, Service, Signature }
 import random
-import ./model { Script }
+import ./model { Given, Script }
 
 // Returns a random script, and others that each differ from an earlier one in at most one respect.
 fn similar_scripts(seed: Int) -> List<Script> {
@@ -70,6 +70,31 @@ test "a chain reads a reply or a refusal exactly if it recorded the same as the 
       } else {
         expect reader.read_reply(reply) fails :other_block
         expect reader.read_reply(refusal) fails :other_block
+      }
+    }
+  }
+}
+
+// The methods, values and wires of the first `count` steps, or of all if there are fewer.
+fn first_calls(script: Script, count: Int) -> List<(Int, List<Given>)> {
+  script.steps.first_items(count).map(step => (step.method, step.inputs))
+}
+
+test "a chain and its reply have a Call exactly if the same was recorded up to that call" (
+  seed: Int,
+) {
+  scripts = similar_scripts(seed)
+  service = model.service_for(scripts[0].shapes)
+  for script in scripts {
+    var chain = Chain(service)
+    _ = model.record(service, script, edit chain)
+    bytes = reply_to(chain.pack(), service)
+    reply = chain.read_reply(bytes)
+    for other_script in scripts {
+      var other = Chain(service)
+      for index, call in model.record(service, other_script, edit other) {
+        is_same = first_calls(script, index + 1) == first_calls(other_script, index + 1)
+        expect chain.has(call) == is_same and reply.has(call) == is_same
       }
     }
   }
