@@ -1,7 +1,6 @@
 # Notes
 
 ## Open questions
-- Should every chain have an id of its own? It has none, so a Call from another chain, or from a copy, can pass for this one's call at the same position, and wire in another customer's order. A random id would catch that, for about 15 ns a chain, but every user would have to grant the package `Random`.
 - Should a handler be kept from swapping Frames? One that runs a block of its own can `swap` the two, and its caller then gets the other block's results. We assume that handlers are trusted. A Frame that held a borrow couldn't be swapped, but then a handler's state couldn't hold a Chain or a Receiver. A random id on each Frame would catch it at run time, with the same grant.
 - SPEC.md says that only the requested results come back. Does that also hide whether an unrequested call worked? We assume not: a reply says how every call ended, since a caller has to learn that a charge failed even if it wanted no receipt.
 - Is a "matching type" the same width, or the same meaning? We assume both, so an OrderId can't be wired into a CustomerId, though each is a u64.
@@ -15,7 +14,8 @@
 5. Only the results that I asked for come back.
 6. A bad block is refused before any of its calls runs, and no bytes can crash the side that reads them.
 7. What a reply tells me, even that nothing ran, is about the block that my chain packs, and never a different one.
-8. The true reply to my unchanged chain is always accepted.
+8. A Call never stands for a call that was recorded differently, or after different calls.
+9. The true reply to my unchanged chain is always accepted.
 
 ## Other rules
 - Both sides need exactly the same service, including its names and the order of its methods. Any difference, even an added method, gets the block refused as `:other_service`.
@@ -24,6 +24,7 @@
 - A field of a result that its handler doesn't set is zero.
 - A call fails with a 32-bit code and nothing else. Whatever its handler had set is dropped.
 - A skipped call that depends on several failures names the earliest.
-- A Call stands for a position in its chain. One from before `clear` is always refused, though a Reply that was read before then keeps its own. One from another chain is only noticed if that position is empty or holds another method, or if the chains differ in their service or in how often they were cleared.
+- A Call from before `clear` is always refused, though a Reply that was read before then keeps its own. Two chains that recorded the same only have each other's Calls if they were cleared equally often, but can read each other's replies in any case.
+- Values are the same if their bytes are, so 0.0 and -0.0 make different calls.
 - If a handler panics, there's no reply to send, and the calls before it stay done.
 - A call shares bytes with at most one earlier result, which is the one that saves the most.

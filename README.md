@@ -68,8 +68,8 @@ A field's kind is `:u8`, `:u16`, `:u32`, `:u64`, `:i32`, `:i64` (read as an Int)
 - **A chain isn't a transaction.** Calls that succeeded stay done when a later one fails, and a block that's sent twice runs twice.
 - **A handler should check its arguments as it would for a lone call,** since a sender can put any value in place of a wire.
 - **A reply names its block by a hash of its bytes.** Any chain with the same calls, values, wires and requests can read it, and the others get `:other_block`. So does your own after a late `request`, or if its block was changed on the way. Calls may have run then, so only `:refused` means that it's safe to send again.
+- **A Call carries a hash of its own method, values and wires, and those of the calls before it.** A chain that differs in any of them doesn't have that Call, and nor does its Reply. Requests make no difference, and a copy of a chain keeps the Calls from before it was copied. A Call from before `clear` is always refused.
 - **Chains that recorded exactly the same can't be told apart, and nor can two sendings of one block.** If you need to, pass a call a value that differs, such as a request id.
-- **Keep each Call with its own chain.** One from before `clear` is refused, but one from another chain can pass for the call at the same position.
 
 The formats are described at the top of block.stet and reply.stet. They allow 65,535 methods, 65,535 fields in a record, 65,535 bytes in a field, and blocks of just under 4 GiB.
 
@@ -84,6 +84,7 @@ For any chain, and any block or reply from anywhere:
 - **A name finds the method or the field that was declared with it.**
 - **A wire only joins fields that were declared with the same Type.** A chain records a call only if its inputs match the method's arguments in count and type, and its wires come from calls that the chain has. It refuses such a call only if it wouldn't fit in a block with nothing shared, and a refused call leaves the chain as it was.
 - **A number such as `:i32(-2)` is read from its bytes as that same number.**
+- **A chain keeps its Calls until it's cleared,** whatever else it records or requests, and a Reply has exactly the Calls of the chain that read it.
 - **A Call from before `clear` is never taken for a later one,** by the chain or by a reply that it reads.
 - **The receiver accepts exactly the valid blocks,** as meaning.stet defines them. A refused block runs no call, and is left as it was. The chain that packed it reads that same refusal, and only a refusal's bytes are read as one.
 - **A chain only reads the reply or the refusal of the block that it would pack now.** Any other block's fails as `:other_block`, unless the two blocks have the same hash.
@@ -95,12 +96,13 @@ For any chain, and any block or reply from anywhere:
 ### Where the proofs stop
 - **Your handler.** Running is proved for a stand-in that reads any of its arguments' bytes, sets any of its result's (singly, or as a u64 or a Raw), and succeeds or fails as it likes. `set` is proved to change nothing outside the result, so a Frame offers no more than that. The proofs don't cover a handler that panics, or that swaps its Frame for another one, which can send its caller another block's results.
 - **Which block is which.** That's decided by a 64-bit hash, which catches accidents and not forgeries. It covers the block, and not the rest of the reply, so your transport still has to deliver that intact.
-- **Which chain is which.** To the proofs, a chain "has" any Call of its service with the right position and method, if both chains were cleared equally often.
+- **Which Call is which.** To the proofs, a chain "has" any Call of its service with the right position, method and 64-bit hash, if both chains were cleared equally often. What goes into that hash is only tested.
 - **Which service is which.** The proofs take both sides, and their fields, to come from the same Service. That's decided by a 64-bit fingerprint, which catches accidents and not forgeries.
 
 ## What's only tested
 - That services which differ in a name, a kind or an order have different fingerprints.
 - That different blocks have different hashes, and that two chains which recorded the same pack the same block.
+- That a chain doesn't have the Call of another that differs in a method, a value or a wire up to that call.
 - That a `:bytes` input is read as a Raw of those same bytes.
 - That sharing happens at all, and picks the result that saves the most.
 - Which fault a refusal names.

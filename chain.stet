@@ -2,9 +2,14 @@
 
 part of chained
 
-// A call that has been recorded. It stands for a position in its chain, until that's cleared. Use
-// it only with that chain, since another may take it for its own call at the same position.
-pub type Call { pub readonly index: u32, internal readonly method: Method, generation: Int }
+// A call that has been recorded. Its chain has it until that's cleared, and another chain can only
+// have it by recording the same methods, values and wires, up to and including this call.
+pub type Call {
+  pub readonly index: u32,
+  internal readonly method: Method,
+  generation: Int,
+  digest: u64,  // A hash of this call and all those before it.
+}
 
 Call is Equal
 
@@ -42,6 +47,7 @@ BadCall is Shown {
 type Recorded {
   method: u16,
   wire_count: u16,
+  digest: u64,
   sharing: Sharing?,
   room_before: u32 = 0,
   room_after: u32 = 0,
@@ -94,6 +100,7 @@ pub fn Chain.has(self, call: Call) -> Bool {
     and call.method.fingerprint == @service.fingerprint
     and call.index < @calls.size
     and @calls[call.index].method == call.method.index
+    and @calls[call.index].digest == call.digest
 }
 
 // Records a call, with an input for each argument in order. A failure leaves the chain as it was.
@@ -119,7 +126,7 @@ pub fn Chain.call(edit self, method: Method, inputs: [Input]) -> Call fails BadC
   }
 
   claim if succeeds {
-    result == Call { index: u32(old @calls.size), method, generation: @generation }
+    (result.index, result.method, result.generation) == (u32(old @calls.size), method, @generation)
       and @given == old @given + [given_by(@service, method.index, inputs)]
       and @requests() == (old self).requests() + [false]
   }
@@ -138,9 +145,12 @@ pub fn Chain.call(edit self, method: Method, inputs: [Input]) -> Call fails BadC
     else fail :too_large
 
   spec given = given_by(@service, method.index, inputs)
+  (wires_at, arguments_at) = (@wires.size, @arguments.size)
   put_inputs(@service, method.index, inputs, sharing, edit @wires, edit @arguments)
+  earlier = @calls.last()?.digest else @service.fingerprint
+  digest = digest_after(earlier, method.index, @wires[wires_at..], @arguments[arguments_at..])
   if sharing is some(chosen) { @calls[chosen.from_call].reserve_room(chosen) }
-  recorded = Recorded { method: method.index, wire_count, sharing }
+  recorded = Recorded { method: method.index, wire_count, digest, sharing }
   proof {
     reserving_makes_room(@service, old @calls, @calls, recorded)
     unshared_ignores_later(@given, sharings_of(old @calls), given, sharing, @given.size)
@@ -149,7 +159,22 @@ pub fn Chain.call(edit self, method: Method, inputs: [Input]) -> Call fails BadC
   @calls.push(recorded)
   @block_size = block_size
   @given = proof_only(@given + [given])
-  Call { index: u32(@calls.size - 1), method, generation: @generation }
+  prove @given.flat_map(call => call.wires).size == old @wires.size + wire_count
+  prove @calls.sum(call => slot_size(@service, call))
+    == (old @calls).sum(call => slot_size(@service, call)) + data_size
+  Call { index: u32(@calls.size - 1), method, generation: @generation, digest }
+}
+
+// Adds one call to the hash of those before it. The arguments that it shares are all wired, so no
+// value is left out.
+inline fn digest_after(earlier: u64, method: u16, wires: [Wire], unshared: [u8]) -> u64 {
+  var digest = splitmix.mix(earlier ^ u64(method))
+  for wire in wires {
+    bits = (u64(wire.from_call) << 32) | (u64(wire.from_field) << 16) | u64(wire.to_field)
+    digest = splitmix.mix(digest ^ bits)
+  }
+
+  xxh.xxh64(unshared, seed: digest)
 }
 
 // Adds a call's wires, and the bytes of the arguments that it doesn't share.
@@ -353,12 +378,13 @@ fn place(bytes: [u8], size: u32, edit block: [u8], at: Size) -> [u8] {
 
 spec fn Chain.requests(self) -> [Bool] { @calls.map(call => call.is_requested) }
 
-// Whether the call is of this chain's service and generation, and the chain has its method at its
-// position.
+// Whether the call is of this chain's service and generation, and the chain has its method and its
+// digest at its position.
 spec fn Chain.is_own(self, call: Call) -> Bool {
   @calls.get(call.index) is some(recorded)
     and call.generation == @generation
     and call.method == Method { fingerprint: @service.fingerprint, index: recorded.method }
+    and call.digest == recorded.digest
 }
 
 // Whether there's an input for each argument, and each has the argument's type.

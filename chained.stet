@@ -3,6 +3,7 @@
 
 pub module
 
+import splitmix
 import xxh
 import ./byte_set { ByteSet }
 

@@ -64,7 +64,7 @@ BadReply is Shown {
 // These hold the position of the result, nothing, the code, and the index of the failed call.
 type Ending = returned(Size) | unrequested | failed(u32) | skipped(u32)
 
-type Answer { method: u16, ending: Ending }
+type Answer { method: u16, digest: u64, ending: Ending }
 
 // Results are read straight from the bytes that were received.
 pub type Reply { bytes: [u8], fingerprint: u64, generation: Int, answers: List<Answer> }
@@ -126,6 +126,7 @@ pub fn Chain.read_reply(self, bytes: [u8]) -> Reply fails BadReply {
     invariant answers.size == index and 12 <= at <= bytes.size + max_block_size
     invariant later_wires == @given[index..].flat_map(later => later.wires)
     invariant answer_calls(@service, listed, answers, at) and blame_rightly(listed, answers)
+    invariant every earlier, answer in answers { answer.digest == @calls[earlier].digest }
     invariant has_failures
       or every answer in answers { answer.ending is :returned(_) | :unrequested }
 
@@ -159,7 +160,7 @@ pub fn Chain.read_reply(self, bytes: [u8]) -> Reply fails BadReply {
       at += @service.result_of(call.method).size
     }
 
-    answer = Answer { method: call.method, ending }
+    answer = Answer { method: call.method, digest: call.digest, ending }
     proof least_cause_is_earliest(listed, answers, answer)
     answers.push(answer)
   }
@@ -200,7 +201,7 @@ pub fn Reply.has(self, call: Call) -> Bool {
 
 fn Reply.call_at(self, index: u32) -> Call {
   method = Method { fingerprint: @fingerprint, index: @answers[index].method }
-  Call { index, method, generation: @generation }
+  Call { index, method, generation: @generation, digest: @answers[index].digest }
 }
 
 pub fn Reply.outcome(self, call: Call) -> Outcome {
