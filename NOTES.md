@@ -1,10 +1,7 @@
 # Notes
 
 ## Open questions
-- Should a handler be kept from swapping Frames? One that runs a block of its own can `swap` the two, and its caller then gets the other block's results. We assume that handlers are trusted. A Frame that held a borrow couldn't be swapped, but then a handler's state couldn't hold a Chain or a Receiver. A random id on each Frame would catch it at run time, with the same grant.
-- SPEC.md says that only the requested results come back. Does that also hide whether an unrequested call worked? We assume not: a reply says how every call ended, since a caller has to learn that a charge failed even if it wanted no receipt.
-- Is a "matching type" the same width, or the same meaning? We assume both, so an OrderId can't be wired into a CustomerId, though each is a u64.
-- Can a call depend on another without reading one of its fields? We assume not. To ship only after a charge, wire the charge's receipt into the shipment.
+None.
 
 ## Rules that must always hold
 1. A call runs only after all its inputs exist, and never more than once.
@@ -18,6 +15,10 @@
 9. The true reply to my unchanged chain is always accepted.
 
 ## Other rules
+- Handlers are trusted. Nothing stops one that runs a block of its own from swapping the two Frames, and README.md warns of that.
+- A reply says how every call ended, requested or not.
+- Types match only if both their names and their kinds do.
+- A call depends on another only through wires. To ship only after a charge, wire the charge's receipt into the shipment.
 - Both sides need exactly the same service, including its names and the order of its methods. Any difference, even an added method, gets the block refused as `:other_service`.
 - A block in the first format (CHB1) is refused as `:not_a_block`, and a reply in that format (CHR1 or CHX1) is `:malformed`.
 - Bytes with a reply's header that names another block are `:other_block`, whatever follows it. A refusal also has to be well formed, or it's `:malformed`.
