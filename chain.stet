@@ -60,7 +60,7 @@ pub type Chain {
   wires: List<Wire> = [],
   arguments: List<u8> = [],  // Each call's unshared arguments, with zeros for the wired ones.
   pub readonly block_size: u32 = header_size,
-  generation: Int = 0,  // How many times it's been cleared.
+  internal readonly generation: Int = 0,  // How many times it's been cleared.
   given: ProofOnly<List<Given>> = proof_only([]),
 }
   claim are_recorded(@service, @given, @calls, @wires)

@@ -143,6 +143,8 @@ pub fn reuse(edit chain: Chain, changes: [Change]) {
 
   chain.clear()
   for change in changes {
+    invariant chain.generation > old chain.generation
+
     match change {
       :call(method, inputs) => _ = chain.call(method, inputs) catch _ { continue }
       :request(call) => chain.request(call)
