@@ -64,14 +64,6 @@ spec fn Chain.report_at(self, history: [Turn], index: Int) -> Int {
   12 + reports_for(@listed(), history[..index.clamp(0, history.size)]).size
 }
 
-proof fn reply_has_ends(chain: Chain, history: [Turn], bytes: [u8]) {
-  require chain.is_reply(history, bytes)
-  claim history.size == chain.calls.size and bytes.size >= 12 and number32(bytes, 0) == reply_magic
-  claim chain.report_at(history, 0) == 12 and chain.report_at(history, history.size) == bytes.size
-
-  earlier_reports_are_prefix(chain.listed(), history, 0)
-}
-
 // Whether the bytes from `at` to `end` report this turn.
 spec fn is_report(
   bytes: [u8],
@@ -135,8 +127,6 @@ proof fn replies_have_ends(chain: Chain, bytes: [u8]) {
         and chain.report_at(history, 0) == 12
         and chain.report_at(history, history.size) == bytes.size
     }
-  } by {
-    reply_has_ends(chain, history, bytes)
   }
 }
 

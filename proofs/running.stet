@@ -115,7 +115,7 @@ proof fn writes_are_private(service: Service, calls: [Listed], size: Int, index:
   claim not (owns_as_result(service, call, byte) and owns_as_argument(service, calls, call, byte))
 
   // This is what the receiver's check for overlap found.
-  prove has_no_overlap(service, calls, index) by { unfold are_sound(service, calls, size) }
+  prove has_no_overlap(service, calls, index)
 }
 
 // A wire's source is an earlier result, which the call doesn't write.
@@ -176,6 +176,7 @@ proof fn arguments_are_safe(service: Service, calls: [Listed], size: Int, index:
 
   claim not owns_as_result(service, call, byte)
 
+  // The byte is either the call's own argument, or an earlier result that it shares.
   writes_are_private(service, calls, size, index, byte)
   if call.wires.find_where(wire => shares(route_of(service, calls, call, wire), byte))
       is some(number) {
@@ -261,6 +262,7 @@ proof fn turn_leaves_intact(
     after[byte] == before[byte]
       or (owns(service, calls, call, byte) and not is_taken(service, calls, index, byte))
   } by {
+    // No earlier result can be among the bytes that this turn wrote.
     writes_are_private(service, calls, sent.size, index, byte)
   }
 }
