@@ -74,7 +74,9 @@ A field's kind is `:u8`, `:u16`, `:u32`, `:u64`, `:i32`, `:i64` (read as an Int)
 The formats are described at the top of block.stet and reply.stet. They allow 65,535 methods, 65,535 fields in a record, 65,535 bytes in a field, and blocks of just under 4 GiB.
 
 ## Speed
-By bench/main.stet, recording, packing, checking, running and reading a chain of four calls takes about 0.3 µs in all, and a chain of a million takes about 0.1 s. Once its lists have grown, the package allocates only once for each visit, to read the reply. A block of the largest size, with 46 million calls of two wires each, took 6 to 14 s and 11 GB.
+By bench/main.stet, recording, packing, checking, running and reading a chain of four calls takes 0.23 to 0.28 µs in all, and a chain of a million takes 50 to 70 ms. About a third of that goes to telling blocks and Calls apart. The time is in proportion to the block's size.
+
+`read_reply` packs the block again to hash it, so it briefly needs that much more memory. Once its lists have grown, the package allocates only twice for each visit, both times to read the reply. A block of the largest size, with 46 million calls of two wires each, took 6 to 9 s and 13 to 15 GB.
 
 ## What's proved
 For any chain, and any block or reply from anywhere:
