@@ -4,8 +4,8 @@
 None.
 
 ## Rules that must always hold
-1. A call runs only after all its inputs exist, and never more than once.
-2. A failure skips exactly the calls that depend on it, directly or through others. Every other call still runs.
+1. A call runs only after all its inputs exist and the calls that it waits for have succeeded, and never more than once.
+2. A failure skips exactly the calls that depend on it, directly or through others. Every other call still runs, unless it's not needed.
 3. A wire only ever joins two fields of the same type.
 4. Sharing bytes never gives a different answer from making the calls separately, whoever laid out the block.
 5. Only the results that I asked for come back.
@@ -13,12 +13,18 @@ None.
 7. What a reply tells me, even that nothing ran, is about the block that my chain packs, and never a different one.
 8. A Call never stands for a call that was recorded differently, or after different calls.
 9. The true reply to my unchanged chain is always accepted.
+10. A recovery call runs exactly when a call that it watches failed or was skipped, and every call that it depends on succeeded.
 
 ## Other rules
 - Handlers are trusted. Nothing stops one that runs a block of its own from swapping the two Frames, and README.md warns of that.
 - A reply says how every call ended, requested or not.
 - Types match only if both their names and their kinds do.
-- A call depends on another only through wires. To ship only after a charge, wire the charge's receipt into the shipment.
+- A call depends on the calls that it has a wire from or waits for, and not on those that it only watches.
+- A call is not needed if it isn't skipped, and either depends on a call that was not needed, or is a recovery call that nothing set off. A reply that says otherwise is `:malformed`.
+- A recovery call that depends on every call that it watches is accepted, though it can never run.
+- If a call has several mistakes, it fails for the first of its inputs, its waits, its watches and its size, in that order.
+- A block in which a wait or a watch doesn't name an earlier call is refused as `:not_earlier`.
+- Waits and watches that are repeated, or listed in another order, make a different block and different Calls.
 - Both sides need exactly the same service, including its names and the order of its methods. Any difference, even an added method, gets the block refused as `:other_service`.
 - A block in the first format (CHB1) is refused as `:not_a_block`, and a reply in that format (CHR1 or CHX1) is `:malformed`.
 - Bytes with a reply's header that names another block are `:other_block`, whatever follows it. A refusal also has to be well formed, or it's `:malformed`.
