@@ -1,0 +1,68 @@
+// A shop that can take a checkout from its order to its refund. The tests share it.
+import chained { Call, Chain, Failure, Frame, Method, Outcome, Receiver, Service, Signature, Type }
+
+const customer_id = Type { name: "CustomerId", kind: :u32 }
+const order_id = Type { name: "OrderId", kind: :u32 }
+const card_id = Type { name: "Card", kind: :u32 }
+const receipt_id = Type { name: "ReceiptId", kind: :u32 }
+const note_id = Type { name: "CreditNoteId", kind: :u32 }
+
+pub const service = Service([
+  Signature { name: "open", arguments: [("customer", customer_id)], result: [("order", order_id)] },
+  Signature { name: "hold", arguments: [("order", order_id)] },
+  Signature {
+    name: "charge",
+    arguments: [("order", order_id), ("card", card_id)],
+    result: [("receipt", receipt_id)],
+  },
+  Signature { name: "ship", arguments: [("receipt", receipt_id)] },
+  Signature { name: "refund", arguments: [("receipt", receipt_id)], result: [("note", note_id)] },
+  Signature { name: "release", arguments: [("order", order_id)] },
+])
+
+pub const open = service.method("open")
+pub const hold = service.method("hold")
+pub const charge = service.method("charge")
+pub const ship = service.method("ship")
+pub const refund = service.method("refund")
+pub const release = service.method("release")
+
+pub const order = service.output<u32>(open, "order")
+pub const receipt = service.output<u32>(charge, "receipt")
+pub const credit_note = service.output<u32>(refund, "note")
+
+fn given(frame: Frame, name: Str) -> u32 { frame.get(service.argument<u32>(frame.method, name)) }
+
+// Customer 3's stock can't be held, even cards are declined, and receipt 1104 can't be shipped.
+pub fn handle(edit frame: Frame) fails Failure {
+  match frame.method {
+    shop.open => frame.set(order, 100 + given(frame, "customer"))
+    shop.hold => if given(frame, "order") == 103 { fail Failure { code: 409 } }
+    shop.charge => {
+      if given(frame, "card") % 2 == 0 { fail Failure { code: 402 } }
+      frame.set(receipt, 1000 * given(frame, "card") + given(frame, "order"))
+    }
+    shop.ship => if given(frame, "receipt") == 1104 { fail Failure { code: 503 } }
+    shop.refund => frame.set(credit_note, 5000 + given(frame, "receipt"))
+    shop.release => {}
+    else => panic("the shop has no other methods")
+  }
+}
+
+// `handled` has the method of each call that reached the handler.
+pub data Visit { reply: List<u8> = [], handled: List<Method> = [] }
+
+pub fn send(take block: List<u8>) -> Visit {
+  var receiver = Receiver(service), reply = List<u8>(), handled = List<Method>()
+  receiver.run(edit block, edit reply, (edit frame) => {
+    handled.push(frame.method)
+    handle(edit frame)
+  }) catch _ {}  // The reply reports it.
+
+  Visit { reply, handled }
+}
+
+pub fn Visit.outcomes(self, chain: Chain, calls: [Call]) -> List<Outcome> {
+  reply = chain.read_reply(@reply)
+  calls.map(call => reply.outcome(call))
+}
