@@ -3,7 +3,7 @@
 part of chained
 
 // A call that has been recorded. Its chain has it until that's cleared, and another chain can only
-// have it by recording the same methods, values and wires, up to and including this call.
+// have it by recording the same methods, values, wires and waits, up to and including this call.
 pub type Call {
   pub readonly index: u32,
   internal readonly method: Method,
@@ -28,8 +28,13 @@ pub type Input =
   | bytes([u8])
   | wire(Source)
 
-// Why a call couldn't be recorded. A number is the position of the argument at fault.
-pub type BadCall = wrong_count | wrong_type(Size) | unknown_source(Size) | too_large
+// Why a call couldn't be recorded. A number is the position of the argument or the wait at fault.
+pub type BadCall =
+  | wrong_count
+  | wrong_type(Size)
+  | unknown_source(Size)
+  | unknown_wait(Size)
+  | too_large
 
 BadCall is Shown {
   fn text(self) -> Text {
@@ -38,7 +43,9 @@ BadCall is Shown {
       :wrong_type(position) => "argument {position} has the wrong type"
       :unknown_source(position) =>
         "argument {position} is wired to a call that the chain doesn't have"
-      :too_large => "a block can have at most {max_block_size} bytes"
+      :unknown_wait(position) => "wait {position} is for a call that the chain doesn't have"
+      :too_large =>
+        "a block can have at most {max_block_size} bytes, and a call {max_count} wires and waits"
     }
   }
 }
@@ -104,30 +111,33 @@ pub fn Chain.has(self, call: Call) -> Bool {
 }
 
 // Records a call, with an input for each argument in order. A failure leaves the chain as it was.
-pub fn Chain.call(edit self, method: Method, inputs: [Input]) -> Call fails BadCall {
+//
+// The call depends on each of `waits_for`, just as if it had a wire from it.
+pub fn Chain.call(edit self, method: Method, inputs: [Input], waits_for: [Call] = []) -> Call
+    fails BadCall {
   require @service.has(method)
+  spec is_acceptable = (old self).accepts((old @service).layouts[method.index].arguments, inputs)
+    and (old self).are_own(waits_for)
+  spec given = given_by(old @service, method.index, inputs).waiting_for(waits_for)
   claim if fails { identical(self, old self) }
-  claim if succeeds {
-    (old self).accepts(@service.layouts[method.index].arguments, inputs)
-  }
+  claim if succeeds { is_acceptable and given.wires.size <= 65_535 }
+  claim if is_acceptable { succeeds or fails :too_large }
+  claim if fails :unknown_wait(position) { (old self).is_first_stranger(waits_for, position) }
 
-  claim if (old self).accepts(@service.layouts[method.index].arguments, inputs) {
-    succeeds or fails :too_large
-  }
-
-  // A call is too large only if it wouldn't fit even with nothing shared.
+  // A call is too large only if it has too many wires, or wouldn't fit even with nothing shared.
   claim if fails :too_large {
-    old @block_size
-        + 13
-        + 8 * wires_among(inputs).size
-        + arguments_size(@service, method.index)
-        + result_size(@service, method.index)
-      > 0xffff_ffff
+    given.wires.size > 65_535
+      or old @block_size
+          + 13
+          + 8 * given.wires.size
+          + arguments_size(@service, method.index)
+          + result_size(@service, method.index)
+        > 0xffff_ffff
   }
 
   claim if succeeds {
     (result.index, result.method, result.generation) == (u32(old @calls.size), method, @generation)
-      and @given == old @given + [given_by(@service, method.index, inputs)]
+      and @given == old @given + [given]
       and @requests() == (old self).requests() + [false]
   }
 
@@ -137,16 +147,18 @@ pub fn Chain.call(edit self, method: Method, inputs: [Input]) -> Call fails BadC
   }
 
   layouts = @service.layouts[method.index]
-  wire_count = @check_inputs(layouts.arguments, inputs)
+  wired_count = @check_inputs(layouts.arguments, inputs)
+  if @find_stranger(waits_for) is some(position) { fail :unknown_wait(position) }
+  wire_count = u16.of(Int(wired_count) + waits_for.size) else fail :too_large
   proof accepted_call_follows_on(self, method.index, inputs)
   sharing = @best_sharing(method.index, inputs)
   data_size = Int(layouts.arguments.size) - (sharing?.shared else 0) + layouts.result.size
   block_size = u32.of(Int(@block_size) + call_size + Int(wire_count) * wire_size + data_size)
     else fail :too_large
 
-  spec given = given_by(@service, method.index, inputs)
   (wires_at, arguments_at) = (@wires.size, @arguments.size)
   put_inputs(@service, method.index, inputs, sharing, edit @wires, edit @arguments)
+  for call in waits_for { @wires.push(Wire.wait(call.index)) }
   earlier = @calls.last()?.digest else @service.fingerprint
   digest = digest_after(earlier, method.index, @wires[wires_at..], @arguments[arguments_at..])
   if sharing is some(chosen) { @calls[chosen.from_call].reserve_room(chosen) }
@@ -251,6 +263,9 @@ fn Chain.check_inputs(self, arguments: Layout, inputs: [Input]) -> u16 fails Bad
 
   wire_count
 }
+
+// Returns the position of the first of these calls that the chain doesn't have.
+fn Chain.find_stranger(self, calls: [Call]) -> Int? { calls.find_where(call => not @has(call)) }
 
 // Asks for a call's result to be sent back. Every call runs, whether or not it's requested.
 pub fn Chain.request(edit self, call: Call) {
@@ -385,6 +400,14 @@ spec fn Chain.is_own(self, call: Call) -> Bool {
     and call.generation == @generation
     and call.method == Method { fingerprint: @service.fingerprint, index: recorded.method }
     and call.digest == recorded.digest
+}
+
+spec fn Chain.are_own(self, calls: [Call]) -> Bool {
+  every call in calls { @is_own(call) }
+}
+
+spec fn Chain.is_first_stranger(self, calls: [Call], position: Int) -> Bool {
+  calls.get(position) is some(call) and not @is_own(call) and @are_own(calls[..position])
 }
 
 // Whether there's an input for each argument, and each has the argument's type.

@@ -182,6 +182,25 @@ test "a block with a bad wire is refused" {
   expect refusal((edit parts) => { parts.first.from_field = 1 }) is some((:wrong_type, some(1)))
 }
 
+test "a wait names an earlier call, follows the wires that have values, and may be repeated" {
+  expect refusal((edit parts) => { parts.second = Wire.wait(0) }) is none
+  expect refusal((edit parts) => { (parts.first, parts.second) = (Wire.wait(0), Wire.wait(0)) })
+    is none
+  expect refusal((edit parts) => { parts.first = Wire.wait(0) }) is some((:wire_order, some(1)))
+  expect refusal((edit parts) => { parts.second = Wire.wait(each(1, 2, 0xffff_ffff)) })
+    is some((:not_earlier, some(1)))
+  expect refusal((edit parts) => {
+    parts.second = Wire { ..Wire.wait(0), from_field: each(2, 0xffff) }
+  }) is some((:unknown_field, some(1)))
+}
+
+test "a wait doesn't let an argument lie on the result that it waits for" {
+  expect refusal((edit parts) => {
+    (parts.first, parts.second) = (Wire.wait(0), Wire.wait(0))
+    parts.join.arguments_at = 74
+  }) is some((:overlap, some(1)))
+}
+
 test "a block that's cut short anywhere is refused" {
   var chain = Chain(orders), plan = Plan {}
   _ = chain.call(orders.method("open"), [:u64(1)])

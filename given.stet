@@ -9,6 +9,10 @@ spec fn given_by(service: Service, method: u16, inputs: [Input]) -> Given {
   Given { method, wires: wires_among(inputs), values: values_among(service, method, inputs) }
 }
 
+spec fn Given.waiting_for(self, calls: [Call]) -> Given {
+  Given { ..self, wires: @wires + calls.map(call => wait_for(call.index)) }
+}
+
 spec fn wires_among(inputs: [Input]) -> [Wire] {
   claim result.size <= inputs.size
 

@@ -44,23 +44,38 @@ spec fn is_inside(service: Service, call: Listed, start: Int, end: Int) -> Bool 
     and start <= call.result_at <= end - result_size(service, call.method)
 }
 
-// Whether the call's wires are all sound, and lead to different arguments in order.
+// Whether the call's wires are all sound, and those that carry values come first, and lead to
+// different arguments in order.
 spec fn is_well_wired(service: Service, calls: [Listed], index: Int) -> Bool {
   opaque
 
   call = calls.get(index) else return false
   every number, wire in call.wires {
     is_sound_wire(service, calls, index, wire)
-      and every earlier in 0..number { call.wires[earlier].to_field < wire.to_field }
+      and every earlier in 0..number { may_follow(call.wires[earlier], wire) }
   }
 }
 
-// Whether a wire into a call comes from an earlier one, and joins two fields of the same type.
+spec fn may_follow(earlier: Wire, wire: Wire) -> Bool {
+  earlier.to_field < wire.to_field or not carries_value(wire)
+}
+
+// Whether a wire into a call comes from an earlier one, and is a wait or joins two fields of the
+// same type.
 spec fn is_sound_wire(service: Service, calls: [Listed], index: Int, wire: Wire) -> Bool {
   wire.from_call < index < calls.size
-    and result_type(service, calls[wire.from_call].method, wire.from_field) is some(type_id)
-    and argument_type(service, calls[index].method, wire.to_field) == type_id
+    and can_join(service, calls[wire.from_call].method, calls[index].method, wire)
 }
+
+spec fn can_join(service: Service, source: Int, target: Int, wire: Wire) -> Bool {
+  if not carries_value(wire) { return wire == wait_for(wire.from_call) }
+  result_type(service, source, wire.from_field) is some(type_id)
+    and argument_type(service, target, wire.to_field) == type_id
+}
+
+spec fn carries_value(wire: Wire) -> Bool { wire.to_field != 0xffff }
+
+spec fn wait_for(call: u32) -> Wire { Wire { from_call: call, from_field: 0, to_field: 0xffff } }
 
 // Whether each byte that the call owns belongs to just one of its records, and to no earlier call.
 spec fn has_no_overlap(service: Service, calls: [Listed], index: Int) -> Bool {
@@ -96,10 +111,15 @@ spec fn shares(route: Route, byte: Int) -> Bool {
   route.from_at == route.to_at and route.to_at <= byte < route.to_at + route.size
 }
 
-// Where a wire's two ends are in the block.
+// Where a wire's two ends are in the block. One with no value is empty, and follows the arguments.
 spec data Route { from_at: Int, to_at: Int, size: Int }
 
 spec fn route_of(service: Service, calls: [Listed], call: Listed, wire: Wire) -> Route {
+  if not carries_value(wire) {
+    end = call.arguments_at + arguments_size(service, call.method)
+    return Route { from_at: end, to_at: end, size: 0 }
+  }
+
   to = argument_span(service, call.method, wire.to_field)
   from_at = if calls.get(wire.from_call) is some(source) {
     source.result_at + result_span(service, source.method, wire.from_field).offset

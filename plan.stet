@@ -14,7 +14,7 @@ pub table Fault  | description: Str {
   overlap        | "two values would overwrite each other"
   wire_count     | "the calls' wires don't add up to the table of wires"
   wire_order     | "the wires are repeated or out of order"
-  not_earlier    | "a wire doesn't come from an earlier call"
+  not_earlier    | "a wire or a wait doesn't name an earlier call"
   unknown_field  | "a wire names a field that doesn't exist"
   wrong_type     | "a wire joins fields of different types"
 }
@@ -29,7 +29,8 @@ Refusal is Shown {
   }
 }
 
-// A wire, with its fields turned into positions in the block.
+// A wire, with its fields turned into positions in the block. One that has no value shares no
+// bytes, at the end of its call's arguments.
 type Link { from_call: u32, from_at: u32, to_at: u32, size: u16 }
 
 fn Link.is_shared(self) -> Bool { @from_at == @to_at }
@@ -143,7 +144,7 @@ fn Plan.add_call(
     wire = Wire.load(wires, number * wire_size)
     prove wire == this.wires[number]
     if wire.to_field < next_field { fail :wire_order }
-    next_field = Int(wire.to_field) + 1
+    next_field = if wire.has_value() { Int(wire.to_field) + 1 } else { no_argument }
     link = resolve(service, @calls, call, wire)
     spec route = route_of(service, listed, this, wire)
     prove link.from_at == route.from_at and link.to_at == route.to_at and link.size == route.size
@@ -171,8 +172,15 @@ fn check_bounds(header: Header, at: u32, layout: Layout) -> Size fails Fault {
 fn resolve(service: Service, earlier: [CallEntry], call: CallEntry, wire: Wire) -> Link
     fails Fault {
   source = earlier.get(wire.from_call) else fail :not_earlier
+  arguments = service.layouts[call.method].arguments
+  if not wire.has_value() {
+    if wire.from_field != wait_field { fail :unknown_field }
+    end = call.arguments_at + arguments.size
+    return Link { from_call: wire.from_call, from_at: end, to_at: end, size: 0 }
+  }
+
   from = service.result_of(source.method).fields.get(wire.from_field) else fail :unknown_field
-  to = service.layouts[call.method].arguments.fields.get(wire.to_field) else fail :unknown_field
+  to = arguments.fields.get(wire.to_field) else fail :unknown_field
   if from.type_id != to.type_id { fail :wrong_type }
   Link {
     from_call: wire.from_call,

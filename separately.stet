@@ -63,13 +63,15 @@ spec fn are_inputs(
 ) -> Bool {
   arguments.size == arguments_size(service, call.method)
     and every wire in call.wires {
-      earlier.get(wire.from_call) is some(:ran(source))
-        and have_same_bytes(
-          arguments,
-          argument_span(service, call.method, wire.to_field),
-          source.result,
-          result_span(service, source.method.index, wire.from_field),
-        )
+      if carries_value(wire) {
+        earlier.get(wire.from_call) is some(:ran(source))
+          and have_same_bytes(
+            arguments,
+            argument_span(service, call.method, wire.to_field),
+            source.result,
+            result_span(service, source.method.index, wire.from_field),
+          )
+      }
     }
     and every offset, byte in arguments {
       is_wired(service, call.method, call.wires, offset)
@@ -109,7 +111,7 @@ spec fn report_of(turn: Turn, is_requested: Bool) -> [u8] {
   if is_requested { [0] + visit.result } else { [0] }
 }
 
-// Whether a call has a wire from the other, or from a call that depends on it.
+// Whether a call has a wire from, or waits for, the other or a call that depends on it.
 spec fn depends_on(calls: [Listed], index: Int, other: Int) -> Bool {
   decreases index
   claim if result { 0 <= other < index }
