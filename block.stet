@@ -18,9 +18,9 @@
 // Calls run in the order of their table. Wires are sorted by the call that they lead into, and then
 // by argument.
 //
-// A wait is a wire that carries no value. Its argument is 0xffff, so it follows the call's other
-// wires, and its field is 0. No method has that argument, so a receiver from before there were
-// waits refuses the block.
+// A wait or a watch is a wire that carries no value. Its argument is 0xffff, so it follows the
+// call's other wires, and its field is 0 for a wait and 1 for a watch. No method has that argument,
+// so a receiver that knows of neither refuses the block.
 //
 // Records may lie anywhere in the data, but each byte can belong to only one result or argument.
 // The exception is that a wired argument may lie exactly on its source, and then shares its bytes.
@@ -34,6 +34,7 @@ const wire_size = 8
 const max_block_size = 0xffff_ffff
 const no_argument: u16 = 0xffff
 const wait_field: u16 = 0
+const watch_field: u16 = 1
 
 type Header { magic: u32, size: u32, fingerprint: u64, call_count: u32, wire_count: u32 }
 type CallEntry { method: u16, wire_count: u16, arguments_at: u32, result_at: u32, requested: u8 }
@@ -43,7 +44,13 @@ fn Wire.wait(call: u32) -> Wire {
   Wire { from_call: call, from_field: wait_field, to_field: no_argument }
 }
 
+fn Wire.watch(call: u32) -> Wire {
+  Wire { from_call: call, from_field: watch_field, to_field: no_argument }
+}
+
 fn Wire.has_value(self) -> Bool { @to_field != no_argument }
+
+fn Wire.is_watch(self) -> Bool { @to_field == no_argument and @from_field == watch_field }
 
 fn call_position(call: u32) -> Size { header_size + Int(call) * call_size }
 

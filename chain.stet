@@ -3,7 +3,8 @@
 part of chained
 
 // A call that has been recorded. Its chain has it until that's cleared, and another chain can only
-// have it by recording the same methods, values, wires and waits, up to and including this call.
+// have it by recording the same methods, values, wires, waits and watches, up to and including this
+// call.
 pub type Call {
   pub readonly index: u32,
   internal readonly method: Method,
@@ -28,12 +29,15 @@ pub type Input =
   | bytes([u8])
   | wire(Source)
 
-// Why a call couldn't be recorded. A number is the position of the argument or the wait at fault.
+// Why a call couldn't be recorded. A number is the position of the argument, wait or watch at
+// fault.
 pub type BadCall =
   | wrong_count
   | wrong_type(Size)
   | unknown_source(Size)
   | unknown_wait(Size)
+  | unknown_watch(Size)
+  | nothing_to_watch
   | too_large
 
 BadCall is Shown {
@@ -44,8 +48,10 @@ BadCall is Shown {
       :unknown_source(position) =>
         "argument {position} is wired to a call that the chain doesn't have"
       :unknown_wait(position) => "wait {position} is for a call that the chain doesn't have"
-      :too_large =>
-        "a block can have at most {max_block_size} bytes, and a call {max_count} wires and waits"
+      :unknown_watch(position) => "watch {position} is on a call that the chain doesn't have"
+      :nothing_to_watch => "a recovery call has to watch at least one call"
+      :too_large => "a block can have at most {max_block_size} bytes, "
+        + "and a call at most {max_count} wires, waits and watches"
     }
   }
 }
@@ -112,17 +118,30 @@ pub fn Chain.has(self, call: Call) -> Bool {
 
 // Records a call, with an input for each argument in order. A failure leaves the chain as it was.
 //
-// The call depends on each of `waits_for`, just as if it had a wire from it.
-pub fn Chain.call(edit self, method: Method, inputs: [Input], waits_for: [Call] = []) -> Call
-    fails BadCall {
+// The call depends on each of `waits_for`, just as if it had a wire from it. If it's given
+// `watches`, it's a recovery call, which is only needed if one of those fails or is skipped.
+pub fn Chain.call(
+  edit self,
+  method: Method,
+  inputs: [Input],
+  waits_for: [Call] = [],
+  watches: [Call]? = none,
+) -> Call fails BadCall {
   require @service.has(method)
   spec is_acceptable = (old self).accepts((old @service).layouts[method.index].arguments, inputs)
     and (old self).are_own(waits_for)
-  spec given = given_by(old @service, method.index, inputs).waiting_for(waits_for)
+    and (old self).can_watch(watches)
+  spec given =
+    given_by(old @service, method.index, inputs).waiting_for(waits_for).watching(watches else [])
   claim if fails { identical(self, old self) }
   claim if succeeds { is_acceptable and given.wires.size <= 65_535 }
   claim if is_acceptable { succeeds or fails :too_large }
   claim if fails :unknown_wait(position) { (old self).is_first_stranger(waits_for, position) }
+  claim if fails :unknown_watch(position) {
+    (old self).is_first_stranger(watches else [], position)
+  }
+
+  claim if fails :nothing_to_watch { watches is some([]) }
 
   // A call is too large only if it has too many wires, or wouldn't fit even with nothing shared.
   claim if fails :too_large {
@@ -149,7 +168,10 @@ pub fn Chain.call(edit self, method: Method, inputs: [Input], waits_for: [Call] 
   layouts = @service.layouts[method.index]
   wired_count = @check_inputs(layouts.arguments, inputs)
   if @find_stranger(waits_for) is some(position) { fail :unknown_wait(position) }
-  wire_count = u16.of(Int(wired_count) + waits_for.size) else fail :too_large
+  if watches is some([]) { fail :nothing_to_watch }
+  watched = watches else []
+  if @find_stranger(watched) is some(position) { fail :unknown_watch(position) }
+  wire_count = u16.of(Int(wired_count) + waits_for.size + watched.size) else fail :too_large
   proof accepted_call_follows_on(self, method.index, inputs)
   sharing = @best_sharing(method.index, inputs)
   data_size = Int(layouts.arguments.size) - (sharing?.shared else 0) + layouts.result.size
@@ -159,6 +181,7 @@ pub fn Chain.call(edit self, method: Method, inputs: [Input], waits_for: [Call] 
   (wires_at, arguments_at) = (@wires.size, @arguments.size)
   put_inputs(@service, method.index, inputs, sharing, edit @wires, edit @arguments)
   for call in waits_for { @wires.push(Wire.wait(call.index)) }
+  for call in watched { @wires.push(Wire.watch(call.index)) }
   earlier = @calls.last()?.digest else @service.fingerprint
   digest = digest_after(earlier, method.index, @wires[wires_at..], @arguments[arguments_at..])
   if sharing is some(chosen) { @calls[chosen.from_call].reserve_room(chosen) }
@@ -267,7 +290,7 @@ fn Chain.check_inputs(self, arguments: Layout, inputs: [Input]) -> u16 fails Bad
 // Returns the position of the first of these calls that the chain doesn't have.
 fn Chain.find_stranger(self, calls: [Call]) -> Int? { calls.find_where(call => not @has(call)) }
 
-// Asks for a call's result to be sent back. Every call runs, whether or not it's requested.
+// Asks for a call's result to be sent back. That has no bearing on whether the call runs.
 pub fn Chain.request(edit self, call: Call) {
   require @has(call)
   claim @given == old @given and @requests() == (old self).requests().with_item_at(call.index, true)
@@ -404,6 +427,11 @@ spec fn Chain.is_own(self, call: Call) -> Bool {
 
 spec fn Chain.are_own(self, calls: [Call]) -> Bool {
   every call in calls { @is_own(call) }
+}
+
+spec fn Chain.can_watch(self, watches: [Call]?) -> Bool {
+  calls = watches else return true
+  calls.size > 0 and @are_own(calls)
 }
 
 spec fn Chain.is_first_stranger(self, calls: [Call], position: Int) -> Bool {

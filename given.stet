@@ -13,6 +13,10 @@ spec fn Given.waiting_for(self, calls: [Call]) -> Given {
   Given { ..self, wires: @wires + calls.map(call => wait_for(call.index)) }
 }
 
+spec fn Given.watching(self, calls: [Call]) -> Given {
+  Given { ..self, wires: @wires + calls.map(call => watch_on(call.index)) }
+}
+
 spec fn wires_among(inputs: [Input]) -> [Wire] {
   claim result.size <= inputs.size
 
@@ -99,6 +103,7 @@ internal spec fn Receiver.has_outcome(self, chain: Chain, call: Call, outcome: O
   match outcome {
     :done => has_succeeded(@history, index)
     :failed(code) => @history.get(index) is some(:ran(visit)) and visit.failure == code
+    :not_needed => @history.get(index) is some(:not_needed)
     :skipped(cause) => {
       @history.get(index) is some(:skipped)
         and chain.is_own(cause)

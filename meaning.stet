@@ -60,15 +60,15 @@ spec fn may_follow(earlier: Wire, wire: Wire) -> Bool {
   earlier.to_field < wire.to_field or not carries_value(wire)
 }
 
-// Whether a wire into a call comes from an earlier one, and is a wait or joins two fields of the
-// same type.
+// Whether a wire into a call comes from an earlier one, and is a wait, is a watch, or joins two
+// fields of the same type.
 spec fn is_sound_wire(service: Service, calls: [Listed], index: Int, wire: Wire) -> Bool {
   wire.from_call < index < calls.size
     and can_join(service, calls[wire.from_call].method, calls[index].method, wire)
 }
 
 spec fn can_join(service: Service, source: Int, target: Int, wire: Wire) -> Bool {
-  if not carries_value(wire) { return wire == wait_for(wire.from_call) }
+  if not carries_value(wire) { return wire == wait_for(wire.from_call) or is_watch(wire) }
   result_type(service, source, wire.from_field) is some(type_id)
     and argument_type(service, target, wire.to_field) == type_id
 }
@@ -76,6 +76,10 @@ spec fn can_join(service: Service, source: Int, target: Int, wire: Wire) -> Bool
 spec fn carries_value(wire: Wire) -> Bool { wire.to_field != 0xffff }
 
 spec fn wait_for(call: u32) -> Wire { Wire { from_call: call, from_field: 0, to_field: 0xffff } }
+
+spec fn watch_on(call: u32) -> Wire { Wire { from_call: call, from_field: 1, to_field: 0xffff } }
+
+spec fn is_watch(wire: Wire) -> Bool { wire == watch_on(wire.from_call) }
 
 // Whether each byte that the call owns belongs to just one of its records, and to no earlier call.
 spec fn has_no_overlap(service: Service, calls: [Listed], index: Int) -> Bool {

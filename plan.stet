@@ -14,7 +14,7 @@ pub table Fault  | description: Str {
   overlap        | "two values would overwrite each other"
   wire_count     | "the calls' wires don't add up to the table of wires"
   wire_order     | "the wires are repeated or out of order"
-  not_earlier    | "a wire or a wait doesn't name an earlier call"
+  not_earlier    | "a wire, a wait or a watch doesn't name an earlier call"
   unknown_field  | "a wire names a field that doesn't exist"
   wrong_type     | "a wire joins fields of different types"
 }
@@ -31,7 +31,7 @@ Refusal is Shown {
 
 // A wire, with its fields turned into positions in the block. One that has no value shares no
 // bytes, at the end of its call's arguments.
-type Link { from_call: u32, from_at: u32, to_at: u32, size: u16 }
+type Link { from_call: u32, from_at: u32, to_at: u32, size: u16, is_watch: Bool = false }
 
 fn Link.is_shared(self) -> Bool { @from_at == @to_at }
 
@@ -174,9 +174,15 @@ fn resolve(service: Service, earlier: [CallEntry], call: CallEntry, wire: Wire) 
   source = earlier.get(wire.from_call) else fail :not_earlier
   arguments = service.layouts[call.method].arguments
   if not wire.has_value() {
-    if wire.from_field != wait_field { fail :unknown_field }
+    if wire.from_field != wait_field and not wire.is_watch() { fail :unknown_field }
     end = call.arguments_at + arguments.size
-    return Link { from_call: wire.from_call, from_at: end, to_at: end, size: 0 }
+    return Link {
+      from_call: wire.from_call,
+      from_at: end,
+      to_at: end,
+      size: 0,
+      is_watch: wire.is_watch(),
+    }
   }
 
   from = service.result_of(source.method).fields.get(wire.from_field) else fail :unknown_field

@@ -52,15 +52,21 @@ pub fn Frame.set<T: Value>(edit self, output: Output<T>, value: T) {
 pub type Receiver {
   internal readonly service: read Service,
   plan: Plan = Plan {},
-  is_done: List<Bool> = [],
+  states: List<State> = [],
   history: ProofOnly<List<Turn>> = proof_only([]),
 }
+
+// What later calls need to know about one. It's broken if it failed or was skipped.
+type State = done | broken | not_needed
+
+type Decision = run | skip | not_needed
 
 pub fn Receiver.new(service: Service) -> Receiver { Receiver { service } }
 
 internal spec fn Receiver.visit_count(self) -> Int { @history.count(turn => turn is :ran(_)) }
 
-// Checks the whole block, and then has `handle` run each call whose inputs exist, in order.
+// Checks the whole block, and then has `handle` run, in order, each call that's needed and whose
+// inputs exist.
 //
 // It replaces the contents of `reply` with what to send back, even when it fails with a Refusal, in
 // which case no call has run. Don't send the block back or run it again, since it's left holding
@@ -91,7 +97,7 @@ pub fn Receiver.run(
 
   put_reply_header(reply_magic, block, edit reply)
   spec header = reply
-  @is_done.clear()
+  @states.clear()
   @history = proof_only([])
   var frame = Frame {
     method: Method { fingerprint: @service.fingerprint, index: 0 },
@@ -101,8 +107,8 @@ pub fn Receiver.run(
   prove are_sound(@service, calls, sent.size)
   var later_links = @plan.links[..]
   for index, call in @plan.calls {
-    invariant @history.size == @is_done.size == index
-    invariant every earlier in 0..index { @is_done[earlier] == has_succeeded(@history, earlier) }
+    invariant @history.size == @states.size == index
+    invariant every earlier in 0..index { @states[earlier] == state_after(@history[earlier]) }
     invariant later_links == calls[index..].flat_map(later => links_of(@service, calls, later))
     invariant ran_separately(@service, sent, @history)
       and reply == header + reports_for(calls, @history)
@@ -113,19 +119,43 @@ pub fn Receiver.run(
     links = later_links[..call.wire_count]
     later_links = later_links[call.wire_count..]
     prove links == links_of(@service, calls, calls[index])
-    if links.all(link => @is_done[link.from_call]) {
-      @is_done.push(
-        frame.run(@service, call, links, edit reply, handle, proof_only(sent), edit @history)
-      )
-    } else {
-      prove is_right_turn(@service, sent, calls[index], @history, :skipped)
-      reply.push(skipped_mark)
-      @is_done.push(false)
-      @history = proof_only(@history + [:skipped])
+    match decide(links, @states) {
+      :run => {
+        is_done =
+          frame.run(@service, call, links, edit reply, handle, proof_only(sent), edit @history)
+        @states.push(if is_done { :done } else { :broken })
+      }
+      :skip => {
+        prove is_right_turn(@service, sent, calls[index], @history, :skipped)
+        reply.push(skipped_mark)
+        @states.push(:broken)
+        @history = proof_only(@history + [:skipped])
+      }
+      :not_needed => {
+        reply.push(not_needed_mark)
+        @states.push(:not_needed)
+        @history = proof_only(@history + [:not_needed])
+      }
     }
   }
 
   block = frame.block.take()
+}
+
+// Decides a call's turn, from its links and the states of the calls before it.
+inline fn decide(links: [Link], states: [State]) -> Decision {
+  if links.all(link => not link.is_watch and states[link.from_call] is :done) { return :run }
+  if links.any(link => not link.is_watch and states[link.from_call] is :broken) { return :skip }
+  if links.any(link => not link.is_watch and states[link.from_call] is :not_needed) {
+    return :not_needed
+  }
+
+  // All that it depends on is done, so the first test only failed because it's a recovery call.
+  if links.any(link => link.is_watch and states[link.from_call] is :broken) {
+    :run
+  } else {
+    :not_needed
+  }
 }
 
 // Runs one call, adds it to the reply, and returns whether it succeeded.
@@ -147,10 +177,11 @@ inline fn Frame.run(
   proved require @method.fingerprint == service.fingerprint and @block.size == sent.size
   proved require is_intact(service, sent, history, @block)
     and has_inputs(calls[index].wires, history)
+  proved require not is_recovery(calls[index].wires) or is_set_off(calls[index].wires, history)
   claim history.size == index + 1 and history[..index] == old history
   claim is_right_turn(service, sent, calls[index], old history, history[index])
   claim reply == old reply + report_of(history[index], call.requested == 1)
-  claim result == has_succeeded(history, index)
+  claim history[index] is :ran(_) and result == has_succeeded(history, index)
   claim @method.fingerprint == service.fingerprint and @block.size == sent.size
   claim is_intact(service, sent, history, @block)
 

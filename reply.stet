@@ -7,6 +7,7 @@
 //     0, and its result if that was requested    it succeeded
 //     1, and a u32 code                          it failed
 //     2                                          it was skipped
+//     3                                          it was not needed
 //
 //   If it was refused, there's a byte for the Fault, and the u32 index of the call at fault, which
 //   is 0xffffffff if there's none.
@@ -19,6 +20,7 @@ const reply_header_size = 12
 const done_mark: u8 = 0
 const failed_mark: u8 = 1
 const skipped_mark: u8 = 2
+const not_needed_mark: u8 = 3
 const no_call: u32 = 0xffff_ffff
 
 fn put_reply_header(magic: u32, block: [u8], edit reply: List<u8>) {
@@ -32,17 +34,19 @@ fn put_refusal(refusal: Refusal, block: [u8], edit reply: List<u8>) {
   reply.put_le32(refusal.call else no_call)
 }
 
-// How a call ended. A skipped call names the earliest failed call that it depends on.
-pub type Outcome = done | failed(u32) | skipped(Call)
+// How a call ended. A skipped call names the earliest failed call that it depends on. One that's
+// not needed is a recovery call that nothing set off, or depends on such a call.
+pub type Outcome = done | failed(u32) | skipped(Call) | not_needed
 
 // Why a reply doesn't have a call's result. Only :not_requested means that the call succeeded.
-pub type NoResult = failed(u32) | skipped(Call) | not_requested
+pub type NoResult = failed(u32) | skipped(Call) | not_needed | not_requested
 
 NoResult is Shown {
   fn text(self) -> Text {
     match self {
       :failed(code) => "the call failed with code {code}"
       :skipped(cause) => "the call was skipped, as call {cause.index} failed"
+      :not_needed => "the call was not needed, so it didn't run"
       :not_requested => "the call succeeded, but its result wasn't requested"
     }
   }
@@ -61,8 +65,8 @@ BadReply is Shown {
   }
 }
 
-// These hold the position of the result, nothing, the code, and the index of the failed call.
-type Ending = returned(Size) | unrequested | failed(u32) | skipped(u32)
+// The numbers are the position of the result, the code, and the index of the failed call.
+type Ending = returned(Size) | unrequested | failed(u32) | skipped(u32) | not_needed
 
 type Answer { method: u16, digest: u64, ending: Ending }
 
@@ -70,7 +74,8 @@ type Answer { method: u16, digest: u64, ending: Ending }
 pub type Reply { bytes: [u8], fingerprint: u64, generation: Int, answers: List<Answer> }
 
 // Reads the reply to this chain's block. It's refused unless it skips exactly the calls that depend
-// on a failure, and has just the room for the requested results of those that succeeded.
+// on a failure, runs exactly those of the others that are needed, and has just the room for the
+// requested results of those that succeeded.
 //
 // It fails with :other_block unless the reply names the block that the chain would pack now. To
 // find that out it packs the block again, which takes as much time and memory as `pack` does.
@@ -85,6 +90,7 @@ pub fn Chain.read_reply(self, bytes: [u8]) -> Reply fails BadReply {
       and result.answers.size == @calls.size
       and answer_calls(@service, @listed(), result.answers, bytes.size)
       and blame_rightly(@listed(), result.answers)
+      and spare_rightly(@listed(), result.answers)
   }
 
   claim if succeeds {
@@ -127,8 +133,9 @@ pub fn Chain.read_reply(self, bytes: [u8]) -> Reply fails BadReply {
     invariant later_wires == @given[index..].flat_map(later => later.wires)
     invariant answer_calls(@service, listed, answers, at) and blame_rightly(listed, answers)
     invariant every earlier, answer in answers { answer.digest == @calls[earlier].digest }
+    invariant spare_rightly(listed, answers)
     invariant has_failures
-      or every answer in answers { answer.ending is :returned(_) | :unrequested }
+      or every answer in answers { answer.ending is :returned(_) | :unrequested | :not_needed }
 
     invariant every history: List<Turn> {
       if @is_reply(history, bytes) {
@@ -149,6 +156,9 @@ pub fn Chain.read_reply(self, bytes: [u8]) -> Reply fails BadReply {
     if cause is some(failed_call) {
       if mark != skipped_mark { fail :malformed }
       ending = :skipped(failed_call)
+    } else if not is_needed(answers, wires) {
+      if mark != not_needed_mark { fail :malformed }
+      ending = :not_needed
     } else if mark == failed_mark {
       ending = :failed(bytes.le32(at) else fail :malformed)
       at += 4
@@ -176,23 +186,40 @@ fn read_refusal(bytes: [u8]) -> Refusal? {
   Refusal { fault: try Fault.all.get(body[0]), call: if call == no_call { none } else { call } }
 }
 
-// Returns the earliest failed call that the wires lead back to, if there's one.
+// Returns the earliest failed call that the wires and waits lead back to, if there's one.
 fn earliest_failure(answers: [Answer], wires: [Wire]) -> u32? {
   proved require every wire in wires { wire.from_call < answers.size }
   claim is_least_cause(answers, wires, result)
 
   var earliest: u32? = none
   for wire in wires {
+    if wire.is_watch() { continue }
     cause = match answers[wire.from_call].ending {
       :failed(_) => wire.from_call
       :skipped(failed_call) => failed_call
-      :returned(_) | :unrequested => continue
+      :returned(_) | :unrequested | :not_needed => continue
     }
 
     earliest = min(earliest else cause, cause)
   }
 
   earliest
+}
+
+// Whether a call that isn't skipped should run.
+fn is_needed(answers: [Answer], wires: [Wire]) -> Bool {
+  var is_recovery_call = false, is_alarmed = false
+  for wire in wires {
+    ending = answers[wire.from_call].ending
+    if wire.is_watch() {
+      is_recovery_call = true
+      if ending is :failed(_) | :skipped(_) { is_alarmed = true }
+    } else if ending is :not_needed {
+      return false
+    }
+  }
+
+  is_alarmed or not is_recovery_call
 }
 
 pub fn Reply.has(self, call: Call) -> Bool {
@@ -211,6 +238,7 @@ pub fn Reply.outcome(self, call: Call) -> Outcome {
     :returned(_) | :unrequested => :done
     :failed(code) => :failed(code)
     :skipped(cause) => :skipped(@call_at(cause))
+    :not_needed => :not_needed
   }
 }
 
@@ -223,6 +251,7 @@ pub fn Reply.get<T: Value>(self, call: Call, output: Output<T>) -> T fails NoRes
     :done => succeeds or fails :not_requested
     :failed(code) => fails :failed(code)
     :skipped(cause) => fails :skipped(cause)
+    :not_needed => fails :not_needed
   }
 
   match @answers[call.index].ending {
@@ -233,6 +262,7 @@ pub fn Reply.get<T: Value>(self, call: Call, output: Output<T>) -> T fails NoRes
     :unrequested => fail :not_requested
     :failed(code) => fail :failed(code)
     :skipped(cause) => fail :skipped(@call_at(cause))
+    :not_needed => fail :not_needed
   }
 }
 
@@ -245,6 +275,26 @@ spec fn blame_rightly(calls: [Listed], answers: [Answer]) -> Bool {
   every index, answer in answers {
     is_earliest_failure(calls, answers, index, answer.ending.cause())
   }
+}
+
+// Whether each call that isn't skipped is not needed exactly when the rules say so.
+spec fn spare_rightly(calls: [Listed], answers: [Answer]) -> Bool {
+  opaque
+
+  answers.size <= calls.size and every index, answer in answers {
+    answer.ending is :skipped(_)
+      or (answer.ending is :not_needed) == is_spared(answers[..index], calls[index].wires)
+  }
+}
+
+// Whether a call depends on one that was not needed, or watches only calls that didn't go wrong.
+spec fn is_spared(earlier: [Answer], wires: [Wire]) -> Bool {
+  any wire in wires {
+    not is_watch(wire) and earlier.get(wire.from_call)?.ending is some(:not_needed)
+  }
+    or (is_recovery(wires) and not any wire in wires {
+      is_watch(wire) and earlier.get(wire.from_call)?.ending is some(:failed(_) | :skipped(_))
+    })
 }
 
 // Whether this is the earliest failed call that a call depends on, or none if there's no such call.
@@ -296,7 +346,7 @@ spec fn Chain.is_reply(self, history: [Turn], bytes: [u8]) -> Bool {
   history.size == calls.size
     and is_reply_for(bytes, calls, history)
     and every index, turn in history {
-      (turn is not :skipped) == has_inputs(calls[index].wires, history[..index])
+      follows_rules(calls[index].wires, history[..index], turn)
         and if turn is :ran(visit) {
           visit.result.size == result_size(@service, calls[index].method)
         } else {
@@ -313,6 +363,7 @@ spec fn Chain.is_told(self, history: [Turn], bytes: [u8], answers: [Answer]) -> 
 }
 
 spec fn Ending.tells(self, turn: Turn, is_requested: Bool, bytes: [u8]) -> Bool {
+  if turn is :not_needed { return self is :not_needed }
   :ran(visit) = turn else return self is :skipped(_)
   if visit.failure is some(code) { return self == :failed(code) }
   if is_requested {

@@ -4,7 +4,7 @@
 part of chained
 
 // What became of one call. A history has a Turn for each call so far.
-spec type Turn = skipped | ran(Visit)
+spec type Turn = skipped | not_needed | ran(Visit)
 
 // One call of the handler: what it found, and what it left.
 spec data Visit {
@@ -24,8 +24,8 @@ spec fn ran_separately(service: Service, sent: [u8], history: [Turn]) -> Bool {
   }
 }
 
-// A call runs exactly when all of its inputs exist. Its handler then finds those inputs, which stay
-// as they are, and a result that's all zeros.
+// A call runs exactly when the rules say so. Its handler then finds its inputs, which stay as they
+// are, and a result that's all zeros.
 spec fn is_right_turn(
   service: Service,
   sent: [u8],
@@ -35,9 +35,10 @@ spec fn is_right_turn(
 ) -> Bool {
   opaque
 
-  :ran(visit) = turn else return not has_inputs(call.wires, earlier)
+  :ran(visit) = turn else return follows_rules(call.wires, earlier, turn)
   size = result_size(service, call.method)
-  has_inputs(call.wires, earlier)
+  follows_rules(call.wires, earlier, turn)
+    and has_inputs(call.wires, earlier)
     and visit.method == Method { fingerprint: service.fingerprint, index: call.method }
     and are_inputs(service, sent, call, earlier, visit.arguments)
     and visit.arguments_after == visit.arguments
@@ -45,8 +46,36 @@ spec fn is_right_turn(
     and visit.result.size == size
 }
 
+// How a call ends. The first of these that applies decides.
+spec fn follows_rules(wires: [Wire], earlier: [Turn], turn: Turn) -> Bool {
+  if any wire in wires { not is_watch(wire) and went_wrong(earlier, wire.from_call) } {
+    turn is :skipped
+  } else if any wire in wires {
+    not is_watch(wire) and earlier.get(wire.from_call) is some(:not_needed)
+  } {
+    turn is :not_needed
+  } else if is_recovery(wires) and not is_set_off(wires, earlier) {
+    turn is :not_needed
+  } else {
+    turn is :ran(_)
+  }
+}
+
+spec fn is_recovery(wires: [Wire]) -> Bool {
+  any wire in wires { is_watch(wire) }
+}
+
+spec fn is_set_off(wires: [Wire], earlier: [Turn]) -> Bool {
+  any wire in wires { is_watch(wire) and went_wrong(earlier, wire.from_call) }
+}
+
+// Whether each call that it has a wire from, or waits for, has succeeded.
 spec fn has_inputs(wires: [Wire], earlier: [Turn]) -> Bool {
-  every wire in wires { has_succeeded(earlier, wire.from_call) }
+  every wire in wires { is_watch(wire) or has_succeeded(earlier, wire.from_call) }
+}
+
+spec fn went_wrong(history: [Turn], index: Int) -> Bool {
+  has_failed(history, index) or history.get(index) is some(:skipped)
 }
 
 spec fn has_succeeded(history: [Turn], index: Int) -> Bool {
@@ -106,7 +135,7 @@ spec fn reports_for(calls: [Listed], history: [Turn]) -> [u8] {
 }
 
 spec fn report_of(turn: Turn, is_requested: Bool) -> [u8] {
-  :ran(visit) = turn else return [2]
+  :ran(visit) = turn else return if turn is :skipped { [2] } else { [3] }
   if visit.failure is some(code) { return [1] + code.le_bytes() }
   if is_requested { [0] + visit.result } else { [0] }
 }
@@ -118,7 +147,9 @@ spec fn depends_on(calls: [Listed], index: Int, other: Int) -> Bool {
 
   call = calls.get(index) else return false
   any wire in call.wires {
-    wire.from_call < index and (wire.from_call == other or depends_on(calls, wire.from_call, other))
+    not is_watch(wire)
+      and wire.from_call < index
+      and (wire.from_call == other or depends_on(calls, wire.from_call, other))
   }
 }
 

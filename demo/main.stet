@@ -20,13 +20,14 @@ fn check_out(edit store: Store, customer: u64, quantity: u16, card: u64) {
   Console.print(match reply.outcome(charged) {
     :done => "  paid, with receipt {reply.get(charged, shop.receipt)}"
     :failed(code) => "  not paid, as the charge failed with code {code}"
-    :skipped(_) => "  not paid, as there's no order"
+    :skipped(_) | :not_needed => "  not paid, as there's no order"
   })
 
   Console.print(match reply.outcome(shipped) {
     :done => "  arrives in {reply.get(shipped, shop.delivery_days)} days"
     :failed(code) => "  not shipped, as that failed with code {code}"
     :skipped(cause) => "  not shipped, as call {cause.index} failed"
+    :not_needed => "  not shipped"
   })
 
   if reply.outcome(held) is :done { Console.print("  the stock is held") }

@@ -35,6 +35,7 @@ spec fn link_for(wire: Wire, route: Route) -> Link {
     from_at: u32.of(route.from_at) else 0,
     to_at: u32.of(route.to_at) else 0,
     size: u16.of(route.size) else 0,
+    is_watch: is_watch(wire),
   }
 }
 

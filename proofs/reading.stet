@@ -8,24 +8,25 @@ spec fn answer_calls(service: Service, calls: [Listed], answers: [Answer], end: 
     answer.method == calls[index].method and match answer.ending {
       :returned(at) => at + result_size(service, answer.method) <= end
       :skipped(cause) => cause < index
-      :unrequested | :failed(_) => true
+      :unrequested | :failed(_) | :not_needed => true
     }
   }
 }
 
-// The failure that a wire from this call leads back to.
-spec fn cause_at(answers: [Answer], index: u32) -> u32? {
-  match (try answers.get(index)).ending {
-    :failed(_) => index
+// The failure that a wire or a wait leads back to.
+spec fn cause_at(answers: [Answer], wire: Wire) -> u32? {
+  if is_watch(wire) { return none }
+  match (try answers.get(wire.from_call)).ending {
+    :failed(_) => wire.from_call
     :skipped(cause) => cause
-    :returned(_) | :unrequested => none
+    :returned(_) | :unrequested | :not_needed => none
   }
 }
 
 spec fn is_least_cause(answers: [Answer], wires: [Wire], least: u32?) -> Bool {
-  cause = least else return every wire in wires { cause_at(answers, wire.from_call) is none }
-  any wire in wires { cause_at(answers, wire.from_call) == cause }
-    and every wire in wires { (cause_at(answers, wire.from_call) else cause) >= cause }
+  cause = least else return every wire in wires { cause_at(answers, wire) is none }
+  any wire in wires { cause_at(answers, wire) == cause }
+    and every wire in wires { (cause_at(answers, wire) else cause) >= cause }
 }
 
 proof fn wires_lead_back(chain: Chain, index: Int) {
@@ -74,7 +75,8 @@ spec fn is_report(
   size: Int,
 ) -> Bool {
   if not (0 <= at < end <= bytes.size) { return false }
-  :ran(visit) = turn else return bytes[at] == 2 and end == at + 1
+  :ran(visit) =
+    turn else return bytes[at] == (if turn is :skipped { 2 } else { 3 }) and end == at + 1
   if visit.failure is some(code) {
     return bytes[at] == 1 and end == at + 5 and number32(bytes, at + 1) == code
   }

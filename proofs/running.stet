@@ -22,6 +22,14 @@ spec fn is_intact(service: Service, sent: [u8], history: [Turn], block: [u8]) ->
     }
 }
 
+spec fn state_after(turn: Turn) -> State {
+  match turn {
+    :ran(visit) => if visit.failure is none { :done } else { :broken }
+    :skipped => :broken
+    :not_needed => :not_needed
+  }
+}
+
 spec fn is_overwritten(links: [Link], byte: Int) -> Bool {
   any link in links {
     link.from_at != link.to_at and link.to_at <= byte < link.to_at + link.size

@@ -23,7 +23,7 @@ pub data Step { method: Int, inputs: List<Given>, is_requested: Bool }
 pub data Script { shapes: List<Shape>, steps: List<Step> }
 
 // A result is none unless it was requested. A skipped call names the earliest failure behind it.
-pub type Ending = done(List<Value>?) | failed(u32) | skipped(Int)
+pub type Ending = done(List<Value>?) | failed(u32) | skipped(Int) | not_needed
 
 // The method and the arguments of each call that ran, in order, and what the caller learned.
 pub data History { ran: List<(Int, List<Value>)> = [], endings: List<Ending> = [] }
@@ -230,6 +230,7 @@ pub fn run_block(
       :done => :done(read_result(service, script, reply, call))
       :failed(code) => :failed(code)
       :skipped(cause) => :skipped(cause.index)
+      :not_needed => :not_needed
     })
   }
 

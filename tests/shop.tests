@@ -49,6 +49,19 @@ pub fn handle(edit frame: Frame) fails Failure {
   }
 }
 
+// Records the whole checkout, and returns its open, hold, charge, ship, refund and release.
+pub fn check_out(edit chain: Chain, customer: u32, card: u32) -> [Call; 6] {
+  opened = chain.call(open, [:u32(customer)])
+  held = chain.call(hold, [opened.field(order)])
+  charged = chain.call(charge, [opened.field(order), :u32(card)], waits_for: [held])
+  shipped = chain.call(ship, [charged.field(receipt)])
+  refunded = chain.call(refund, [charged.field(receipt)], watches: [shipped])
+  released = chain.call(release, [opened.field(order)], waits_for: [held], watches: [shipped])
+  chain.request(charged)
+  chain.request(refunded)
+  [opened, held, charged, shipped, refunded, released]
+}
+
 // `handled` has the method of each call that reached the handler.
 pub data Visit { reply: List<u8> = [], handled: List<Method> = [] }
 
