@@ -103,4 +103,8 @@ test "failures say what went wrong" {
     == "the block was refused, as it was packed for a different service"
   expect "{NoResult.failed(402)}" == "the call failed with code 402"
   expect "{chained.BadCall.wrong_type(1)}" == "argument 1 has the wrong type"
+  expect "{chained.BadCall.unknown_wait(1)}" == "wait 1 is for a call that the chain doesn't have"
+  expect "{chained.BadCall.unknown_watch(2)}" == "watch 2 is on a call that the chain doesn't have"
+  expect "{chained.BadCall.nothing_to_watch}" == "a recovery call has to watch at least one call"
+  expect "{NoResult.not_needed}" == "the call was not needed, so it didn't run"
 }

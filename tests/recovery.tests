@@ -1,4 +1,5 @@
-import chained { Call, Chain, Outcome }
+import chained { Call, Chain, Outcome, Refusal }
+import ./model
 import ./shop { charge, hold, open, refund, release, ship }
 
 test "a checkout that goes well needs no refund and no release" {
@@ -93,4 +94,94 @@ test "the first rule that applies decides how a call ends" {
   expect visit.outcomes(chain, others)
     == [:skipped(charged), :not_needed, :done, :skipped(held), :skipped(charged)]
   expect visit.handled == [hold, open, charge, release]
+}
+
+type Tie = plain | waiting | watching
+
+// Returns the open and the hold.
+fn open_and_hold(edit chain: Chain, tie: Tie) -> (Call, Call) {
+  opened = chain.call(open, [:u32(1)])
+  held = match tie {
+    :plain => chain.call(hold, [:u32(101)])
+    :waiting => chain.call(hold, [:u32(101)], waits_for: [opened])
+    :watching => chain.call(hold, [:u32(101)], watches: [opened])
+  }
+
+  (opened, held)
+}
+
+test "a wait or a watch is enough to tell Calls and blocks apart" {
+  (tie, other_tie) = (each(Tie.all), each(Tie.all))
+  var chain = Chain(shop.service), other = Chain(shop.service)
+  _ = open_and_hold(edit chain, tie)
+  (opened, held) = open_and_hold(edit other, other_tie)
+  expect chain.has(opened) and chain.has(held) == (tie == other_tie)
+
+  bytes = shop.send(other.pack()).reply
+  if tie == other_tie {
+    expect chain.read_reply(bytes) succeeds
+  } else {
+    expect chain.read_reply(bytes) fails :other_block
+  }
+}
+
+test "a mistake in a call's waits or watches has its own reason, and changes nothing" {
+  var chain = Chain(shop.service), other = Chain(shop.service)
+  (opened, _) = open_and_hold(edit chain, :plain)
+  (_, foreign) = open_and_hold(edit other, :waiting)
+  before = chain.pack()
+  expect chain.call(release, [:u32(101)], waits_for: [foreign]) fails :unknown_wait(0)
+  expect chain.call(release, [:u32(101)], [opened], watches: [
+    opened,
+    foreign,
+  ]) fails :unknown_watch(1)
+  expect chain.call(release, [:u32(101)], watches: []) fails :nothing_to_watch
+  expect chain.call(release, [:u32(101)], [opened], watches: List<Call>()) fails :nothing_to_watch
+  expect chain.call(release, [:u32(101)], List.filled(65_536, opened)) fails :too_large
+  expect chain.pack() == before
+
+  released = chain.call(release, [:u32(101)], List.filled(65_535, opened))
+  expect shop.send(chain.pack()).outcomes(chain, [released]) == [:done]
+}
+
+test "wires, waits and watches count toward one limit, and the very last watch still counts" {
+  var chain = Chain(shop.service)
+  opened = chain.call(open, [:u32(1)])
+  held = chain.call(hold, [:u32(103)])
+  order = opened.field(shop.order)
+  waits = List.filled(30_000, opened)
+  watched = List.filled(35_534, opened) + [held]
+  before = chain.pack()
+  expect chain.call(release, [order], waits, watches: watched) fails :too_large
+  expect chain.pack() == before
+
+  released = chain.call(release, [order], waits, watches: watched[1..])
+  expect shop.send(chain.pack()).outcomes(chain, [released]) == [:done]
+}
+
+test "a block whose wait or watch isn't on an earlier call is refused" {
+  var chain = Chain(shop.service)
+  _ = shop.check_out(edit chain, customer: 1, card: 1)
+
+  // The third wire is the charge's wait for call 1, and the sixth is the refund's watch on call 3.
+  (wire, target, new_target, call) = each((2, 1, 2, 2), (5, 3, 5, 4), (5, 3, 4, 4), (5, 3, 6, 4))
+  var block = chain.pack()
+  at = 24 + 6 * 13 + wire * 8
+  expect block.load_le32(at) == target and block.load_le16(at + 6) == 0xffff
+  block.store_le32(at, u32(new_target))
+
+  visit = shop.send(block)
+  expect visit.handled.is_empty()
+  expect chain.read_reply(model.readdressed(visit.reply, chain)) fails :refused(refusal)
+    and refusal == Refusal { fault: :not_earlier, call: u32(call) }
+}
+
+test "a reply can't say that a spare release was done, or that a needed one was spare" {
+  (customer, true_mark, false_mark) = each((1, 3, 0), (4, 0, 3))
+  var chain = Chain(shop.service)
+  _ = shop.check_out(edit chain, u32(customer), card: 1)
+  var bytes = shop.send(chain.pack()).reply
+  expect bytes.pop() == u8(true_mark)
+  expect chain.read_reply(concat([bytes, [u8(true_mark)]])) succeeds
+  expect chain.read_reply(concat([bytes, [u8(each(false_mark, 2, 4))]])) fails :malformed
 }

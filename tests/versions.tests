@@ -1,6 +1,6 @@
 // The two sides may be on different versions. The bytes here came from the last version of this
 // package that had no waits or watches.
-import chained { Chain }
+import chained { Chain, Refusal }
 import codec
 import ./shop
 
@@ -19,4 +19,13 @@ test "a chain with only wires keeps its block and its reply" {
   bytes = shop.send(chain.pack()).reply
   expect codec.hex(bytes) == "4348523200710bcc740067f300004d040000"
   expect chain.read_reply(bytes).get(charged, shop.receipt) == 1101
+}
+
+// That version ran no call of this block. Its refusal has the block's hash, so it could only be
+// read while the checkout still packs the bytes that it was given.
+test "a chain reads an older receiver's refusal of its waits and watches" {
+  var chain = Chain(shop.service)
+  _ = shop.check_out(edit chain, customer: 1, card: 1)
+  bytes = codec.from_hex("434858320132791229e8e34b0a02000000") else never
+  expect chain.read_reply(bytes) fails :refused(Refusal { fault: :unknown_field, call: some(2) })
 }

@@ -1,4 +1,4 @@
-import chained { Call, Chain }
+import chained { Chain }
 import ./shop
 
 test "a call waits for one that returns nothing, and its failure skips all that follow" {
