@@ -1,8 +1,9 @@
 // Damaged input, and input that's as large as the format allows.
-import chained { Chain, Input, Receiver, Service, Signature, Type }
+import chained { Call, Chain, Input, Receiver, Service, Signature, Type }
 import random
 import ./bank
 import ./model
+import ./shop
 
 fn damage(edit rng: random.Rng, edit bytes: List<u8>) {
   for _ in 0..=rng.below(3) {
@@ -14,6 +15,23 @@ fn damage(edit rng: random.Rng, edit bytes: List<u8>) {
       else => u8(rng.below(256))
     }
   }
+}
+
+// How many of a valid block's calls run if none fails. That's all but the recovery calls, and those
+// that depend on one.
+fn needed_count(block: [u8]) -> Int {
+  call_count = Int(block.load_le32(16))
+  var is_needed = List<Bool>(), at = 24 + 13 * call_count
+  for index in 0..call_count {
+    size = 8 * Int(block.load_le16(24 + 13 * index + 2))
+    is_needed.push(block[at..at + size].chunks(8).all(wire => {
+      wire.load_le32(4) != 0xffff_0001 and is_needed[wire.load_le32(0)]
+    }))
+
+    at += size
+  }
+
+  is_needed.count(each_call => each_call)
 }
 
 test "a damaged block either runs or is refused untouched, and the receiver carries on" (
@@ -36,7 +54,7 @@ test "a damaged block either runs or is refused untouched, and the receiver carr
       continue
     }
 
-    expect call_count == sent.load_le32(16)
+    expect call_count == needed_count(sent)
     if sent != chain.pack() { expect chain.read_reply(reply) fails :other_block }
   }
 
@@ -71,6 +89,19 @@ test "a failure is traced through a hundred thousand calls" {
 
   bytes = bank.visit(chain.pack())
   expect chain.read_reply(bytes).outcome(last) == :skipped(first)
+}
+
+test "a hundred thousand cards are tried in turn, until one is accepted" {
+  var chain = Chain(shop.service)
+  var charges: List<Call> = [chain.call(shop.charge, [:u32(101), :u32(2)])]
+  for index in 1..100_000 {
+    card = u32(if index == 60_000 { 1 } else { 2 })
+    charges.push(chain.call(shop.charge, [:u32(101), :u32(card)], watches: [charges[index - 1]]))
+  }
+
+  outcomes = shop.send(chain.pack()).outcomes(chain, charges)
+  expect outcomes[..60_000].all(outcome => outcome == :failed(402)) and outcomes[60_000] == :done
+  expect outcomes[60_001..].all(outcome => outcome == :not_needed)
 }
 
 test "the last of the most methods can have the most arguments, all of them wired" {

@@ -2,7 +2,7 @@
 // themselves, in layouts that are often wrong.
 import chained { Chain, Receiver, Refusal }
 import random
-import ./model { Script, Unit }
+import ./model { Script, Step, Unit }
 
 // Positions count from the start of the block's data.
 data Place { arguments: Int, result: Int }
@@ -60,14 +60,18 @@ fn has_conflict(script: Script, places: [Place]) -> Bool {
   Set.of(written).size < written.size
 }
 
+fn wire_count_of(step: Step) -> Int {
+  step.inputs.count(given => given is :wired(_, _)) + step.waits.size + step.watches.size
+}
+
 fn pack(script: Script, places: [Place], fingerprint: [u8]) -> List<u8> {
-  wire_count = script.steps.sum(step => step.inputs.count(given => given is :wired(_, _)))
+  wire_count = script.steps.sum(wire_count_of)
   data_at = 24 + 13 * script.steps.size + 8 * wire_count
   var calls = List<u8>(), wires = List<u8>()
   var data = List.filled(2 * spacing * (places.size + 1), u8(0xaa))
   for index, step in script.steps {
     calls.put_le16(u16(step.method))
-    calls.put_le16(u16(step.inputs.count(given => given is :wired(_, _))))
+    calls.put_le16(u16(wire_count_of(step)))
     calls.put_le32(u32(data_at + places[index].arguments))
     calls.put_le32(u32(data_at + places[index].result))
     calls.push(if step.is_requested { 1 } else { 0 })
@@ -83,6 +87,15 @@ fn pack(script: Script, places: [Place], fingerprint: [u8]) -> List<u8> {
           wires.put_le16(u16(position))
         }
       }
+    }
+
+    // The package puts its waits first, so this tries the other order.
+    for call in step.watches {
+      wires.append(concat([u32(call).le_bytes(), [1, 0, 255, 255]]))
+    }
+
+    for call in step.waits {
+      wires.append(concat([u32(call).le_bytes(), [0, 0, 255, 255]]))
     }
   }
 

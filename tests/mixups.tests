@@ -1,7 +1,7 @@
 // Chains that are nearly the same, and are handed each other's things.
 import chained { Chain, Receiver, Service, Signature }
 import random
-import ./model { Given, Script }
+import ./model { Script, Step }
 
 // Returns a random script, and others that each differ from an earlier one in at most one respect.
 fn similar_scripts(seed: Int) -> List<Script> {
@@ -18,7 +18,18 @@ fn similar_scripts(seed: Int) -> List<Script> {
   scripts
 }
 
-type Variation = nothing | method | bit | source | zeros | order | request | length
+type Variation =
+  | nothing
+  | method
+  | bit
+  | source
+  | zeros
+  | order
+  | request
+  | length
+  | waits
+  | watches
+  | role
 
 fn varied(edit rng: random.Rng, take script: Script) -> Script {
   if script.steps.is_empty() { return script }
@@ -32,6 +43,9 @@ fn varied(edit rng: random.Rng, take script: Script) -> Script {
     :method => step.method = (step.method + earlier.shapes.size / 2) % earlier.shapes.size
     :request => step.is_requested = not step.is_requested
     :length => return earlier
+    :waits => step.waits = model.random_calls(edit rng, index)
+    :watches => step.watches = model.random_calls(edit rng, index)
+    :role => if step.waits.pop() is some(call) { step.watches.insert(0, call) }
     _ if units.is_empty() => {}
     :bit => if edit step.inputs[at] is :value(bytes) and not bytes.is_empty() {
       bytes[rng.below(bytes.size)] ^= u8(1 << rng.below(8))
@@ -75,9 +89,9 @@ test "a chain reads a reply or a refusal exactly if it recorded the same as the 
   }
 }
 
-// The methods, values and wires of the first `count` steps, or of all if there are fewer.
-fn first_calls(script: Script, count: Int) -> List<(Int, List<Given>)> {
-  script.steps.first_items(count).map(step => (step.method, step.inputs))
+// The first `count` steps, or all if there are fewer, without their requests.
+fn first_calls(script: Script, count: Int) -> List<Step> {
+  script.steps.first_items(count).map(step => Step { ..step, is_requested: false })
 }
 
 test "a chain and its reply have a Call exactly if the same was recorded up to that call" (

@@ -19,7 +19,16 @@ pub table Unit | size: Int {
 pub data Shape { arguments: List<Unit>, result: List<Unit> }
 pub type Value = List<u8>
 pub type Given = value(Value) | wired(Int, Int)
-pub data Step { method: Int, inputs: List<Given>, is_requested: Bool }
+
+// A step is a recovery call if it watches any others.
+pub data Step {
+  method: Int,
+  inputs: List<Given>,
+  is_requested: Bool,
+  waits: List<Int> = [],
+  watches: List<Int> = [],
+}
+
 pub data Script { shapes: List<Shape>, steps: List<Step> }
 
 // A result is none unless it was requested. A skipped call names the earliest failure behind it.
@@ -40,7 +49,20 @@ pub fn random_script(edit rng: random.Rng, max_steps: Int) -> Script {
     script.steps.push(Step { method, inputs, is_requested: rng.below(2) == 0 })
   }
 
+  // Half of the scripts have only wires, so that more of their calls run.
+  if rng.below(2) == 0 {
+    for index, edit step in script.steps {
+      (step.waits, step.watches) = (random_calls(edit rng, index), random_calls(edit rng, index))
+    }
+  }
+
   script
+}
+
+// Returns up to three of the first `count` calls, which may repeat, and often none.
+pub fn random_calls(edit rng: random.Rng, count: Int) -> List<Int> {
+  if count == 0 or rng.below(2) == 0 { return [] }
+  List.filled_by(1 + rng.below(3), _ => rng.below(count))
 }
 
 fn cut(edit rng: random.Rng, row: [Unit]) -> List<Unit> {
@@ -98,18 +120,17 @@ fn work(shapes: [Shape], method: Int, arguments: [Value]) -> Work {
 
 pub fn call_separately(script: Script) -> History {
   var history = History {}, results = List<List<Value>?>()
-  for index, step in script.steps {
-    arguments = step.inputs.filter_map(input => match input {
-      :value(bytes) => some(bytes)
-      :wired(call, field) => results[call].map(result => result[field])
-    })
-
-    if arguments.size < step.inputs.size {
+  for step in script.steps {
+    if ending_without_running(script, history.endings) is some(ending) {
       results.push(none)
-      cause = ancestors(script, index).filter(call => history.endings[call] is :failed(_)).min()
-      history.endings.push(:skipped(cause else panic("only a failure leaves an input missing")))
+      history.endings.push(ending)
       continue
     }
+
+    arguments: List<Value> = step.inputs.map(input => match input {
+      :value(bytes) => bytes
+      :wired(call, field) => (results[call] else panic("a call ran without its input"))[field]
+    })
 
     history.ran.push((step.method, arguments))
     done = work(script.shapes, step.method, arguments)
@@ -128,6 +149,21 @@ pub fn call_separately(script: Script) -> History {
   history
 }
 
+// Returns how the next step ends, after those that have ended so far, or none if it runs.
+pub fn ending_without_running(script: Script, endings: [Ending]) -> Ending? {
+  (depended_on, watched) = (ancestors(script, endings.size), script.steps[endings.size].watches)
+  if depended_on.filter(call => endings[call] is :failed(_)).min() is some(cause) {
+    return :skipped(cause)
+  }
+
+  if depended_on.any(call => endings[call] is :not_needed) { return :not_needed }
+  if watched.size > 0 and watched.all(call => endings[call] is :done(_) | :not_needed) {
+    return :not_needed
+  }
+
+  none
+}
+
 // The calls that this one depends on, directly or through others.
 fn ancestors(script: Script, index: Int) -> List<Int> {
   var found = List<Int>()
@@ -136,6 +172,8 @@ fn ancestors(script: Script, index: Int) -> List<Int> {
     for input in script.steps[call].inputs {
       if input is :wired(source, _) { found.push_unique(source) }
     }
+
+    for source in script.steps[call].waits { found.push_unique(source) }
   }
 
   found
@@ -191,7 +229,15 @@ pub fn record(service: Service, script: Script, edit chain: Chain) -> List<Call>
       })
     }
 
-    call = chain.call(service.method("{step.method}"), inputs)
+    (waits, watched) =
+      (step.waits.map(index => calls[index]), step.watches.map(index => calls[index]))
+    method = service.method("{step.method}")
+    call = if watched.is_empty() {
+      chain.call(method, inputs, waits)
+    } else {
+      chain.call(method, inputs, waits, watched)
+    }
+
     if step.is_requested { chain.request(call) }
     calls.push(call)
   }

@@ -1,5 +1,7 @@
 import chained { Call, Chain, Failure, Raw, Receiver, Refusal, Service, Signature, Type }
+import random
 import ./bank
+import ./model { Ending }
 
 // Records a call that ends in each way: unrequested, returned, failed, and skipped.
 fn record_every_ending(edit chain: Chain) -> [Call; 4] {
@@ -139,6 +141,42 @@ test "a reply that skips the wrong calls is refused" {
   expect chain.read_reply(concat([bank.ran(chain), [1, 7, 0, 0, 0], [0]])) fails :malformed
   expect chain.read_reply(concat([bank.ran(chain), [0], [2]])) fails :malformed
   expect chain.read_reply(concat([bank.ran(chain), [0], [3]])) fails :malformed
+}
+
+test "of all the ways that a few calls could end, a reply can only say those that keep the rules" (
+  seed: Int,
+) {
+  var rng = random.new(seed)
+  var script = model.random_script(edit rng, 4)
+  for edit step in script.steps { step.is_requested = false }
+  service = model.service_for(script.shapes)
+  var chain = Chain(service)
+  _ = model.record(service, script, edit chain)
+  for choice in 0..1 << (2 * script.steps.size) {
+    var bytes = bank.ran(chain), endings = List<Ending>(), keeps_rules = true
+    for index in 0..script.steps.size {
+      mark = u8((choice >> (2 * index)) & 3)
+      bytes.push(mark)
+      if mark == 1 { bytes.put_le32(7) }
+      if not keeps_rules { continue }
+      ending = model.ending_without_running(script, endings)
+        else if mark == 1 { :failed(7) } else { :done(none) }
+      keeps_rules = mark == match ending {
+        :done(_) => 0
+        :failed(_) => 1
+        :skipped(_) => 2
+        :not_needed => 3
+      }
+
+      endings.push(ending)
+    }
+
+    if keeps_rules {
+      expect chain.read_reply(bytes) succeeds
+    } else {
+      expect chain.read_reply(bytes) fails :malformed
+    }
+  }
 }
 
 const every_kind: List<(Text, Type)> = [
