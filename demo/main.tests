@@ -1,17 +1,34 @@
 import system { FakeLog, FakeStdout }
 
-test "a declined charge stops the shipment, but not the hold on the stock" {
+test "a checkout that goes wrong at any step undoes the steps before it" {
   var stdout = FakeStdout.new()
   code = with Console = edit stdout, Log = FakeLog.new() { main() }
   expect code == 0
   expect stdout.out.utf8_lossy().lines() == [
-    "Customer 7: sent 147 bytes, and got 25 back",
-    "  paid, with receipt 9001",
-    "  arrives in 3 days",
-    "  the stock is held",
-    "Customer 8: sent 147 bytes, and got 20 back",
-    "  not paid, as the charge failed with code 402",
-    "  not shipped, as call 1 failed",
-    "  the stock is held",
+    "Customer 7: sent 221 bytes, and got 27 back",
+    "  1 hold: done",
+    "  2 charge: done",
+    "  3 ship: done",
+    "  4 refund: not needed",
+    "  5 release: not needed",
+    "  paid with receipt 9001, and arrives in 3 days",
+    "Customer 8: sent 221 bytes, and got 22 back",
+    "  1 hold: done",
+    "  2 charge: failed with code 402",
+    "  3 ship: skipped, as call 2 failed",
+    "  4 refund: skipped, as call 2 failed",
+    "  5 release: done",
+    "Customer 9: sent 221 bytes, and got 22 back",
+    "  1 hold: failed with code 409",
+    "  2 charge: skipped, as call 1 failed",
+    "  3 ship: skipped, as call 1 failed",
+    "  4 refund: skipped, as call 1 failed",
+    "  5 release: skipped, as call 1 failed",
+    "Customer 10: sent 221 bytes, and got 30 back",
+    "  1 hold: done",
+    "  2 charge: done",
+    "  3 ship: failed with code 503",
+    "  4 refund: done",
+    "  5 release: done",
   ]
 }

@@ -22,9 +22,12 @@ pub const service = Service([
   },
   Signature { name: "ship", arguments: [("receipt", receipt_id)], result: [("days", days)] },
   Signature { name: "hold_stock", arguments: [("order", order_id)] },
+  Signature { name: "refund", arguments: [("receipt", receipt_id)] },
+  Signature { name: "release_stock", arguments: [("order", order_id)] },
 ])
 
 pub const open_order = service.method("open_order")
+pub const ordering_customer = service.argument<u64>(open_order, "customer")
 pub const ordered_quantity = service.argument<u16>(open_order, "quantity")
 pub const new_order = service.output<u64>(open_order, "order")
 pub const total = service.output<u32>(open_order, "total")
@@ -35,9 +38,16 @@ pub const charged_amount = service.argument<u32>(charge, "amount")
 pub const receipt = service.output<u64>(charge, "receipt")
 
 pub const ship = service.method("ship")
+pub const shipped_receipt = service.argument<u64>(ship, "receipt")
 pub const delivery_days = service.output<u8>(ship, "days")
 
 pub const hold_stock = service.method("hold_stock")
+pub const held_order = service.argument<u64>(hold_stock, "order")
+
+pub const refund = service.method("refund")
+pub const release_stock = service.method("release_stock")
 
 pub const declined: u32 = 402
 pub const no_such_order: u32 = 404
+pub const out_of_stock: u32 = 409
+pub const no_courier: u32 = 503
