@@ -178,10 +178,16 @@ pub fn Chain.call(
   block_size = u32.of(Int(@block_size) + call_size + Int(wire_count) * wire_size + data_size)
     else fail :too_large
 
+  proof waits_and_watches_follow_on(
+    self,
+    given_by(@service, method.index, inputs),
+    waits_for,
+    watched,
+    sharing,
+  )
   (wires_at, arguments_at) = (@wires.size, @arguments.size)
   put_inputs(@service, method.index, inputs, sharing, edit @wires, edit @arguments)
-  for call in waits_for { @wires.push(Wire.wait(call.index)) }
-  for call in watched { @wires.push(Wire.watch(call.index)) }
+  put_waits_and_watches(waits_for, watched, edit @wires)
   earlier = @calls.last()?.digest else @service.fingerprint
   digest = digest_after(earlier, method.index, @wires[wires_at..], @arguments[arguments_at..])
   if sharing is some(chosen) { @calls[chosen.from_call].reserve_room(chosen) }
@@ -252,6 +258,16 @@ inline fn put_inputs(
       }
     }
   }
+}
+
+inline fn put_waits_and_watches(waits_for: [Call], watched: [Call], edit wires: List<Wire>) {
+  claim wires
+    == old wires
+      + waits_for.map(call => wait_for(call.index))
+      + watched.map(call => watch_on(call.index))
+
+  for call in waits_for { wires.push(Wire.wait(call.index)) }
+  for call in watched { wires.push(Wire.watch(call.index)) }
 }
 
 // Returns how many of the inputs are wires.

@@ -119,6 +119,7 @@ pub fn Receiver.run(
     links = later_links[..call.wire_count]
     later_links = later_links[call.wire_count..]
     prove links == links_of(@service, calls, calls[index])
+    proof decision_follows_rules(@service, sent, @history, @states)
     match decide(links, @states) {
       :run => {
         is_done =
@@ -126,7 +127,6 @@ pub fn Receiver.run(
         @states.push(if is_done { :done } else { :broken })
       }
       :skip => {
-        prove is_right_turn(@service, sent, calls[index], @history, :skipped)
         reply.push(skipped_mark)
         @states.push(:broken)
         @history = proof_only(@history + [:skipped])
@@ -144,6 +144,10 @@ pub fn Receiver.run(
 
 // Decides a call's turn, from its links and the states of the calls before it.
 inline fn decide(links: [Link], states: [State]) -> Decision {
+  proved require every link in links { link.from_call < states.size }
+  claim never panics
+  claim result == decision_for(links, states)
+
   if links.all(link => not link.is_watch and states[link.from_call] is :done) { return :run }
   if links.any(link => not link.is_watch and states[link.from_call] is :broken) { return :skip }
   if links.any(link => not link.is_watch and states[link.from_call] is :not_needed) {

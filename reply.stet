@@ -172,6 +172,7 @@ pub fn Chain.read_reply(self, bytes: [u8]) -> Reply fails BadReply {
 
     answer = Answer { method: call.method, digest: call.digest, ending }
     proof least_cause_is_earliest(listed, answers, answer)
+    proof one_more_is_spared_rightly(listed, answers, answer)
     answers.push(answer)
   }
 
@@ -208,6 +209,9 @@ fn earliest_failure(answers: [Answer], wires: [Wire]) -> u32? {
 
 // Whether a call that isn't skipped should run.
 fn is_needed(answers: [Answer], wires: [Wire]) -> Bool {
+  proved require every wire in wires { wire.from_call < answers.size }
+  claim result != is_spared(answers, wires)
+
   var is_recovery_call = false, is_alarmed = false
   for wire in wires {
     ending = answers[wire.from_call].ending

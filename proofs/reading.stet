@@ -48,6 +48,13 @@ proof fn least_cause_is_earliest(calls: [Listed], answers: [Answer], answer: Ans
   claim blame_rightly(calls, answers + [answer])
 }
 
+proof fn one_more_is_spared_rightly(calls: [Listed], answers: [Answer], answer: Answer) {
+  require answers.size < calls.size, spare_rightly(calls, answers)
+  require answer.ending is :skipped(_)
+    or (answer.ending is :not_needed) == is_spared(answers, calls[answers.size].wires)
+  claim spare_rightly(calls, answers + [answer])
+}
+
 proof fn earlier_reports_are_prefix(calls: [Listed], history: [Turn], count: Int) {
   require 0 <= count <= history.size
   decreases history.size
@@ -108,7 +115,7 @@ proof fn report_is_next(chain: Chain, history: [Turn], bytes: [u8], index: Int) 
   earlier_reports_are_prefix(chain.listed(), history, index + 1)
 }
 
-// The reader expects a skip exactly where the receiver makes one.
+// The reader expects a call to be skipped, or not needed, exactly where the receiver finds that.
 proof fn skips_agree(chain: Chain, history: [Turn], bytes: [u8], answers: [Answer], cause: u32?) {
   spec index = answers.size
 
@@ -118,6 +125,11 @@ proof fn skips_agree(chain: Chain, history: [Turn], bytes: [u8], answers: [Answe
   require is_least_cause(answers, chain.given[index].wires, cause)
 
   claim index < history.size and (history[index] is :skipped) == (cause is not none)
+  claim index < history.size
+    and (history[index] is :not_needed)
+      == (cause is none and is_spared(answers, chain.given[index].wires))
+
+  wires_lead_back(chain, index)
 }
 
 proof fn replies_have_ends(chain: Chain, bytes: [u8]) {
@@ -132,7 +144,7 @@ proof fn replies_have_ends(chain: Chain, bytes: [u8]) {
   }
 }
 
-// The next bytes of a real reply report the next call, and skip it if the reader expects that.
+// The next bytes of a real reply report the next call, and it ran if the reader expects that.
 proof fn reports_are_next(chain: Chain, bytes: [u8], answers: [Answer], cause: u32?) {
   spec index = answers.size
 
@@ -143,6 +155,8 @@ proof fn reports_are_next(chain: Chain, bytes: [u8], answers: [Answer], cause: u
     if chain.is_reply(history, bytes) and chain.is_told(history, bytes, answers) {
       index < history.size
         and (history[index] is :skipped) == (cause is not none)
+        and (history[index] is :not_needed)
+          == (cause is none and is_spared(answers, chain.given[index].wires))
         and is_report(
           bytes,
           chain.report_at(history, index),

@@ -20,9 +20,8 @@ spec fn follows_on(service: Service, earlier: [Given], call: Given) -> Bool {
 
   every number, wire in call.wires {
     earlier.get(wire.from_call) is some(source)
-      and result_type(service, source.method, wire.from_field) is some(type_id)
-      and argument_type(service, call.method, wire.to_field) == type_id
-      and every before in 0..number { call.wires[before].to_field < wire.to_field }
+      and can_join(service, source.method, call.method, wire)
+      and every before in 0..number { may_follow(call.wires[before], wire) }
   }
 }
 
@@ -74,4 +73,22 @@ proof fn accepted_call_follows_on(chain: Chain, method: u16, inputs: [Input]) {
 
   wires_match_inputs(inputs)
   values_fill_fields(chain.service, method, inputs)
+}
+
+// Waits and watches on the chain's own calls are sound, and don't disturb a call's sharing.
+proof fn waits_and_watches_follow_on(
+  chain: Chain,
+  plain: Given,
+  waits_for: [Call],
+  watched: [Call],
+  sharing: Sharing?,
+) {
+  require follows_on(chain.service, chain.given, plain),
+    chain.are_own(waits_for),
+    chain.are_own(watched)
+  require if sharing is some(chosen) { lies_on_source(chain.service, chain.given, plain, chosen) }
+
+  spec call = plain.waiting_for(waits_for).watching(watched)
+  claim follows_on(chain.service, chain.given, call)
+  claim if sharing is some(chosen) { lies_on_source(chain.service, chain.given, call, chosen) }
 }

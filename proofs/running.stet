@@ -30,6 +30,46 @@ spec fn state_after(turn: Turn) -> State {
   }
 }
 
+spec fn decision_for(links: [Link], states: [State]) -> Decision {
+  opaque
+
+  if any link in links { not link.is_watch and states.get(link.from_call) == :broken } {
+    return :skip
+  }
+
+  if any link in links {
+    not link.is_watch and states.get(link.from_call) == :not_needed
+  } {
+    return :not_needed
+  }
+
+  is_spare = any link in links { link.is_watch }
+    and not any link in links { link.is_watch and states.get(link.from_call) == :broken }
+  if is_spare { :not_needed } else { :run }
+}
+
+// The links and the states say all that the rules ask of the wires and the history.
+proof fn decision_follows_rules(service: Service, sent: [u8], history: [Turn], states: [State]) {
+  spec calls = calls_in(sent)
+  spec index = history.size
+
+  require are_sound(service, calls, sent.size), index < calls.size, states.size == index
+  require every earlier in 0..index { states[earlier] == state_after(history[earlier]) }
+
+  spec call = calls[index]
+  spec links = links_of(service, calls, call)
+  claim every link in links { link.from_call < index }
+  claim match decision_for(links, states) {
+    :run => has_inputs(call.wires, history)
+      and (not is_recovery(call.wires) or is_set_off(call.wires, history))
+    :skip => is_right_turn(service, sent, call, history, :skipped)
+    :not_needed => is_right_turn(service, sent, call, history, :not_needed)
+  }
+
+  links_can_be_copied(service, calls, sent.size, index)
+  unfold decision_for(links, states)
+}
+
 spec fn is_overwritten(links: [Link], byte: Int) -> Bool {
   any link in links {
     link.from_at != link.to_at and link.to_at <= byte < link.to_at + link.size
@@ -83,16 +123,24 @@ proof fn wire_is_placed(service: Service, calls: [Listed], size: Int, index: Int
   spec from = result_span(service, source.method, wire.from_field)
   spec to = argument_span(service, call.method, wire.to_field)
   claim wire.from_call < index and link.from_call == wire.from_call
-  claim link.from_at == source.result_at + from.offset
-    and link.to_at == call.arguments_at + to.offset
-  claim link.size == from.size == to.size
+  claim if carries_value(wire) {
+    link.from_at == source.result_at + from.offset
+      and link.to_at == call.arguments_at + to.offset
+      and link.size == from.size == to.size
+  } else {
+    link.from_at == link.to_at == call.arguments_at + arguments_size(service, call.method)
+      and link.size == 0
+  }
+
   claim from.offset + from.size <= result_size(service, source.method)
   claim to.offset + to.size <= arguments_size(service, call.method)
 
   unfold are_sound(service, calls, size)
 
   // Fields of one type have one size, so the copy fills the argument and no more.
-  numbers_stand_for_types(service, source.method, wire.from_field, call.method, wire.to_field)
+  if carries_value(wire) {
+    numbers_stand_for_types(service, source.method, wire.from_field, call.method, wire.to_field)
+  }
 }
 
 proof fn links_are_in_order(
@@ -216,13 +264,15 @@ proof fn copies_are_inputs(
   claim are_inputs(service, sent, call, history, arguments)
 
   prove every number, wire in call.wires {
-    history.get(wire.from_call) is some(:ran(source))
-      and have_same_bytes(
-        arguments,
-        argument_span(service, call.method, wire.to_field),
-        source.result,
-        result_span(service, source.method.index, wire.from_field),
-      )
+    if carries_value(wire) {
+      history.get(wire.from_call) is some(:ran(source))
+        and have_same_bytes(
+          arguments,
+          argument_span(service, call.method, wire.to_field),
+          source.result,
+          result_span(service, source.method.index, wire.from_field),
+        )
+    }
   } by {
     wire_is_placed(service, calls, sent.size, index, number)
   }
