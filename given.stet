@@ -50,6 +50,29 @@ spec fn bytes_of(input: Input, size: Int) -> [u8] {
   }
 }
 
+// The rules only speak of wires. By those, a call depends on just the sources of its inputs and the
+// calls that it was told to wait for, and watches just those that it was told to.
+pub proof fn waits_and_watches_are_as_given(
+  service: Service,
+  method: u16,
+  inputs: [Input],
+  waits_for: [Call],
+  watched: [Call],
+  other: Int,
+) {
+  require inputs.size <= max_count
+
+  spec wires = given_by(service, method, inputs).waiting_for(waits_for).watching(watched).wires
+  claim is_recovery(wires) == (watched.size > 0)
+  claim (any wire in wires { is_watch(wire) and wire.from_call == other })
+    == any call in watched { call.index == other }
+  claim (any wire in wires { not is_watch(wire) and wire.from_call == other })
+    == (any call in waits_for { call.index == other }
+      or any input in inputs { input is :wire(source) and source.call.index == other })
+
+  wires_match_inputs(inputs)
+}
+
 // Wherever a number's bytes lie in a record, they're read as that same number, by its kind's type.
 pub proof fn numbers_are_read_as_given(input: Input, record: [u8], at: Size) {
   require appears_at(record, bytes_of(input, 0), at)

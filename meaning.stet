@@ -81,6 +81,13 @@ spec fn watch_on(call: u32) -> Wire { Wire { from_call: call, from_field: 1, to_
 
 spec fn is_watch(wire: Wire) -> Bool { wire == watch_on(wire.from_call) }
 
+// A receiver from before waits and watches refuses any wire that doesn't lead to an argument, and
+// these never do.
+pub proof fn waits_and_watches_lead_nowhere(service: Service, method: Int, call: u32) {
+  claim argument_type(service, method, wait_for(call).to_field) is none
+  claim argument_type(service, method, watch_on(call).to_field) is none
+}
+
 // Whether each byte that the call owns belongs to just one of its records, and to no earlier call.
 spec fn has_no_overlap(service: Service, calls: [Listed], index: Int) -> Bool {
   opaque

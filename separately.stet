@@ -180,3 +180,73 @@ pub proof fn skips_are_exact(service: Service, sent: [u8], history: [Turn], inde
     skips_are_exact(service, sent, history, wire.from_call)
   }
 }
+
+// A call runs exactly when every call that it depends on succeeded, directly or through others,
+// and, if it's a recovery call, one that it watches failed or was skipped.
+pub proof fn runs_are_exact(service: Service, sent: [u8], history: [Turn], index: Int) {
+  require is_valid(service, sent), ran_separately(service, sent, history), 0 <= index < history.size
+
+  spec calls = calls_in(sent)
+  spec wires = calls[index].wires
+
+  decreases index
+
+  claim (history[index] is :ran(_))
+    == ((not is_recovery(wires) or is_set_off(wires, history)) and every other in 0..index {
+      has_succeeded(history, other) or not depends_on(calls, index, other)
+    })
+
+  unfold is_right_turn(service, sent, calls[index], history[..index], history[index])
+  unfold is_well_wired(service, calls, index)
+  prove every wire in wires {
+    wire.from_call < index
+      and if has_succeeded(history, wire.from_call) {
+        every other in 0..wire.from_call {
+          has_succeeded(history, other) or not depends_on(calls, wire.from_call, other)
+        }
+      } else {
+        true
+      }
+  } by {
+    runs_are_exact(service, sent, history, wire.from_call)
+  }
+}
+
+// A checkout in which nothing has failed is never refunded.
+pub proof fn no_recovery_without_failure(
+  service: Service,
+  sent: [u8],
+  history: [Turn],
+  index: Int,
+) {
+  require is_valid(service, sent), ran_separately(service, sent, history), 0 <= index < history.size
+  require is_recovery(calls_in(sent)[index].wires),
+    every other in 0..index { not has_failed(history, other) }
+  claim history[index] is :not_needed
+
+  unfold is_right_turn(service, sent, calls_in(sent)[index], history[..index], history[index])
+  prove every other in 0..index { history[other] is not :skipped } by {
+    skips_are_exact(service, sent, history, other)
+  }
+}
+
+// Only a recovery call, or one that depends on such a call, is ever left out as not needed.
+pub proof fn other_calls_are_needed(service: Service, sent: [u8], history: [Turn], index: Int) {
+  require is_valid(service, sent), ran_separately(service, sent, history), 0 <= index < history.size
+  require history[index] is :not_needed
+
+  spec calls = calls_in(sent)
+
+  decreases index
+
+  claim any other in 0..=index {
+    is_recovery(calls[other].wires) and (other == index or depends_on(calls, index, other))
+  }
+
+  unfold is_right_turn(service, sent, calls[index], history[..index], history[index])
+  if calls[index].wires.first_where(
+    wire => not is_watch(wire) and history[..index].get(wire.from_call) is some(:not_needed)
+  ) is some(wire) {
+    other_calls_are_needed(service, sent, history, wire.from_call)
+  }
+}
