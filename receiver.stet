@@ -104,10 +104,11 @@ pub fn Receiver.run(
     block: block.take(),
   }
 
-  prove are_sound(@service, calls, sent.size)
   var later_links = @plan.links[..]
   for index, call in @plan.calls {
     invariant @history.size == @states.size == index
+
+    // So the states are all that `decide` needs of the history.
     invariant every earlier in 0..index { @states[earlier] == state_after(@history[earlier]) }
     invariant later_links == calls[index..].flat_map(later => links_of(@service, calls, later))
     invariant ran_separately(@service, sent, @history)

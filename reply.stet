@@ -115,7 +115,6 @@ pub fn Chain.read_reply(self, bytes: [u8]) -> Reply fails BadReply {
     }
   }
 
-  proof replies_have_ends(self, bytes)
   refusal = read_refusal(bytes)
   if refusal is none and bytes.le32(0) != reply_magic { fail :malformed }
   block_hash = bytes.le64(4) else fail :malformed
@@ -131,9 +130,12 @@ pub fn Chain.read_reply(self, bytes: [u8]) -> Reply fails BadReply {
   for index, call in @calls {
     invariant answers.size == index and 12 <= at <= bytes.size + max_block_size
     invariant later_wires == @given[index..].flat_map(later => later.wires)
-    invariant answer_calls(@service, listed, answers, at) and blame_rightly(listed, answers)
+
+    // The answers so far keep the rules, so the next only has to agree with those on its wires.
+    invariant answer_calls(@service, listed, answers, at)
+      and blame_rightly(listed, answers)
+      and spare_rightly(listed, answers)
     invariant every earlier, answer in answers { answer.digest == @calls[earlier].digest }
-    invariant spare_rightly(listed, answers)
     invariant has_failures
       or every answer in answers { answer.ending is :returned(_) | :unrequested | :not_needed }
 
@@ -172,7 +174,6 @@ pub fn Chain.read_reply(self, bytes: [u8]) -> Reply fails BadReply {
 
     answer = Answer { method: call.method, digest: call.digest, ending }
     proof least_cause_is_earliest(listed, answers, answer)
-    proof one_more_is_spared_rightly(listed, answers, answer)
     answers.push(answer)
   }
 

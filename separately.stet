@@ -169,7 +169,6 @@ pub proof fn skips_are_exact(service: Service, sent: [u8], history: [Turn], inde
     has_failed(history, other) and depends_on(calls, index, other)
   }
 
-  unfold is_right_turn(service, sent, calls[index], history[..index], history[index])
   unfold is_well_wired(service, calls, index)
   prove every wire in calls[index].wires {
     wire.from_call < index
@@ -196,7 +195,6 @@ pub proof fn runs_are_exact(service: Service, sent: [u8], history: [Turn], index
       has_succeeded(history, other) or not depends_on(calls, index, other)
     })
 
-  unfold is_right_turn(service, sent, calls[index], history[..index], history[index])
   unfold is_well_wired(service, calls, index)
   prove every wire in wires {
     wire.from_call < index
@@ -224,7 +222,6 @@ pub proof fn no_recovery_without_failure(
     every other in 0..index { not has_failed(history, other) }
   claim history[index] is :not_needed
 
-  unfold is_right_turn(service, sent, calls_in(sent)[index], history[..index], history[index])
   prove every other in 0..index { history[other] is not :skipped } by {
     skips_are_exact(service, sent, history, other)
   }
@@ -243,7 +240,6 @@ pub proof fn other_calls_are_needed(service: Service, sent: [u8], history: [Turn
     is_recovery(calls[other].wires) and (other == index or depends_on(calls, index, other))
   }
 
-  unfold is_right_turn(service, sent, calls[index], history[..index], history[index])
   if calls[index].wires.first_where(
     wire => not is_watch(wire) and history[..index].get(wire.from_call) is some(:not_needed)
   ) is some(wire) {

@@ -48,13 +48,6 @@ proof fn least_cause_is_earliest(calls: [Listed], answers: [Answer], answer: Ans
   claim blame_rightly(calls, answers + [answer])
 }
 
-proof fn one_more_is_spared_rightly(calls: [Listed], answers: [Answer], answer: Answer) {
-  require answers.size < calls.size, spare_rightly(calls, answers)
-  require answer.ending is :skipped(_)
-    or (answer.ending is :not_needed) == is_spared(answers, calls[answers.size].wires)
-  claim spare_rightly(calls, answers + [answer])
-}
-
 proof fn earlier_reports_are_prefix(calls: [Listed], history: [Turn], count: Int) {
   require 0 <= count <= history.size
   decreases history.size
@@ -130,18 +123,6 @@ proof fn skips_agree(chain: Chain, history: [Turn], bytes: [u8], answers: [Answe
       == (cause is none and is_spared(answers, chain.given[index].wires))
 
   wires_lead_back(chain, index)
-}
-
-proof fn replies_have_ends(chain: Chain, bytes: [u8]) {
-  claim every history: List<Turn> {
-    if chain.is_reply(history, bytes) {
-      history.size == chain.calls.size
-        and bytes.size >= 12
-        and number32(bytes, 0) == reply_magic
-        and chain.report_at(history, 0) == 12
-        and chain.report_at(history, history.size) == bytes.size
-    }
-  }
 }
 
 // The next bytes of a real reply report the next call, and it ran if the reader expects that.

@@ -67,7 +67,6 @@ proof fn decision_follows_rules(service: Service, sent: [u8], history: [Turn], s
   }
 
   links_can_be_copied(service, calls, sent.size, index)
-  unfold decision_for(links, states)
 }
 
 spec fn is_overwritten(links: [Link], byte: Int) -> Bool {
@@ -134,8 +133,6 @@ proof fn wire_is_placed(service: Service, calls: [Listed], size: Int, index: Int
 
   claim from.offset + from.size <= result_size(service, source.method)
   claim to.offset + to.size <= arguments_size(service, call.method)
-
-  unfold are_sound(service, calls, size)
 
   // Fields of one type have one size, so the copy fills the argument and no more.
   if carries_value(wire) {
