@@ -19,8 +19,7 @@ None.
 - Handlers are trusted. Nothing stops one that runs a block of its own from swapping the two Frames, and README.md warns of that.
 - A reply says how every call ended, requested or not.
 - Types match only if both their names and their kinds do.
-- A call depends on the calls that it has a wire from or waits for, and not on those that it only watches.
-- A call is not needed if it isn't skipped, and either depends on a call that was not needed, or is a recovery call that nothing set off. A reply that says otherwise is `:malformed`.
+- A reply whose outcomes break README.md's four rules for how a call ends is `:malformed`.
 - A recovery call that depends on every call that it watches is accepted, though it can never run.
 - If a call has several mistakes, it fails for the first of its inputs, its waits, its watches and its size, in that order.
 - A block in which a wait or a watch doesn't name an earlier call is refused as `:not_earlier`.
@@ -30,8 +29,6 @@ None.
 - Bytes with a reply's header that names another block are `:other_block`, whatever follows it. A refusal also has to be well formed, or it's `:malformed`.
 - A field of a result that its handler doesn't set is zero.
 - A call fails with a 32-bit code and nothing else. Whatever its handler had set is dropped.
-- A skipped call that depends on several failures names the earliest.
 - A Call from before `clear` is always refused, though a Reply that was read before then keeps its own. Two chains that recorded the same only have each other's Calls if they were cleared equally often, but can read each other's replies in any case.
 - Values are the same if their bytes are, so 0.0 and -0.0 make different calls.
-- If a handler panics, there's no reply to send, and the calls before it stay done.
 - A call shares bytes with at most one earlier result, which is the one that saves the most.

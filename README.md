@@ -50,47 +50,77 @@ fn main() {
 }
 ```
 
-demo/ has a longer checkout, in which a charge fails. Build it with `stet build demo/main.stet -o tmp/demo`.
-
 | Call | What it does |
 |-|-|
 | `chain.call(method, inputs)` | Records a call. Each input is a value, such as `:u32(300)`, or a wire, `call.field(output)`. It fails if a type doesn't match. |
-| `chain.request(call)` | Asks for a call's result. The others still run. |
+| `chain.call(method, inputs, waits_for: calls, watches: calls)` | The same, for a call that waits for earlier ones, or recovers from them. Either list can be left out. |
+| `chain.request(call)` | Asks for a call's result. That has no bearing on which calls run. |
 | `chain.pack()` | Returns the block. `pack_into` and `clear` reuse memory. |
 | `receiver.run(block, reply, handle)` | Checks the whole block, and then runs its calls in order. Keep the Receiver to reuse its memory. |
 | `chain.read_reply(bytes)` | Checks a reply against the chain. It fails with `:refused` if no call ran, `:other_block` if it's another block's reply, and `:malformed` if it's no reply at all. |
-| `reply.outcome(call)` | Returns `:done`, `:failed(code)` or `:skipped(failed_call)`. |
+| `reply.outcome(call)` | Returns `:done`, `:failed(code)`, `:skipped(failed_call)` or `:not_needed`. |
 | `reply.get(call, output)` | Reads a field of a requested result, or fails with the reason that there's none. |
 
 A field's kind is `:u8`, `:u16`, `:u32`, `:u64`, `:i32`, `:i64` (read as an Int), `:f64`, or `:bytes(n)` (read as a `Raw<n>`). A wire needs the same kind and the same type name at both ends.
 
 - **Sharing needs no setup.** If neighboring arguments are wired to neighboring fields of one result, they lie on that result's bytes, and nothing is copied. sharing.stet has the exact rule. Other wires are copied just before their call runs.
-- **A chain isn't a transaction.** Calls that succeeded stay done when a later one fails, and a block that's sent twice runs twice.
+- **A chain isn't a transaction.** Calls that succeeded stay done when a later one fails, unless a recovery call undoes them, and a block that's sent twice runs twice.
 - **A handler should check its arguments as it would for a lone call,** since a sender can put any value in place of a wire.
-- **A reply names its block by a hash of its bytes.** Any chain with the same calls, values, wires and requests can read it, and the others get `:other_block`. So does your own after a late `request`, or if its block was changed on the way. Calls may have run then, so only `:refused` means that it's safe to send again.
-- **A Call carries a hash of its own method, values and wires, and those of the calls before it.** A chain that differs in any of them doesn't have that Call, and nor does its Reply. Requests make no difference, and a copy of a chain keeps the Calls from before it was copied. A Call from before `clear` is always refused.
+- **A reply names its block by a hash of its bytes.** Any chain with the same calls, values, wires, waits, watches and requests can read it, and the others get `:other_block`. So does your own after a late `request`, or if its block was changed on the way. Calls may have run then, so only `:refused` means that it's safe to send again.
+- **A Call carries a hash of its own method, values, wires, waits and watches, and those of the calls before it.** A chain that differs in any of them doesn't have that Call, and nor does its Reply. Requests make no difference, and a copy of a chain keeps the Calls from before it was copied. A Call from before `clear` is always refused.
 - **Chains that recorded exactly the same can't be told apart, and nor can two sendings of one block.** If you need to, pass a call a value that differs, such as a request id.
 
-The formats are described at the top of block.stet and reply.stet. They allow 65,535 methods, 65,535 fields in a record, 65,535 bytes in a field, and blocks of just under 4 GiB.
+The formats are described at the top of block.stet and reply.stet. They allow 65,535 methods, 65,535 fields in a record, 65,535 bytes in a field, 65,535 wires, waits and watches in a call, and blocks of just under 4 GiB.
+
+## Waiting and recovering
+A call can wait for earlier calls. It then depends on each, just as if it had a wire from it, though no value passes. A call can also watch earlier calls, which makes it a recovery call, for when any of those fails or is skipped. Watching isn't depending. Any method can do either, with no change to the service or its handlers.
+
+This is from demo/, which you can build with `stet build demo/main.stet -o tmp/demo`.
+
+```stet
+// Holding stock returns nothing to wire, so the charge waits for it.
+held = chain.call(shop.hold_stock, [order])
+charged = chain.call(shop.charge, [order, total, :u64(card)], waits_for: [held])
+shipped = chain.call(shop.ship, [charged.field(shop.receipt)])
+
+// If nothing is shipped, undo the charge and the hold, but only those that happened.
+refunded = chain.call(shop.refund, [charged.field(shop.receipt)], watches: [shipped])
+released = chain.call(shop.release_stock, [order], waits_for: [held], watches: [shipped])
+```
+
+Calls take their turns in order, and the first of these that applies decides how one ends:
+1. It's `:skipped` if a call that it depends on failed or was skipped. It names the earliest failure that it depends on.
+2. It's `:not_needed` if a call that it depends on was not needed.
+3. It's `:not_needed` if it's a recovery call, and none of the calls that it watches failed or was skipped.
+4. Otherwise it runs, once.
+
+A call that's not needed never reaches the handler, and `get` fails with `:not_needed`. A recovery call that runs is like any other: it can fail, and be requested, wired from, waited for or watched.
+
+- **Nothing recovers if the receiver itself dies,** or if a handler panics. The calls that ran stay done, the later ones never run, and there's no reply.
+- **A skip sets off a watch too, so make a recovery call depend on what it needs.** The release above waits for the hold, or it would release stock that was never held. A charge to a second card should wait for the hold as well as watch the first charge.
+- **Mistakes fail as you record them,** and leave the chain as it was. A Call that the chain doesn't have is `:unknown_wait(position)` or `:unknown_watch(position)`, and an empty `watches` is `:nothing_to_watch`.
+- **Update the receiver first.** One from before waits and watches refuses any block that has them as `:unknown_field`, and runs none of it. Other blocks and their replies are the same in both versions.
 
 ## Speed
-By bench/main.stet, recording, packing, checking, running and reading a chain of four calls takes 0.23 to 0.28 µs in all, and a chain of a million takes 50 to 70 ms. About a third of that goes to telling blocks and Calls apart. The time is in proportion to the block's size.
+By bench/main.stet, recording, packing, checking, running and reading a chain of four calls takes 0.28 to 0.35 µs in all, and a chain of a million takes 60 to 85 ms. About a third of that goes to telling blocks and Calls apart. The time is in proportion to the block's size.
 
-`read_reply` packs the block again to hash it, so it briefly needs that much more memory. Once its lists have grown, the package allocates only twice for each visit, both times to read the reply. A block of the largest size, with 46 million calls of two wires each, took 6 to 9 s and 13 to 15 GB.
+`read_reply` packs the block again to hash it, so it briefly needs that much more memory. Once its lists have grown, the package allocates only twice for each visit, both times to read the reply. A block of the largest size, with 46 million calls of two wires each, took 6 to 9 s and 13 to 15 GB. One with 537 million waits and watches took 22 s and 17 GB, by slow/largest.stet.
 
 ## What's proved
 For any chain, and any block or reply from anywhere:
-- **A call runs only once all its inputs exist, and at most once.** Calls run in order, a call fails exactly when its handler does and with the same code, and a failure skips exactly those that depend on it, directly or through others.
+- **A call runs only once all its inputs exist and all that it waits for has succeeded, and at most once.** Calls take their turns in order and end by the four rules above, a call fails exactly when its handler does and with the same code, and a failure skips exactly those that depend on it, directly or through others.
+- **A recovery call runs exactly when a call that it watches failed or was skipped, and every call that it depends on succeeded.** None runs unless some earlier call has failed. Only a recovery call, or a call that depends on one, is ever not needed.
 - **Sharing changes no answer, whoever laid out the block.** A handler finds each wired argument as its source's handler left it, the other arguments as they were sent, and a result of zeros. Nothing that it sets changes its arguments or another call's result.
 - **Only requested results come back.** A reply has how each call ended, the results of the requested calls that succeeded, and no other bytes but its header.
 - **A name finds the method or the field that was declared with it.**
-- **A wire only joins fields that were declared with the same Type.** A chain records a call only if its inputs match the method's arguments in count and type, and its wires come from calls that the chain has. It refuses such a call only if it wouldn't fit in a block with nothing shared, and a refused call leaves the chain as it was.
+- **A wire only joins fields that were declared with the same Type.** A chain records a call only if its inputs match the method's arguments in count and type, its wires, waits and watches name calls that the chain has, and its `watches` isn't an empty list. It refuses such a call only if it has more than 65,535 of those or wouldn't fit in a block with nothing shared, and a refused call leaves the chain as it was.
 - **A number such as `:i32(-2)` is read from its bytes as that same number.**
 - **A chain keeps its Calls until it's cleared,** whatever else it records or requests, and a Reply has exactly the Calls of the chain that read it.
 - **A Call from before `clear` is never taken for a later one,** by the chain or by a reply that it reads.
-- **The receiver accepts exactly the valid blocks,** as meaning.stet defines them. A refused block runs no call, and is left as it was. The chain that packed it reads that same refusal, and only a refusal's bytes are read as one.
+- **The receiver accepts exactly the valid blocks,** as meaning.stet defines them. In those, each wire, wait and watch names an earlier call. A refused block runs no call, and is left as it was. The chain that packed it reads that same refusal, and only a refusal's bytes are read as one.
 - **A chain only reads the reply or the refusal of the block that it would pack now.** Any other block's fails as `:other_block`, unless the two blocks have the same hash.
-- **A packed chain is always a valid block,** with the calls, wires, values and requests that were recorded. The reply to it is always accepted. `outcome` then says how a call really ended, and names the earliest failure behind a skip. `get` returns what the handler left in the field, exactly when the call was requested and succeeded, and otherwise gives the true reason.
+- **In any reply that a chain accepts, the outcomes keep the four rules.**
+- **A packed chain is always a valid block,** with the calls, wires, waits, watches, values and requests that were recorded. The reply to it is always accepted. `outcome` then says how a call really ended, and names the earliest failure behind a skip. `get` returns what the handler left in the field, exactly when the call was requested and succeeded, and otherwise gives the true reason.
 - **No bytes can make either side panic or loop forever,** in checking a block, running it, reading a reply, or looking up its outcomes and fields. Packing can't panic either.
 
 `visit` in proved.stet joins these into one claim about a whole visit. given.stet, meaning.stet and separately.stet define the claims' terms, and proofs/ only has their reasons.
@@ -104,14 +134,15 @@ For any chain, and any block or reply from anywhere:
 ## What's only tested
 - That services which differ in a name, a kind or an order have different fingerprints.
 - That different blocks have different hashes, and that two chains which recorded the same pack the same block.
-- That a chain doesn't have the Call of another that differs in a method, a value or a wire up to that call.
+- That a chain doesn't have the Call of another that differs in a method, a value, a wire, a wait or a watch up to that call.
 - That a `:bytes` input is read as a Raw of those same bytes.
 - That sharing happens at all, and picks the result that saves the most.
 - Which fault a refusal names.
+- That a chain without waits or watches has the block and the reply that it had before those were added, and that a receiver from then refuses the others. Each is tested on one block, against bytes that were kept from that version.
 - That a reply is refused if it has bytes left over, or a wrong mark for a call.
 - That building a service and recording a call don't panic, even at the format's limits.
 
 The tests also compare random chains, and random layouts of them, with a plain version that makes each call separately.
 
 ## What's checked at run time
-It panics to use a method with another service, a field with another method, or a Call that the chain or the reply doesn't have. A wire from such a Call fails as `:unknown_source`. A Frame checks that each field is inside its record.
+It panics to use a method with another service, a field with another method, or a Call that the chain or the reply doesn't have. A wire, a wait or a watch that names such a Call fails instead. A Frame checks that each field is inside its record.

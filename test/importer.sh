@@ -1,6 +1,6 @@
 #!/bin/sh
-# The package's proofs mustn't become a user's job. This builds the README's example in a project of
-# its own, with a handler that's recursive and runs a block of its own, and proves and runs it.
+# The package's proofs mustn't become a user's job. This builds the README's first example in a project
+# of its own, with a handler that's recursive and runs a block of its own, and proves and runs it.
 set -eu
 package=$PWD
 project=$(mktemp -d)
@@ -9,7 +9,11 @@ cd "$project"
 stet new . tool empty >/dev/null
 stet add "$package" local/chained >/dev/null 2>&1
 
-sed -n '/^```stet$/,/^```$/p' "$package/README.md" | grep -v '^```' |
+example() {
+  awk -v wanted="$1" '/^```/ { inside = /stet$/ && ++count == wanted; next } inside' "$package/README.md"
+}
+
+example 1 |
   sed 's/edit reply, handle)/edit reply, (edit frame) => nested(edit frame, Env.args().size))/' >src/main.stet
 grep -q 'nested(edit frame' src/main.stet
 cat >>src/main.stet <<'END'
@@ -24,3 +28,10 @@ END
 
 stet prove
 test "$(stet run src/main.stet)" = 2800
+
+# The second example is a piece of the demo, which has its own test.
+test -n "$(example 2)"
+case $(sed 's/^  //' "$package/demo/main.stet") in
+  *"$(example 2)"*) ;;
+  *) echo "the README's second example isn't in the demo" >&2; exit 1 ;;
+esac
