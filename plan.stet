@@ -29,8 +29,8 @@ Refusal is Shown {
   }
 }
 
-// A wire, with its fields turned into positions in the block. One that has no value shares no
-// bytes, at the end of its call's arguments.
+// A wire, with its fields turned into positions in the block. A wait or a watch is empty, and has
+// both ends where its call's arguments end, so it takes no bytes and nothing is copied.
 type Link { from_call: u32, from_at: u32, to_at: u32, size: u16, is_watch: Bool = false }
 
 fn Link.is_shared(self) -> Bool { @from_at == @to_at }
