@@ -1,7 +1,7 @@
 # Notes
 
 ## Open questions
-None.
+- **Should a failed call give away a field of a result that you didn't request?** You asked to read any argument of a failed call, but one that's wired is a field of an earlier result, and rule 5 says that only requested results come back. Rule 5 was kept. So if the wire's source wasn't requested, asking fails with `:unrequested_source`, which names the call to request. Lifting that would need an exception to rule 5 and to SPEC.md, and a new reply format on both sides.
 
 ## Rules that must always hold
 1. A call runs only after all its inputs exist and the calls that it waits for have succeeded, and never more than once.
@@ -14,6 +14,7 @@ None.
 8. A Call never stands for a call that was recorded differently, or after different calls.
 9. The true reply to my unchanged chain is always accepted.
 10. A recovery call runs exactly when a call that it watches failed or was skipped, and every call that it depends on succeeded.
+11. Any argument that I read from a reply is exactly what the failed call's handler was given.
 
 ## Other rules
 - Handlers are trusted. Nothing stops one that runs a block of its own from swapping the two Frames, and README.md warns of that.
@@ -29,6 +30,7 @@ None.
 - Bytes with a reply's header that names another block are `:other_block`, whatever follows it. A refusal also has to be well formed, or it's `:malformed`.
 - A field of a result that its handler doesn't set is zero.
 - A call fails with a 32-bit code and nothing else. Whatever its handler had set is dropped.
+- An argument that's wired from an unrequested result can't be read even if it has no bytes. The failed call's other arguments still can.
 - A Call from before `clear` is always refused, though a Reply that was read before then keeps its own. Two chains that recorded the same only have each other's Calls if they were cleared equally often, but can read each other's replies in any case.
 - Values are the same if their bytes are, so 0.0 and -0.0 make different calls.
 - A call shares bytes with at most one earlier result, which is the one that saves the most.
