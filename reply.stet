@@ -52,6 +52,22 @@ NoResult is Shown {
   }
 }
 
+// Why a reply doesn't have an argument. Only :unrequested_source means that the call failed. It
+// names the call that the argument was wired from, whose result didn't come back.
+pub type NoArgument = done | skipped(Call) | not_needed | unrequested_source(Call)
+
+NoArgument is Shown {
+  fn text(self) -> Text {
+    match self {
+      :done => "the call was done, and only a failed call's arguments can be read"
+      :skipped(cause) => "{NoResult.skipped(cause)}"
+      :not_needed => "{NoResult.not_needed}"
+      :unrequested_source(source) =>
+        "the argument was wired from call {source.index}, whose result wasn't requested"
+    }
+  }
+}
+
 // After :refused, none of the chain's calls has run. After the others, there's no telling.
 pub type BadReply = refused(Refusal) | malformed | other_block
 
@@ -71,7 +87,13 @@ type Ending = returned(Size) | unrequested | failed(u32) | skipped(u32) | not_ne
 type Answer { method: u16, digest: u64, ending: Ending }
 
 // Results are read straight from the bytes that were received.
-pub type Reply { bytes: [u8], fingerprint: u64, generation: Int, answers: List<Answer> }
+pub type Reply {
+  bytes: [u8],
+  fingerprint: u64,
+  generation: Int,
+  answers: List<Answer>,
+  failed: FailedCalls,
+}
 
 // Reads the reply to this chain's block. It's refused unless it skips exactly the calls that depend
 // on a failure, runs exactly those of the others that are needed, and has just the room for the
@@ -178,7 +200,8 @@ pub fn Chain.read_reply(self, bytes: [u8]) -> Reply fails BadReply {
   }
 
   if at != bytes.size { fail :malformed }
-  Reply { bytes, fingerprint: @service.fingerprint, generation: @generation, answers }
+  failed = if has_failures { @failed_calls(answers) } else { FailedCalls {} }
+  Reply { bytes, fingerprint: @service.fingerprint, generation: @generation, answers, failed }
 }
 
 fn read_refusal(bytes: [u8]) -> Refusal? {
@@ -268,6 +291,29 @@ pub fn Reply.get<T: Value>(self, call: Call, output: Output<T>) -> T fails NoRes
     :failed(code) => fail :failed(code)
     :skipped(cause) => fail :skipped(@call_at(cause))
     :not_needed => fail :not_needed
+  }
+}
+
+// Reads one argument of a call that failed, as its handler was given it. That call needn't have
+// been requested. But a wired argument is a field of an earlier result, so that one has to have
+// been.
+pub fn Reply.argument<T: Value>(self, call: Call, argument: Argument<T>) -> T fails NoArgument {
+  require @has(call), argument.method == call.method
+
+  match @outcome(call) {
+    :failed(_) => {}
+    :done => fail :done
+    :skipped(cause) => fail :skipped(cause)
+    :not_needed => fail :not_needed
+  }
+
+  failed_call = @failed.call(call.index)
+  if @failed.feed_to(failed_call, argument.index) is some(feed) {
+    :returned(at) =
+      @answers[feed.from_call].ending else fail :unrequested_source(@call_at(feed.from_call))
+    T.load(@bytes, at + feed.from_offset)
+  } else {
+    T.load(@failed.values, failed_call.value_at(argument.offset))
   }
 }
 

@@ -40,7 +40,7 @@ pub type Method { fingerprint: u64, index: u16 }
 Method is Equal
 
 // A field of a method's arguments, which is read as a T.
-pub type Argument<T> { internal readonly method: Method, offset: u32 }
+pub type Argument<T> { internal readonly method: Method, index: u16, offset: u32 }
 
 // A field of a method's result, which is read and written as a T.
 pub type Output<T> { internal readonly method: Method, index: u16, offset: u32 }
@@ -172,7 +172,8 @@ pub fn Service.argument<T: Value>(self, method: Method, name: Str) -> Argument<T
   }
 
   index = find_field(@signatures[method.index].arguments, name, T.kind()) else never
-  Argument { method, offset: @layouts[method.index].arguments.fields[index].offset }
+  offset = @layouts[method.index].arguments.fields[index].offset
+  Argument { method, index: u16(index), offset }
 }
 
 // The method's result needs a field with this name, and with T's kind.

@@ -31,6 +31,12 @@ pub const order = service.output<u32>(open, "order")
 pub const receipt = service.output<u32>(charge, "receipt")
 pub const credit_note = service.output<u32>(refund, "note")
 
+pub const held_order = service.argument<u32>(hold, "order")
+pub const charged_order = service.argument<u32>(charge, "order")
+pub const charged_card = service.argument<u32>(charge, "card")
+pub const shipped_receipt = service.argument<u32>(ship, "receipt")
+pub const refunded_receipt = service.argument<u32>(refund, "receipt")
+
 fn given(frame: Frame, name: Str) -> u32 { frame.get(service.argument<u32>(frame.method, name)) }
 
 // Customer 3's stock can't be held, even cards are declined, and receipt 1104 can't be shipped.

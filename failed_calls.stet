@@ -1,0 +1,82 @@
+// What a Reply keeps of its chain, so that it can say what each failed call was given.
+//
+// No argument is sent back. The caller already has the values that it gave, and a wired argument is
+// a field of an earlier result, which may only come back if that was requested.
+
+part of chained
+
+// A wire into a failed call, with its source as an offset in the result.
+type Feed { from_call: u32, from_offset: u32, to_field: u16 }
+
+// Where a call's feeds and values are among those of all the failed calls. Its values leave out the
+// `shared` bytes that follow the first `head`, as the chain's do.
+type FailedCall {
+  index: u32,
+  feeds_at: u32,
+  feed_count: u16,
+  values_at: u32,
+  head: u32,
+  shared: u32,
+}
+
+// The calls are in order, and each one's feeds are in the order of its arguments. Wired bytes
+// aren't copied here, since any number of calls can share one large result.
+type FailedCalls { calls: List<FailedCall> = [], feeds: List<Feed> = [], values: List<u8> = [] }
+
+fn Chain.failed_calls(self, answers: [Answer]) -> FailedCalls {
+  var failed = FailedCalls {}, later_wires = @wires[..], later_values = @arguments[..]
+  for index, call in @calls {
+    (head, shared) = (call.sharing?.head else 0, call.sharing?.shared else 0)
+    values_size = @service.layouts[call.method].arguments.size - shared
+    if answers[index].ending is :failed(_) {
+      (feeds_at, values_at) = (u32(failed.feeds.size), u32(failed.values.size))
+      @put_feeds(later_wires[..call.wire_count], edit failed.feeds)
+      failed.values.extend(later_values[..values_size])
+      feed_count = u16(failed.feeds.size - feeds_at)
+      failed.calls.push(FailedCall {
+        index: u32(index),
+        feeds_at,
+        feed_count,
+        values_at,
+        head,
+        shared,
+      })
+    }
+
+    later_wires = later_wires[call.wire_count..]
+    later_values = later_values[values_size..]
+  }
+
+  failed
+}
+
+// Adds a feed for each wire that has a value. Those come before a call's waits and watches.
+fn Chain.put_feeds(self, wires: [Wire], edit feeds: List<Feed>) {
+  for wire in wires {
+    if not wire.has_value() { break }
+    source = @service.result_of(@calls[wire.from_call].method).fields[wire.from_field]
+    feeds.push(Feed {
+      from_call: wire.from_call,
+      from_offset: source.offset,
+      to_field: wire.to_field,
+    })
+  }
+}
+
+// The call with this index has to have failed.
+fn FailedCalls.call(self, index: u32) -> FailedCall {
+  @calls[@calls.partition_point(call => call.index < index)]
+}
+
+// Returns the wire that leads to an argument, or none if that was given as a value.
+fn FailedCalls.feed_to(self, call: FailedCall, field: u16) -> Feed? {
+  feeds = @feeds[call.feeds_at..Int(call.feeds_at) + call.feed_count]
+  feed = try feeds.get(feeds.partition_point(other => other.to_field < field))
+  if feed.to_field == field { feed } else { none }
+}
+
+// Where the value of the argument at this offset starts.
+fn FailedCall.value_at(self, offset: u32) -> Int {
+  shared_before = (Int(offset) - @head).clamp(0, @shared)
+  Int(@values_at) + offset - shared_before
+}
