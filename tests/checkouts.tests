@@ -121,7 +121,7 @@ test "a charge isn't another checkout's, though it has the same method and the s
   expect not third.has(first_charge) and not third_reply.has(first_charge)
 }
 
-type Use = request | outcome | get
+type Use = request | outcome | get | argument
 
 fn use_charge(use: Use, is_own: Bool) {
   var first = Chain(shop), third = Chain(shop)
@@ -132,6 +132,7 @@ fn use_charge(use: Use, is_own: Bool) {
     :request => first.request(call)
     :outcome => _ = first.read_reply(bytes).outcome(call)
     :get => _ = first.read_reply(bytes).get(call, receipt)
+    :argument => expect first.read_reply(bytes).argument(call, charged_order) fails :done
   }
 }
 

@@ -1,5 +1,5 @@
 // Damaged input, and input that's as large as the format allows.
-import chained { Call, Chain, Input, Receiver, Service, Signature, Type }
+import chained { Call, Chain, Failure, Input, Raw, Receiver, Service, Signature, Type }
 import random
 import ./bank
 import ./model
@@ -120,4 +120,60 @@ test "the last of the most methods can have the most arguments, all of them wire
   var block = chain.pack(), reply = List<u8>()
   receiver.run(edit block, edit reply, (edit frame) => frame.set(output, frame.get(argument) + 1))
   expect chain.read_reply(reply).get(second, output) == 7
+}
+
+test "a failed call gives each of the most arguments, of which every other one is wired" {
+  number = Type { name: "Number", kind: :u16 }
+  fields: List<(Text, Type)> = List.filled_by(0xffff, i => ("{i}", number))
+  service = Service([
+    Signature { name: "source", result: [("a", number)] },
+    Signature { name: "widest", arguments: fields },
+  ])
+
+  (source, widest) = (service.method("source"), service.method("widest"))
+  output = service.output<u16>(source, "a")
+  var chain = Chain(service), receiver = Receiver(service)
+  first = chain.call(source, [])
+  chain.request(first)
+  inputs =
+    List.filled_by(0xffff, i => if i % 2 == 0 { first.field(output) } else { Input.u16(u16(i)) })
+  failed = chain.call(widest, inputs, waits_for: List.filled(0x7fff, first))
+  var block = chain.pack(), bytes = List<u8>()
+  receiver.run(edit block, edit bytes, (edit frame) => {
+    if frame.method == widest { fail Failure { code: 1 } }
+    frame.set(output, 7000)
+  })
+
+  reply = chain.read_reply(bytes)
+  for position in [0, 1, 2, 32_767, 32_768, 65_533, 65_534] {
+    expect reply.argument(failed, service.argument<u16>(widest, "{position}"))
+      == if position % 2 == 0 { 7000 } else { position }
+  }
+}
+
+// A copy of the page for each of them would take 13 GB.
+test "two hundred thousand failed calls can share the largest field" {
+  fields: List<(Text, Type)> = [("page", Type { name: "Page", kind: :bytes(0xffff) })]
+  service = Service([
+    Signature { name: "read", result: fields },
+    Signature { name: "print", arguments: fields },
+  ])
+
+  (read_page, print) = (service.method("read"), service.method("print"))
+  output = service.output<Raw<0xffff>>(read_page, "page")
+  argument = service.argument<Raw<0xffff>>(print, "page")
+  var chain = Chain(service), receiver = Receiver(service)
+  first = chain.call(read_page, [])
+  chain.request(first)
+  prints = List.filled_by(200_000, _ => chain.call(print, [first.field(output)]))
+  var block = chain.pack(), bytes = List<u8>(), page = Raw<0xffff> { bytes: [1; 0xffff] }
+  page.bytes[0xfffe] = 2
+  receiver.run(edit block, edit bytes, (edit frame) => {
+    if frame.method == print { fail Failure { code: 1 } }
+    frame.set(output, page)
+  })
+
+  reply = chain.read_reply(bytes)
+  expect reply.argument(prints[0], argument) == page
+  expect reply.argument(prints[199_999], argument) == page
 }

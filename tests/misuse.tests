@@ -1,5 +1,5 @@
 // A handle that's used in the wrong place would read or write another field's bytes, so it panics.
-import chained { BadReply, Chain, NoResult, Receiver, Refusal, Service, Signature }
+import chained { BadReply, Chain, NoArgument, NoResult, Receiver, Refusal, Service, Signature }
 import sim
 import tasks
 import ./bank
@@ -61,9 +61,24 @@ test "a handle only works where it belongs" {
   expect tasks.isolated(() => commit(misuse)) fails tasks.StopReport { .. }
 }
 
+// Branch 0 doesn't exist, so finding it fails.
+fn ask_about_find(branch: u16, argument: chained.Argument<u16>) -> u16? {
+  var chain = Chain(bank.service)
+  found = chain.call(bank.find, [:u16(branch)])
+  bytes = bank.visit(chain.pack())
+  some(chain.read_reply(bytes).argument(found, argument)) catch NoArgument.done { none }
+}
+
+test "a call can't be asked for another method's argument, however it ended" {
+  expect ask_about_find(0, bank.find_branch) == 0 and ask_about_find(1, bank.find_branch) is none
+  (branch, argument) = (u16(each(0, 1)), each(bank.withdraw_account, newer_branch))
+  sim.allow_panics(1)
+  expect tasks.isolated(() => ask_about_find(branch, argument)) fails tasks.StopReport { .. }
+}
+
 // How a Call differs from the one that the chain has.
 type Stranger = of_other_service | of_other_method | at_later_position | of_other_generation
-type Use = request | outcome | get
+type Use = request | outcome | get | argument
 
 fn use_call(use: Use, stranger: Stranger?) {
   var chain = Chain(bank.service)
@@ -75,17 +90,22 @@ fn use_call(use: Use, stranger: Stranger?) {
   var other = Chain(service)
   if stranger == :of_other_generation { other.clear() }
   if stranger == :at_later_position { _ = other.call(bank.find, [:u16(1)]) }
-  (call, output) = if stranger == :of_other_method {
-    (other.call(bank.withdraw, [:u32(1), :u16(1)]), bank.left)
+  (call, output, argument) = if stranger == :of_other_method {
+    (other.call(bank.withdraw, [:u32(1), :u16(1)]), bank.left, bank.withdraw_account)
   } else {
     find = service.method("find")
-    (other.call(find, [:u16(1)]), service.output<u32>(find, "balance"))
+    (
+      other.call(find, [:u16(1)]),
+      service.output<u32>(find, "balance"),
+      service.argument<u16>(find, "branch"),
+    )
   }
 
   match use {
     :request => chain.request(call)
     :outcome => _ = reply.outcome(call)
     :get => _ = reply.get(call, output)
+    :argument => expect reply.argument(call, argument) fails :done
   }
 }
 
@@ -107,4 +127,14 @@ test "failures say what went wrong" {
   expect "{chained.BadCall.unknown_watch(2)}" == "watch 2 is on a call that the chain doesn't have"
   expect "{chained.BadCall.nothing_to_watch}" == "a recovery call has to watch at least one call"
   expect "{NoResult.not_needed}" == "the call was not needed, so it didn't run"
+}
+
+test "an argument that can't be read says why" {
+  var chain = Chain(bank.service)
+  found = chain.call(bank.find, [:u16(1)])
+  expect "{NoArgument.done}" == "the call was done, and only a failed call's arguments can be read"
+  expect "{NoArgument.skipped(found)}" == "the call was skipped, as call 0 failed"
+  expect "{NoArgument.not_needed}" == "the call was not needed, so it didn't run"
+  expect "{NoArgument.unrequested_source(found)}"
+    == "the argument was wired from call 0, whose result wasn't requested"
 }

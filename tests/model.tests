@@ -34,8 +34,15 @@ pub data Script { shapes: List<Shape>, steps: List<Step> }
 // A result is none unless it was requested. A skipped call names the earliest failure behind it.
 pub type Ending = done(List<Value>?) | failed(u32) | skipped(Int) | not_needed
 
+// What the caller learns by asking for an argument. A number is the call that the reason names.
+pub type Reading = value(Value) | done | skipped(Int) | not_needed | unrequested_source(Int)
+
 // The method and the arguments of each call that ran, in order, and what the caller learned.
-pub data History { ran: List<(Int, List<Value>)> = [], endings: List<Ending> = [] }
+pub data History {
+  ran: List<(Int, List<Value>)> = [],
+  endings: List<Ending> = [],
+  readings: List<List<Reading>> = [],
+}
 
 pub fn random_script(edit rng: random.Rng, max_steps: Int) -> Script {
   // Records are cut from one row of types, so that one often overlaps another.
@@ -124,6 +131,8 @@ pub fn call_separately(script: Script) -> History {
     if ending_without_running(script, history.endings) is some(ending) {
       results.push(none)
       history.endings.push(ending)
+      reason: Reading = if ending is :skipped(cause) { :skipped(cause) } else { :not_needed }
+      history.readings.push(List.filled(step.inputs.size, reason))
       continue
     }
 
@@ -137,12 +146,17 @@ pub fn call_separately(script: Script) -> History {
     if done.code is some(code) {
       results.push(none)
       history.endings.push(:failed(code))
+      history.readings.push(List.filled_by(arguments.size, i => match step.inputs[i] {
+        :wired(call, _) if not script.steps[call].is_requested => Reading.unrequested_source(call)
+        else => Reading.value(arguments[i])
+      }))
     } else {
       units = script.shapes[step.method].result
       result =
         List.filled_by(units.size, i => done.result[i] else List.filled(units[i].size, u8(0)))
       results.push(result)
       history.endings.push(:done(if step.is_requested { result } else { none }))
+      history.readings.push(List.filled(arguments.size, Reading.done))
     }
   }
 
@@ -278,6 +292,8 @@ pub fn run_block(
       :skipped(cause) => :skipped(cause.index)
       :not_needed => :not_needed
     })
+
+    history.readings.push(ask_for_arguments(service, script, reply, call))
   }
 
   history
@@ -337,6 +353,34 @@ fn read_result(service: Service, script: Script, reply: chained.Reply, call: Cal
     :token => reply.get(call, service.output<Raw<19>>(method, "{i}")).bytes.list()
     :page => reply.get(call, service.output<Raw<150>>(method, "{i}")).bytes.list()
   })
+}
+
+fn ask_for_arguments(
+  service: Service,
+  script: Script,
+  reply: chained.Reply,
+  call: Call,
+) -> List<Reading> {
+  step = script.steps[call.index]
+  (method, units) = (service.method("{step.method}"), script.shapes[step.method].arguments)
+  List.filled_by(
+    units.size,
+    i => Reading.value(match units[i] {
+      :left | :right => [reply.argument(call, service.argument<u8>(method, "{i}"))].list()
+      :medium => reply.argument(call, service.argument<u32>(method, "{i}")).le_bytes().list()
+      :wide => reply.argument(call, service.argument<u64>(method, "{i}")).le_bytes().list()
+      :empty => reply.argument(call, service.argument<Raw<0>>(method, "{i}")).bytes.list()
+      :token => reply.argument(call, service.argument<Raw<19>>(method, "{i}")).bytes.list()
+      :page => reply.argument(call, service.argument<Raw<150>>(method, "{i}")).bytes.list()
+    }) catch reason {
+      match reason {
+        :done => Reading.done
+        :skipped(cause) => Reading.skipped(cause.index)
+        :not_needed => Reading.not_needed
+        :unrequested_source(source) => Reading.unrequested_source(source.index)
+      }
+    },
+  )
 }
 
 test "a chain gives the same answers as making its calls separately" (seed: Int) {
