@@ -60,6 +60,7 @@ fn main() {
 | `chain.read_reply(bytes)` | Checks a reply against the chain. It fails with `:refused` if no call ran, `:other_block` if it's another block's reply, and `:malformed` if it's no reply at all. |
 | `reply.outcome(call)` | Returns `:done`, `:failed(code)`, `:skipped(failed_call)` or `:not_needed`. |
 | `reply.get(call, output)` | Reads a field of a requested result, or fails with the reason that there's none. |
+| `reply.argument(call, argument)` | Reads an argument of a failed call, as its handler was given it, or fails with the reason that it can't. |
 
 A field's kind is `:u8`, `:u16`, `:u32`, `:u64`, `:i32`, `:i64` (read as an Int), `:f64`, or `:bytes(n)` (read as a `Raw<n>`). A wire needs the same kind and the same type name at both ends.
 
@@ -100,6 +101,22 @@ A call that's not needed never reaches the handler, and `get` fails with `:not_n
 - **A skip sets off a watch too, so make a recovery call depend on what it needs.** The release above waits for the hold, or it would release stock that was never held. A charge to a second card should wait for the hold as well as watch the first charge.
 - **Mistakes fail as you record them,** and leave the chain as it was. A Call that the chain doesn't have is `:unknown_wait(position)` or `:unknown_watch(position)`, and an empty `watches` is `:nothing_to_watch`.
 - **Update the receiver first.** One from before waits and watches refuses any block that has them as `:unknown_field`, and runs none of it. Other blocks and their replies are the same in both versions.
+
+## What a failed call was given
+Ask the reply, with the same Argument that the handler reads. It's the same for a value or a wire, shared or copied, and for a recovery call. The failed call needn't have been requested. This is from demo/ too.
+
+```stet
+if reply.outcome(charged) == :failed(shop.declined) {
+  number = reply.argument(charged, shop.charged_order)
+  amount = reply.argument(charged, shop.charged_amount)
+  Console.print("  the charge of {amount} cents for order {number} was declined")
+}
+```
+
+- **Request the calls that its wires come from,** as the demo does with `chain.request(opened)`. A wired argument is a field of an earlier result, and only requested results come back. If that one wasn't, asking fails with `:unrequested_source(source_call)`. The call's other arguments can still be read.
+- **Only a failed call can be asked.** The others fail with `:done`, `:skipped(failed_call)` or `:not_needed`.
+- **A Reply keeps giving the same values** after its chain records more or is cleared, since it has its own copy of what it needs.
+- **Nothing more is sent.** Blocks and replies are the same as before, even if calls fail, so the receiver needs no update.
 
 ## Speed
 By bench/main.stet, recording, packing, checking, running and reading a chain of four calls takes 0.28 to 0.35 µs in all, and a chain of a million takes 60 to 85 ms. About a third of that goes to telling blocks and Calls apart. The time is in proportion to the block's size.
@@ -145,4 +162,4 @@ For any chain, and any block or reply from anywhere:
 The tests also compare random chains, and random layouts of them, with a plain version that makes each call separately.
 
 ## What's checked at run time
-It panics to use a method with another service, a field with another method, or a Call that the chain or the reply doesn't have. A wire, a wait or a watch that names such a Call fails instead. A Frame checks that each field is inside its record.
+It panics to use a method with another service, a field or an argument with another method, or a Call that the chain or the reply doesn't have. A wire, a wait or a watch that names such a Call fails instead. A Frame checks that each field is inside its record.

@@ -21,6 +21,9 @@ fn check_out(edit store: Store, customer: u64, quantity: u16, card: u64) {
   chain.request(charged)
   chain.request(shipped)
 
+  // The charge's order and amount are fields of this result, so it has to come back too.
+  chain.request(opened)
+
   bytes = store.visit(chain.pack())
   reply = chain.read_reply(bytes)
   Console.print("Customer {customer}: sent {chain.block_size} bytes, and got {bytes.size} back")
@@ -38,6 +41,12 @@ fn check_out(edit store: Store, customer: u64, quantity: u16, card: u64) {
       :skipped(cause) => "  {call.index} {name}: skipped, as call {cause.index} failed"
       :not_needed => "  {call.index} {name}: not needed"
     })
+  }
+
+  if reply.outcome(charged) == :failed(shop.declined) {
+    number = reply.argument(charged, shop.charged_order)
+    amount = reply.argument(charged, shop.charged_amount)
+    Console.print("  the charge of {amount} cents for order {number} was declined")
   }
 
   if reply.outcome(shipped) is :done {

@@ -29,9 +29,11 @@ END
 stet prove
 test "$(stet run src/main.stet)" = 2800
 
-# The second example is a piece of the demo, which has its own test.
-test -n "$(example 2)"
-case $(sed 's/^  //' "$package/demo/main.stet") in
-  *"$(example 2)"*) ;;
-  *) echo "the README's second example isn't in the demo" >&2; exit 1 ;;
-esac
+# The other examples are pieces of the demo, which has its own test.
+for number in 2 3; do
+  test -n "$(example $number)"
+  case $(sed 's/^  //' "$package/demo/main.stet") in
+    *"$(example $number)"*) ;;
+    *) echo "the README's example $number isn't in the demo" >&2; exit 1 ;;
+  esac
+done
