@@ -10,4 +10,4 @@ import ./byte_set { ByteSet }
 part values, service, block, chain, sharing, plan, receiver, reply, failed_calls
 part meaning, separately, given
 part proofs/checking, proofs/running, proofs/recording, proofs/sharing, proofs/placing
-part proofs/packing, proofs/reading, proofs/visiting
+part proofs/packing, proofs/reading, proofs/keeping, proofs/visiting

@@ -14,7 +14,7 @@ type FailedCall {
   index: u32,
   feeds_at: u32,
   feed_count: u16,
-  values_at: u32,
+  values_at: Size,
   head: u32,
   shared: u32,
 }
@@ -24,12 +24,29 @@ type FailedCall {
 type FailedCalls { calls: List<FailedCall> = [], feeds: List<Feed> = [], values: List<u8> = [] }
 
 fn Chain.failed_calls(self, answers: [Answer]) -> FailedCalls {
+  proved require answers.size == @calls.size
+  claim never panics
+  claim @has_kept(answers, result)
+
   var failed = FailedCalls {}, later_wires = @wires[..], later_values = @arguments[..]
   for index, call in @calls {
+    invariant later_wires == @given[index..].flat_map(later => later.wires)
+    invariant @arguments == unshared_before(@given, sharings_of(@calls), index) + later_values
+    invariant @has_kept(answers[..index], failed)
+      and every kept in failed.calls { kept.index < index }
+    invariant failed.feeds.size + later_wires.size <= @wires.size
+
+    proof {
+      wires_can_feed(self, index)
+      values_are_next(self, index)
+    }
+
+    spec before = failed
+    prove later_wires[..call.wire_count] == @given[index].wires
     (head, shared) = (call.sharing?.head else 0, call.sharing?.shared else 0)
     values_size = @service.layouts[call.method].arguments.size - shared
     if answers[index].ending is :failed(_) {
-      (feeds_at, values_at) = (u32(failed.feeds.size), u32(failed.values.size))
+      (feeds_at, values_at) = (u32(failed.feeds.size), failed.values.size)
       @put_feeds(later_wires[..call.wire_count], edit failed.feeds)
       failed.values.extend(later_values[..values_size])
       feed_count = u16(failed.feeds.size - feeds_at)
@@ -43,6 +60,7 @@ fn Chain.failed_calls(self, answers: [Answer]) -> FailedCalls {
       })
     }
 
+    proof one_more_is_kept(self, answers, index, before, failed)
     later_wires = later_wires[call.wire_count..]
     later_values = later_values[values_size..]
   }
@@ -52,7 +70,16 @@ fn Chain.failed_calls(self, answers: [Answer]) -> FailedCalls {
 
 // Adds a feed for each wire that has a value. Those come before a call's waits and watches.
 fn Chain.put_feeds(self, wires: [Wire], edit feeds: List<Feed>) {
-  for wire in wires {
+  proved require @can_feed(wires)
+  claim never panics
+  claim (old feeds).is_prefix_of(feeds) and @are_feeds(wires, feeds[old feeds.size..])
+
+  for number, wire in wires {
+    invariant feeds.size == old feeds.size + number and (old feeds).is_prefix_of(feeds)
+    invariant every earlier in 0..number {
+      @is_feed(wires[earlier], feeds[old feeds.size + earlier])
+    }
+
     if not wire.has_value() { break }
     source = @service.result_of(@calls[wire.from_call].method).fields[wire.from_field]
     feeds.push(Feed {
@@ -78,5 +105,5 @@ fn FailedCalls.feed_to(self, call: FailedCall, field: u16) -> Feed? {
 // Where the value of the argument at this offset starts.
 fn FailedCall.value_at(self, offset: u32) -> Int {
   shared_before = (Int(offset) - @head).clamp(0, @shared)
-  Int(@values_at) + offset - shared_before
+  @values_at + offset - shared_before
 }

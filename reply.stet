@@ -119,6 +119,8 @@ pub fn Chain.read_reply(self, bytes: [u8]) -> Reply fails BadReply {
     every call: Call { result.has(call) == @has(call) }
   }
 
+  claim if succeeds { @has_kept(result.answers, result.failed) }
+
   // A caller may send a refused block again, so a refusal is never mixed up with anything else.
   claim if succeeds { bytes.starts_with("CHR2") }
   claim if fails :refused(refusal) { is_refusal(bytes, refusal) }
