@@ -1,8 +1,8 @@
 // Laws about several calls of the package. This file is only here for its proofs, and users can't
 // import it.
 import ./chained {
-  Argument, BadReply, Call, Chain, Failure, Frame, Input, Method, Outcome, Output, Raw, Receiver,
-  Refusal, Service, Value,
+  Argument, BadReply, Call, Chain, Failure, Frame, Input, Method, NoArgument, Outcome, Output, Raw,
+  Receiver, Refusal, Service, Value,
 }
 import xxh
 
@@ -84,6 +84,26 @@ pub fn read_any_reply<T: Value>(
   (reply.outcome(call), some(reply.get(call, output)) catch _ { none })
 }
 
+// Nor can any bytes make it panic as it asks for an argument. Returns the value, or why there's
+// none.
+pub fn ask_any_reply<T: Value>(
+  chain: Chain,
+  bytes: [u8],
+  call: Call,
+  argument: Argument<T>,
+) -> (T?, NoArgument?) fails BadReply {
+  proved require chain.has(call)
+    and chain.service.is_whole_argument(argument)
+    and argument.method == call.method
+  claim never panics
+  claim terminates
+
+  reply = chain.read_reply(bytes)
+  proof chained.argument_is_inside(chain, reply, call, argument)
+  value = reply.argument(call, argument) catch reason { return (none, reason) }
+  (value, none)
+}
+
 // A whole visit, for any chain. Its block is accepted, its calls run as if each were made
 // separately, and the caller learns what really became of any one of them.
 pub fn visit<T: Value>(
@@ -108,6 +128,33 @@ pub fn visit<T: Value>(
   run_any_handler(edit receiver, edit block, edit bytes, behaviors)
   proof chained.receiver_ran_chain(chain, sent, receiver, bytes)
   read_any_reply(chain, bytes, call, output)
+}
+
+// A whole visit again, after which the caller asks what any one call was given.
+pub fn visit_and_ask<T: Value>(
+  chain: Chain,
+  edit receiver: Receiver,
+  behaviors: [Behavior],
+  call: Call,
+  argument: Argument<T>,
+) -> (T?, NoArgument?) fails Refusal | BadReply {
+  proved require identical(receiver.service, chain.service)
+  proved require every behavior in behaviors { behavior.is_for(receiver.service) }
+  proved require chain.has(call)
+    and chain.service.is_whole_argument(argument)
+    and argument.method == call.method
+  claim never panics
+  claim succeeds and receiver.has_argument(chain, call, argument, result.0, result.1)
+
+  var block = chain.pack(), bytes = List<u8>()
+  spec sent = block
+  run_any_handler(edit receiver, edit block, edit bytes, behaviors)
+  proof chained.receiver_ran_chain(chain, sent, receiver, bytes)
+  reply = chain.read_reply(bytes)
+  proof chained.argument_is_inside(chain, reply, call, argument)
+  proof chained.argument_is_as_given(chain, receiver, reply, call, argument)
+  value = reply.argument(call, argument) catch reason { return (none, reason) }
+  (value, none)
 }
 
 // Any bytes reach a receiver of any service, and its reply reaches any chain. Returns why the

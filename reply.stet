@@ -302,6 +302,15 @@ pub fn Reply.get<T: Value>(self, call: Call, output: Output<T>) -> T fails NoRes
 pub fn Reply.argument<T: Value>(self, call: Call, argument: Argument<T>) -> T fails NoArgument {
   require @has(call), argument.method == call.method
 
+  // A caller may take :unrequested_source to mean that the call failed, so the reason has to be
+  // right.
+  claim match @outcome(call) {
+    :failed(_) => succeeds or fails :unrequested_source(_)
+    :done => fails :done
+    :skipped(cause) => fails :skipped(cause)
+    :not_needed => fails :not_needed
+  }
+
   match @outcome(call) {
     :failed(_) => {}
     :done => fail :done
@@ -310,12 +319,15 @@ pub fn Reply.argument<T: Value>(self, call: Call, argument: Argument<T>) -> T fa
   }
 
   failed_call = @failed.call(call.index)
+  size = T.kind().size()
   if @failed.feed_to(failed_call, argument.index) is some(feed) {
     :returned(at) =
       @answers[feed.from_call].ending else fail :unrequested_source(@call_at(feed.from_call))
-    T.load(@bytes, at + feed.from_offset)
+    start = at + feed.from_offset
+    T.load(@bytes[start..start + size], 0)
   } else {
-    T.load(@failed.values, failed_call.value_at(argument.offset))
+    start = failed_call.value_at(argument.offset)
+    T.load(@failed.values[start..start + size], 0)
   }
 }
 

@@ -164,10 +164,11 @@ pub fn Service.method(self, name: Str) -> Method {
 pub fn Service.argument<T: Value>(self, method: Method, name: Str) -> Argument<T> {
   require @has(method)
   require find_field(@signatures[method.index].arguments, name, T.kind()) is not none
-  claim result.method == method and @has_argument(result)
+  claim result.method == method and @has_argument(result) and @is_whole_argument(result)
   claim any index, (declared, field_type) in @signatures[method.index].arguments {
     declared == name
       and field_type.kind == T.kind()
+      and result.index == index
       and result.offset == argument_span(self, method.index, index).offset
   }
 
@@ -206,6 +207,15 @@ fn find_field(fields: [(Text, Type)], name: Str, kind: Kind) -> Int? {
 internal spec fn Service.has_argument<T: Value>(self, argument: Argument<T>) -> Bool {
   @has(argument.method)
     and argument.offset + T.kind().size() <= arguments_size(self, argument.method.index)
+}
+
+// Whether it has the position, the offset and the size of one of those arguments.
+internal spec fn Service.is_whole_argument<T: Value>(self, argument: Argument<T>) -> Bool {
+  span = argument_span(self, argument.method.index, argument.index)
+  @has(argument.method)
+    and argument_type(self, argument.method.index, argument.index) is not none
+    and span.offset == argument.offset
+    and span.size == T.kind().size()
 }
 
 internal spec fn Service.has_output<T: Value>(self, output: Output<T>) -> Bool {
