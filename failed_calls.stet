@@ -76,6 +76,8 @@ fn Chain.put_feeds(self, wires: [Wire], edit feeds: List<Feed>) {
 
   for number, wire in wires {
     invariant feeds.size == old feeds.size + number and (old feeds).is_prefix_of(feeds)
+
+    // Until the break, the feeds keep step with the wires, so they're in the same order.
     invariant every earlier in 0..number {
       @is_feed(wires[earlier], feeds[old feeds.size + earlier])
     }

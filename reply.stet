@@ -169,6 +169,7 @@ pub fn Chain.read_reply(self, bytes: [u8]) -> Reply fails BadReply {
       }
     }
 
+    // So each wire's source already has its answer.
     proof wires_lead_back(self, index)
     wires = later_wires[..call.wire_count]
     later_wires = later_wires[call.wire_count..]

@@ -62,8 +62,6 @@ spec fn Chain.can_feed(self, wires: [Wire]) -> Bool {
 proof fn wires_can_feed(chain: Chain, index: Int) {
   require 0 <= index < chain.calls.size
   claim chain.can_feed(chain.given[index].wires)
-
-  unfold follows_on(chain.service, chain.given[..index], chain.given[index])
 }
 
 // A call's unshared bytes are next among the chain's, and are all but those that it shares.
@@ -77,14 +75,7 @@ proof fn values_are_next(chain: Chain, index: Int) {
     chain.arguments
   )
 
-  sharing_has_room(chain, index)
   unshared_is_prefix(chain.given, sharings_of(chain.calls), index + 1, chain.calls.size)
-}
-
-proof fn call_stays_kept(chain: Chain, call: FailedCall, before: FailedCalls, after: FailedCalls) {
-  require chain.is_kept(call, before.feeds, before.values)
-  require before.feeds.is_prefix_of(after.feeds), before.values.is_prefix_of(after.values)
-  claim chain.is_kept(call, after.feeds, after.values)
 }
 
 proof fn one_more_is_kept(
@@ -107,10 +98,6 @@ proof fn one_more_is_kept(
 
   require before.feeds.is_prefix_of(after.feeds), before.values.is_prefix_of(after.values)
   claim chain.has_kept(answers[..index + 1], after)
-
-  prove every call in before.calls { chain.is_kept(call, after.feeds, after.values) } by {
-    call_stays_kept(chain, call, before, after)
-  }
 }
 
 // The search for a failed call finds it.
@@ -138,7 +125,6 @@ proof fn feed_is_found(chain: Chain, failed: FailedCalls, call: FailedCall, fiel
     every wire in chain.given[call.index].wires { wire.to_field != field }
   }
 
-  unfold chain.is_kept(call, failed.feeds, failed.values)
   wires_can_feed(chain, call.index)
 }
 
@@ -163,18 +149,14 @@ proof fn value_is_found(chain: Chain, failed: FailedCalls, call: FailedCall, fie
     call.value_at(argument.offset),
   )
 
-  unfold chain.is_kept(call, failed.feeds, failed.values)
   sharing_has_room(chain, call.index)
-  prove every offset in argument.offset..end {
-    not is_wired(chain.service, given.method, given.wires, offset)
-  }
 
   if chain.calls[call.index].sharing is some(sharing) {
     unfold lies_on_source(chain.service, chain.given[..call.index], given, sharing)
     if argument.size > 0 and sharing.shared > 0 {
+      // If the argument reached into the shared bytes, this would be one of them, and so be wired.
       first = max(argument.offset, sharing.head)
       prove first >= end or not is_wired(chain.service, given.method, given.wires, first)
-      prove end <= sharing.head or argument.offset >= sharing.head + sharing.shared
     }
   }
 }
