@@ -121,7 +121,9 @@ if reply.outcome(charged) == :failed(shop.declined) {
 ## Speed
 By bench/main.stet, recording, packing, checking, running and reading a chain of four calls takes 0.28 to 0.35 µs in all, and a chain of a million takes 60 to 85 ms. About a third of that goes to telling blocks and Calls apart. The time is in proportion to the block's size.
 
-`read_reply` packs the block again to hash it, so it briefly needs that much more memory. Once its lists have grown, the package allocates only twice for each visit, both times to read the reply. A block of the largest size, with 46 million calls of two wires each, took 6 to 9 s and 13 to 15 GB. One with 537 million waits and watches took 22 s and 17 GB, by slow/largest.stet.
+`read_reply` packs the block again to hash it, so it briefly needs that much more memory. Once its lists have grown, the package allocates only twice for each visit, both times to read the reply, unless a call fails. A block of the largest size, with 46 million calls of two wires each, took 6 to 9 s and 13 to 15 GB. One with 537 million waits and watches took 22 s and 17 GB, by slow/largest.stet.
+
+If calls fail, `read_reply` goes through the chain once more, and copies their values and wires into three more lists. That adds about 25 ns to a chain of four with one failure. slow/most_failures.stet sends two blocks of the largest size, with 62 million failed calls and with 477 million wires into failed calls, and the two took 34 to 38 s and 16 GB.
 
 ## What's proved
 For any chain, and any block or reply from anywhere:
@@ -138,12 +140,14 @@ For any chain, and any block or reply from anywhere:
 - **A chain only reads the reply or the refusal of the block that it would pack now.** Any other block's fails as `:other_block`, unless the two blocks have the same hash.
 - **In any reply that a chain accepts, the outcomes keep the four rules.**
 - **A packed chain is always a valid block,** with the calls, wires, waits, watches, values and requests that were recorded. The reply to it is always accepted. `outcome` then says how a call really ended, and names the earliest failure behind a skip. `get` returns what the handler left in the field, exactly when the call was requested and succeeded, and otherwise gives the true reason.
-- **No bytes can make either side panic or loop forever,** in checking a block, running it, reading a reply, or looking up its outcomes and fields. Packing can't panic either.
+- **An argument that's read from the reply to a packed chain is what the handler was given.** There's a value exactly when the call failed and that argument isn't wired from an unrequested result. Otherwise the reason is the true one, and names that source, or the same failure as the outcome does.
+- **No bytes can make either side panic or loop forever,** in checking a block, running it, reading a reply, or looking up its outcomes, fields and arguments. Packing can't panic either.
 
-`visit` in proved.stet joins these into one claim about a whole visit. given.stet, meaning.stet and separately.stet define the claims' terms, and proofs/ only has their reasons.
+`visit` and `visit_and_ask` in proved.stet join these into claims about a whole visit. given.stet, meaning.stet and separately.stet define the claims' terms, and proofs/ only has their reasons.
 
 ### Where the proofs stop
 - **Your handler.** Running is proved for a stand-in that reads any of its arguments' bytes, sets any of its result's (singly, or as a u64 or a Raw), and succeeds or fails as it likes. `set` is proved to change nothing outside the result, so a Frame offers no more than that. The proofs don't cover a handler that panics, or that swaps its Frame for another one, which can send its caller another block's results.
+- **Raws of every size.** A reply finds the same bytes for a field of any kind. That it makes the same value of them as the handler does is proved for each kind of number, but for only one size of Raw.
 - **Which block is which.** That's decided by a 64-bit hash, which catches accidents and not forgeries. It covers the block, and not the rest of the reply, so your transport still has to deliver that intact.
 - **Which Call is which.** To the proofs, a chain "has" any Call of its service with the right position, method and 64-bit hash, if both chains were cleared equally often. What goes into that hash is only tested.
 - **Which service is which.** The proofs take both sides, and their fields, to come from the same Service. That's decided by a 64-bit fingerprint, which catches accidents and not forgeries.
@@ -156,6 +160,7 @@ For any chain, and any block or reply from anywhere:
 - That sharing happens at all, and picks the result that saves the most.
 - Which fault a refusal names.
 - That a chain without waits or watches has the block and the reply that it had before those were added, and that a receiver from then refuses the others. Each is tested on one block, against bytes that were kept from that version.
+- That a Reply gives the same arguments after its chain changes, and that the formats didn't change for them. The second is tested on two checkouts, against bytes from the version before.
 - That a reply is refused if it has bytes left over, or a wrong mark for a call.
 - That building a service and recording a call don't panic, even at the format's limits.
 
