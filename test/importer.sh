@@ -22,7 +22,16 @@ fn nested(edit frame: Frame, depth: Int) fails Failure {
   if depth > 0 { nested(edit frame, depth - 1) }
   var inner = Receiver(shop), block = Chain(shop).pack(), reply = List<u8>()
   inner.run(edit block, edit reply, handle) catch refusal { panic("{refusal}") }
+  if (rejected_tip() catch _ { 0 }) != 20_000 { panic("a failed call should give its tip") }
   handle(edit frame)
+}
+
+fn rejected_tip() -> u32 {
+  var chain = Chain(shop), receiver = Receiver(shop)
+  priced = chain.call(price, [:u64(17), :u32(20_000)])
+  var block = chain.pack(), reply = List<u8>()
+  receiver.run(edit block, edit reply, handle)
+  chain.read_reply(reply).argument(priced, tip)
 }
 END
 
