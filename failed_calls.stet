@@ -104,7 +104,8 @@ fn FailedCalls.feed_to(self, call: FailedCall, field: u16) -> Feed? {
   if feed.to_field == field { feed } else { none }
 }
 
-// Where the value of the argument at this offset starts.
+// Where the value of the argument at this offset starts. None of the shared bytes come before an
+// argument in the head, and all of them come before one in the tail.
 fn FailedCall.value_at(self, offset: u32) -> Int {
   shared_before = (Int(offset) - @head).clamp(0, @shared)
   @values_at + offset - shared_before
