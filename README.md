@@ -126,31 +126,40 @@ By bench/main.stet, recording, packing, checking, running and reading a chain of
 If calls fail, `read_reply` goes through the chain once more, and copies their values and wires into three more lists. That adds about 25 ns to a chain of four with one failure. slow/most_failures.stet sends two blocks of the largest size, with 62 million failed calls and with 477 million wires into failed calls, and the two took 34 to 38 s and 16 GB.
 
 ## What's proved
-For any chain, and any block or reply from anywhere:
-- **A call runs only once all its inputs exist and all that it waits for has succeeded, and at most once.** Calls take their turns in order and end by the four rules above, a call fails exactly when its handler does and with the same code, and a failure skips exactly those that depend on it, directly or through others.
+For any block, whoever laid it out:
+- **The receiver accepts exactly the valid blocks,** as meaning.stet defines them. In those, each wire, wait and watch names an earlier call, and a wire only joins fields that were declared with the same Type. A refused block runs no call, and is left as it was.
+- **A call runs only once all its inputs exist and all that it waits for has succeeded, and at most once.** Calls take their turns in order, and end by the four rules above. A call fails exactly when its handler does, and with the same code.
+- **A failure skips exactly the calls that depend on it,** directly or through others.
 - **A recovery call runs exactly when a call that it watches failed or was skipped, and every call that it depends on succeeded.** None runs unless some earlier call has failed. Only a recovery call, or a call that depends on one, is ever not needed.
-- **Sharing changes no answer, whoever laid out the block.** A handler finds each wired argument as its source's handler left it, the other arguments as they were sent, and a result of zeros. Nothing that it sets changes its arguments or another call's result.
-- **Only requested results come back.** A reply has how each call ended, the results of the requested calls that succeeded, and no other bytes but its header.
+- **Sharing changes no answer.** A handler finds each wired argument as its source's handler left it, the other arguments as they were sent, and a result of zeros. Nothing that it sets changes its arguments or another call's result.
+- **Only requested results are in the reply.** It has a header, how each call ended, the results of the requested calls that succeeded, and nothing else. But `run` leaves every result in the block, so don't send that back.
+
+For any chain:
 - **A name finds the method or the field that was declared with it.**
-- **A wire only joins fields that were declared with the same Type.** A chain records a call only if its inputs match the method's arguments in count and type, its wires, waits and watches name calls that the chain has, and its `watches` isn't an empty list. It refuses such a call only if it has more than 65,535 of those or wouldn't fit in a block with nothing shared, and a refused call leaves the chain as it was.
-- **A number such as `:i32(-2)` is read from its bytes as that same number.**
-- **A chain keeps its Calls until it's cleared,** whatever else it records or requests, and a Reply has exactly the Calls of the chain that read it.
-- **A Call from before `clear` is never taken for a later one,** by the chain or by a reply that it reads.
-- **The receiver accepts exactly the valid blocks,** as meaning.stet defines them. In those, each wire, wait and watch names an earlier call. A refused block runs no call, and is left as it was. The chain that packed it reads that same refusal, and only a refusal's bytes are read as one.
-- **A chain only reads the reply or the refusal of the block that it would pack now.** Any other block's fails as `:other_block`, unless the two blocks have the same hash.
+- **A call is only recorded if it has no mistake.** Its inputs match the method's arguments in count and type, its wires, waits and watches name calls that the chain has, and its `watches` isn't an empty list.
+- **A call with no mistake is only refused for its size,** if it has more than 65,535 wires, waits and watches, or wouldn't fit in the block with nothing shared. Any refused call leaves the chain as it was.
+- **A packed chain is always a valid block,** with the calls, wires, waits, watches, values and requests that were recorded. A number such as `:i32(-2)` is read from its bytes as that same number.
+- **A chain keeps its Calls until it's cleared,** whatever else it records or requests. A Reply has exactly the Calls that its chain had when it read it.
+- **A Call from before `clear` is never taken for a later one,** by the chain or by a reply that it then reads.
+
+If a chain's block and the reply to it both arrive intact, and the chain hasn't changed:
+- **The chain accepts the reply.** If the block was refused, the chain reads that same refusal.
+- **`outcome` says how a call really ended,** and names the earliest failure behind a skip.
+- **`get` returns what the handler left in the field,** exactly when the call was requested and succeeded. Otherwise it gives the true reason.
+- **`argument` returns what the handler was given,** exactly when the call failed and that argument isn't wired from an unrequested result. Otherwise it gives the true reason, which names that source, or the same failure as `outcome` does.
+
+For any bytes at all:
+- **A chain only accepts a reply or a refusal that has the hash of the block that it would pack now.** One with another block's hash fails as `:other_block`, and only a well-formed refusal is read as `:refused`.
 - **In any reply that a chain accepts, the outcomes keep the four rules.**
-- **A packed chain is always a valid block,** with the calls, wires, waits, watches, values and requests that were recorded. The reply to it is always accepted. `outcome` then says how a call really ended, and names the earliest failure behind a skip. `get` returns what the handler left in the field, exactly when the call was requested and succeeded, and otherwise gives the true reason.
-- **An argument that's read from the reply to a packed chain is what the handler was given.** There's a value exactly when the call failed and that argument isn't wired from an unrequested result. Otherwise the reason is the true one, and names that source, or the same failure as the outcome does.
-- **No bytes can make either side panic or loop forever,** in checking a block, running it, reading a reply, or looking up its outcomes, fields and arguments. Packing can't panic either.
+- **Neither side can be made to panic or loop forever,** as long as memory lasts. That covers checking a block, running it, reading a reply, and looking up its outcomes, fields and arguments. Packing can't panic either.
 
 `visit` and `visit_and_ask` in proved.stet join these into claims about a whole visit. given.stet, meaning.stet and separately.stet define the claims' terms, and proofs/ only has their reasons.
 
 ### Where the proofs stop
-- **Your handler.** Running is proved for a stand-in that reads any of its arguments' bytes, sets any of its result's (singly, or as a u64 or a Raw), and succeeds or fails as it likes. `set` is proved to change nothing outside the result, so a Frame offers no more than that. The proofs don't cover a handler that panics, or that swaps its Frame for another one, which can send its caller another block's results.
-- **Raws of every size.** A reply finds the same bytes for a field of any kind. That it makes the same value of them as the handler does is proved for each kind of number, but for only one size of Raw.
-- **Which block is which.** That's decided by a 64-bit hash, which catches accidents and not forgeries. It covers the block, and not the rest of the reply, so your transport still has to deliver that intact.
-- **Which Call is which.** To the proofs, a chain "has" any Call of its service with the right position, method and 64-bit hash, if both chains were cleared equally often. What goes into that hash is only tested.
-- **Which service is which.** The proofs take both sides, and their fields, to come from the same Service. That's decided by a 64-bit fingerprint, which catches accidents and not forgeries.
+- **A damaged reply can be accepted.** Its hash covers the block, and not the reply's own contents. A changed result or failure code is read with no warning, and so is a changed outcome that still keeps the four rules. Your transport has to deliver the reply intact.
+- **Your handler.** Running is proved for a stand-in that reads any of its arguments' bytes, sets any of its result's, and succeeds or fails as it likes. A Frame offers no more than that, since `set` is proved to change nothing outside the result. The proofs don't cover a handler that panics, or one that swaps its Frame for another, which can send its caller another block's results.
+- **Raws of every size.** A field's bytes are proved to reach the right place, whatever its size. Turning them into a value and back is proved for each kind of number, but for only a few sizes of Raw. That a reply and a handler make the same Raw of them is proved for one size.
+- **Blocks, Calls and services are told apart by 64-bit hashes,** which catch accidents and not forgeries. The proofs take both sides, and their fields, to come from the same Service. To them, a chain "has" any Call of its service with the right position, method and hash, if both chains were cleared equally often. That different things get different hashes is only tested.
 
 ## What's only tested
 - That services which differ in a name, a kind or an order have different fingerprints.
@@ -162,6 +171,7 @@ For any chain, and any block or reply from anywhere:
 - That a chain without waits or watches has the block and the reply that it had before those were added, and that a receiver from then refuses the others. Each is tested on one block, against bytes that were kept from that version.
 - That a Reply gives the same arguments after its chain changes, and that the formats didn't change for them. The second is tested on two checkouts, against bytes from the version before.
 - That a reply is refused if it has bytes left over, or a wrong mark for a call.
+- That a service is refused only if it repeats a name, or has too many methods or fields.
 - That building a service and recording a call don't panic, even at the format's limits.
 
 The tests also compare random chains, and random layouts of them, with a plain version that makes each call separately.
