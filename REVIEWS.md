@@ -18,3 +18,21 @@ README.md or NOTES.md names each of these, and each could hurt a user. `open` an
 4. **Is it enough that recovery needs a live receiver?** When the second of three handlers panicked, the first call stayed done, the call that watched the second never ran, and there was no reply.
 5. **Are handlers to be trusted with their Frames?** One that ran a block of its own and swapped the two Frames made `open(1)` return 107, which was the inner block's order for customer 7.
 6. **Is a hash that can be forged enough?** Given one free u64 argument, a few lines of arithmetic found a block for customer 2 with the same hash as customer 1's. Its chain took customer 1's reply, and reported a failed call for customer 2, which was never sent. It only matters if replies can also be mixed up.
+
+## 2027-01-09, again, at 49a611c
+**No bug found.** This looked where the review above didn't.
+
+- **Another implementation, and older versions.** A peer in Python, with its own layouts, hashes and model, exchanged 40,000 random chains with programs built from today's package, from the one before arguments (d8e0936), and from the one before waits (b89b314). They had every kind of number, 15 sizes of Raw from 0 to 65, and values that look like headers. The peer's blocks had shuffled records, with junk in their gaps, results and wired arguments. Every handler's input, reply and answer matched. The versions packed the same bytes, and the oldest refused every block with a wait or a watch, and ran none of it.
+- **Crossed messages,** for 300 chains: a reply sent as a block, a block read as a reply, either of them doubled, an empty block, one a byte short, and a reply cut at every byte. All were refused, and the same Receiver then ran the true block.
+- **Other builds.** The tests pass as JavaScript, and as Wasm, which leaves out four. An importer's `stet release` passes and answers as its plain build does. There a `Raw<65535>` came back whole, as a result and as a failed call's argument, whether it was a value, shared or copied.
+- **Misuse.** A handler that uses the block or the reply directly, one that changes its Frame's method, a u64 set into a u32, and a Call with a changed index. None of those builds.
+- **The demo,** at the edges of its stock and its credit. The benchmark's times varied twofold from run to run, so they neither confirm nor contradict README.md's.
+
+### More gaps, for the owner to decide
+Each was reproduced. README.md or NOTES.md names all but 8. The chain is TICKET.md's `open(1)`, a `charge` of that order to card 1, a `ship` of the receipt, and a `refund` of it that watches the `ship`, which is a block of 124 bytes.
+
+7. **Should a block have a checksum?** A damaged one that's still valid runs. With bit 1 of byte 116 flipped, card 3 was charged in place of card 1. With bit 0 of byte 104 flipped, the watch became a wait, and the order was both shipped and refunded. Each time the caller only learned `:other_block`.
+8. **Should recovery outlive the receiver's deadline?** Each handler waited 100 ms, and failed if it was canceled, and `run` was inside `tasks.within(250ms, …)`. The charge was done, the `ship` was canceled, and the `refund` failed too, since it ran in the same canceled task. The reply says so truly, but the timeout that called for the refund also stopped it. README.md only warns of a receiver that dies and a handler that panics.
+9. **Should a recovery call that can never run be refused?** For customer 4, the `refund` was made to wait for the `ship` as well as watch it. It was recorded with no complaint. The `ship` failed with 503, the `refund` was skipped, and the customer stayed charged.
+10. **Should a block that has run be left fit to run again?** Nothing was requested, yet after `run` the list held order 101 and receipt 1101. Passing that list to `run` again charged the card again.
+11. **Should the demo's shop check that a receipt was issued?** A sender can put a value in place of a wire. After order 1's charge was declined, a chain of just `ship` with the made-up receipt 9001 was done. The demo never sends that, but it's the example of how a handler checks its arguments.
