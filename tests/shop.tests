@@ -68,6 +68,15 @@ pub fn check_out(edit chain: Chain, customer: u32, card: u32) -> [Call; 6] {
   [opened, held, charged, shipped, refunded, released]
 }
 
+// Records a checkout that holds no stock and requests nothing, and returns its open, charge, ship
+// and refund.
+pub fn check_out_simply(edit chain: Chain, customer: u32 = 1, card: u32 = 1) -> [Call; 4] {
+  opened = chain.call(open, [:u32(customer)])
+  charged = chain.call(charge, [opened.field(order), :u32(card)])
+  shipped = chain.call(ship, [charged.field(receipt)])
+  [opened, charged, shipped, chain.call(refund, [charged.field(receipt)], watches: [shipped])]
+}
+
 // `handled` has the method of each call that reached the handler.
 pub data Visit { reply: List<u8> = [], handled: List<Method> = [] }
 
