@@ -15,6 +15,8 @@
 9. The true reply to my unchanged chain is always accepted.
 10. A recovery call runs exactly when a call that it watches failed or was skipped, and every call that it depends on succeeded.
 11. Any argument that I read from a reply is exactly what the failed call's handler was given.
+12. No call runs from a block that was damaged on its way.
+13. An intact block's calls end by README.md's four rules, and its true reply is always accepted.
 
 ## Other rules
 - Handlers are trusted. Nothing stops one that runs a block of its own from swapping the two Frames, and README.md warns of that.
@@ -26,7 +28,9 @@
 - A block in which a wait or a watch doesn't name an earlier call is refused as `:not_earlier`.
 - Waits and watches that are repeated, or listed in another order, make a different block and different Calls.
 - Both sides need exactly the same service, including its names and the order of its methods. Any difference, even an added method, gets the block refused as `:other_service`.
-- A block in the first format (CHB1) is refused as `:not_a_block`, and a reply in that format (CHR1 or CHX1) is `:malformed`.
+- A damaged block is refused as `:not_a_block`, `:wrong_size` or `:other_service` if one of those applies, and otherwise as `:damaged`, with no call at fault. The other reasons are only for intact blocks.
+- A block's checksum counts toward its size and its limit, and a record that lies on it is `:out_of_bounds`.
+- A block in the first two formats (CHB1 or CHB2) is refused as `:not_a_block`, and a reply in the first (CHR1 or CHX1) is `:malformed`.
 - Bytes with a reply's header that names another block are `:other_block`, whatever follows it. A refusal also has to be well formed, or it's `:malformed`.
 - A field of a result that its handler doesn't set is zero.
 - A call fails with a 32-bit code and nothing else. Whatever its handler had set is dropped.

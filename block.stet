@@ -1,6 +1,6 @@
 // The format of a block. Numbers are little-endian, and positions count from the block's start.
 //
-//   header   4 bytes   "CHB2"
+//   header   4 bytes   "CHB3"
 //            u32       the size of the whole block
 //            u64       the service's fingerprint
 //            u32       the number of calls
@@ -13,24 +13,25 @@
 //   wires    u32       the earlier call that it comes from
 //            u16       the field of that call's result
 //            u16       the argument that it leads to
-//   data     the rest  arguments, and room for results
+//   data     any size  arguments, and room for results
+//   end      u64       the checksum of all the rest, as checksum.stet defines it
 //
 // Calls run in the order of their table. Wires are sorted by the call that they lead into, and then
 // by argument.
 //
 // A wait or a watch is a wire that carries no value. Its argument is 0xffff, so it follows the
-// call's other wires, and its field is 0 for a wait and 1 for a watch. No method has that argument,
-// so a receiver that knows of neither refuses the block.
+// call's other wires, and its field is 0 for a wait and 1 for a watch. No method has that argument.
 //
 // Records may lie anywhere in the data, but each byte can belong to only one result or argument.
 // The exception is that a wired argument may lie exactly on its source, and then shares its bytes.
 
 part of chained
 
-const block_magic: u32 = "CHB2".bytes.load_le32(0)
+const block_magic: u32 = "CHB3".bytes.load_le32(0)
 const header_size = 24
 const call_size = 13
 const wire_size = 8
+const empty_block_size = header_size + checksum_size
 const max_block_size = 0xffff_ffff
 const no_argument: u16 = 0xffff
 const wait_field: u16 = 0
@@ -57,6 +58,8 @@ fn call_position(call: u32) -> Size { header_size + Int(call) * call_size }
 fn Header.wires_at(self) -> Size { call_position(@call_count) }
 
 fn Header.data_at(self) -> Size { @wires_at() + Int(@wire_count) * wire_size }
+
+fn Header.data_end(self) -> Int { Int(@size) - checksum_size }
 
 fn Header.load(block: [u8]) -> Header {
   bytes = block[..header_size]

@@ -72,7 +72,7 @@ pub type Chain {
   calls: List<Recorded> = [],
   wires: List<Wire> = [],
   arguments: List<u8> = [],  // Each call's unshared arguments, with zeros for the wired ones.
-  pub readonly block_size: u32 = header_size,
+  pub readonly block_size: u32 = empty_block_size,
   internal readonly generation: Int = 0,  // How many times it's been cleared.
   given: ProofOnly<List<Given>> = proof_only([]),
 }
@@ -103,7 +103,7 @@ pub fn Chain.clear(edit self) {
   @calls.clear()
   @wires.clear()
   @arguments.clear()
-  @block_size = header_size
+  @block_size = empty_block_size
 }
 
 pub fn Chain.has(self, call: Call) -> Bool {
@@ -366,6 +366,9 @@ pub fn Chain.pack_into(self, edit block: List<u8>) {
     proof one_more_is_packed(self, before, block, index)
   }
 
+  spec unsealed = block
+  seal(edit block)
+  proof sealing_keeps_packed(self, unsealed, block)
   proof packed_block_is_valid(self, block)
 }
 

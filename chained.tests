@@ -91,11 +91,12 @@ const orders = Service([
   Signature { name: "join", arguments: [("a", order), ("b", order)], result: [("items", count)] },
 ])
 
-// A block's parts, for tests to damage. As they stand, they open an order and join it to itself.
+// A block's parts, for tests to spoil before it gets its checksum. As they stand, they open an
+// order and join it to itself.
 type Parts {
   header: Header = Header {
     magic: block_magic,
-    size: 108,
+    size: 116,
     fingerprint: orders.fingerprint,
     call_count: 2,
     wire_count: 2,
@@ -119,13 +120,14 @@ type Parts {
 }
 
 fn refusal(damage: fn(edit Parts)) -> (Fault, u32?)? {
-  var parts = Parts {}, block = List.filled(108, u8(0)), plan = Plan {}
+  var parts = Parts {}, block = List.filled(116, u8(0)), plan = Plan {}
   damage(edit parts)
   parts.header.store(edit block)
   parts.open.store(edit block, 24)
   parts.join.store(edit block, 37)
   parts.first.store(edit block, 50)
   parts.second.store(edit block, 58)
+  seal(edit block)
   plan.load(orders, block) catch refused { return (refused.fault, refused.call) }
   none
 }
@@ -133,11 +135,11 @@ fn refusal(damage: fn(edit Parts)) -> (Fault, u32?)? {
 test "a block with a bad header is refused" {
   expect refusal((edit _) => {}) is none
   expect refusal((edit parts) => { parts.header.magic += 1 }) is some((:not_a_block, none))
-  expect refusal((edit parts) => { parts.header.size = each(107, 109) })
+  expect refusal((edit parts) => { parts.header.size = each(115, 117) })
     is some((:wrong_size, none))
   expect refusal((edit parts) => { parts.header.call_count = 0xffff_ffff })
     is some((:wrong_size, none))
-  expect refusal((edit parts) => { parts.header.wire_count = 0xffff_ffff })
+  expect refusal((edit parts) => { parts.header.wire_count = each(8, 0xffff_ffff) })
     is some((:wrong_size, none))
   expect refusal((edit parts) => { parts.header.fingerprint ^= 1 }) is some((:other_service, none))
 }
@@ -149,10 +151,10 @@ test "a block with a bad call is refused" {
   expect refusal((edit parts) => { parts.join.wire_count = 1 }) is some((:wire_count, none))
 }
 
-test "a record can't reach into the tables, or past the end" {
+test "a record can't reach into the tables or the checksum, or past the end" {
   expect refusal((edit parts) => { parts.open.arguments_at = 65 })
     is some((:out_of_bounds, some(0)))
-  expect refusal((edit parts) => { parts.join.result_at = each(64, 107, 0xffff_ffff) })
+  expect refusal((edit parts) => { parts.join.result_at = each(64, 107, 114, 115, 0xffff_ffff) })
     is some((:out_of_bounds, some(1)))
 }
 

@@ -12,18 +12,20 @@ spec data Listed {
   wires: List<Wire>,
 }
 
-// Whether the block is for this service, its tables add up, and each of its calls is sound.
+// Whether the block is for this service, its checksum is right, its tables add up, and each of its
+// calls is sound.
 spec fn is_valid(service: Service, block: [u8]) -> Bool {
   calls = calls_in(block)
   has_valid_header(service, block)
+    and is_sealed(block)
     and wires_start(block, calls.size) == data_start(block)
     and every index in 0..calls.size {
-      is_sound(service, calls, index, data_start(block), block.size)
+      is_sound(service, calls, index, data_start(block), data_end(block))
     }
 }
 
 spec fn has_valid_header(service: Service, block: [u8]) -> Bool {
-  data_start(block) <= block.size
+  data_start(block) <= data_end(block)
     and number32(block, 0) == block_magic
     and number32(block, 4) == block.size
     and block.load_le64(8) == service.fingerprint
@@ -80,13 +82,6 @@ spec fn wait_for(call: u32) -> Wire { Wire { from_call: call, from_field: 0, to_
 spec fn watch_on(call: u32) -> Wire { Wire { from_call: call, from_field: 1, to_field: 0xffff } }
 
 spec fn is_watch(wire: Wire) -> Bool { wire == watch_on(wire.from_call) }
-
-// A receiver from before waits and watches refuses any wire that doesn't lead to an argument, and
-// these never do.
-pub proof fn waits_and_watches_lead_nowhere(service: Service, method: Int, call: u32) {
-  claim argument_type(service, method, wait_for(call).to_field) is none
-  claim argument_type(service, method, watch_on(call).to_field) is none
-}
 
 // Whether each byte that the call owns belongs to just one of its records, and to no earlier call.
 spec fn has_no_overlap(service: Service, calls: [Listed], index: Int) -> Bool {
@@ -193,6 +188,8 @@ spec fn wires_start(block: [u8], index: Int) -> Int {
 spec fn wire_count_of(block: [u8], index: Int) -> Int { number16(block, 24 + 13 * index + 2) }
 
 spec fn data_start(block: [u8]) -> Int { 24 + 13 * number32(block, 16) + 8 * number32(block, 20) }
+
+spec fn data_end(block: [u8]) -> Int { block.size - 8 }
 
 spec fn number16(block: [u8], at: Int) -> Int {
   if 0 <= at <= block.size - 2 { block[at] + 256 * block[at + 1] } else { 0 }

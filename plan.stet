@@ -17,6 +17,7 @@ pub table Fault  | description: Str {
   not_earlier    | "a wire, a wait or a watch doesn't name an earlier call"
   unknown_field  | "a wire names a field that doesn't exist"
   wrong_type     | "a wire joins fields of different types"
+  damaged        | "it was damaged on its way"
 }
 
 // Why none of a block's calls ran. If one call is at fault, this has its index.
@@ -47,6 +48,7 @@ fn Plan.load(edit self, service: Service, block: [u8]) fails Refusal {
   claim if succeeds { @holds(service, calls_in(block), calls_in(block).size) }
 
   header = check_header(service, block) catch fault { fail Refusal { fault } }
+  if not has_right_checksum(block) { fail Refusal { fault: :damaged } }
   @calls.clear()
   @links.clear()
   @owned.reset(header.size)
@@ -57,7 +59,7 @@ fn Plan.load(edit self, service: Service, block: [u8]) fails Refusal {
     invariant @holds(service, listed, index) and @owned.size() >= header.size
     invariant every byte: Int { @owned.has(byte) == is_taken(service, listed, index, byte) }
     invariant every earlier in 0..index {
-      is_sound(service, listed, earlier, data_start(block), block.size)
+      is_sound(service, listed, earlier, data_start(block), data_end(block))
     }
 
     invariant wires == block[wires_start(block, index)..header.data_at()]
@@ -88,7 +90,7 @@ fn check_header(service: Service, block: [u8]) -> Header fails Fault {
   if block.le32(0) != block_magic { fail :not_a_block }
   if block.size < header_size { fail :wrong_size }
   header = Header.load(block)
-  if header.size != block.size or header.data_at() > block.size { fail :wrong_size }
+  if header.size != block.size or header.data_at() > header.data_end() { fail :wrong_size }
   if header.fingerprint != service.fingerprint { fail :other_service }
   header
 }
@@ -110,7 +112,7 @@ fn Plan.add_call(
   proved require @owned.size() >= header.size
   proved require every byte: Int { @owned.has(byte) == is_taken(service, listed, index, byte) }
   claim never panics
-  claim succeeds == is_sound(service, listed, index, header.data_at(), header.size)
+  claim succeeds == is_sound(service, listed, index, header.data_at(), header.data_end())
   claim if succeeds {
     @holds(service, listed, index + 1) and @owned.size() >= header.size
   }
@@ -167,7 +169,7 @@ fn Plan.add_call(
 // Returns where the record ends.
 fn check_bounds(header: Header, at: u32, layout: Layout) -> Size fails Fault {
   end = Int(at) + layout.size
-  if at < header.data_at() or end > header.size { fail :out_of_bounds }
+  if at < header.data_at() or end > header.data_end() { fail :out_of_bounds }
   end
 }
 

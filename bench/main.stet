@@ -37,8 +37,7 @@ fn handle(edit frame: Frame) fails Failure {
 fn time_stages(call_count: Int, wiring: Wiring) {
   var chain = Chain(service), receiver = Receiver(service), block = List<u8>(), bytes = List<u8>()
   var last = record(edit chain, call_count, wiring)
-
-  // Running changes the block, so only the reply to its first run is the chain's.
+  packed = chain.pack()
   chain.pack_into(edit block)
   receiver.run(edit block, edit bytes, handle)
   true_reply = copy bytes
@@ -55,7 +54,10 @@ fn time_stages(call_count: Int, wiring: Wiring) {
       block.size
     })
 
-    bench.time("check and run", counts, _ => {
+    // A block only runs once, so each run gets a new copy, as it would from a socket.
+    bench.time("copy, check and run", counts, _ => {
+      block.clear()
+      block.extend(packed)
       receiver.run(edit block, edit bytes, handle)
       bytes.size
     })
@@ -63,7 +65,7 @@ fn time_stages(call_count: Int, wiring: Wiring) {
     bench.time("read the reply", counts, _ => chain.read_reply(true_reply).get(last, b))
   })
 
-  Console.print("{call_count} calls, with {wiring} wires, in {block.size} bytes")
+  Console.print("{call_count} calls, with {wiring} wires, in {packed.size} bytes")
   Console.print(report.text())
 }
 

@@ -26,6 +26,8 @@ spec fn Chain.listed_call(self, index: Int) -> Listed {
 
 spec fn Chain.data_at(self) -> Int { 24 + 13 * @calls.size + 8 * @wires.size }
 
+spec fn Chain.data_end(self) -> Int { @block_size - 8 }
+
 spec fn Chain.slot_at(self, index: Int) -> Int {
   opaque
 
@@ -57,8 +59,8 @@ spec fn Chain.is_result(self, index: Int, byte: Int) -> Bool {
 }
 
 proof fn slots_fill_data(chain: Chain) {
-  claim chain.slot_at(0) == chain.data_at() and chain.slot_at(chain.calls.size) == chain.block_size
-  claim chain.data_at() <= chain.block_size
+  claim chain.slot_at(0) == chain.data_at() and chain.slot_at(chain.calls.size) == chain.data_end()
+  claim chain.data_at() <= chain.data_end()
 }
 
 proof fn slots_rise(chain: Chain, earlier: Int, later: Int) {
@@ -103,12 +105,12 @@ proof fn slot_is_inside(chain: Chain, index: Int) {
   require 0 <= index < chain.calls.size
   claim chain.data_at()
     <= chain.slot_at(index)
-    <= chain.block_size - slot_size(chain.service, chain.calls[index])
+    <= chain.data_end() - slot_size(chain.service, chain.calls[index])
 }
 
 proof fn records_are_inside(chain: Chain, index: Int) {
   require 0 <= index < chain.calls.size
-  claim is_inside(chain.service, chain.listed_call(index), chain.data_at(), chain.block_size)
+  claim is_inside(chain.service, chain.listed_call(index), chain.data_at(), chain.data_end())
 
   slot_is_inside(chain, index)
 }
@@ -182,7 +184,7 @@ proof fn listed_call_is_sound(chain: Chain, index: Int) {
   require 0 <= index < chain.calls.size
 
   spec calls = chain.listed()
-  claim is_sound(chain.service, calls, index, chain.data_at(), chain.block_size)
+  claim is_sound(chain.service, calls, index, chain.data_at(), chain.data_end())
 
   records_are_inside(chain, index)
 

@@ -18,6 +18,7 @@ spec fn are_shared_well(
         + 13 * calls.size
         + 8 * given.flat_map(call => call.wires).size
         + calls.sum(call => slot_size(service, call))
+        + 8
     and have_room(calls)
     and every index, call in calls {
       if call.sharing is some(sharing) {

@@ -51,27 +51,26 @@ test "a failed shipment gives its receipt, and the charge that was done gives no
   expect reply.argument(calls[2], charged_card) fails :done
 }
 
-// The bytes came from the last version of this package that couldn't read arguments.
-test "a checkout that goes well keeps its block and its reply, and its refund gives nothing" {
+test "a checkout that goes well sends nothing more for arguments, and its refund gives nothing" {
   var chain = Chain(shop.service)
   calls = check_out(edit chain, customer: 1, card: 1)
   bytes = shop.send(chain.pack()).reply
-  expect codec.hex(chain.pack())
-    == "43484232c2000000c626fa856b9507f20600000009000000"
+  expect codec.hex(chain.pack()[..chain.block_size - 8])
+    == "43484233ca000000c626fa856b9507f20600000009000000"
       + "00000000ae000000b20000000101000100b2000000ba0000000002000200b2000000ba00000001"
       + "03000100ba000000be0000000004000200ba000000be0000000005000300b2000000c200000000"
       + "00000000000000000000000000000000010000000000ffff02000000000000000200000000000000"
       + "030000000100ffff0000000000000000010000000000ffff030000000100ffff"
       + "0100000000000000010000000000000000000000"
-  expect codec.hex(bytes) == "434852320043913670900e07006500000000004d040000000303"
+  expect codec.hex(bytes[12..]) == "006500000000004d040000000303"
   expect chain.read_reply(bytes).argument(calls[4], shop.refunded_receipt) fails :not_needed
 }
 
-test "a declined charge keeps its reply too, so an older receiver's gives its arguments" {
+test "a declined charge sends nothing more for its arguments either" {
   var chain = Chain(shop.service)
   calls = check_out(edit chain, customer: 1, card: 2)
-  bytes = codec.from_hex("4348523210608abc936f62290065000000000192010000020200") else never
-  expect shop.send(chain.pack()).reply == bytes
+  bytes = shop.send(chain.pack()).reply
+  expect codec.hex(bytes[12..]) == "0065000000000192010000020200"
   expect order_and_card(chain.read_reply(bytes), calls[2]) == (101, 2)
 }
 

@@ -1,5 +1,5 @@
 // Messages that changed on their way.
-import chained { Chain, Receiver, Refusal }
+import chained { Chain, Fault, Receiver, Refusal }
 import random
 import ./model
 import ./shop
@@ -7,6 +7,15 @@ import ./shop
 fn with_bit_flipped(take bytes: List<u8>, bit: Int) -> List<u8> {
   bytes[bit / 8] ^= u8(1 << (bit % 8))
   bytes
+}
+
+// The header's own reasons come first. A changed count only has one if its table no longer fits.
+table faults_for(changed_byte: Int) -> List<Fault> {
+  0..=3   => [:not_a_block]
+  4..=7   => [:wrong_size]
+  8..=15  => [:other_service]
+  16..=23 => [:wrong_size, :damaged]
+  else    => [:damaged]
 }
 
 test "a checkout with any bit flipped is refused untouched, and the true one then runs" {
@@ -18,7 +27,9 @@ test "a checkout with any bit flipped is refused untouched, and the true one the
       edit damaged,
       edit bytes,
       (edit _) => panic("bit {bit} ran a call"),
-    ) fails Refusal { .. }
+    ) fails refusal
+      and faults_for(bit / 8).has(refusal.fault)
+      and refusal.call is none
     expect damaged == with_bit_flipped(chain.pack(), bit)
   }
 

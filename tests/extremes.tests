@@ -1,11 +1,11 @@
-// Damaged input, and input that's as large as the format allows.
+// Input that its sender wrote wrongly, and input that's as large as the format allows.
 import chained { Call, Chain, Failure, Input, Raw, Receiver, Service, Signature, Type }
 import random
 import ./bank
 import ./model
 import ./shop
 
-fn damage(edit rng: random.Rng, edit bytes: List<u8>) {
+fn garble(edit rng: random.Rng, edit bytes: List<u8>) {
   for _ in 0..=rng.below(3) {
     edit byte = bytes[rng.below(bytes.size)]
     byte = match rng.below(4) {
@@ -34,7 +34,7 @@ fn needed_count(block: [u8]) -> Int {
   is_needed.count(each_call => each_call)
 }
 
-test "a damaged block either runs or is refused untouched, and the receiver carries on" (
+test "a miswritten block either runs or is refused untouched, and the receiver carries on" (
   seed: Int,
 ) {
   var rng = random.new(seed)
@@ -44,10 +44,11 @@ test "a damaged block either runs or is refused untouched, and the receiver carr
   _ = model.record(service, script, edit chain)
   for _ in 0..50 {
     var block = chain.pack(), call_count = 0
-    damage(edit rng, edit block)
+    garble(edit rng, edit block)
+    block = model.resealed(block)
     sent = copy block
     receiver.run(edit block, edit reply, (edit _) => { call_count += 1 }) catch refusal {
-      expect call_count == 0 and block == sent
+      expect call_count == 0 and block == sent and refusal.fault != :damaged
       expect chain.read_reply(reply) fails :other_block
       readable = model.readdressed(reply, chain)
       expect chain.read_reply(readable) fails :refused(reported) and reported == refusal
@@ -70,7 +71,7 @@ test "a damaged reply is refused, or can be read to its end" (seed: Int) {
   chain.request(audited)
   for _ in 0..20 {
     var bytes = bank.visit(chain.pack())
-    damage(edit rng, edit bytes)
+    garble(edit rng, edit bytes)
     reply = chain.read_reply(bytes) catch _ { continue }
     if reply.outcome(audited) is :done {
       expect reply.outcome(found) is :done and reply.outcome(taken) is :done

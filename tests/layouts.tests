@@ -99,12 +99,12 @@ fn pack(script: Script, places: [Place], fingerprint: [u8]) -> List<u8> {
     }
   }
 
-  var block = copy "CHB2".bytes
-  block.put_le32(u32(data_at + data.size))
+  var block = copy "CHB3".bytes
+  block.put_le32(u32(data_at + data.size + 8))
   block.extend(fingerprint)
   block.put_le32(u32(script.steps.size))
   block.put_le32(u32(wire_count))
-  concat([block, calls, wires, data])
+  model.sealed(concat([block, calls, wires, data]))
 }
 
 test "any layout either is refused for a real conflict, or gives the separate calls' answers" (

@@ -121,6 +121,7 @@ test "failures say what went wrong" {
     == "the block was refused at call 2, as a wire joins fields of different types"
   expect "{Refusal { fault: :other_service }}"
     == "the block was refused, as it was packed for a different service"
+  expect "{Refusal { fault: :damaged }}" == "the block was refused, as it was damaged on its way"
   expect "{NoResult.failed(402)}" == "the call failed with code 402"
   expect "{chained.BadCall.wrong_type(1)}" == "argument 1 has the wrong type"
   expect "{chained.BadCall.unknown_wait(1)}" == "wait 1 is for a call that the chain doesn't have"

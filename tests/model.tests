@@ -259,6 +259,12 @@ pub fn record(service: Service, script: Script, edit chain: Chain) -> List<Call>
   calls
 }
 
+// Returns these bytes with their checksum after them.
+pub fn sealed(bytes: [u8]) -> List<u8> { concat([bytes, xxh.xxh64(bytes).le_bytes()]) }
+
+// Returns a message that a test has changed, as it would be if its sender had written it that way.
+pub fn resealed(message: [u8]) -> List<u8> { sealed(message[..message.size - 8]) }
+
 // Returns the reply as it would be if it named the chain's block, so that a test can read the rest.
 pub fn readdressed(reply: [u8], chain: Chain) -> List<u8> {
   concat([reply[..4], xxh.xxh64(chain.pack()).le_bytes(), reply[12..]])

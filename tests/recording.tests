@@ -1,14 +1,15 @@
 import chained { Chain, Service, Signature, Type }
 import ./bank
+import ./model
 
 test "the block's format, worked by hand" {
   var chain = Chain(bank.service)
   found = chain.call(bank.find, [:u16(0x102)])
   chain.request(chain.call(bank.withdraw, [:u32(9), found.field(bank.found_account)]))
   fingerprint = u64(0x934a_0535_2e94_9724).le_bytes()
-  expect chain.pack() == concat([
-    "CHB2",
-    [74, 0, 0, 0],
+  expect chain.pack() == model.sealed(concat([
+    "CHB3",
+    [82, 0, 0, 0],
     fingerprint,
     [2, 0, 0, 0],
     [1, 0, 0, 0],
@@ -20,7 +21,7 @@ test "the block's format, worked by hand" {
     [0, 0],                                     // the account that find returns and withdraw takes
     [0, 0, 0, 0],                               // the rest of find's result
     [0, 0, 0, 0],                               // withdraw's result
-  ])
+  ]))
 }
 
 test "a wire can't join types that only have the same width" {
@@ -83,7 +84,7 @@ test "a chain can't outgrow a block's 32-bit positions" {
   var chain = Chain(service)
   for _ in 0..64 { _ = chain.call(service.method("f"), []) }
   expect chain.call(service.method("f"), []) fails :too_large
-  expect chain.block_size == 24 + 64 * (13 + 1024 * 0xffff)
+  expect chain.block_size == 24 + 64 * (13 + 1024 * 0xffff) + 8
 }
 
 test "nothing of a cleared chain or a reused list is left in the next block" {

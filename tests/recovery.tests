@@ -170,7 +170,7 @@ test "a block whose wait or watch isn't on an earlier call is refused" {
   expect block.load_le32(at) == target and block.load_le16(at + 6) == 0xffff
   block.store_le32(at, u32(new_target))
 
-  visit = shop.send(block)
+  visit = shop.send(model.resealed(block))
   expect visit.handled.is_empty()
   expect chain.read_reply(model.readdressed(visit.reply, chain)) fails :refused(refusal)
     and refusal == Refusal { fault: :not_earlier, call: u32(call) }

@@ -103,6 +103,7 @@ test "each fault keeps its number in a reply, and a refusal has exactly 17 bytes
     :not_earlier,
     :unknown_field,
     :wrong_type,
+    :damaged,
   ]
 
   chain = Chain(bank.service)

@@ -1,6 +1,7 @@
 import chained { Chain, Kind, Receiver, Refusal, Service, Signature, Type }
 import xxh
 import ./bank
+import ./model
 
 test "a wire carries a result into a later call, and only requested results come back" {
   var chain = Chain(bank.service), receiver = Receiver(bank.service)
@@ -45,7 +46,8 @@ test "a sender can't plant a value in a result" {
   var chain = Chain(bank.service)
   chain.request(chain.call(bank.audit, [:u16(1), :u32(50)]))
   var block = chain.pack()
-  block.store_le32(block.size - 4, 999)
+  block.store_le32(block.size - 12, 999)
+  block = model.resealed(block)
   expect bank.visit(block) == concat(["CHR2", xxh.xxh64(block).le_bytes(), [0, 0, 0, 0, 0]])
 }
 
@@ -55,6 +57,7 @@ test "a fault in the last call stops the first from running, and the reply says 
   _ = chain.call(bank.find, [:u16(2)])
   var block = chain.pack(), reply = List.filled(9, u8(9)), calls = 0
   block[24 + 13] = 99  // This is the second call's method.
+  block = model.resealed(block)
   expect receiver.run(edit block, edit reply, (edit _) => { calls += 1 }) fails Refusal {
     fault: :unknown_method,
     call: some(1),

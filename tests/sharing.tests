@@ -11,7 +11,7 @@ fn bytes_saved(calls: [(List<Unit>, List<Given>)]) -> Int {
     steps: [source, source],
   }
 
-  var unshared_size = 24 + 2 * (13 + 13)
+  var unshared_size = 24 + 2 * (13 + 13) + 8
   for (arguments, inputs) in calls {
     script.steps.push(Step { method: script.shapes.size, inputs, is_requested: true })
     script.shapes.push(Shape { arguments, result: [:wide] })
