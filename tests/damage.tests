@@ -1,5 +1,5 @@
 // Messages that changed on their way.
-import chained { Chain, Fault, Receiver, Refusal }
+import chained { BadReply, Call, Chain, Fault, Receiver, Refusal }
 import random
 import ./model
 import ./shop
@@ -37,6 +37,59 @@ test "a checkout with any bit flipped is refused untouched, and the true one the
   receiver.run(edit block, edit bytes, shop.handle)
   reply = chain.read_reply(bytes)
   expect calls.map(call => reply.outcome(call)) == [:done, :done, :done, :not_needed]
+}
+
+// Returns the charge, which is requested.
+fn open_and_charge(edit chain: Chain, customer: u32, card: u32) -> Call {
+  opened = chain.call(shop.open, [:u32(customer)])
+  charged = chain.call(shop.charge, [opened.field(shop.order), :u32(card)])
+  chain.request(charged)
+  charged
+}
+
+fn expect_no_change_is_read(chain: Chain, bytes: [u8]) {
+  for bit in 0..8 * bytes.size {
+    expected: BadReply = if 4 <= bit / 8 < 12 { :other_block } else { :malformed }
+    expect chain.read_reply(with_bit_flipped(bytes.list(), bit)) fails why and why == expected
+  }
+
+  for size in 0..bytes.size { expect chain.read_reply(bytes[..size]) fails :malformed }
+  for byte in 0..256 {
+    expect chain.read_reply(concat([bytes, [u8(byte)]])) fails :malformed
+  }
+}
+
+test "a declined charge's reply isn't read with a bit flipped, cut short or made longer" {
+  var chain = Chain(shop.service)
+  charged = open_and_charge(edit chain, customer: 1, card: 2)
+  bytes = shop.send(chain.pack()).reply
+  expect chain.read_reply(bytes).outcome(charged) == :failed(402)
+  expect_no_change_is_read(chain, bytes)
+}
+
+test "a refusal isn't read with a bit flipped, cut short or made longer" {
+  var chain = Chain(shop.service)
+  _ = open_and_charge(edit chain, customer: 1, card: 2)
+  bytes = shop.send(chain.pack(), to: shop.newer).reply
+  expect chain.read_reply(bytes) fails :refused(Refusal { fault: :other_service, call: none })
+  expect_no_change_is_read(chain, bytes)
+}
+
+test "a declined charge's reply isn't read with the end of another customer's" {
+  var chain = Chain(shop.service), other = Chain(shop.service)
+  _ = open_and_charge(edit chain, customer: 1, card: 2)
+  paid = open_and_charge(edit other, customer: 2, card: 1)
+  (own, others) = (shop.send(chain.pack()).reply, shop.send(other.pack()).reply)
+  expect other.read_reply(others).get(paid, shop.receipt) == 1102
+  for at in 0..=own.size {
+    joined = concat([own[..at], others[at..]])
+    if joined == own {
+      expect chain.read_reply(joined) succeeds
+    } else {
+      expected: BadReply = if joined[4..12] == own[4..12] { :malformed } else { :other_block }
+      expect chain.read_reply(joined) fails why and why == expected
+    }
+  }
 }
 
 type Accident = flip | noise | zeros | swap | cut | gap | repeat | join

@@ -7,7 +7,7 @@ const card_id = Type { name: "Card", kind: :u32 }
 const receipt_id = Type { name: "ReceiptId", kind: :u32 }
 const note_id = Type { name: "CreditNoteId", kind: :u32 }
 
-pub const service = Service([
+const signatures: List<Signature> = [
   Signature { name: "open", arguments: [("customer", customer_id)], result: [("order", order_id)] },
   Signature { name: "hold", arguments: [("order", order_id)] },
   Signature {
@@ -18,7 +18,10 @@ pub const service = Service([
   Signature { name: "ship", arguments: [("receipt", receipt_id)] },
   Signature { name: "refund", arguments: [("receipt", receipt_id)], result: [("note", note_id)] },
   Signature { name: "release", arguments: [("order", order_id)] },
-])
+]
+
+pub const service = Service(signatures)
+pub const newer = Service(signatures + [Signature { name: "close" }])
 
 pub const open = service.method("open")
 pub const hold = service.method("hold")
@@ -80,8 +83,8 @@ pub fn check_out_simply(edit chain: Chain, customer: u32 = 1, card: u32 = 1) -> 
 // `handled` has the method of each call that reached the handler.
 pub data Visit { reply: List<u8> = [], handled: List<Method> = [] }
 
-pub fn send(take block: List<u8>) -> Visit {
-  var receiver = Receiver(service), reply = List<u8>(), handled = List<Method>()
+pub fn send(take block: List<u8>, to: Service = service) -> Visit {
+  var receiver = Receiver(to), reply = List<u8>(), handled = List<Method>()
   receiver.run(edit block, edit reply, (edit frame) => {
     handled.push(frame.method)
     handle(edit frame)
