@@ -1,5 +1,5 @@
 // Messages that changed on their way.
-import chained { BadReply, Call, Chain, Fault, Receiver, Refusal }
+import chained { BadReply, Call, Chain, Failure, Fault, Receiver, Refusal, Service }
 import random
 import ./model
 import ./shop
@@ -136,4 +136,40 @@ test "no call runs from any block that changed on its way" (seed: Int) {
 
   expect model.run_block(service, script, edit receiver, chain.pack())
     == model.call_separately(script)
+}
+
+// Returns the reply, if each call fails with a random code one time in four.
+fn reply_to(edit rng: random.Rng, take block: List<u8>, service: Service) -> List<u8> {
+  var receiver = Receiver(service), reply = List<u8>()
+  receiver.run(edit block, edit reply, (edit _) => {
+    if rng.below(4) == 0 { fail Failure { code: u32(rng.below(1000)) } }
+  }) catch _ {}  // The reply reports it.
+
+  reply
+}
+
+test "nothing is read from any reply or refusal that changed on its way" (seed: Int) {
+  var rng = random.new(seed)
+  script = model.random_script(edit rng, 6)
+  service = model.service_for(script.shapes)
+  var chain = Chain(service)
+  _ = model.record(service, script, edit chain)
+
+  // All of these name the chain's block, so only their contents tell them apart.
+  replies = [
+    reply_to(edit rng, chain.pack(), service),
+    reply_to(edit rng, chain.pack(), service),
+    reply_to(edit rng, chain.pack(), shop.service),
+  ]
+
+  expect chain.read_reply(replies[0]) succeeds
+  expect chain.read_reply(replies[1]) succeeds
+  expect chain.read_reply(replies[2]) fails :refused(_)
+  for _ in 0..50 {
+    sent = replies[rng.below(3)]
+    arrived = after_accident(edit rng, sent, replies[rng.below(3)])
+    if replies.has(arrived) { continue }  // It's become another of the true ones.
+    expect chain.read_reply(arrived) fails why
+      and (why is :malformed or (why is :other_block and arrived[4..12] != sent[4..12]))
+  }
 }
