@@ -15,7 +15,7 @@
 9. The true reply to my unchanged chain is always accepted.
 10. A recovery call runs exactly when a call that it watches failed or was skipped, and every call that it depends on succeeded.
 11. Any argument that I read from a reply is exactly what the failed call's handler was given.
-12. No call runs from a block that was damaged on its way.
+12. No call runs from a block that was damaged on its way, and nothing is read from a damaged reply.
 13. An intact block's calls end by README.md's four rules, and its true reply is always accepted.
 
 ## Other rules
@@ -30,8 +30,8 @@
 - Both sides need exactly the same service, including its names and the order of its methods. Any difference, even an added method, gets the block refused as `:other_service`.
 - A damaged block is refused as `:not_a_block`, `:wrong_size` or `:other_service` if one of those applies, and otherwise as `:damaged`, with no call at fault. The other reasons are only for intact blocks.
 - A block's checksum counts toward its size and its limit, and a record that lies on it is `:out_of_bounds`.
-- A block in the first two formats (CHB1 or CHB2) is refused as `:not_a_block`, and a reply in the first (CHR1 or CHX1) is `:malformed`.
-- Bytes with a reply's header that names another block are `:other_block`, whatever follows it. A refusal also has to be well formed, or it's `:malformed`.
+- A block in an earlier format (CHB1 or CHB2) is refused as `:not_a_block`, and a reply in one (CHR1, CHX1, CHR2 or CHX2) is `:malformed`.
+- Bytes with a reply's header that names another block are `:other_block`, whatever follows it, even a wrong checksum. A refusal also has to have the right size and a known reason, or it's `:malformed`.
 - A field of a result that its handler doesn't set is zero.
 - A call fails with a 32-bit code and nothing else. Whatever its handler had set is dropped.
 - An argument that's wired from an unrequested result can't be read even if it has no bytes. The failed call's other arguments still can.

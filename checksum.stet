@@ -1,5 +1,6 @@
-// A message ends with a checksum, so that one which changed on its way is noticed. That's the XXH64
-// hash, with a seed of 0, of all the bytes before it. It catches accidents, and not forgeries.
+// Each block, reply and refusal ends with a checksum, so that one which changed on its way is
+// noticed. That's the XXH64 hash, with a seed of 0, of all the bytes before it. It catches
+// accidents, and not forgeries.
 
 part of chained
 
@@ -13,6 +14,11 @@ fn seal(edit message: [u8]) {
 
   at = message.size - checksum_size
   message.store_le64(at, xxh.xxh64(message[..at]))
+}
+
+fn put_checksum(edit message: List<u8>) {
+  message.grow_by(checksum_size, 0)
+  seal(edit message)
 }
 
 fn has_right_checksum(message: [u8]) -> Bool {

@@ -140,6 +140,7 @@ pub fn Receiver.run(
     }
   }
 
+  put_checksum(edit reply)
   block = frame.block.take()
 }
 

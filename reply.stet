@@ -1,6 +1,6 @@
 // The format of a reply. Numbers are little-endian.
 //
-//   It starts with "CHR2" if the block ran, or "CHX2" if it was refused. Then a u64 names the
+//   It starts with "CHR3" if the block ran, or "CHX3" if it was refused. Then a u64 names the
 //   block. That's the XXH64 hash, with a seed of 0, of all its bytes as they were received.
 //
 //   If the block ran, each call then has one of these:
@@ -11,12 +11,15 @@
 //
 //   If it was refused, there's a byte for the Fault, and the u32 index of the call at fault, which
 //   is 0xffffffff if there's none.
+//
+//   Either way, it ends with the u64 checksum of all the rest, as checksum.stet defines it.
 
 part of chained
 
-const reply_magic: u32 = "CHR2".bytes.load_le32(0)
-const refusal_magic: u32 = "CHX2".bytes.load_le32(0)
+const reply_magic: u32 = "CHR3".bytes.load_le32(0)
+const refusal_magic: u32 = "CHX3".bytes.load_le32(0)
 const reply_header_size = 12
+const refusal_size = reply_header_size + 5 + checksum_size
 const done_mark: u8 = 0
 const failed_mark: u8 = 1
 const skipped_mark: u8 = 2
@@ -32,6 +35,7 @@ fn put_refusal(refusal: Refusal, block: [u8], edit reply: List<u8>) {
   put_reply_header(refusal_magic, block, edit reply)
   reply.push(u8(Int(refusal.fault)))
   reply.put_le32(refusal.call else no_call)
+  put_checksum(edit reply)
 }
 
 // How a call ended. A skipped call names the earliest failed call that it depends on. One that's
@@ -95,9 +99,9 @@ pub type Reply {
   failed: FailedCalls,
 }
 
-// Reads the reply to this chain's block. It's refused unless it skips exactly the calls that depend
-// on a failure, runs exactly those of the others that are needed, and has just the room for the
-// requested results of those that succeeded.
+// Reads the reply to this chain's block. It's refused unless its checksum is right, and it skips
+// exactly the calls that depend on a failure, runs exactly those of the others that are needed, and
+// has just the room for the requested results of those that succeeded.
 //
 // It fails with :other_block unless the reply names the block that the chain would pack now. To
 // find that out it packs the block again, which takes as much time and memory as `pack` does.
@@ -122,14 +126,14 @@ pub fn Chain.read_reply(self, bytes: [u8]) -> Reply fails BadReply {
   claim if succeeds { @has_kept(result.answers, result.failed) }
 
   // A caller may send a refused block again, so a refusal is never mixed up with anything else.
-  claim if succeeds { bytes.starts_with("CHR2") }
+  claim if succeeds { bytes.starts_with("CHR3") }
   claim if fails :refused(refusal) { is_refusal(bytes, refusal) }
   claim every refusal: Refusal {
     if is_refusal(bytes, refusal) and names_block(bytes, block) { fails :refused(refusal) }
   }
 
-  // Nothing is learned from the reply to another block, whatever follows its header.
-  claim if succeeds or fails :refused(_) { names_block(bytes, block) }
+  // Nothing is learned from a damaged reply, or from another block's, whatever follows its header.
+  claim if succeeds or fails :refused(_) { is_sealed(bytes) and names_block(bytes, block) }
   claim (fails :other_block) == (is_some_reply(bytes) and not names_block(bytes, block))
 
   // What a receiver really sends is accepted, and is read as it was meant.
@@ -143,6 +147,7 @@ pub fn Chain.read_reply(self, bytes: [u8]) -> Reply fails BadReply {
   if refusal is none and bytes.le32(0) != reply_magic { fail :malformed }
   block_hash = bytes.le64(4) else fail :malformed
   if block_hash != xxh.xxh64(@pack()) { fail :other_block }
+  if not has_right_checksum(bytes) { fail :malformed }
   if refusal is some(own) { fail :refused(own) }
 
   var answers = List<Answer>()
@@ -202,13 +207,13 @@ pub fn Chain.read_reply(self, bytes: [u8]) -> Reply fails BadReply {
     answers.push(answer)
   }
 
-  if at != bytes.size { fail :malformed }
+  if at != bytes.size - checksum_size { fail :malformed }
   failed = if has_failures { @failed_calls(answers) } else { FailedCalls {} }
   Reply { bytes, fingerprint: @service.fingerprint, generation: @generation, answers, failed }
 }
 
 fn read_refusal(bytes: [u8]) -> Refusal? {
-  if bytes.le32(0) != refusal_magic or bytes.size != reply_header_size + 5 { return none }
+  if bytes.le32(0) != refusal_magic or bytes.size != refusal_size { return none }
   body = bytes[reply_header_size..]
   call = body.load_le32(1)
   Refusal { fault: try Fault.all.get(body[0]), call: if call == no_call { none } else { call } }
@@ -390,17 +395,18 @@ spec fn names_block(bytes: [u8], block: [u8]) -> Bool {
 
 // Whether these bytes could answer some block, as far as one can tell without that block.
 spec fn is_some_reply(bytes: [u8]) -> Bool {
-  (bytes.size >= 12 and bytes[..4] == "CHR2".bytes)
-    or (bytes.size == 17 and bytes[..4] == "CHX2".bytes and bytes[12] < Fault.all.size)
+  (bytes.size >= 12 and bytes[..4] == "CHR3".bytes)
+    or (bytes.size == 25 and bytes[..4] == "CHX3".bytes and bytes[12] < Fault.all.size)
 }
 
 // Whether these bytes are what a receiver sends, if it refuses some block for that reason.
 spec fn is_refusal(bytes: [u8], refusal: Refusal) -> Bool {
-  bytes.size == 17
-    and bytes[..4] == "CHX2".bytes
+  bytes.size == 25
+    and bytes[..4] == "CHX3".bytes
     and bytes[12] == Int(refusal.fault)
     and refusal.call != 0xffff_ffff
     and number32(bytes, 13) == (refusal.call else 0xffff_ffff)
+    and is_sealed(bytes)
 }
 
 // Whether these bytes are what a receiver sends, if that's what became of the chain's calls. It

@@ -124,7 +124,10 @@ spec fn have_same_bytes(one: [u8], span: Span, other: [u8], other_span: Span) ->
 
 // Whether this is the whole of the reply, apart from the eight bytes that name its block.
 spec fn is_reply_for(bytes: [u8], calls: [Listed], history: [Turn]) -> Bool {
-  bytes.size >= 12 and bytes[..4] == "CHR2".bytes and bytes[12..] == reports_for(calls, history)
+  bytes.size >= 20
+    and bytes[..4] == "CHR3".bytes
+    and bytes[12..bytes.size - 8] == reports_for(calls, history)
+    and is_sealed(bytes)
 }
 
 // These have a result only if that was requested, and its call succeeded.

@@ -1,6 +1,7 @@
 // Reading what a failed call was given.
 import chained { Call, Chain, Failure, Input, Raw, Receiver, Reply, Service, Signature, Type }
 import codec
+import ./model
 import ./shop { charged_card, charged_order }
 
 // The whole checkout, with its open and its charge requested.
@@ -62,7 +63,7 @@ test "a checkout that goes well sends nothing more for arguments, and its refund
       + "00000000000000000000000000000000010000000000ffff02000000000000000200000000000000"
       + "030000000100ffff0000000000000000010000000000ffff030000000100ffff"
       + "0100000000000000010000000000000000000000"
-  expect codec.hex(bytes[12..]) == "006500000000004d040000000303"
+  expect codec.hex(model.body_of(bytes)) == "006500000000004d040000000303"
   expect chain.read_reply(bytes).argument(calls[4], shop.refunded_receipt) fails :not_needed
 }
 
@@ -70,7 +71,7 @@ test "a declined charge sends nothing more for its arguments either" {
   var chain = Chain(shop.service)
   calls = check_out(edit chain, customer: 1, card: 2)
   bytes = shop.send(chain.pack()).reply
-  expect codec.hex(bytes[12..]) == "0065000000000192010000020200"
+  expect codec.hex(model.body_of(bytes)) == "0065000000000192010000020200"
   expect order_and_card(chain.read_reply(bytes), calls[2]) == (101, 2)
 }
 
@@ -106,7 +107,7 @@ test "a result that wasn't requested doesn't come back as a failed call's argume
   sharing = chain.call(shop.charge, [opened.field(shop.order), :u32(2)])
   copying = chain.call(shop.charge, [opened.field(shop.order), :u32(4)])
   bytes = shop.send(chain.pack()).reply
-  expect bytes[12..] == [0, 1, 0x92, 1, 0, 0, 1, 0x92, 1, 0, 0]
+  expect model.body_of(bytes) == [0, 1, 0x92, 1, 0, 0, 1, 0x92, 1, 0, 0]
 
   reply = chain.read_reply(bytes)
   (charged, card) = each((sharing, 2), (copying, 4))

@@ -1,6 +1,7 @@
 // A small service that the tests share.
 import chained { Chain, Failure, Frame, Receiver, Service, Signature, Type }
 import xxh
+import ./model
 
 const account = Type { name: "Account", kind: :u16 }
 const branch = Type { name: "Branch", kind: :u16 }
@@ -61,11 +62,15 @@ pub fn handle(edit frame: Frame) fails Failure {
   }
 }
 
-// What a reply to this chain's block starts with, if that ran.
-pub fn ran(chain: Chain) -> List<u8> { concat(["CHR2", xxh.xxh64(chain.pack()).le_bytes()]) }
+// A reply that names this chain's block, and has these reports and a right checksum.
+pub fn ran(chain: Chain, reports: [u8]) -> List<u8> {
+  model.sealed(concat(["CHR3", xxh.xxh64(chain.pack()).le_bytes(), reports]))
+}
 
-// What the refusal of a block starts with.
-pub fn refused(block: [u8]) -> List<u8> { concat(["CHX2", xxh.xxh64(block).le_bytes()]) }
+// The same for the refusal of a block.
+pub fn refused(block: [u8], reason: [u8]) -> List<u8> {
+  model.sealed(concat(["CHX3", xxh.xxh64(block).le_bytes(), reason]))
+}
 
 // Returns the reply to a block.
 pub fn visit(block: [u8]) -> List<u8> {

@@ -63,7 +63,7 @@ test "a miswritten block either runs or is refused untouched, and the receiver c
     == model.call_separately(script)
 }
 
-test "a damaged reply is refused, or can be read to its end" (seed: Int) {
+test "a miswritten reply is refused, or can be read to its end" (seed: Int) {
   var rng = random.new(seed), chain = Chain(bank.service)
   found = chain.call(bank.find, [:u16(u16(rng.below(2)))])
   taken = chain.call(bank.withdraw, [:u32(u32(rng.below(99))), found.field(bank.found_account)])
@@ -72,10 +72,11 @@ test "a damaged reply is refused, or can be read to its end" (seed: Int) {
   for _ in 0..20 {
     var bytes = bank.visit(chain.pack())
     garble(edit rng, edit bytes)
+    bytes = model.resealed(bytes)
     reply = chain.read_reply(bytes) catch _ { continue }
     if reply.outcome(audited) is :done {
       expect reply.outcome(found) is :done and reply.outcome(taken) is :done
-      expect reply.get(audited, bank.fee) == bytes.load_le32(bytes.size - 4)
+      expect reply.get(audited, bank.fee) == bytes.load_le32(bytes.size - 12)
     }
   }
 }

@@ -267,8 +267,11 @@ pub fn resealed(message: [u8]) -> List<u8> { sealed(message[..message.size - 8])
 
 // Returns the reply as it would be if it named the chain's block, so that a test can read the rest.
 pub fn readdressed(reply: [u8], chain: Chain) -> List<u8> {
-  concat([reply[..4], xxh.xxh64(chain.pack()).le_bytes(), reply[12..]])
+  sealed(concat([reply[..4], xxh.xxh64(chain.pack()).le_bytes(), body_of(reply)]))
 }
+
+// Returns what lies between a reply's header and its checksum.
+pub fn body_of(reply: [u8]) -> [u8] { reply[12..reply.size - 8] }
 
 // Runs a block that holds the script's calls. The receiver may have run others before.
 pub fn run_block(

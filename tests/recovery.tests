@@ -181,7 +181,9 @@ test "a reply can't say that a spare release was done, or that a needed one was 
   var chain = Chain(shop.service)
   _ = shop.check_out(edit chain, u32(customer), card: 1)
   var bytes = shop.send(chain.pack()).reply
-  expect bytes.pop() == u8(true_mark)
-  expect chain.read_reply(concat([bytes, [u8(true_mark)]])) succeeds
-  expect chain.read_reply(concat([bytes, [u8(each(false_mark, 2, 4))]])) fails :malformed
+  last_mark_at = bytes.size - 9
+  expect bytes[last_mark_at] == true_mark
+  expect chain.read_reply(model.resealed(bytes)) succeeds
+  bytes[last_mark_at] = u8(each(false_mark, 2, 4))
+  expect chain.read_reply(model.resealed(bytes)) fails :malformed
 }

@@ -57,18 +57,17 @@ test "each reply of a reused chain has its own calls, and not the other's" {
 
 test "a refusal reaches the caller" {
   chain = Chain(bank.service)
-  header = bank.refused(chain.pack())
-  expect chain.read_reply(concat([header, bank.visit("hello")[12..]])) fails :refused(Refusal {
+  expect chain.read_reply(model.readdressed(bank.visit("hello"), chain)) fails :refused(Refusal {
     fault: :not_a_block,
     call: none,
   })
 
-  expect chain.read_reply(concat([header, [6, 2, 0, 0, 0]])) fails :refused(Refusal {
+  expect chain.read_reply(bank.refused(chain.pack(), [6, 2, 0, 0, 0])) fails :refused(Refusal {
     fault: :overlap,
     call: some(2),
   })
 
-  expect chain.read_reply(concat([header, [99, 2, 0, 0, 0]])) fails :malformed
+  expect chain.read_reply(bank.refused(chain.pack(), [each(13, 99), 2, 0, 0, 0])) fails :malformed
 }
 
 test "a refusal is another block's only if it's well formed" {
@@ -77,19 +76,22 @@ test "a refusal is another block's only if it's well formed" {
   expect chain.read_reply(bytes) fails :other_block
   for size in 0..bytes.size { expect chain.read_reply(bytes[..size]) fails :malformed }
   expect chain.read_reply(concat([bytes, [0]])) fails :malformed
-  expect chain.read_reply(concat([bytes[..12], [99, 2, 0, 0, 0]])) fails :malformed
+  expect chain.read_reply(bank.refused("hello", [99, 2, 0, 0, 0])) fails :malformed
 }
 
 test "a reply in the first format is malformed" {
   var chain = Chain(bank.service)
   for _ in 0..20 {
-    expect chain.read_reply(concat(["CHR1", bank.visit(chain.pack())[12..]])) fails :malformed
+    expect chain.read_reply(concat([
+      "CHR1",
+      model.body_of(bank.visit(chain.pack())),
+    ])) fails :malformed
     expect chain.read_reply(concat(["CHX1", [2, 255, 255, 255, 255]])) fails :malformed
     _ = chain.call(bank.find, [:u16(1)])
   }
 }
 
-test "each fault keeps its number in a reply, and a refusal has exactly 17 bytes" {
+test "each fault keeps its number in a reply, and a refusal has exactly 25 bytes" {
   faults: List<chained.Fault> = [
     :not_a_block,
     :wrong_size,
@@ -108,10 +110,10 @@ test "each fault keeps its number in a reply, and a refusal has exactly 17 bytes
 
   chain = Chain(bank.service)
   for number, fault in faults {
-    bytes = concat([bank.refused(chain.pack()), [u8(number), 255, 255, 255, 255]])
+    bytes = bank.refused(chain.pack(), [u8(number), 255, 255, 255, 255])
     expect chain.read_reply(bytes) fails :refused(refusal) and refusal == Refusal { fault }
-    expect chain.read_reply(bytes[..16]) fails :malformed
-    expect chain.read_reply(concat([bytes, [0]])) fails :malformed
+    expect chain.read_reply(model.sealed(bytes[..16])) fails :malformed
+    expect chain.read_reply(model.sealed(concat([bytes[..17], [0]]))) fails :malformed
   }
 }
 
@@ -122,6 +124,15 @@ test "a reply that's too short or too long is refused" {
   bytes = bank.visit(chain.pack())
   for size in 0..bytes.size { expect chain.read_reply(bytes[..size]) fails :malformed }
   expect chain.read_reply(concat([bytes, [0]])) fails :malformed
+
+  // So is one that was written that way.
+  body = model.body_of(bytes)
+  expect chain.read_reply(bank.ran(chain, body)) succeeds
+  for size in 0..body.size {
+    expect chain.read_reply(bank.ran(chain, body[..size])) fails :malformed
+  }
+
+  expect chain.read_reply(bank.ran(chain, concat([body, [0]]))) fails :malformed
 }
 
 test "a reply with any other header is refused" {
@@ -130,6 +141,7 @@ test "a reply with any other header is refused" {
   var bytes = bank.visit(chain.pack())
   at = each(0..12)
   bytes[at] ^= 1
+  if each(false, true) { bytes = model.resealed(bytes) }
   expect chain.read_reply(bytes) fails reason
     and reason == if at < 4 { :malformed } else { :other_block }
 }
@@ -138,10 +150,10 @@ test "a reply that skips the wrong calls is refused" {
   var chain = Chain(bank.service)
   found = chain.call(bank.find, [:u16(1)])
   _ = chain.call(bank.withdraw, [:u32(1), found.field(bank.found_account)])
-  expect chain.read_reply(concat([bank.ran(chain), [1, 7, 0, 0, 0], [2]])) succeeds
-  expect chain.read_reply(concat([bank.ran(chain), [1, 7, 0, 0, 0], [0]])) fails :malformed
-  expect chain.read_reply(concat([bank.ran(chain), [0], [2]])) fails :malformed
-  expect chain.read_reply(concat([bank.ran(chain), [0], [3]])) fails :malformed
+  expect chain.read_reply(bank.ran(chain, concat([[1, 7, 0, 0, 0], [2]]))) succeeds
+  expect chain.read_reply(bank.ran(chain, concat([[1, 7, 0, 0, 0], [0]]))) fails :malformed
+  expect chain.read_reply(bank.ran(chain, concat([[0], [2]]))) fails :malformed
+  expect chain.read_reply(bank.ran(chain, concat([[0], [3]]))) fails :malformed
 }
 
 test "of all the ways that a few calls could end, a reply can only say those that keep the rules" (
@@ -154,11 +166,11 @@ test "of all the ways that a few calls could end, a reply can only say those tha
   var chain = Chain(service)
   _ = model.record(service, script, edit chain)
   for choice in 0..1 << (2 * script.steps.size) {
-    var bytes = bank.ran(chain), endings = List<Ending>(), keeps_rules = true
+    var reports = List<u8>(), endings = List<Ending>(), keeps_rules = true
     for index in 0..script.steps.size {
       mark = u8((choice >> (2 * index)) & 3)
-      bytes.push(mark)
-      if mark == 1 { bytes.put_le32(7) }
+      reports.push(mark)
+      if mark == 1 { reports.put_le32(7) }
       if not keeps_rules { continue }
       ending = model.ending_without_running(script, endings)
         else if mark == 1 { :failed(7) } else { :done(none) }
@@ -172,6 +184,7 @@ test "of all the ways that a few calls could end, a reply can only say those tha
       endings.push(ending)
     }
 
+    bytes = bank.ran(chain, reports)
     if keeps_rules {
       expect chain.read_reply(bytes) succeeds
     } else {

@@ -15,7 +15,7 @@ test "a wire carries a result into a later call, and only requested results come
   })
 
   expect accounts == [107]
-  expect reply == concat([bank.ran(chain), [0], [0, 30, 0, 0, 0]])
+  expect reply == bank.ran(chain, concat([[0], [0, 30, 0, 0, 0]]))
 }
 
 test "a failure skips the calls that depend on it, even through others, and no more" {
@@ -28,7 +28,7 @@ test "a failure skips the calls that depend on it, even through others, and no m
   unrelated = chain.call(bank.withdraw, [:u32(1), found.field(bank.found_account)])
   for call in [missing, direct, indirect, unrelated] { chain.request(call) }
   expect bank.visit(chain.pack())
-    == concat([bank.ran(chain), [1, 0x94, 1, 0, 0], [0], [2], [2], [0, 49, 0, 0, 0]])
+    == bank.ran(chain, concat([[1, 0x94, 1, 0, 0], [0], [2], [2], [0, 49, 0, 0, 0]]))
 }
 
 test "a failure with any code, even 0, is reported and skips what depends on it" {
@@ -39,7 +39,7 @@ test "a failure with any code, even 0, is reported and skips what depends on it"
   _ = chain.call(bank.withdraw, [:u32(1), found.field(bank.found_account)])
   var block = chain.pack(), reply = List<u8>()
   receiver.run(edit block, edit reply, (edit _) => fail chained.Failure { code })
-  expect reply == concat([bank.ran(chain), [1], code.le_bytes(), [2]])
+  expect reply == bank.ran(chain, concat([[1], code.le_bytes(), [2]]))
 }
 
 test "a sender can't plant a value in a result" {
@@ -48,7 +48,8 @@ test "a sender can't plant a value in a result" {
   var block = chain.pack()
   block.store_le32(block.size - 12, 999)
   block = model.resealed(block)
-  expect bank.visit(block) == concat(["CHR2", xxh.xxh64(block).le_bytes(), [0, 0, 0, 0, 0]])
+  expect bank.visit(block)
+    == model.sealed(concat(["CHR3", xxh.xxh64(block).le_bytes(), [0, 0, 0, 0, 0]]))
 }
 
 test "a fault in the last call stops the first from running, and the reply says why" {
@@ -64,7 +65,7 @@ test "a fault in the last call stops the first from running, and the reply says 
   }
 
   expect calls == 0
-  expect reply == concat([bank.refused(block), [3, 1, 0, 0, 0]])
+  expect reply == bank.refused(block, [3, 1, 0, 0, 0])
 }
 
 fn service_returning(kind: Kind) -> Service {
@@ -84,12 +85,15 @@ test "a block is refused by a service whose field has another kind of the same s
 
 test "an empty chain has an empty reply" {
   chain = Chain(bank.service)
-  expect bank.visit(chain.pack()) == bank.ran(chain)
+  expect bank.visit(chain.pack()) == bank.ran(chain, [])
 }
 
 test "a refusal names even an empty block, by XXH64's published hash of nothing" {
-  expect bank.visit([])
-    == concat(["CHX2", u64(0xef46_db37_51d8_e999).le_bytes(), [0, 255, 255, 255, 255]])
+  expect bank.visit([]) == model.sealed(concat([
+    "CHX3",
+    u64(0xef46_db37_51d8_e999).le_bytes(),
+    [0, 255, 255, 255, 255],
+  ]))
 }
 
 test "a block in the first format is refused, since its sender couldn't read the reply" {

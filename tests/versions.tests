@@ -1,6 +1,7 @@
 // The two sides may be on different versions.
 import chained { Chain, Receiver, Refusal }
 import codec
+import ./model
 import ./shop
 
 // The hashes here were worked out by another implementation of XXH64.
@@ -18,7 +19,7 @@ test "a block and its reply have exactly these bytes" {
       + "76e028f1876e61ae"
 
   bytes = shop.send(chain.pack()).reply
-  expect codec.hex(bytes) == "434852328f68671239b5c39700004d040000"
+  expect codec.hex(bytes) == "434852338f68671239b5c39700004d040000" + "73371b2369a7ed7d"
   expect chain.read_reply(bytes).get(charged, shop.receipt) == 1101
 }
 
@@ -37,4 +38,13 @@ test "a checkout in the second format is refused, and none of it runs" {
     fault: :not_a_block,
     call: none,
   }
+}
+
+test "the checkout's reply and its refusal in the second format are malformed" {
+  var chain = Chain(shop.service)
+  _ = shop.check_out_simply(edit chain)
+  hex = each("43485232401496276d136caf00000003", "43485832401496276d136caf02ffffffff")
+  bytes = codec.from_hex(hex) else never
+  expect chain.read_reply(bytes) fails :malformed
+  expect chain.read_reply(model.readdressed(model.sealed(bytes), chain)) fails :malformed
 }
