@@ -135,6 +135,7 @@ pub fn Chain.call(
     given_by(old @service, method.index, inputs).waiting_for(waits_for).watching(watches else [])
   claim if fails { identical(self, old self) }
   claim if succeeds { is_acceptable and given.wires.size <= 65_535 }
+  claim if succeeds { not is_futile(given.wires) }
   claim if is_acceptable { succeeds or fails :too_large }
   claim if fails :unknown_wait(position) { (old self).is_first_stranger(waits_for, position) }
   claim if fails :unknown_watch(position) {

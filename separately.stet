@@ -65,6 +65,21 @@ spec fn is_recovery(wires: [Wire]) -> Bool {
   any wire in wires { is_watch(wire) }
 }
 
+// Whether it's a recovery call that has a wire from, or waits for, each call that it watches.
+spec fn is_futile(wires: [Wire]) -> Bool {
+  is_recovery(wires) and every watch in wires {
+    if is_watch(watch) {
+      any wire in wires { not is_watch(wire) and wire.from_call == watch.from_call }
+    }
+  }
+}
+
+// Whatever would set such a call off also skips it.
+pub proof fn futile_calls_never_run(wires: [Wire], earlier: [Turn], turn: Turn) {
+  require is_futile(wires), follows_rules(wires, earlier, turn)
+  claim turn is not :ran(_)
+}
+
 spec fn is_set_off(wires: [Wire], earlier: [Turn]) -> Bool {
   any wire in wires { is_watch(wire) and went_wrong(earlier, wire.from_call) }
 }
