@@ -23,8 +23,8 @@
 - A reply says how every call ended, requested or not.
 - Types match only if both their names and their kinds do.
 - A reply whose outcomes break README.md's four rules for how a call ends is `:malformed`.
-- A recovery call that depends on every call that it watches is accepted, though it can never run.
-- If a call has several mistakes, it fails for the first of its inputs, its waits, its watches and its size, in that order.
+- A receiver accepts another sender's recovery call that can never run, and it ends by the four rules.
+- If a call has several mistakes, it fails for the first of its inputs, its waits, its watches and its size, in that order. `:can_never_run` is the last of the mistakes in its watches.
 - A block in which a wait or a watch doesn't name an earlier call is refused as `:not_earlier`.
 - Waits and watches that are repeated, or listed in another order, make a different block and different Calls.
 - Both sides need exactly the same service, including its names and the order of its methods. Any difference, even an added method, gets the block refused as `:other_service`.

@@ -38,6 +38,7 @@ pub type BadCall =
   | unknown_wait(Size)
   | unknown_watch(Size)
   | nothing_to_watch
+  | can_never_run
   | too_large
 
 BadCall is Shown {
@@ -50,6 +51,7 @@ BadCall is Shown {
       :unknown_wait(position) => "wait {position} is for a call that the chain doesn't have"
       :unknown_watch(position) => "watch {position} is on a call that the chain doesn't have"
       :nothing_to_watch => "a recovery call has to watch at least one call"
+      :can_never_run => "a recovery call can never run if it depends on each call that it watches"
       :too_large => "a block can have at most {max_block_size} bytes, "
         + "and a call at most {max_count} wires, waits and watches"
     }
@@ -65,6 +67,7 @@ type Recorded {
   room_before: u32 = 0,
   room_after: u32 = 0,
   is_requested: Bool = false,
+  is_marked: Bool = false,  // Only while depends_on_each is at work.
 }
 
 pub type Chain {
@@ -78,6 +81,7 @@ pub type Chain {
 }
   claim are_recorded(@service, @given, @calls, @wires)
   claim are_shared_well(@service, @given, @calls, @arguments, @block_size)
+  claim every call in @calls { not call.is_marked }
 
 // Wires a field of this call's result into an argument of a later call.
 pub fn Call.field<T>(self, output: Output<T>) -> Input {
@@ -119,7 +123,9 @@ pub fn Chain.has(self, call: Call) -> Bool {
 // Records a call, with an input for each argument in order. A failure leaves the chain as it was.
 //
 // The call depends on each of `waits_for`, just as if it had a wire from it. If it's given
-// `watches`, it's a recovery call, which is only needed if one of those fails or is skipped.
+// `watches`, it's a recovery call, which is only needed if one of those fails or is skipped. It
+// could then never run if it depended on all of them, so it has to watch one that it neither waits
+// for nor has a wire from.
 pub fn Chain.call(
   edit self,
   method: Method,
@@ -136,7 +142,8 @@ pub fn Chain.call(
   claim if fails { identical(self, old self) }
   claim if succeeds { is_acceptable and given.wires.size <= 65_535 }
   claim if succeeds { not is_futile(given.wires) }
-  claim if is_acceptable { succeeds or fails :too_large }
+  claim (fails :can_never_run) == (is_acceptable and is_futile(given.wires))
+  claim if is_acceptable { succeeds or fails :can_never_run or fails :too_large }
   claim if fails :unknown_wait(position) { (old self).is_first_stranger(waits_for, position) }
   claim if fails :unknown_watch(position) {
     (old self).is_first_stranger(watches else [], position)
@@ -172,6 +179,11 @@ pub fn Chain.call(
   if watches is some([]) { fail :nothing_to_watch }
   watched = watches else []
   if @find_stranger(watched) is some(position) { fail :unknown_watch(position) }
+  proof futility_is_as_given(@service, method.index, inputs, waits_for, watched)
+  if not watched.is_empty() and depends_on_each(edit @calls, inputs, waits_for, watched) {
+    fail :can_never_run
+  }
+
   wire_count = u16.of(Int(wired_count) + waits_for.size + watched.size) else fail :too_large
   proof accepted_call_follows_on(self, method.index, inputs)
   sharing = @best_sharing(method.index, inputs)
@@ -306,6 +318,37 @@ fn Chain.check_inputs(self, arguments: Layout, inputs: [Input]) -> u16 fails Bad
 
 // Returns the position of the first of these calls that the chain doesn't have.
 fn Chain.find_stranger(self, calls: [Call]) -> Int? { calls.find_where(call => not @has(call)) }
+
+// Whether each watched call is the source of an input, or is waited for. Marking those in place
+// takes no memory, and time in proportion to the lists, however long they or the chain are.
+fn depends_on_each(
+  edit calls: [Recorded],
+  inputs: [Input],
+  waits_for: [Call],
+  watched: [Call],
+) -> Bool {
+  proved require every call in calls { not call.is_marked }
+  claim identical(calls, old calls)
+  claim result == every call in watched { is_dependency(inputs, waits_for, call.index) }
+
+  mark_dependencies(edit calls, inputs, waits_for, true)
+  are_all_marked = watched.all(call => calls[call.index].is_marked)
+  mark_dependencies(edit calls, inputs, waits_for, false)
+  are_all_marked
+}
+
+fn mark_dependencies(edit calls: [Recorded], inputs: [Input], waits_for: [Call], is_marked: Bool) {
+  claim calls.size == (old calls).size and every index, call in old calls {
+    calls[index]
+      == if is_dependency(inputs, waits_for, index) { Recorded { ..call, is_marked } } else { call }
+  }
+
+  for input in inputs {
+    if input is :wire(source) { calls[source.call.index].is_marked = is_marked }
+  }
+
+  for call in waits_for { calls[call.index].is_marked = is_marked }
+}
 
 // Asks for a call's result to be sent back. That has no bearing on whether the call runs.
 pub fn Chain.request(edit self, call: Call) {

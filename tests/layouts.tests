@@ -111,7 +111,7 @@ test "any layout either is refused for a real conflict, or gives the separate ca
   seed: Int,
 ) {
   var rng = random.new(seed)
-  script = model.random_script(edit rng, 7)
+  script = model.any_script(edit rng, 7)
   service = model.service_for(script.shapes)
   empty = Chain(service).pack()
   var receiver = Receiver(service)
@@ -123,6 +123,8 @@ test "any layout either is refused for a real conflict, or gives the separate ca
         fault: :overlap,
         ..,
       }
+    } else if script != model.recordable(script) {
+      model.expect_separate_answers(service, script, edit receiver, block)
     } else {
       expect model.run_block(service, script, edit receiver, block) == model.call_separately(script)
     }

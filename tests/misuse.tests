@@ -127,6 +127,8 @@ test "failures say what went wrong" {
   expect "{chained.BadCall.unknown_wait(1)}" == "wait 1 is for a call that the chain doesn't have"
   expect "{chained.BadCall.unknown_watch(2)}" == "watch 2 is on a call that the chain doesn't have"
   expect "{chained.BadCall.nothing_to_watch}" == "a recovery call has to watch at least one call"
+  expect "{chained.BadCall.can_never_run}"
+    == "a recovery call can never run if it depends on each call that it watches"
   expect "{NoResult.not_needed}" == "the call was not needed, so it didn't run"
 }
 

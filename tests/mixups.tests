@@ -3,7 +3,7 @@ import chained { Chain, Receiver, Service, Signature }
 import random
 import ./model { Script, Step }
 
-// Returns a random script, and others that each differ from an earlier one in at most one respect.
+// Returns a random script, and others that each differ from an earlier one in at most one step.
 fn similar_scripts(seed: Int) -> List<Script> {
   var rng = random.new(seed)
   var first = model.random_script(edit rng, 6)
@@ -12,7 +12,7 @@ fn similar_scripts(seed: Int) -> List<Script> {
   first.shapes = first.shapes + first.shapes
   var scripts: List<Script> = [first]
   for _ in 0..10 {
-    scripts.push(varied(edit rng, scripts[rng.below(scripts.size)]))
+    scripts.push(model.recordable(varied(edit rng, scripts[rng.below(scripts.size)])))
   }
 
   scripts

@@ -44,7 +44,25 @@ pub data History {
   readings: List<List<Reading>> = [],
 }
 
+// Returns a script that a chain can record.
 pub fn random_script(edit rng: random.Rng, max_steps: Int) -> Script {
+  recordable(any_script(edit rng, max_steps))
+}
+
+// A chain refuses a recovery call that waits for, or has a wire from, each call that it watches. So
+// this makes those into ordinary calls.
+pub fn recordable(take script: Script) -> Script {
+  for edit step in script.steps {
+    sources =
+      step.inputs.filter_map(input => if input is :wired(call, _) { some(call) } else { none })
+    if step.watches.all(call => step.waits.has(call) or sources.has(call)) { step.watches = [] }
+  }
+
+  script
+}
+
+// Returns a script that some other sender could put in a block.
+pub fn any_script(edit rng: random.Rng, max_steps: Int) -> Script {
   // Records are cut from one row of types, so that one often overlaps another.
   row = List.filled_by(5, _ => Unit.all[rng.below(Unit.all.size)])
   shapes =
@@ -306,6 +324,34 @@ pub fn run_block(
   }
 
   history
+}
+
+// Runs a block whose script no chain could record, and checks the reply without one.
+pub fn expect_separate_answers(
+  service: Service,
+  script: Script,
+  edit receiver: Receiver,
+  take block: List<u8>,
+) {
+  var history = History {}, bytes = List<u8>()
+  receiver.run(
+    edit block,
+    edit bytes,
+    (edit frame) => handle(service, script.shapes, edit frame, edit history),
+  )
+
+  expected = call_separately(script)
+  expect history.ran == expected.ran
+  expect body_of(bytes) == expected.endings.flat_map(report_of)
+}
+
+fn report_of(ending: Ending) -> List<u8> {
+  match ending {
+    :done(result) => concat([[0], (result else []).flatten()])
+    :failed(code) => concat([[1], code.le_bytes()])
+    :skipped(_) => [2]
+    :not_needed => [3]
+  }
 }
 
 fn handle(service: Service, shapes: [Shape], edit frame: Frame, edit history: History)

@@ -85,14 +85,14 @@ test "the first rule that applies decides how a call ends" {
     chain.call(release, [:u32(101)], waits_for: [spare], watches: [held]),
     chain.call(release, [:u32(101)], watches: [opened, spare, held, charged, held]),
     chain.call(release, [:u32(101)], waits_for: [charged, held]),
-    chain.call(release, [:u32(101)], waits_for: [charged], watches: [charged]),
   ]
+
+  expect chain.call(release, [:u32(101)], [charged], watches: [charged]) fails :can_never_run
 
   visit = shop.send(chain.pack())
   expect visit.outcomes(chain, [held, opened, charged, spare])
     == [:failed(409), :done, :failed(402), :not_needed]
-  expect visit.outcomes(chain, others)
-    == [:skipped(charged), :not_needed, :done, :skipped(held), :skipped(charged)]
+  expect visit.outcomes(chain, others) == [:skipped(charged), :not_needed, :done, :skipped(held)]
   expect visit.handled == [hold, open, charge, release]
 }
 
