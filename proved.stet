@@ -67,6 +67,20 @@ pub fn run_any_handler(
   })
 }
 
+// Whatever a list holds, running it a second time calls no handler.
+pub fn run_twice(
+  edit receiver: Receiver,
+  edit block: List<u8>,
+  edit reply: List<u8>,
+  behaviors: [Behavior],
+) {
+  proved require every behavior in behaviors { behavior.is_for(receiver.service) }
+  claim behave never called
+
+  receiver.run(edit block, edit reply, (edit _) => {}) catch _ {}
+  run_any_handler(edit receiver, edit block, edit reply, behaviors) catch _ {}
+}
+
 // No bytes can make a caller panic as it reads a reply, and then looks up a call and a field.
 pub fn read_any_reply<T: Value>(
   chain: Chain,

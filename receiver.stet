@@ -81,6 +81,7 @@ pub fn Receiver.run(
   spec calls = calls_in(sent)
   claim succeeds == is_valid(@service, sent)
   claim if fails { Frame.run never called and block == old block }
+  claim if succeeds { block.is_empty() }
   claim names_block(reply, sent)
   claim if fails refusal { is_refusal(reply, refusal) }
   claim if succeeds {
