@@ -17,6 +17,7 @@
 11. Any argument that I read from a reply is exactly what the failed call's handler was given.
 12. No call runs from a block that was damaged on its way, and nothing is read from a damaged reply.
 13. An intact block's calls end by README.md's four rules, and its true reply is always accepted.
+14. A block that has run leaves nothing in its list to run or to read.
 
 ## Other rules
 - Handlers are trusted. Nothing stops one that runs a block of its own from swapping the two Frames, and README.md warns of that.

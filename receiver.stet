@@ -69,8 +69,8 @@ internal spec fn Receiver.visit_count(self) -> Int { @history.count(turn => turn
 // inputs exist.
 //
 // It replaces the contents of `reply` with what to send back, even when it fails with a Refusal, in
-// which case no call has run. Don't send the block back or run it again, since it's left holding
-// every result.
+// which case no call has run and the block is as it was. Otherwise `block` is left empty, and keeps
+// its memory for the next one.
 pub fn Receiver.run(
   edit self,
   edit block: List<u8>,
@@ -143,6 +143,7 @@ pub fn Receiver.run(
 
   put_checksum(edit reply)
   block = frame.block.take()
+  block.clear()
 }
 
 // Decides a call's turn, from its links and the states of the calls before it.

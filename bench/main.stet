@@ -40,7 +40,6 @@ fn time_stages(call_count: Int, wiring: Wiring) {
   packed = chain.pack()
   chain.pack_into(edit block)
   receiver.run(edit block, edit bytes, handle)
-  true_reply = copy bytes
 
   counts = timing.inputs([call_count])
   report = timing.run(timing.Options { rounds: 20 }, (edit bench) => {
@@ -62,7 +61,7 @@ fn time_stages(call_count: Int, wiring: Wiring) {
       bytes.size
     })
 
-    bench.time("read the reply", counts, _ => chain.read_reply(true_reply).get(last, b))
+    bench.time("read the reply", counts, _ => chain.read_reply(bytes).get(last, b))
   })
 
   Console.print("{call_count} calls, with {wiring} wires, in {packed.size} bytes")

@@ -1,5 +1,6 @@
 // What's left of a block once it has run.
 import chained { Chain, Receiver, Refusal }
+import sim
 import ./shop
 
 type Sent = checkout | shipment | failing_shipment | nothing
@@ -30,7 +31,7 @@ test "a block that has run is empty, and only a new packing runs again" {
 
   expect chain.read_reply(reply) fails :other_block
 
-  chain.pack_into(edit block)
+  expect sim.bytes_allocated(() => chain.pack_into(edit block)) == 0
   receiver.run(edit block, edit reply, shop.handle)
   expect reply == first_reply
 }
