@@ -38,11 +38,15 @@ END
 stet prove
 test "$(stet run src/main.stet)" = 2800
 
-# The other examples are pieces of the demo, which has its own test.
-for number in 2 3; do
-  test -n "$(example $number)"
-  case $(sed 's/^  //' "$package/demo/main.stet") in
-    *"$(example $number)"*) ;;
-    *) echo "the README's example $number isn't in the demo" >&2; exit 1 ;;
+# The other examples are pieces of the demo, which has its own test, or of a test.
+expect_example_in() {
+  piece=$(example "$1")
+  case $(cat "$package/$2"; sed 's/^  //' "$package/$2") in
+    *"${piece:?}"*) ;;
+    *) echo "the README's example $1 isn't in $2" >&2; exit 1 ;;
   esac
-done
+}
+
+expect_example_in 2 demo/main.stet
+expect_example_in 3 tests/deadlines.tests
+expect_example_in 4 demo/main.stet

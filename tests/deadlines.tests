@@ -1,0 +1,38 @@
+// A receiver that runs out of time, or is canceled, partway through a checkout.
+import chained { Chain, Failure, Frame, Outcome, Receiver }
+import tasks
+import ./shop
+
+// Each method takes 100 ms, and fails with 504 if it's cut short.
+fn handle(edit frame: Frame) fails Failure {
+  if tasks.sleep(100ms) is not :woke { fail Failure { code: 504 } }
+  shop.handle(edit frame)
+}
+
+type Interruption = deadline | cancel
+
+// Interrupts the checkout after 250 ms, during its shipment. Returns how each call ended, and the
+// credit note if there's one.
+fn check_out(how: Interruption, handler: fn(edit Frame) fails Failure) -> (List<Outcome>, u32?) {
+  var chain = Chain(shop.service), receiver = Receiver(shop.service)
+  calls = shop.check_out_simply(edit chain)
+  chain.request(calls[3])
+  var block = chain.pack(), bytes = List<u8>()
+  match how {
+    :deadline => _ = tasks.within(250ms, () => receiver.run(edit block, edit bytes, handler))
+    :cancel => tasks.cancel_when(
+      () => receiver.run(edit block, edit bytes, handler),
+      () => { _ = tasks.sleep(250ms) },
+    )
+  }
+
+  expect block.is_empty()
+  reply = chain.read_reply(bytes)
+  note = some(reply.get(calls[3], shop.credit_note)) catch _ { none }
+  (calls.map(call => reply.outcome(call)), note)
+}
+
+test "a refund shares the receiver's deadline and its cancellation" {
+  (outcomes, note) = check_out(each(Interruption.all), handle)
+  expect outcomes == [:done, :done, :failed(504), :failed(504)] and note is none
+}
