@@ -102,6 +102,22 @@ A call that's not needed never reaches the handler, and `get` fails with `:not_n
 - **Mistakes fail as you record them,** and leave the chain as it was. A Call that the chain doesn't have is `:unknown_wait(position)` or `:unknown_watch(position)`, and an empty `watches` is `:nothing_to_watch`.
 - **Update the receiver first.** One from before waits and watches refuses any block that has them as `:unknown_field`, and runs none of it. Other blocks and their replies are the same in both versions.
 
+## When the receiver runs out of time
+**Recovery calls share the receiver's deadline and its cancellation,** since `run` calls every handler in your task. So a timeout that fails a shipment also cuts short the refund that it calls for, and the customer stays charged. Only the receiver knows which methods deserve more time. Give it to them in the handler that you pass to `run`, with `import tasks`:
+
+```stet
+// A refund gets two seconds of its own, even if the receiver is out of time or was canceled.
+fn handle_with_time_to_refund(edit frame: Frame) fails Failure {
+  if frame.method == shop.refund {
+    tasks.uncanceled(2s, () => handle(edit frame))
+  } else {
+    handle(edit frame)
+  }
+}
+```
+
+Each refund can then keep `run` waiting for that long past its deadline, so keep the time short.
+
 ## What a failed call was given
 Ask the reply, with the same Argument that the handler reads. It's the same for a value or a wire, shared or copied, and for a recovery call. The failed call needn't have been requested. This is from demo/ too.
 

@@ -66,7 +66,8 @@ pub fn Receiver.new(service: Service) -> Receiver { Receiver { service } }
 internal spec fn Receiver.visit_count(self) -> Int { @history.count(turn => turn is :ran(_)) }
 
 // Checks the whole block, and then has `handle` run, in order, each call that's needed and whose
-// inputs exist.
+// inputs exist. They all run in this task, so even recovery calls share its deadline and its
+// cancellation. README.md shows how a handler can give one more time.
 //
 // It replaces the contents of `reply` with what to send back, even when it fails with a Refusal, in
 // which case no call has run and the block is as it was. Otherwise `block` is left empty, and keeps

@@ -9,6 +9,15 @@ fn handle(edit frame: Frame) fails Failure {
   shop.handle(edit frame)
 }
 
+// A refund gets two seconds of its own, even if the receiver is out of time or was canceled.
+fn handle_with_time_to_refund(edit frame: Frame) fails Failure {
+  if frame.method == shop.refund {
+    tasks.uncanceled(2s, () => handle(edit frame))
+  } else {
+    handle(edit frame)
+  }
+}
+
 type Interruption = deadline | cancel
 
 // Interrupts the checkout after 250 ms, during its shipment. Returns how each call ended, and the
@@ -35,4 +44,9 @@ fn check_out(how: Interruption, handler: fn(edit Frame) fails Failure) -> (List<
 test "a refund shares the receiver's deadline and its cancellation" {
   (outcomes, note) = check_out(each(Interruption.all), handle)
   expect outcomes == [:done, :done, :failed(504), :failed(504)] and note is none
+}
+
+test "a refund that has time of its own is done, and the shipment still fails" {
+  (outcomes, note) = check_out(each(Interruption.all), handle_with_time_to_refund)
+  expect outcomes == [:done, :done, :failed(504), :done] and note == 6101
 }
