@@ -150,6 +150,7 @@ pub fn Chain.read_reply(self, bytes: [u8]) -> Reply fails BadReply {
   if not has_right_checksum(bytes) { fail :malformed }
   if refusal is some(own) { fail :refused(own) }
 
+  contents = bytes[..bytes.size - checksum_size]
   var answers = List<Answer>()
   var later_wires = @wires[..]
   var at = reply_header_size
@@ -181,7 +182,7 @@ pub fn Chain.read_reply(self, bytes: [u8]) -> Reply fails BadReply {
     prove wires == listed[index].wires
     cause = if has_failures { earliest_failure(answers, wires) } else { none }
     proof reports_are_next(self, bytes, answers, cause)
-    mark = bytes.get(at) else fail :malformed
+    mark = contents.get(at) else fail :malformed
     at += 1
 
     var ending = Ending.unrequested
@@ -192,7 +193,7 @@ pub fn Chain.read_reply(self, bytes: [u8]) -> Reply fails BadReply {
       if mark != not_needed_mark { fail :malformed }
       ending = :not_needed
     } else if mark == failed_mark {
-      ending = :failed(bytes.le32(at) else fail :malformed)
+      ending = :failed(contents.le32(at) else fail :malformed)
       at += 4
       has_failures = true
     } else if mark != done_mark {
@@ -207,7 +208,7 @@ pub fn Chain.read_reply(self, bytes: [u8]) -> Reply fails BadReply {
     answers.push(answer)
   }
 
-  if at != bytes.size - checksum_size { fail :malformed }
+  if at != contents.size { fail :malformed }
   failed = if has_failures { @failed_calls(answers) } else { FailedCalls {} }
   Reply { bytes, fingerprint: @service.fingerprint, generation: @generation, answers, failed }
 }

@@ -65,7 +65,7 @@ spec fn Chain.report_at(self, history: [Turn], index: Int) -> Int {
   12 + reports_for(@listed(), history[..index.clamp(0, history.size)]).size
 }
 
-// Whether the bytes from `at` to `end` report this turn.
+// Whether the bytes from `at` to `end` report this turn, and come before the checksum.
 spec fn is_report(
   bytes: [u8],
   at: Int,
@@ -74,7 +74,7 @@ spec fn is_report(
   is_requested: Bool,
   size: Int,
 ) -> Bool {
-  if not (0 <= at < end <= bytes.size) { return false }
+  if not (0 <= at < end <= bytes.size - 8) { return false }
   :ran(visit) =
     turn else return bytes[at] == (if turn is :skipped { 2 } else { 3 }) and end == at + 1
   if visit.failure is some(code) {
