@@ -1,14 +1,14 @@
 # Notes
 
 ## Open questions
-- **Should a failed call give away a field of a result that you didn't request?** You asked to read any argument of a failed call, but one that's wired is a field of an earlier result, and rule 5 says that only requested results come back. Rule 5 was kept. So if the wire's source wasn't requested, asking fails with `:unrequested_source`, which names the call to request. Lifting that would need an exception to rule 5 and to SPEC.md, and a new reply format on both sides.
+None.
 
 ## Rules that must always hold
 1. A call runs only after all its inputs exist and the calls that it waits for have succeeded, and never more than once.
 2. A failure skips exactly the calls that depend on it, directly or through others. Every other call still runs, unless it's not needed.
 3. A wire only ever joins two fields of the same type.
 4. Sharing bytes never gives a different answer from making the calls separately, whoever laid out the block.
-5. Only the results that I asked for come back.
+5. Only the results that I asked for come back, with no exception, even as a failed call's argument.
 6. A bad block is refused before any of its calls runs, and no bytes can crash the side that reads them.
 7. What a reply tells me, even that nothing ran, is about the block that my chain packs, and never a different one.
 8. A Call never stands for a call that was recorded differently, or after different calls.
