@@ -126,8 +126,6 @@ proof fn sealing_keeps_packed(chain: Chain, before: [u8], after: [u8]) {
   require is_same_outside(before, after, chain.data_end(), chain.block_size)
   claim chain.has_packed(after, chain.calls.size)
 
-  slots_fill_data(chain)
-  header_is_kept(chain, before, after)
   prove every number, wire in chain.wires {
     is_wire_at(after, 24 + 13 * chain.calls.size + 8 * number, wire)
   } by {
@@ -139,8 +137,6 @@ proof fn sealing_keeps_packed(chain: Chain, before: [u8], after: [u8]) {
   } by {
     entry_is_kept(chain, before, after, index)
     records_are_inside(chain, index)
-    unfold chain.has_values(before, index)
-    unfold chain.has_values(after, index)
   }
 }
 
