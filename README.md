@@ -140,7 +140,7 @@ if reply.outcome(charged) == :failed(shop.declined) {
 ## Speed
 By bench/main.stet, recording, packing, checking, running and reading a chain of four calls takes 0.36 to 0.43 µs in all, and a chain of a million takes 65 to 95 ms. The checksums take about 0.08 µs and 7 ms of those times, and over a quarter goes to telling blocks and Calls apart. The time is in proportion to the block's size.
 
-`read_reply` packs the block again to hash it, so it briefly needs that much more memory. Once its lists have grown, the package allocates only twice for each visit, both times to read the reply, unless a call fails. A block of the largest size, with 46 million calls of two wires each, took 8 s and 11 GB. One with 537 million waits and watches took 11 s and 17 GB, by slow/largest.stet.
+`read_reply` packs the block again to hash it, so it briefly needs that much more memory. Once its lists have grown, the package allocates only twice for each visit, both times to read the reply, unless a call fails. A block of the largest size, with 46 million calls of two wires each, took 8 s and 11 GB. One with 537 million waits and watches took 11 to 20 s and 17 GB, by slow/largest.stet.
 
 If calls fail, `read_reply` goes through the chain once more, and copies their values and wires into three more lists. That adds about 25 ns to a chain of four with one failure. slow/most_failures.stet sends two blocks of the largest size, with 62 million failed calls and with 477 million wires into failed calls, and the two took 33 s and 16 GB.
 
