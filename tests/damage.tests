@@ -39,6 +39,23 @@ test "a checkout with any bit flipped is refused untouched, and the true one the
   expect calls.map(call => reply.outcome(call)) == [:done, :done, :done, :not_needed]
 }
 
+test "a wrong size is found before another service, and that before damage" {
+  var chain = Chain(shop.service)
+  _ = shop.check_out_simply(edit chain)
+  expect chain.block_size == 136 and chain.pack()[116] == 1  // That's the card.
+  damaged = with_bit_flipped(chain.pack(), 8 * 116 + 1)
+  (arrived, service, fault) = each(
+    (damaged, shop.service, Fault.damaged),
+    (damaged, shop.newer, Fault.other_service),
+    (concat([damaged, [0]]), shop.newer, Fault.wrong_size),
+  )
+
+  var receiver = Receiver(service), block = copy arrived, reply = List<u8>()
+  expect receiver.run(edit block, edit reply, (edit _) => panic("a call ran")) fails refusal
+    and refusal == Refusal { fault }
+  expect chain.read_reply(reply) fails :other_block
+}
+
 // Returns the charge, which is requested.
 fn open_and_charge(edit chain: Chain, customer: u32, card: u32) -> Call {
   opened = chain.call(shop.open, [:u32(customer)])

@@ -130,6 +130,18 @@ test "failures say what went wrong" {
   expect "{chained.BadCall.can_never_run}"
     == "a recovery call can never run if it depends on each call that it watches"
   expect "{NoResult.not_needed}" == "the call was not needed, so it didn't run"
+  expect "{NoResult.not_requested}" == "the call succeeded, but its result wasn't requested"
+  expect "{BadReply.malformed}" == "the reply is damaged, or isn't a reply at all"
+  expect "{BadReply.other_block}" == "the reply is for a different block"
+}
+
+test "a service that repeats a name says where" {
+  open = Signature { name: "open" }
+  expect Service([open, open]) fails why and "{why}" == "two methods are named open"
+
+  field = ("order", chained.Type { name: "OrderId", kind: :u32 })
+  expect Service([Signature { ..open, result: [field, field] }]) fails why
+    and "{why}" == "open has a record in which two fields have the same name"
 }
 
 test "an argument that can't be read says why" {

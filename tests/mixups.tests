@@ -1,5 +1,5 @@
 // Chains that are nearly the same, and are handed each other's things.
-import chained { Chain, Receiver, Service, Signature }
+import chained { Chain, Receiver, Service, Signature, Type }
 import random
 import ./model { Script, Step }
 
@@ -112,4 +112,17 @@ test "a chain and its reply have a Call exactly if the same was recorded up to t
       }
     }
   }
+}
+
+test "0.0 and -0.0 make different Calls and different blocks" {
+  grams = Type { name: "Grams", kind: :f64 }
+  scales = Service([Signature { name: "weigh", arguments: [("weight", grams)] }])
+  weigh = scales.method("weigh")
+  var first = Chain(scales), second = Chain(scales)
+  (zero, negative_zero) = (first.call(weigh, [:f64(0.0)]), second.call(weigh, [:f64(-0.0)]))
+  expect not first.has(negative_zero) and not second.has(zero)
+
+  bytes = reply_to(first.pack(), scales)
+  expect first.read_reply(bytes).outcome(zero) == :done
+  expect second.read_reply(bytes) fails :other_block
 }

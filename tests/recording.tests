@@ -1,6 +1,7 @@
 import chained { Chain, Service, Signature, Type }
 import ./bank
 import ./model
+import ./shop { charge }
 
 test "the block's format, worked by hand" {
   var chain = Chain(bank.service)
@@ -40,6 +41,28 @@ test "a call that's refused leaves the chain as it was" {
   expect chain.call(bank.withdraw, [balance, :u32(1)]) fails :wrong_type(1)
   expect chain.call(bank.withdraw, [:i32(1), :u16(1)]) fails :wrong_type(0)
   expect chain.call(bank.withdraw, [:bytes([0, 0, 0, 0]), :u16(1)]) fails :wrong_type(0)
+  expect chain.pack() == before
+}
+
+test "a call with many mistakes fails for its inputs, then its waits, its watches and its size" {
+  var chain = Chain(shop.service), other = Chain(shop.service)
+  (own, foreign) = (chain.call(shop.open, [:u32(1)]), other.call(shop.open, [:u32(2)]))
+  (order, foreign_order) = (own.field(shop.order), foreign.field(shop.order))
+  own_waits = List.filled(65_536, own)
+  waits = own_waits + [foreign]
+  before = chain.pack()
+
+  expect chain.call(charge, [foreign_order], waits, [foreign]) fails :wrong_count
+  expect chain.pack() == before
+  expect chain.call(charge, [foreign_order, :u64(1)], waits, [foreign]) fails :unknown_source(0)
+  expect chain.pack() == before
+  expect chain.call(charge, [order, :u64(1)], waits, [foreign]) fails :wrong_type(1)
+  expect chain.pack() == before
+  expect chain.call(charge, [order, :u32(1)], waits, [foreign]) fails :unknown_wait(65_536)
+  expect chain.pack() == before
+  expect chain.call(charge, [order, :u32(1)], own_waits, [foreign]) fails :unknown_watch(0)
+  expect chain.pack() == before
+  expect chain.call(charge, [order, :u32(1)], own_waits) fails :too_large
   expect chain.pack() == before
 }
 

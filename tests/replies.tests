@@ -2,6 +2,7 @@ import chained { Call, Chain, Failure, Raw, Receiver, Refusal, Service, Signatur
 import random
 import ./bank
 import ./model { Ending }
+import ./shop
 
 // Records a call that ends in each way: unrequested, returned, failed, and skipped.
 fn record_every_ending(edit chain: Chain) -> [Call; 4] {
@@ -68,6 +69,14 @@ test "a refusal reaches the caller" {
   })
 
   expect chain.read_reply(bank.refused(chain.pack(), [each(13, 99), 2, 0, 0, 0])) fails :malformed
+}
+
+test "a refusal speaks for one sending, and still reads as one after another sending has run" {
+  var chain = Chain(shop.service)
+  calls = shop.check_out_simply(edit chain)
+  refusal = shop.send(chain.pack(), to: shop.newer).reply
+  expect shop.send(chain.pack()).outcomes(chain, calls) == [:done, :done, :done, :not_needed]
+  expect chain.read_reply(refusal) fails :refused(Refusal { fault: :other_service, call: none })
 }
 
 test "a refusal is another block's only if it's well formed" {

@@ -1,5 +1,5 @@
 // The model's tests show that sharing is harmless, and these show that it happens.
-import chained { Chain, Service }
+import chained { Chain, Service, Signature, Type }
 import ./model { Given, Script, Shape, Step, Unit }
 
 // Two calls each return a medium, a wide and a left, and the given calls follow. Returns how many
@@ -60,4 +60,23 @@ test "nothing is shared if another argument would land on the result" {
 test "of two results that it could share, a call picks the one that saves more" {
   expect bytes_saved([([:left, :medium], [:wired(0, 2), :wired(1, 0)])]) == 4
   expect bytes_saved([([:wide, :left, :medium], [:wired(0, 1), :wired(0, 2), :wired(1, 0)])]) == 9
+}
+
+test "of two results that would save as much, a call shares its earlier argument's" {
+  piece = Type { name: "Piece", kind: :u32 }
+  service = Service([
+    Signature { name: "make", result: [("piece", piece)] },
+    Signature { name: "join", arguments: [("a", piece), ("b", piece)] },
+  ])
+
+  make = service.method("make")
+  var chain = Chain(service)
+  made = List.filled_by(2, _ => chain.call(make, []).field(service.output<u32>(make, "piece")))
+  (a, b, results_at, arguments_at) = each((0, 1, [79, 87], 79), (1, 0, [79, 83], 83))
+  _ = chain.call(service.method("join"), [made[a], made[b]])
+
+  block = chain.pack()
+  expect block.size == 99
+  expect [0, 1].map(call => Int(block.load_le32(24 + 13 * call + 8))) == results_at
+  expect block.load_le32(24 + 13 * 2 + 4) == arguments_at
 }
