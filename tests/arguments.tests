@@ -1,6 +1,7 @@
 // Reading what a failed call was given.
-import chained { Call, Chain, Failure, Input, Raw, Receiver, Reply, Service, Signature, Type }
+import chained { Call, Chain, Failure, Frame, Raw, Reply, Service, Signature, Type }
 import codec
+import ./delivery
 import ./model
 import ./shop { charged_card, charged_order }
 
@@ -145,15 +146,10 @@ const quoted_first = till.output<u32>(quote, "first")
 const quoted_second = till.output<u32>(quote, "second")
 
 // A quote is 7 and 9, and every other method fails.
-fn send_to_till(chain: Chain) -> List<u8> {
-  var receiver = Receiver(till), block = chain.pack(), reply = List<u8>()
-  receiver.run(edit block, edit reply, (edit frame) => {
-    if frame.method != quote { fail Failure { code: 500 } }
-    frame.set(quoted_first, 7)
-    frame.set(quoted_second, 9)
-  })
-
-  reply
+fn handle_at_till(edit frame: Frame) fails Failure {
+  if frame.method != quote { fail Failure { code: 500 } }
+  frame.set(quoted_first, 7)
+  frame.set(quoted_second, 9)
 }
 
 test "wired arguments read the same whether their bytes were shared or copied" {
@@ -164,7 +160,7 @@ test "wired arguments read the same whether their bytes were shared or copied" {
   in_order = chain.call(settle, [first, second])
   crosswise = chain.call(settle, [second, first])
   paid = chain.call(pay, [first, :u32(5), second])
-  bytes = send_to_till(chain)
+  bytes = delivery.send(chain.pack(), till, handle_at_till).reply
   reply = chain.read_reply(bytes)
 
   settled = ["first", "second"].map(name => till.argument<u32>(settle, name))
@@ -186,7 +182,7 @@ test "an argument of each kind reads back as it was given" {
     :bytes([1, 2, 3]),
   ])
 
-  bytes = send_to_till(chain)
+  bytes = delivery.send(chain.pack(), till, handle_at_till).reply
   reply = chain.read_reply(bytes)
   expect reply.argument(call, till.argument<u8>(reject, "a")) == 255
   expect reply.argument(call, till.argument<u16>(reject, "b")) == 65_535

@@ -1,6 +1,7 @@
 // A small service that the tests share.
-import chained { Chain, Failure, Frame, Receiver, Service, Signature, Type }
+import chained { Chain, Failure, Frame, Service, Signature, Type }
 import xxh
+import ./delivery { Visit }
 import ./model
 
 const account = Type { name: "Account", kind: :u16 }
@@ -72,9 +73,4 @@ pub fn refused(block: [u8], reason: [u8]) -> List<u8> {
   model.sealed(concat(["CHX3", xxh.xxh64(block).le_bytes(), reason]))
 }
 
-// Returns the reply to a block.
-pub fn visit(block: [u8]) -> List<u8> {
-  var receiver = Receiver(service), received = block.list(), reply = List<u8>()
-  receiver.run(edit received, edit reply, handle) catch _ {}  // The reply reports it.
-  reply
-}
+pub fn send(take block: List<u8>) -> Visit { delivery.send(block, service, handle) }

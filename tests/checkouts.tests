@@ -1,7 +1,8 @@
 // A checkout service has many chains in flight, nearly all of the same shape.
-import chained { Call, Chain, Failure, Frame, Receiver, Service, Signature, Type }
+import chained { Call, Chain, Failure, Frame, Service, Signature, Type }
 import sim
 import tasks
+import ./delivery
 
 const customer_id = Type { name: "CustomerId", kind: :u32 }
 const order_id = Type { name: "OrderId", kind: :u32 }
@@ -33,13 +34,6 @@ fn handle(edit frame: Frame) fails Failure {
   }
 }
 
-// Returns the reply to the chain's block.
-fn send(chain: Chain, service: Service = shop) -> List<u8> {
-  var receiver = Receiver(service), block = chain.pack(), reply = List<u8>()
-  receiver.run(edit block, edit reply, handle) catch _ {}  // The reply reports it.
-  reply
-}
-
 // Opens an order and charges it. Returns the charge, which is the only call that's requested.
 fn check_out(edit chain: Chain, who: u32) -> Call {
   opened = chain.call(open, [:u32(who)])
@@ -51,7 +45,10 @@ fn check_out(edit chain: Chain, who: u32) -> Call {
 test "two checkouts don't read each other's replies, and can still read their own" {
   var first = Chain(shop), second = Chain(shop)
   (paid, declined) = (check_out(edit first, 1), check_out(edit second, 2))
-  (first_bytes, second_bytes) = (send(first), send(second))
+  (first_bytes, second_bytes) = (
+    delivery.send(first.pack(), shop, handle).reply,
+    delivery.send(second.pack(), shop, handle).reply,
+  )
   expect second.read_reply(first_bytes) fails :other_block
   expect first.read_reply(second_bytes) fails :other_block
 
@@ -63,11 +60,11 @@ test "a request after packing makes it another block" {
   var chain = Chain(shop)
   opened = chain.call(open, [:u32(2)])
   charged = chain.call(charge, [opened.field(order)])
-  early = send(chain)
+  early = delivery.send(chain.pack(), shop, handle).reply
   chain.request(opened)
   expect chain.read_reply(early) fails :other_block
 
-  bytes = send(chain)
+  bytes = delivery.send(chain.pack(), shop, handle).reply
   reply = chain.read_reply(bytes)
   expect reply.get(opened, order) == 102 and reply.outcome(charged) == :failed(402)
 }
@@ -75,7 +72,7 @@ test "a request after packing makes it another block" {
 test "a slow reply isn't read as the next customer's" {
   var chain = Chain(shop)
   _ = check_out(edit chain, 1)
-  slow = send(chain)
+  slow = delivery.send(chain.pack(), shop, handle).reply
   chain.clear()
   _ = check_out(edit chain, 2)
   expect chain.read_reply(slow) fails :other_block
@@ -84,7 +81,7 @@ test "a slow reply isn't read as the next customer's" {
 test "any chain that has the same calls and requests reads the reply" {
   var chain = Chain(shop), fresh = Chain(shop)
   charged = check_out(edit chain, 1)
-  bytes = send(chain)
+  bytes = delivery.send(chain.pack(), shop, handle).reply
   chain.request(charged)
   expect chain.call(open, [:u64(1)]) fails :wrong_type(0)
   expect chain.read_reply(bytes).get(charged, receipt) == 1101
@@ -97,7 +94,7 @@ test "only the checkout that was refused is told that nothing ran" {
   var first = Chain(shop), third = Chain(shop)
   _ = check_out(edit first, 1)
   _ = check_out(edit third, 3)
-  bytes = send(first, newer_shop)
+  bytes = delivery.send(first.pack(), newer_shop, handle).reply
   expect first.read_reply(bytes) fails :refused(refusal) and refusal.fault == :other_service
   expect third.read_reply(bytes) fails :other_block
 }
@@ -114,7 +111,10 @@ test "one customer's order can't be wired into another's charge" {
 test "a charge isn't another checkout's, though it has the same method and the same wire" {
   var first = Chain(shop), third = Chain(shop)
   (first_charge, third_charge) = (check_out(edit first, 1), check_out(edit third, 3))
-  (first_bytes, third_bytes) = (send(first), send(third))
+  (first_bytes, third_bytes) = (
+    delivery.send(first.pack(), shop, handle).reply,
+    delivery.send(third.pack(), shop, handle).reply,
+  )
   (first_reply, third_reply) = (first.read_reply(first_bytes), third.read_reply(third_bytes))
   expect first.has(first_charge) and first_reply.has(first_charge)
   expect not first.has(third_charge) and not first_reply.has(third_charge)
@@ -127,7 +127,7 @@ fn use_charge(use: Use, is_own: Bool) {
   var first = Chain(shop), third = Chain(shop)
   (own, foreign) = (check_out(edit first, 1), check_out(edit third, 3))
   call = if is_own { own } else { foreign }
-  bytes = send(first)
+  bytes = delivery.send(first.pack(), shop, handle).reply
   match use {
     :request => first.request(call)
     :outcome => _ = first.read_reply(bytes).outcome(call)
@@ -146,7 +146,7 @@ test "another checkout's charge can't be requested or looked up" {
 fn receipt_for(take chain: Chain, opened: Call) -> u32 {
   charged = chain.call(charge, [opened.field(order)])
   chain.request(charged)
-  bytes = send(chain)
+  bytes = delivery.send(chain.pack(), shop, handle).reply
   chain.read_reply(bytes).get(charged, receipt)
 }
 

@@ -1,6 +1,7 @@
 // Messages that changed on their way.
-import chained { BadReply, Call, Chain, Failure, Fault, Receiver, Refusal, Service }
+import chained { BadReply, Call, Chain, Failure, Fault, Receiver, Refusal }
 import random
+import ./delivery
 import ./model
 import ./shop
 
@@ -155,14 +156,8 @@ test "no call runs from any block that changed on its way" (seed: Int) {
     == model.call_separately(script)
 }
 
-// Returns the reply, if each call fails with a random code one time in four.
-fn reply_to(edit rng: random.Rng, take block: List<u8>, service: Service) -> List<u8> {
-  var receiver = Receiver(service), reply = List<u8>()
-  receiver.run(edit block, edit reply, (edit _) => {
-    if rng.below(4) == 0 { fail Failure { code: u32(rng.below(1000)) } }
-  }) catch _ {}  // The reply reports it.
-
-  reply
+fn fail_one_time_in_four(edit rng: random.Rng) fails Failure {
+  if rng.below(4) == 0 { fail Failure { code: u32(rng.below(1000)) } }
 }
 
 test "nothing is read from any reply or refusal that changed on its way" (seed: Int) {
@@ -173,11 +168,9 @@ test "nothing is read from any reply or refusal that changed on its way" (seed: 
   _ = model.record(service, script, edit chain)
 
   // All of these name the chain's block, so only their contents tell them apart.
-  replies = [
-    reply_to(edit rng, chain.pack(), service),
-    reply_to(edit rng, chain.pack(), service),
-    reply_to(edit rng, chain.pack(), shop.service),
-  ]
+  replies = [service, service, shop.service].map(
+    to => delivery.send(chain.pack(), to, (edit _) => fail_one_time_in_four(edit rng)).reply
+  )
 
   expect chain.read_reply(replies[0]) succeeds
   expect chain.read_reply(replies[1]) succeeds

@@ -70,7 +70,7 @@ test "a miswritten reply is refused, or can be read to its end" (seed: Int) {
   audited = chain.call(bank.audit, [found.field(bank.found_account), taken.field(bank.left)])
   chain.request(audited)
   for _ in 0..20 {
-    var bytes = bank.visit(chain.pack())
+    var bytes = bank.send(chain.pack()).reply
     garble(edit rng, edit bytes)
     bytes = model.resealed(bytes)
     reply = chain.read_reply(bytes) catch _ { continue }
@@ -89,7 +89,7 @@ test "a failure is traced through a hundred thousand calls" {
     last = chain.call(bank.withdraw, [last.field(bank.left), :u16(1)])
   }
 
-  bytes = bank.visit(chain.pack())
+  bytes = bank.send(chain.pack()).reply
   expect chain.read_reply(bytes).outcome(last) == :skipped(first)
 }
 

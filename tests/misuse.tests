@@ -1,5 +1,7 @@
 // A handle that's used in the wrong place would read or write another field's bytes, so it panics.
-import chained { BadReply, Chain, NoArgument, NoResult, Receiver, Refusal, Service, Signature }
+import chained {
+  BadReply, Call, Chain, NoArgument, NoResult, Receiver, Refusal, Service, Signature,
+}
 import sim
 import tasks
 import ./bank
@@ -65,7 +67,7 @@ test "a handle only works where it belongs" {
 fn ask_about_find(branch: u16, argument: chained.Argument<u16>) -> u16? {
   var chain = Chain(bank.service)
   found = chain.call(bank.find, [:u16(branch)])
-  bytes = bank.visit(chain.pack())
+  bytes = bank.send(chain.pack()).reply
   some(chain.read_reply(bytes).argument(found, argument)) catch NoArgument.done { none }
 }
 
@@ -83,7 +85,7 @@ type Use = request | outcome | get | argument
 fn use_call(use: Use, stranger: Stranger?) {
   var chain = Chain(bank.service)
   chain.request(chain.call(bank.find, [:u16(1)]))
-  bytes = bank.visit(chain.pack())
+  bytes = bank.send(chain.pack()).reply
   reply = chain.read_reply(bytes)
 
   service = if stranger == :of_other_service { bank.newer } else { bank.service }

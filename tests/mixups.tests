@@ -1,6 +1,7 @@
 // Chains that are nearly the same, and are handed each other's things.
-import chained { Chain, Receiver, Service, Signature, Type }
+import chained { Call, Chain, Service, Signature, Type }
 import random
+import ./delivery { do_nothing }
 import ./model { Script, Step }
 
 // Returns a random script, and others that each differ from an earlier one in at most one step.
@@ -58,12 +59,6 @@ fn varied(edit rng: random.Rng, take script: Script) -> Script {
   script
 }
 
-fn reply_to(take block: List<u8>, service: Service) -> List<u8> {
-  var receiver = Receiver(service), reply = List<u8>()
-  receiver.run(edit block, edit reply, (edit _) => {}) catch _ {}  // The reply reports it.
-  reply
-}
-
 test "a chain reads a reply or a refusal exactly if it recorded the same as the sender" (
   seed: Int,
 ) {
@@ -74,7 +69,8 @@ test "a chain reads a reply or a refusal exactly if it recorded the same as the 
   for sent in scripts {
     var sender = Chain(service)
     _ = model.record(service, sent, edit sender)
-    (reply, refusal) = (reply_to(sender.pack(), service), reply_to(sender.pack(), stranger))
+    reply = delivery.send(sender.pack(), service, do_nothing).reply
+    refusal = delivery.send(sender.pack(), stranger, do_nothing).reply
     for script in scripts {
       reader.clear()
       _ = model.record(service, script, edit reader)
@@ -102,7 +98,7 @@ test "a chain and its reply have a Call exactly if the same was recorded up to t
   for script in scripts {
     var chain = Chain(service)
     _ = model.record(service, script, edit chain)
-    bytes = reply_to(chain.pack(), service)
+    bytes = delivery.send(chain.pack(), service, do_nothing).reply
     reply = chain.read_reply(bytes)
     for other_script in scripts {
       var other = Chain(service)
@@ -122,7 +118,7 @@ test "0.0 and -0.0 make different Calls and different blocks" {
   (zero, negative_zero) = (first.call(weigh, [:f64(0.0)]), second.call(weigh, [:f64(-0.0)]))
   expect not first.has(negative_zero) and not second.has(zero)
 
-  bytes = reply_to(first.pack(), scales)
+  bytes = delivery.send(first.pack(), scales, do_nothing).reply
   expect first.read_reply(bytes).outcome(zero) == :done
   expect second.read_reply(bytes) fails :other_block
 }

@@ -1,4 +1,4 @@
-import chained { Call, Chain, Failure, Raw, Receiver, Refusal, Service, Signature, Type }
+import chained { Call, Chain, Raw, Receiver, Refusal, Service, Signature, Type }
 import random
 import ./bank
 import ./model { Ending }
@@ -17,7 +17,7 @@ fn record_every_ending(edit chain: Chain) -> [Call; 4] {
 test "a reply says how each call ended" {
   var chain = Chain(bank.service)
   [found, small, large, audited] = record_every_ending(edit chain)
-  bytes = bank.visit(chain.pack())
+  bytes = bank.send(chain.pack()).reply
   reply = chain.read_reply(bytes)
   expect reply.outcome(found) == :done and reply.outcome(small) == :done
   expect reply.outcome(large) == :failed(bank.overdrawn)
@@ -36,7 +36,7 @@ test "a skipped call names the earliest failure behind it" {
   middle = chain.call(bank.withdraw, [:u32(1), first.field(bank.found_account)])
   last = chain.call(bank.audit, [second.field(bank.found_account), middle.field(bank.left)])
   swapped = chain.call(bank.withdraw, [middle.field(bank.left), second.field(bank.found_account)])
-  bytes = bank.visit(chain.pack())
+  bytes = bank.send(chain.pack()).reply
   expect chain.read_reply(bytes).outcome(last) == :skipped(first)
   expect chain.read_reply(bytes).outcome(swapped) == :skipped(first)
 }
@@ -44,12 +44,12 @@ test "a skipped call names the earliest failure behind it" {
 test "each reply of a reused chain has its own calls, and not the other's" {
   var chain = Chain(bank.service)
   missing = chain.call(bank.find, [:u16(0)])
-  first_bytes = bank.visit(chain.pack())
+  first_bytes = bank.send(chain.pack()).reply
   first = chain.read_reply(first_bytes)
 
   chain.clear()
   found = chain.call(bank.find, [:u16(1)])
-  second_bytes = bank.visit(chain.pack())
+  second_bytes = bank.send(chain.pack()).reply
   second = chain.read_reply(second_bytes)
 
   expect first.outcome(missing) == :failed(bank.no_such_branch) and second.outcome(found) == :done
@@ -58,10 +58,9 @@ test "each reply of a reused chain has its own calls, and not the other's" {
 
 test "a refusal reaches the caller" {
   chain = Chain(bank.service)
-  expect chain.read_reply(model.readdressed(bank.visit("hello"), chain)) fails :refused(Refusal {
-    fault: :not_a_block,
-    call: none,
-  })
+  expect chain.read_reply(model.readdressed(bank.send("hello".bytes).reply, chain)) fails :refused(
+    Refusal { fault: :not_a_block, call: none }
+  )
 
   expect chain.read_reply(bank.refused(chain.pack(), [6, 2, 0, 0, 0])) fails :refused(Refusal {
     fault: :overlap,
@@ -81,7 +80,7 @@ test "a refusal speaks for one sending, and still reads as one after another sen
 
 test "a refusal is another block's only if it's well formed" {
   chain = Chain(bank.service)
-  bytes = bank.visit("hello")
+  bytes = bank.send("hello".bytes).reply
   expect chain.read_reply(bytes) fails :other_block
   for size in 0..bytes.size { expect chain.read_reply(bytes[..size]) fails :malformed }
   expect chain.read_reply(concat([bytes, [0]])) fails :malformed
@@ -93,7 +92,7 @@ test "a reply in the first format is malformed" {
   for _ in 0..20 {
     expect chain.read_reply(concat([
       "CHR1",
-      model.body_of(bank.visit(chain.pack())),
+      model.body_of(bank.send(chain.pack()).reply),
     ])) fails :malformed
     expect chain.read_reply(concat(["CHX1", [2, 255, 255, 255, 255]])) fails :malformed
     _ = chain.call(bank.find, [:u16(1)])
@@ -130,7 +129,7 @@ test "a reply that's too short or too long is refused" {
   var chain = Chain(bank.service)
   _ = record_every_ending(edit chain)
   chain.request(chain.call(bank.find, [:u16(1)]))
-  bytes = bank.visit(chain.pack())
+  bytes = bank.send(chain.pack()).reply
   for size in 0..bytes.size { expect chain.read_reply(bytes[..size]) fails :malformed }
   expect chain.read_reply(concat([bytes, [0]])) fails :malformed
 
@@ -147,7 +146,7 @@ test "a reply that's too short or too long is refused" {
 test "a reply with any other header is refused" {
   var chain = Chain(bank.service)
   _ = record_every_ending(edit chain)
-  var bytes = bank.visit(chain.pack())
+  var bytes = bank.send(chain.pack()).reply
   at = each(0..12)
   bytes[at] ^= 1
   if each(false, true) { bytes = model.resealed(bytes) }

@@ -27,7 +27,7 @@ test "a failure skips the calls that depend on it, even through others, and no m
   indirect = chain.call(bank.audit, [:u16(1), direct.field(bank.left)])
   unrelated = chain.call(bank.withdraw, [:u32(1), found.field(bank.found_account)])
   for call in [missing, direct, indirect, unrelated] { chain.request(call) }
-  expect bank.visit(chain.pack())
+  expect bank.send(chain.pack()).reply
     == bank.ran(chain, concat([[1, 0x94, 1, 0, 0], [0], [2], [2], [0, 49, 0, 0, 0]]))
 }
 
@@ -48,7 +48,7 @@ test "a sender can't plant a value in a result" {
   var block = chain.pack()
   block.store_le32(block.size - 12, 999)
   block = model.resealed(block)
-  expect bank.visit(block)
+  expect bank.send(block).reply
     == model.sealed(concat(["CHR3", xxh.xxh64(block).le_bytes(), [0, 0, 0, 0, 0]]))
 }
 
@@ -85,11 +85,11 @@ test "a block is refused by a service whose field has another kind of the same s
 
 test "an empty chain has an empty reply" {
   chain = Chain(bank.service)
-  expect bank.visit(chain.pack()) == bank.ran(chain, [])
+  expect bank.send(chain.pack()).reply == bank.ran(chain, [])
 }
 
 test "a refusal names even an empty block, by XXH64's published hash of nothing" {
-  expect bank.visit([]) == model.sealed(concat([
+  expect bank.send([]).reply == model.sealed(concat([
     "CHX3",
     u64(0xef46_db37_51d8_e999).le_bytes(),
     [0, 255, 255, 255, 255],

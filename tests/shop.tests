@@ -1,5 +1,6 @@
 // A shop that can take a checkout from its order to its refund. The tests share it.
-import chained { Call, Chain, Failure, Frame, Method, Outcome, Receiver, Service, Signature, Type }
+import chained { Call, Chain, Failure, Frame, Service, Signature, Type }
+import ./delivery { Visit }
 
 const customer_id = Type { name: "CustomerId", kind: :u32 }
 const order_id = Type { name: "OrderId", kind: :u32 }
@@ -80,20 +81,6 @@ pub fn check_out_simply(edit chain: Chain, customer: u32 = 1, card: u32 = 1) -> 
   [opened, charged, shipped, chain.call(refund, [charged.field(receipt)], watches: [shipped])]
 }
 
-// `handled` has the method of each call that reached the handler.
-pub data Visit { reply: List<u8> = [], handled: List<Method> = [] }
-
 pub fn send(take block: List<u8>, to: Service = service) -> Visit {
-  var receiver = Receiver(to), reply = List<u8>(), handled = List<Method>()
-  receiver.run(edit block, edit reply, (edit frame) => {
-    handled.push(frame.method)
-    handle(edit frame)
-  }) catch _ {}  // The reply reports it.
-
-  Visit { reply, handled }
-}
-
-pub fn Visit.outcomes(self, chain: Chain, calls: [Call]) -> List<Outcome> {
-  reply = chain.read_reply(@reply)
-  calls.map(call => reply.outcome(call))
+  delivery.send(block, to, handle)
 }
