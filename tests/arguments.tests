@@ -5,27 +5,13 @@ import ./delivery
 import ./model
 import ./shop { charged_card, charged_order }
 
-// The whole checkout, with its open and its charge requested.
-fn check_out(edit chain: Chain, customer: u32, card: u32) -> [Call; 6] {
-  opened = chain.call(shop.open, [:u32(customer)])
-  order = opened.field(shop.order)
-  held = chain.call(shop.hold, [order])
-  charged = chain.call(shop.charge, [order, :u32(card)], waits_for: [held])
-  shipped = chain.call(shop.ship, [charged.field(shop.receipt)])
-  refunded = chain.call(shop.refund, [charged.field(shop.receipt)], watches: [shipped])
-  released = chain.call(shop.release, [order], waits_for: [held], watches: [shipped])
-  chain.request(opened)
-  chain.request(charged)
-  [opened, held, charged, shipped, refunded, released]
-}
-
 fn order_and_card(reply: Reply, call: Call) -> (u32, u32) {
   (reply.argument(call, charged_order), reply.argument(call, charged_card))
 }
 
 test "a declined charge gives its order and its card, and still has no result" {
   var chain = Chain(shop.service)
-  calls = check_out(edit chain, customer: 1, card: 2)
+  calls = shop.check_out(edit chain, customer: 1, card: 2, requested: [:open, :charge])
   bytes = shop.send(chain.pack()).reply
   reply = chain.read_reply(bytes)
   expect reply.outcome(calls[2]) == :failed(402)
@@ -35,7 +21,7 @@ test "a declined charge gives its order and its card, and still has no result" {
 
 test "a failed hold gives its order, and the charge that it skipped names it" {
   var chain = Chain(shop.service)
-  calls = check_out(edit chain, customer: 3, card: 1)
+  calls = shop.check_out(edit chain, customer: 3, card: 1, requested: [:open, :charge])
   bytes = shop.send(chain.pack()).reply
   reply = chain.read_reply(bytes)
   expect reply.outcome(calls[1]) == :failed(409)
@@ -45,7 +31,7 @@ test "a failed hold gives its order, and the charge that it skipped names it" {
 
 test "a failed shipment gives its receipt, and the charge that was done gives nothing" {
   var chain = Chain(shop.service)
-  calls = check_out(edit chain, customer: 4, card: 1)
+  calls = shop.check_out(edit chain, customer: 4, card: 1, requested: [:open, :charge])
   bytes = shop.send(chain.pack()).reply
   reply = chain.read_reply(bytes)
   expect reply.outcome(calls[3]) == :failed(503)
@@ -55,7 +41,7 @@ test "a failed shipment gives its receipt, and the charge that was done gives no
 
 test "a checkout that goes well sends nothing more for arguments, and its refund gives nothing" {
   var chain = Chain(shop.service)
-  calls = check_out(edit chain, customer: 1, card: 1)
+  calls = shop.check_out(edit chain, customer: 1, card: 1, requested: [:open, :charge])
   bytes = shop.send(chain.pack()).reply
   expect codec.hex(chain.pack()[..chain.block_size - 8])
     == "43484233ca000000c626fa856b9507f20600000009000000"
@@ -70,7 +56,7 @@ test "a checkout that goes well sends nothing more for arguments, and its refund
 
 test "a declined charge sends nothing more for its arguments either" {
   var chain = Chain(shop.service)
-  calls = check_out(edit chain, customer: 1, card: 2)
+  calls = shop.check_out(edit chain, customer: 1, card: 2, requested: [:open, :charge])
   bytes = shop.send(chain.pack()).reply
   expect codec.hex(model.body_of(bytes)) == "0065000000000192010000020200"
   expect order_and_card(chain.read_reply(bytes), calls[2]) == (101, 2)
@@ -78,9 +64,8 @@ test "a declined charge sends nothing more for its arguments either" {
 
 // Returns the two charges.
 fn try_two_cards(edit chain: Chain, customer: u32, cards: [u32; 2]) -> (Call, Call) {
-  opened = chain.call(shop.open, [:u32(customer)])
+  [opened, first] = shop.open_and_charge(edit chain, customer, cards[0])
   chain.request(opened)
-  first = chain.call(shop.charge, [opened.field(shop.order), :u32(cards[0])])
   (first, chain.call(shop.charge, [opened.field(shop.order), :u32(cards[1])], watches: [first]))
 }
 
@@ -104,8 +89,7 @@ test "a failed recovery call gives its own arguments, whatever the chain goes on
 
 test "a result that wasn't requested doesn't come back as a failed call's argument" {
   var chain = Chain(shop.service)
-  opened = chain.call(shop.open, [:u32(1)])
-  sharing = chain.call(shop.charge, [opened.field(shop.order), :u32(2)])
+  [opened, sharing] = shop.open_and_charge(edit chain, card: 2)
   copying = chain.call(shop.charge, [opened.field(shop.order), :u32(4)])
   bytes = shop.send(chain.pack()).reply
   expect model.body_of(bytes) == [0, 1, 0x92, 1, 0, 0, 1, 0x92, 1, 0, 0]

@@ -1,5 +1,5 @@
 // Messages that changed on their way.
-import chained { BadReply, Call, Chain, Failure, Fault, Receiver, Refusal }
+import chained { BadReply, Chain, Failure, Fault, Receiver, Refusal }
 import random
 import ./delivery
 import ./model
@@ -57,14 +57,6 @@ test "a wrong size is found before another service, and that before damage" {
   expect chain.read_reply(reply) fails :other_block
 }
 
-// Returns the charge, which is requested.
-fn open_and_charge(edit chain: Chain, customer: u32, card: u32) -> Call {
-  opened = chain.call(shop.open, [:u32(customer)])
-  charged = chain.call(shop.charge, [opened.field(shop.order), :u32(card)])
-  chain.request(charged)
-  charged
-}
-
 fn expect_no_change_is_read(chain: Chain, bytes: [u8]) {
   for bit in 0..8 * bytes.size {
     expected: BadReply = if 4 <= bit / 8 < 12 { :other_block } else { :malformed }
@@ -79,7 +71,7 @@ fn expect_no_change_is_read(chain: Chain, bytes: [u8]) {
 
 test "a declined charge's reply isn't read with a bit flipped, cut short or made longer" {
   var chain = Chain(shop.service)
-  charged = open_and_charge(edit chain, customer: 1, card: 2)
+  charged = shop.pay(edit chain, customer: 1, card: 2)
   bytes = shop.send(chain.pack()).reply
   expect chain.read_reply(bytes).outcome(charged) == :failed(402)
   expect_no_change_is_read(chain, bytes)
@@ -87,7 +79,7 @@ test "a declined charge's reply isn't read with a bit flipped, cut short or made
 
 test "a refusal isn't read with a bit flipped, cut short or made longer" {
   var chain = Chain(shop.service)
-  _ = open_and_charge(edit chain, customer: 1, card: 2)
+  _ = shop.pay(edit chain, customer: 1, card: 2)
   bytes = shop.send(chain.pack(), to: shop.newer).reply
   expect chain.read_reply(bytes) fails :refused(Refusal { fault: :other_service, call: none })
   expect_no_change_is_read(chain, bytes)
@@ -95,8 +87,8 @@ test "a refusal isn't read with a bit flipped, cut short or made longer" {
 
 test "a declined charge's reply isn't read with the end of another customer's" {
   var chain = Chain(shop.service), other = Chain(shop.service)
-  _ = open_and_charge(edit chain, customer: 1, card: 2)
-  paid = open_and_charge(edit other, customer: 2, card: 1)
+  _ = shop.pay(edit chain, customer: 1, card: 2)
+  paid = shop.pay(edit other, customer: 2, card: 1)
   (own, others) = (shop.send(chain.pack()).reply, shop.send(other.pack()).reply)
   expect other.read_reply(others).get(paid, shop.receipt) == 1102
   for at in 0..=own.size {

@@ -4,16 +4,12 @@ import random
 import ./model { Ending, Script, Shape, Step }
 import ./shop { charge, open, refund, ship }
 
-// Records customer 4's checkout up to its shipment, which fails.
-fn open_charge_and_ship(edit chain: Chain) -> [Call; 3] {
-  opened = chain.call(open, [:u32(4)])
-  charged = chain.call(charge, [opened.field(shop.order), :u32(1)])
-  [opened, charged, chain.call(ship, [charged.field(shop.receipt)])]
-}
+// This customer's shipment fails.
+const unlucky: u32 = 4
 
 test "a refund that depends on all that it watches can't be recorded" {
   var chain = Chain(shop.service)
-  [_, charged, shipped] = open_charge_and_ship(edit chain)
+  [_, charged, shipped] = shop.open_charge_and_ship(edit chain, unlucky)
   receipt = charged.field(shop.receipt)
   before = chain.pack()
   expect chain.call(refund, [receipt], [shipped], watches: [shipped]) fails :can_never_run
@@ -28,7 +24,7 @@ test "a refund that depends on all that it watches can't be recorded" {
 
 test "a watch on a Call that the chain doesn't have is the earlier mistake" {
   var chain = Chain(shop.service), other = Chain(shop.service)
-  [_, charged, shipped] = open_charge_and_ship(edit chain)
+  [_, charged, shipped] = shop.open_charge_and_ship(edit chain, unlucky)
   watched = [shipped, other.call(open, [:u32(1)])]
   expect chain.call(refund, [charged.field(shop.receipt)], [shipped], watched) fails :unknown_watch(
     1
@@ -37,7 +33,7 @@ test "a watch on a Call that the chain doesn't have is the earlier mistake" {
 
 test "a refund is recorded if it watches one call that it doesn't depend on directly" {
   var chain = Chain(shop.service)
-  [opened, charged, shipped] = open_charge_and_ship(edit chain)
+  [opened, charged, shipped] = shop.open_charge_and_ship(edit chain, unlucky)
   receipt = charged.field(shop.receipt)
 
   // What this one waits for has no bearing on the next.
@@ -64,7 +60,7 @@ test "a call can wait for and watch thirty thousand others, unless it waits for 
 
 test "a receiver takes such a refund from another sender, and skips it" {
   var chain = Chain(shop.service)
-  [opened, charged, shipped] = open_charge_and_ship(edit chain)
+  [opened, charged, shipped] = shop.open_charge_and_ship(edit chain, unlucky)
   refunded = chain.call(refund, [charged.field(shop.receipt)], [shipped], watches: [opened])
 
   // The fifth wire is the watch, which this moves to the shipment.

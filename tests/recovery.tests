@@ -43,9 +43,8 @@ test "a shipment that fails is refunded, and its stock is released" {
 // Returns the calls and their outcomes.
 fn try_two_cards(first_card: u32, second_card: u32) -> (List<Call>, List<Outcome>) {
   var chain = Chain(shop.service)
-  opened = chain.call(open, [:u32(1)])
+  [opened, first] = shop.open_and_charge(edit chain, card: first_card)
   order = opened.field(shop.order)
-  first = chain.call(charge, [order, :u32(first_card)])
   second = chain.call(charge, [order, :u32(second_card)], watches: [first])
   calls: List<Call> = [
     opened,

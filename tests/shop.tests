@@ -59,26 +59,47 @@ pub fn handle(edit frame: Frame) fails Failure {
   }
 }
 
-// Records the whole checkout, and returns its open, hold, charge, ship, refund and release.
-pub fn check_out(edit chain: Chain, customer: u32, card: u32) -> [Call; 6] {
+pub type Stage = open | hold | charge | ship | refund | release
+
+// Records the whole checkout, and returns a Call for each Stage.
+pub fn check_out(
+  edit chain: Chain,
+  customer: u32,
+  card: u32,
+  requested: [Stage] = [:charge, :refund],
+) -> [Call; 6] {
   opened = chain.call(open, [:u32(customer)])
   held = chain.call(hold, [opened.field(order)])
   charged = chain.call(charge, [opened.field(order), :u32(card)], waits_for: [held])
   shipped = chain.call(ship, [charged.field(receipt)])
   refunded = chain.call(refund, [charged.field(receipt)], watches: [shipped])
   released = chain.call(release, [opened.field(order)], waits_for: [held], watches: [shipped])
-  chain.request(charged)
-  chain.request(refunded)
-  [opened, held, charged, shipped, refunded, released]
+  calls = [opened, held, charged, shipped, refunded, released]
+  for stage in requested { chain.request(calls[Int(stage)]) }
+  calls
 }
 
-// Records a checkout that holds no stock and requests nothing, and returns its open, charge, ship
-// and refund.
-pub fn check_out_simply(edit chain: Chain, customer: u32 = 1, card: u32 = 1) -> [Call; 4] {
+// The next three hold no stock and request nothing. Each adds one call to the one before.
+pub fn open_and_charge(edit chain: Chain, customer: u32 = 1, card: u32 = 1) -> [Call; 2] {
   opened = chain.call(open, [:u32(customer)])
-  charged = chain.call(charge, [opened.field(order), :u32(card)])
-  shipped = chain.call(ship, [charged.field(receipt)])
+  [opened, chain.call(charge, [opened.field(order), :u32(card)])]
+}
+
+pub fn open_charge_and_ship(edit chain: Chain, customer: u32 = 1) -> [Call; 3] {
+  [opened, charged] = open_and_charge(edit chain, customer)
+  [opened, charged, chain.call(ship, [charged.field(receipt)])]
+}
+
+pub fn check_out_simply(edit chain: Chain) -> [Call; 4] {
+  [opened, charged, shipped] = open_charge_and_ship(edit chain)
   [opened, charged, shipped, chain.call(refund, [charged.field(receipt)], watches: [shipped])]
+}
+
+// Opens an order and charges it. Returns the charge, which is the only call that's requested.
+pub fn pay(edit chain: Chain, customer: u32, card: u32 = 1) -> Call {
+  [_, charged] = open_and_charge(edit chain, customer, card)
+  chain.request(charged)
+  charged
 }
 
 pub fn send(take block: List<u8>, to: Service = service) -> Visit {

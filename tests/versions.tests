@@ -7,9 +7,7 @@ import ./shop
 // The hashes here were worked out by another implementation of XXH64.
 test "a block and its reply have exactly these bytes" {
   var chain = Chain(shop.service)
-  opened = chain.call(shop.open, [:u32(1)])
-  charged = chain.call(shop.charge, [opened.field(shop.order), :u32(1)])
-  chain.request(charged)
+  charged = shop.pay(edit chain, customer: 1)
   expect codec.hex(chain.pack())
     == "4348423352000000c626fa856b9507f20200000001000000"
       + "000000003a0000003e00000000"
