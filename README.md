@@ -73,7 +73,7 @@ A field's kind is `:u8`, `:u16`, `:u32`, `:u64`, `:i32`, `:i64` (read as an Int)
 - **A Call carries a hash of its own method, values, wires, waits and watches, and those of the calls before it.** A chain that differs in any of them doesn't have that Call, and nor does its Reply. Requests make no difference, and a copy of a chain keeps the Calls from before it was copied. A Call from before `clear` is always refused.
 - **Chains that recorded exactly the same can't be told apart, and nor can two sendings of one block.** If you need to, pass a call a value that differs, such as a request id.
 
-The formats are described at the top of block.stet and reply.stet. They allow 65,535 methods, 65,535 fields in a record, 65,535 bytes in a field, 65,535 wires, waits and watches in a call, and blocks of just under 4 GiB.
+The formats are described at the top of block.stet and reply_format.stet. They allow 65,535 methods, 65,535 fields in a record, 65,535 bytes in a field, 65,535 wires, waits and watches in a call, and blocks of just under 4 GiB.
 
 ## Waiting and recovering
 A call can wait for earlier calls. It then depends on each, just as if it had a wire from it, though no value passes. A call can also watch earlier calls, which makes it a recovery call, for when any of those fails or is skipped. Watching isn't depending. Any method can do either, with no change to the service or its handlers.
