@@ -59,13 +59,25 @@ pub fn Chain.read_reply(self, bytes: [u8]) -> Reply fails BadReply {
     }
   }
 
+  @check_envelope(bytes)
+  (answers, has_failures) = @read_answers(bytes)
+  failed = if has_failures { @failed_calls(answers) } else { FailedCalls {} }
+  Reply { bytes, fingerprint: @service.fingerprint, generation: @generation, answers, failed }
+}
+
+// Fails unless the bytes are intact, and say that this chain's block ran. Nothing in a refusal is
+// believed until its hash and its checksum have been checked too.
+inline fn Chain.check_envelope(self, bytes: [u8]) fails BadReply {
   refusal = read_refusal(bytes)
   if refusal is none and bytes.le32(0) != reply_magic { fail :malformed }
   block_hash = bytes.le64(4) else fail :malformed
   if block_hash != xxh.xxh64(@pack()) { fail :other_block }
   if not has_right_checksum(bytes) { fail :malformed }
   if refusal is some(own) { fail :refused(own) }
+}
 
+// Reads the report of each call. Returns the answers, and whether any of the calls failed.
+inline fn Chain.read_answers(self, bytes: [u8]) -> (List<Answer>, Bool) fails BadReply {
   contents = bytes[..bytes.size - checksum_size]
   var answers = List<Answer>()
   var later_wires = @wires[..]
@@ -96,28 +108,12 @@ pub fn Chain.read_reply(self, bytes: [u8]) -> Reply fails BadReply {
     wires = later_wires[..call.wire_count]
     later_wires = later_wires[call.wire_count..]
     prove wires == listed[index].wires
-    cause = if has_failures { earliest_failure(answers, wires) } else { none }
-    proof reports_are_next(self, bytes, answers, cause)
+    proof reports_are_next(self, bytes, answers)
     mark = contents.get(at) else fail :malformed
     at += 1
-
-    var ending = Ending.unrequested
-    if cause is some(failed_call) {
-      if mark != skipped_mark { fail :malformed }
-      ending = :skipped(failed_call)
-    } else if not is_needed(answers, wires) {
-      if mark != not_needed_mark { fail :malformed }
-      ending = :not_needed
-    } else if mark == failed_mark {
-      ending = :failed(contents.le32(at) else fail :malformed)
-      at += 4
-      has_failures = true
-    } else if mark != done_mark {
-      fail :malformed
-    } else if call.is_requested {
-      ending = :returned(at)
-      at += @service.result_of(call.method).size
-    }
+    expected = expected_report(answers, wires, has_failures)
+    ending = @read_report(call, expected, mark, contents, edit at)
+    if ending is :failed(_) { has_failures = true }
 
     answer = Answer { method: call.method, digest: call.digest, ending }
     proof least_cause_is_earliest(listed, answers, answer)
@@ -125,8 +121,46 @@ pub fn Chain.read_reply(self, bytes: [u8]) -> Reply fails BadReply {
   }
 
   if at != contents.size { fail :malformed }
-  failed = if has_failures { @failed_calls(answers) } else { FailedCalls {} }
-  Reply { bytes, fingerprint: @service.fingerprint, generation: @generation, answers, failed }
+  (answers, has_failures)
+}
+
+// What the rules allow a call to report. Only one that ran has any choice.
+type Expected = ran | skipped(u32) | not_needed
+
+// Applies the rules to a call's wires, given the answers before it and whether any is a failure.
+inline fn expected_report(answers: [Answer], wires: [Wire], has_failures: Bool) -> Expected {
+  // Every skip leads back to a failure. So until a call has failed, none has been skipped either,
+  // and a search of the wires would find nothing.
+  if has_failures and earliest_failure(answers, wires) is some(cause) { return :skipped(cause) }
+  if is_needed(answers, wires) { :ran } else { :not_needed }
+}
+
+// Parses the rest of a report, whose mark has to be one that's expected, and moves `at` past it. A
+// result isn't read yet, so that may be past the end of the contents.
+inline fn Chain.read_report(
+  self,
+  call: Recorded,
+  expected: Expected,
+  mark: u8,
+  contents: [u8],
+  edit at: Int,
+) -> Ending fails BadReply {
+  match expected {
+    :skipped(cause) if mark == skipped_mark => :skipped(cause)
+    :not_needed if mark == not_needed_mark => :not_needed
+    :ran if mark == failed_mark => {
+      code = contents.le32(at) else fail :malformed
+      at += 4
+      :failed(code)
+    }
+    :ran if mark == done_mark => {
+      if not call.is_requested { return :unrequested }
+      result_at = at
+      at += @service.result_of(call.method).size
+      :returned(result_at)
+    }
+    else => fail :malformed
+  }
 }
 
 // Returns the earliest failed call that the wires and waits lead back to, if there's one.

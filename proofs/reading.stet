@@ -23,6 +23,10 @@ spec fn cause_at(answers: [Answer], wire: Wire) -> u32? {
   }
 }
 
+spec fn has_cause(answers: [Answer], wires: [Wire]) -> Bool {
+  any wire in wires { cause_at(answers, wire) is not none }
+}
+
 spec fn is_least_cause(answers: [Answer], wires: [Wire], least: u32?) -> Bool {
   cause = least else return every wire in wires { cause_at(answers, wire) is none }
   any wire in wires { cause_at(answers, wire) == cause }
@@ -109,35 +113,36 @@ proof fn report_is_next(chain: Chain, history: [Turn], bytes: [u8], index: Int) 
 }
 
 // The reader expects a call to be skipped, or not needed, exactly where the receiver finds that.
-proof fn skips_agree(chain: Chain, history: [Turn], bytes: [u8], answers: [Answer], cause: u32?) {
+proof fn skips_agree(chain: Chain, history: [Turn], bytes: [u8], answers: [Answer]) {
   spec index = answers.size
 
   require chain.is_reply(history, bytes),
     chain.is_told(history, bytes, answers),
     index < chain.calls.size
-  require is_least_cause(answers, chain.given[index].wires, cause)
 
-  claim index < history.size and (history[index] is :skipped) == (cause is not none)
+  spec is_skipped = has_cause(answers, chain.given[index].wires)
+  claim index < history.size and (history[index] is :skipped) == is_skipped
   claim index < history.size
     and (history[index] is :not_needed)
-      == (cause is none and is_spared(answers, chain.given[index].wires))
+      == (not is_skipped and is_spared(answers, chain.given[index].wires))
 
   wires_lead_back(chain, index)
 }
 
 // The next bytes of a real reply report the next call, and it ran if the reader expects that.
-proof fn reports_are_next(chain: Chain, bytes: [u8], answers: [Answer], cause: u32?) {
+proof fn reports_are_next(chain: Chain, bytes: [u8], answers: [Answer]) {
   spec index = answers.size
 
-  require index < chain.calls.size, is_least_cause(answers, chain.given[index].wires, cause)
+  require index < chain.calls.size
 
   spec call = chain.calls[index]
+  spec is_skipped = has_cause(answers, chain.given[index].wires)
   claim every history: List<Turn> {
     if chain.is_reply(history, bytes) and chain.is_told(history, bytes, answers) {
       index < history.size
-        and (history[index] is :skipped) == (cause is not none)
+        and (history[index] is :skipped) == is_skipped
         and (history[index] is :not_needed)
-          == (cause is none and is_spared(answers, chain.given[index].wires))
+          == (not is_skipped and is_spared(answers, chain.given[index].wires))
         and is_report(
           bytes,
           chain.report_at(history, index),
@@ -149,6 +154,6 @@ proof fn reports_are_next(chain: Chain, bytes: [u8], answers: [Answer], cause: u
     }
   } by {
     report_is_next(chain, history, bytes, index)
-    skips_agree(chain, history, bytes, answers, cause)
+    skips_agree(chain, history, bytes, answers)
   }
 }
