@@ -1,4 +1,4 @@
-// The caller's side: recording calls, and packing them into a block.
+// The caller's side: recording calls, and requesting their results.
 
 part of chained
 
@@ -28,35 +28,6 @@ pub type Input =
   | f64(F64)
   | bytes([u8])
   | wire(Source)
-
-// Why a call couldn't be recorded. A number is the position of the argument, wait or watch at
-// fault.
-pub type BadCall =
-  | wrong_count
-  | wrong_type(Size)
-  | unknown_source(Size)
-  | unknown_wait(Size)
-  | unknown_watch(Size)
-  | nothing_to_watch
-  | can_never_run
-  | too_large
-
-BadCall is Shown {
-  fn text(self) -> Text {
-    match self {
-      :wrong_count => "the method takes a different number of arguments"
-      :wrong_type(position) => "argument {position} has the wrong type"
-      :unknown_source(position) =>
-        "argument {position} is wired to a call that the chain doesn't have"
-      :unknown_wait(position) => "wait {position} is for a call that the chain doesn't have"
-      :unknown_watch(position) => "watch {position} is on a call that the chain doesn't have"
-      :nothing_to_watch => "a recovery call has to watch at least one call"
-      :can_never_run => "a recovery call can never run if it depends on each call that it watches"
-      :too_large => "a block can have at most {max_block_size} bytes, "
-        + "and a call at most {max_count} wires, waits and watches"
-    }
-  }
-}
 
 // The room on either side of the result is for later calls that share its bytes.
 type Recorded {
@@ -283,73 +254,6 @@ inline fn put_waits_and_watches(waits_for: [Call], watched: [Call], edit wires: 
   for call in watched { wires.push(Wire.watch(call.index)) }
 }
 
-// Returns how many of the inputs are wires.
-fn Chain.check_inputs(self, arguments: Layout, inputs: [Input]) -> u16 fails BadCall {
-  claim succeeds == @accepts(arguments, inputs)
-  claim if succeeds { result == wires_among(inputs).size }
-
-  if inputs.size != arguments.fields.size { fail :wrong_count }
-  var wire_count = u16(0)
-  for position, input in inputs {
-    invariant wire_count == wires_among(inputs[..position]).size
-
-    field = arguments.fields[position]
-    fits = match input {
-      :u8(_) => field.kind is :u8
-      :u16(_) => field.kind is :u16
-      :u32(_) => field.kind is :u32
-      :u64(_) => field.kind is :u64
-      :i32(_) => field.kind is :i32
-      :i64(_) => field.kind is :i64
-      :f64(_) => field.kind is :f64
-      :bytes(bytes) => field.kind is :bytes(count) and count == bytes.size
-      :wire(source) => {
-        if not @has(source.call) { fail :unknown_source(position) }
-        wire_count += 1
-        @service.result_of(source.call.method.index).fields[source.field].type_id == field.type_id
-      }
-    }
-
-    if not fits { fail :wrong_type(position) }
-  }
-
-  wire_count
-}
-
-// Returns the position of the first of these calls that the chain doesn't have.
-fn Chain.find_stranger(self, calls: [Call]) -> Int? { calls.find_where(call => not @has(call)) }
-
-// Whether each watched call is the source of an input, or is waited for. Marking those in place
-// takes no memory, and time in proportion to the lists, however long they or the chain are.
-fn depends_on_each(
-  edit calls: [Recorded],
-  inputs: [Input],
-  waits_for: [Call],
-  watched: [Call],
-) -> Bool {
-  proved require every call in calls { not call.is_marked }
-  claim identical(calls, old calls)
-  claim result == every call in watched { is_dependency(inputs, waits_for, call.index) }
-
-  mark_dependencies(edit calls, inputs, waits_for, true)
-  are_all_marked = watched.all(call => calls[call.index].is_marked)
-  mark_dependencies(edit calls, inputs, waits_for, false)
-  are_all_marked
-}
-
-fn mark_dependencies(edit calls: [Recorded], inputs: [Input], waits_for: [Call], is_marked: Bool) {
-  claim calls.size == (old calls).size and every index, call in old calls {
-    calls[index]
-      == if is_dependency(inputs, waits_for, index) { Recorded { ..call, is_marked } } else { call }
-  }
-
-  for input in inputs {
-    if input is :wire(source) { calls[source.call.index].is_marked = is_marked }
-  }
-
-  for call in waits_for { calls[call.index].is_marked = is_marked }
-}
-
 // Asks for a call's result to be sent back. That has no bearing on whether the call runs.
 pub fn Chain.request(edit self, call: Call) {
   require @has(call)
@@ -357,165 +261,4 @@ pub fn Chain.request(edit self, call: Call) {
   claim every other: Call { @has(other) == (old self).has(other) }
 
   @calls[call.index].is_requested = true
-}
-
-pub fn Chain.pack(self) -> List<u8> {
-  claim never panics
-  claim is_valid(@service, result) and @is_packed_in(result) and calls_in(result) == @listed()
-
-  var block = List<u8>()
-  @pack_into(edit block)
-  block
-}
-
-// Like pack, but replaces the contents of a list and reuses its memory.
-pub fn Chain.pack_into(self, edit block: List<u8>) {
-  claim never panics
-  claim is_valid(@service, block) and @is_packed_in(block) and calls_in(block) == @listed()
-
-  proof slots_fill_data(self)
-  header = Header {
-    magic: block_magic,
-    size: @block_size,
-    fingerprint: @service.fingerprint,
-    call_count: u32(@calls.size),
-    wire_count: u32(@wires.size),
-  }
-
-  block.clear()
-  block.grow_by(@block_size, 0)
-  header.store(edit block)
-  for index, wire in @wires {
-    invariant block.size == @block_size and @has_header(block) and @has_wires(block, index)
-
-    spec before = block
-    wire.store(edit block, header.wires_at() + index * wire_size)
-    proof header_is_kept(self, before, block)
-    prove every earlier in 0..index {
-      is_wire_at(block, header.wires_at() + 8 * earlier, @wires[earlier])
-    } by {
-      wire_is_kept(before, block, header.wires_at() + 8 * earlier, @wires[earlier])
-    }
-  }
-
-  spec sharings = sharings_of(@calls)
-  var free_at = header.data_at(), unpacked = @arguments[..]
-  for index in 0..@calls.size {
-    invariant block.size == @block_size and @has_packed(block, index) and free_at == @slot_at(index)
-    invariant @arguments == unshared_before(@given, sharings, index) + unpacked
-
-    proof unshared_is_prefix(@given, sharings, index + 1, @calls.size)
-    spec before = block
-    (free_at, unpacked) = @pack_call(index, free_at, unpacked, edit block)
-    proof one_more_is_packed(self, before, block, index)
-  }
-
-  spec unsealed = block
-  seal(edit block)
-  proof sealing_keeps_packed(self, unsealed, block)
-  proof packed_block_is_valid(self, block)
-}
-
-// Writes a call's entry and its unshared arguments, which `unpacked` starts with. Returns where the
-// next call's slot starts, and the rest of `unpacked`.
-inline fn Chain.pack_call(
-  self,
-  index: Size,
-  slot_at: Size,
-  unpacked: [u8],
-  edit block: [u8],
-) -> (Size, [u8]) {
-  from unpacked
-  spec unshared = unshared_of(@given[index].values, @calls[index].sharing)
-  proved require index < @calls.size
-    and slot_at == @slot_at(index)
-    and unshared.is_prefix_of(unpacked)
-  proved require block.size == @block_size and @has_packed(block, index)
-  claim never panics
-  claim result.0 == @slot_at(index + 1) and unpacked == unshared + result.1
-  claim @has_entry(block, index) and @has_values(block, index)
-  claim @differs_only_in_call(old block, block, index)
-
-  proof {
-    sharing_has_room(self, index)
-    records_are_inside(self, index)
-  }
-
-  call = @calls[index]
-  layouts = @service.layouts[call.method]
-  var arguments_at = slot_at, free_at = slot_at, rest = unpacked
-  if call.sharing is some(sharing) {
-    proof entry_is_packed(self, block, index, sharing.from_call)
-    source = CallEntry.load(block, call_position(sharing.from_call))
-    shared_at = Int(source.result_at) + sharing.from_offset
-    arguments_at = shared_at - sharing.head
-    rest = place(rest, sharing.head, edit block, arguments_at)
-    rest = place(rest, sharing.tail, edit block, shared_at + sharing.shared)
-  } else {
-    rest = place(rest, layouts.arguments.size, edit block, arguments_at)
-    free_at += layouts.arguments.size
-  }
-
-  entry = CallEntry {
-    method: call.method,
-    wire_count: call.wire_count,
-    arguments_at: u32(arguments_at),
-    result_at: u32(free_at + call.room_before),
-    requested: if call.is_requested { 1 } else { 0 },
-  }
-
-  entry.store(edit block, call_position(u32(index)))
-
-  (Int(entry.result_at) + layouts.result.size + call.room_after, rest)
-}
-
-// Copies the first `size` of the bytes into the block, and returns the rest.
-fn place(bytes: [u8], size: u32, edit block: [u8], at: Size) -> [u8] {
-  from bytes
-
-  block[at..at + size].copy_from(bytes[..size])
-  bytes[size..]
-}
-
-spec fn Chain.requests(self) -> [Bool] { @calls.map(call => call.is_requested) }
-
-// Whether the call is of this chain's service and generation, and the chain has its method and its
-// digest at its position.
-spec fn Chain.is_own(self, call: Call) -> Bool {
-  @calls.get(call.index) is some(recorded)
-    and call.generation == @generation
-    and call.method == Method { fingerprint: @service.fingerprint, index: recorded.method }
-    and call.digest == recorded.digest
-}
-
-spec fn Chain.are_own(self, calls: [Call]) -> Bool {
-  every call in calls { @is_own(call) }
-}
-
-spec fn Chain.can_watch(self, watches: [Call]?) -> Bool {
-  calls = watches else return true
-  calls.size > 0 and @are_own(calls)
-}
-
-spec fn Chain.is_first_stranger(self, calls: [Call], position: Int) -> Bool {
-  calls.get(position) is some(call) and not @is_own(call) and @are_own(calls[..position])
-}
-
-// Whether there's an input for each argument, and each has the argument's type.
-spec fn Chain.accepts(self, arguments: Layout, inputs: [Input]) -> Bool {
-  inputs.size == arguments.fields.size
-    and every position, input in inputs { @fits(input, arguments.fields[position]) }
-}
-
-spec fn Chain.fits(self, input: Input, argument: Field) -> Bool {
-  match (input, argument.kind) {
-    (:u8(_), :u8) | (:u16(_), :u16) | (:u32(_), :u32) | (:u64(_), :u64) => true
-    (:i32(_), :i32) | (:i64(_), :i64) | (:f64(_), :f64) => true
-    (:bytes(bytes), :bytes(count)) => bytes.size == count
-    (:wire(source), _) => {
-      @is_own(source.call)
-        and result_type(@service, source.call.method.index, source.field) == argument.type_id
-    }
-    else => false
-  }
 }

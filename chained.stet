@@ -7,8 +7,8 @@ import splitmix
 import xxh
 import ./byte_set { ByteSet }
 
-part values, service, checksum, block, chain, sharing, plan, receiver
+part values, service, checksum, block, chain, mistakes, sharing, packing, plan, receiver
 part reply_format, reading, reply, failed_calls
-part meaning, separately, given, terms/replies
+part meaning, separately, given, terms/chains, terms/replies
 part proofs/checking, proofs/running, proofs/recording, proofs/sharing, proofs/placing
 part proofs/packing, proofs/reading, proofs/keeping, proofs/visiting
