@@ -32,7 +32,7 @@ pub type Input =
 // The room on either side of the result is for later calls that share its bytes.
 type Recorded {
   method: u16,
-  wire_count: u16,
+  wire_count: u16,  // As in a block, waits and watches count as wires.
   digest: u64,
   sharing: Sharing?,
   room_before: u32 = 0,
@@ -144,38 +144,58 @@ pub fn Chain.call(
     every call: Call { @has(call) == (call == result or (old self).has(call)) }
   }
 
-  layouts = @service.layouts[method.index]
-  wired_count = @check_inputs(layouts.arguments, inputs)
-  if @find_stranger(waits_for) is some(position) { fail :unknown_wait(position) }
-  if watches is some([]) { fail :nothing_to_watch }
+  wired_inputs = @check_call(method.index, inputs, waits_for, watches)
   watched = watches else []
-  if @find_stranger(watched) is some(position) { fail :unknown_watch(position) }
-  proof futility_is_as_given(@service, method.index, inputs, waits_for, watched)
-  if not watched.is_empty() and depends_on_each(edit @calls, inputs, waits_for, watched) {
-    fail :can_never_run
-  }
+  wire_count = u16.of(Int(wired_inputs) + waits_for.size + watched.size) else fail :too_large
+  footprint = @footprint_of(method.index, inputs, wire_count)
+  digest = @record(method.index, inputs, waits_for, watched, footprint)
+  Call { index: u32(@calls.size - 1), method, generation: @generation, digest }
+}
 
-  wire_count = u16.of(Int(wired_count) + waits_for.size + watched.size) else fail :too_large
-  proof accepted_call_follows_on(self, method.index, inputs)
-  sharing = @best_sharing(method.index, inputs)
+// How a call would fit into the block, and how large that would then be.
+type Footprint { wire_count: u16, sharing: Sharing?, block_size: u32 }
+
+// Sizes a call that has no mistake.
+inline fn Chain.footprint_of(self, method: u16, inputs: [Input], wire_count: u16) -> Footprint
+    fails BadCall {
+  layouts = @service.layouts[method]
+  sharing = @best_sharing(method, inputs)
   data_size = Int(layouts.arguments.size) - (sharing?.shared else 0) + layouts.result.size
   block_size = u32.of(Int(@block_size) + call_size + Int(wire_count) * wire_size + data_size)
     else fail :too_large
+  Footprint { wire_count, sharing, block_size }
+}
 
-  proof waits_and_watches_follow_on(
-    self,
-    given_by(@service, method.index, inputs),
-    waits_for,
-    watched,
-    sharing,
-  )
+// Adds a call that has been checked and sized, and returns its digest.
+inline fn Chain.record(
+  edit self,
+  method: u16,
+  inputs: [Input],
+  waits_for: [Call],
+  watched: [Call],
+  footprint: Footprint,
+) -> u64 {
+  spec plain = given_by(old @service, method, inputs)
+  spec given = plain.waiting_for(waits_for).watching(watched)
+  proved require method < @service.layouts.size
+    and @accepts(@service.layouts[method].arguments, inputs)
+  proved require @are_own(waits_for) and @are_own(watched)
+  proved require footprint.wire_count == given.wires.size
+    and @is_footprint(method, inputs, footprint)
+
+  Footprint { wire_count, sharing, block_size } = footprint
+  proof {
+    accepted_call_follows_on(self, method, inputs)
+    waits_and_watches_follow_on(self, plain, waits_for, watched, sharing)
+  }
+
   (wires_at, arguments_at) = (@wires.size, @arguments.size)
-  put_inputs(@service, method.index, inputs, sharing, edit @wires, edit @arguments)
+  put_inputs(@service, method, inputs, sharing, edit @wires, edit @arguments)
   put_waits_and_watches(waits_for, watched, edit @wires)
   earlier = @calls.last()?.digest else @service.fingerprint
-  digest = digest_after(earlier, method.index, @wires[wires_at..], @arguments[arguments_at..])
+  digest = digest_after(earlier, method, @wires[wires_at..], @arguments[arguments_at..])
   if sharing is some(chosen) { @calls[chosen.from_call].reserve_room(chosen) }
-  recorded = Recorded { method: method.index, wire_count, digest, sharing }
+  recorded = Recorded { method, wire_count, digest, sharing }
   proof {
     reserving_makes_room(@service, old @calls, @calls, recorded)
     unshared_ignores_later(@given, sharings_of(old @calls), given, sharing, @given.size)
@@ -186,8 +206,8 @@ pub fn Chain.call(
   @given = proof_only(@given + [given])
   prove @given.flat_map(call => call.wires).size == old @wires.size + wire_count
   prove @calls.sum(call => slot_size(@service, call))
-    == (old @calls).sum(call => slot_size(@service, call)) + data_size
-  Call { index: u32(@calls.size - 1), method, generation: @generation, digest }
+    == (old @calls).sum(call => slot_size(@service, call)) + added_data(@service, method, sharing)
+  digest
 }
 
 // Adds one call to the hash of those before it. The arguments that it shares are all wired, so no

@@ -31,15 +31,38 @@ BadCall is Shown {
   }
 }
 
+// Fails with a call's first mistake, and leaves the chain as it was either way. Returns how many of
+// the inputs are wires, which saves going through them again.
+inline fn Chain.check_call(
+  edit self,
+  method: u16,
+  inputs: [Input],
+  waits_for: [Call],
+  watches: [Call]?,
+) -> u16 fails BadCall {
+  proved require method < @service.layouts.size
+
+  wired_inputs = @check_inputs(@service.layouts[method].arguments, inputs)
+  if @find_stranger(waits_for) is some(position) { fail :unknown_wait(position) }
+  proof futility_is_as_given(@service, method, inputs, waits_for, watches else [])
+  if watches is some(watched) {
+    if watched.is_empty() { fail :nothing_to_watch }
+    if @find_stranger(watched) is some(position) { fail :unknown_watch(position) }
+    if depends_on_each(edit @calls, inputs, waits_for, watched) { fail :can_never_run }
+  }
+
+  wired_inputs
+}
+
 // Returns how many of the inputs are wires.
 fn Chain.check_inputs(self, arguments: Layout, inputs: [Input]) -> u16 fails BadCall {
   claim succeeds == @accepts(arguments, inputs)
   claim if succeeds { result == wires_among(inputs).size }
 
   if inputs.size != arguments.fields.size { fail :wrong_count }
-  var wire_count = u16(0)
+  var wired_inputs = u16(0)
   for position, input in inputs {
-    invariant wire_count == wires_among(inputs[..position]).size
+    invariant wired_inputs == wires_among(inputs[..position]).size
 
     field = arguments.fields[position]
     fits = match input {
@@ -53,7 +76,7 @@ fn Chain.check_inputs(self, arguments: Layout, inputs: [Input]) -> u16 fails Bad
       :bytes(bytes) => field.kind is :bytes(count) and count == bytes.size
       :wire(source) => {
         if not @has(source.call) { fail :unknown_source(position) }
-        wire_count += 1
+        wired_inputs += 1
         @service.result_of(source.call.method.index).fields[source.field].type_id == field.type_id
       }
     }
@@ -61,7 +84,7 @@ fn Chain.check_inputs(self, arguments: Layout, inputs: [Input]) -> u16 fails Bad
     if not fits { fail :wrong_type(position) }
   }
 
-  wire_count
+  wired_inputs
 }
 
 // Returns the position of the first of these calls that the chain doesn't have.

@@ -116,3 +116,18 @@ proof fn futility_is_as_given(
     waits_and_watches_are_as_given(service, method, inputs, waits_for, watched, other)
   }
 }
+
+// How many bytes a call adds to its block's data.
+spec fn added_data(service: Service, method: u16, sharing: Sharing?) -> Int {
+  arguments_size(service, method) - (sharing?.shared else 0) + result_size(service, method)
+}
+
+// Whether the call can share as the footprint says, and the block would then have that size.
+spec fn Chain.is_footprint(self, method: u16, inputs: [Input], footprint: Footprint) -> Bool {
+  @can_share(method, inputs, footprint.sharing)
+    and footprint.block_size
+      == @block_size
+        + 13
+        + 8 * footprint.wire_count
+        + added_data(@service, method, footprint.sharing)
+}
