@@ -38,7 +38,7 @@ type Recorded {
   room_before: u32 = 0,
   room_after: u32 = 0,
   is_requested: Bool = false,
-  is_marked: Bool = false,  // Only while depends_on_each is at work.
+  is_marked: Bool = false,  // Only while refuse_if_can_never_run is at work.
 }
 
 pub type Chain {
@@ -112,8 +112,8 @@ pub fn Chain.call(
     given_by(old @service, method.index, inputs).waiting_for(waits_for).watching(watches else [])
   claim if fails { identical(self, old self) }
   claim if succeeds { is_acceptable and given.wires.size <= 65_535 }
-  claim if succeeds { not is_futile(given.wires) }
-  claim (fails :can_never_run) == (is_acceptable and is_futile(given.wires))
+  claim if succeeds { not can_never_run(given.wires) }
+  claim (fails :can_never_run) == (is_acceptable and can_never_run(given.wires))
   claim if is_acceptable { succeeds or fails :can_never_run or fails :too_large }
   claim if fails :unknown_wait(position) { (old self).is_first_stranger(waits_for, position) }
   claim if fails :unknown_watch(position) {

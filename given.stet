@@ -50,7 +50,7 @@ spec fn bytes_of(input: Input, size: Int) -> [u8] {
   }
 }
 
-spec fn is_dependency(inputs: [Input], waits_for: [Call], index: Int) -> Bool {
+spec fn is_direct_dependency(inputs: [Input], waits_for: [Call], index: Int) -> Bool {
   any call in waits_for { call.index == index }
     or any input in inputs { input is :wire(source) and source.call.index == index }
 }
@@ -72,7 +72,7 @@ pub proof fn waits_and_watches_are_as_given(
   claim (any wire in wires { is_watch(wire) and wire.from_call == other })
     == any call in watched { call.index == other }
   claim (any wire in wires { not is_watch(wire) and wire.from_call == other })
-    == is_dependency(inputs, waits_for, other)
+    == is_direct_dependency(inputs, waits_for, other)
 
   wires_match_inputs(inputs)
 }

@@ -44,11 +44,11 @@ inline fn Chain.check_call(
 
   wired_inputs = @check_inputs(@service.layouts[method].arguments, inputs)
   if @find_stranger(waits_for) is some(position) { fail :unknown_wait(position) }
-  proof futility_is_as_given(@service, method, inputs, waits_for, watches else [])
+  proof can_never_run_is_as_given(@service, method, inputs, waits_for, watches else [])
   if watches is some(watched) {
     if watched.is_empty() { fail :nothing_to_watch }
     if @find_stranger(watched) is some(position) { fail :unknown_watch(position) }
-    if depends_on_each(edit @calls, inputs, waits_for, watched) { fail :can_never_run }
+    refuse_if_can_never_run(edit @calls, inputs, waits_for, watched)
   }
 
   wired_inputs
@@ -90,28 +90,41 @@ fn Chain.check_inputs(self, arguments: Layout, inputs: [Input]) -> u16 fails Bad
 // Returns the position of the first of these calls that the chain doesn't have.
 fn Chain.find_stranger(self, calls: [Call]) -> Int? { calls.find_where(call => not @has(call)) }
 
-// Whether each watched call is the source of an input, or is waited for. Marking those in place
-// takes no memory, and time in proportion to the lists, however long they or the chain are.
-fn depends_on_each(
+// A recovery call can never run if it depends directly, by a wire or a wait, on each call that it
+// watches. This doesn't look through other calls, as the claims' `depends_on` does.
+//
+// It edits `calls` only to mark the direct dependencies, and takes the marks off before it ends.
+// Unlike a set, that allocates nothing, and unlike a search, it's linear in the three lists.
+fn refuse_if_can_never_run(
   edit calls: [Recorded],
   inputs: [Input],
   waits_for: [Call],
   watched: [Call],
-) -> Bool {
+) fails BadCall {
   proved require every call in calls { not call.is_marked }
   claim identical(calls, old calls)
-  claim result == every call in watched { is_dependency(inputs, waits_for, call.index) }
+  claim succeeds or fails :can_never_run
+  claim fails == every call in watched { is_direct_dependency(inputs, waits_for, call.index) }
 
-  mark_dependencies(edit calls, inputs, waits_for, true)
+  mark_direct_dependencies(edit calls, inputs, waits_for, true)
   are_all_marked = watched.all(call => calls[call.index].is_marked)
-  mark_dependencies(edit calls, inputs, waits_for, false)
-  are_all_marked
+  mark_direct_dependencies(edit calls, inputs, waits_for, false)
+  if are_all_marked { fail :can_never_run }
 }
 
-fn mark_dependencies(edit calls: [Recorded], inputs: [Input], waits_for: [Call], is_marked: Bool) {
+fn mark_direct_dependencies(
+  edit calls: [Recorded],
+  inputs: [Input],
+  waits_for: [Call],
+  is_marked: Bool,
+) {
   claim calls.size == (old calls).size and every index, call in old calls {
     calls[index]
-      == if is_dependency(inputs, waits_for, index) { Recorded { ..call, is_marked } } else { call }
+      == if is_direct_dependency(inputs, waits_for, index) {
+        Recorded { ..call, is_marked }
+      } else {
+        call
+      }
   }
 
   for input in inputs {

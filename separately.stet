@@ -65,8 +65,9 @@ spec fn is_recovery(wires: [Wire]) -> Bool {
   any wire in wires { is_watch(wire) }
 }
 
-// Whether it's a recovery call that has a wire from, or waits for, each call that it watches.
-spec fn is_futile(wires: [Wire]) -> Bool {
+// Whether it's a recovery call that depends directly, by a wire or a wait, on each call that it
+// watches. One that only depends on them through other calls won't run either, but isn't refused.
+spec fn can_never_run(wires: [Wire]) -> Bool {
   is_recovery(wires) and every watch in wires {
     if is_watch(watch) {
       any wire in wires { not is_watch(wire) and wire.from_call == watch.from_call }
@@ -75,8 +76,8 @@ spec fn is_futile(wires: [Wire]) -> Bool {
 }
 
 // Whatever would set such a call off also skips it.
-pub proof fn futile_calls_never_run(wires: [Wire], earlier: [Turn], turn: Turn) {
-  require is_futile(wires), follows_rules(wires, earlier, turn)
+pub proof fn can_never_run_is_justified(wires: [Wire], earlier: [Turn], turn: Turn) {
+  require can_never_run(wires), follows_rules(wires, earlier, turn)
   claim turn is not :ran(_)
 }
 

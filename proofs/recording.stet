@@ -93,7 +93,7 @@ proof fn waits_and_watches_follow_on(
   claim if sharing is some(chosen) { lies_on_source(chain.service, chain.given, call, chosen) }
 }
 
-proof fn futility_is_as_given(
+proof fn can_never_run_is_as_given(
   service: Service,
   method: u16,
   inputs: [Input],
@@ -103,15 +103,16 @@ proof fn futility_is_as_given(
   require inputs.size <= max_count
 
   spec wires = given_by(service, method, inputs).waiting_for(waits_for).watching(watched).wires
-  claim is_futile(wires)
-    == (watched.size > 0 and every call in watched { is_dependency(inputs, waits_for, call.index) })
+  claim can_never_run(wires)
+    == (watched.size > 0
+      and every call in watched { is_direct_dependency(inputs, waits_for, call.index) })
 
   waits_and_watches_are_as_given(service, method, inputs, waits_for, watched, 0)
   prove every other: Int {
     (any wire in wires { is_watch(wire) and wire.from_call == other })
         == (any call in watched { call.index == other })
       and (any wire in wires { not is_watch(wire) and wire.from_call == other })
-        == is_dependency(inputs, waits_for, other)
+        == is_direct_dependency(inputs, waits_for, other)
   } by {
     waits_and_watches_are_as_given(service, method, inputs, waits_for, watched, other)
   }
