@@ -1,4 +1,4 @@
-// Which Calls a chain has, and which calls it accepts.
+// Which Calls a chain has, which calls it accepts, and how it holds those that it was given.
 
 part of chained
 
@@ -42,5 +42,19 @@ spec fn Chain.fits(self, input: Input, argument: Field) -> Bool {
         and result_type(@service, source.call.method.index, source.field) == argument.type_id
     }
     else => false
+  }
+}
+
+// Whether the block lists the chain's calls and no others, with the values that they were given.
+spec fn Chain.is_packed_in(self, block: [u8]) -> Bool {
+  calls = calls_in(block)
+  calls.size == @given.size and every index, call in calls {
+    call.method == @given[index].method
+      and call.wires == @given[index].wires
+      and (call.requested == 1) == @calls[index].is_requested
+      and every offset, byte in @given[index].values {
+        is_wired(@service, call.method, call.wires, offset)
+          or block.get(call.arguments_at + offset) == byte
+      }
   }
 }

@@ -1,4 +1,4 @@
-// What it means for a block's calls to run as if each were made separately. This is for claims.
+// What it means for a block's calls to run as if each were made separately.
 // Values here are lists of bytes that nothing shares, and no result is ever read from a block.
 
 part of chained

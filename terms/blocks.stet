@@ -1,5 +1,5 @@
-// What a block says, and when it's valid. This is for claims, and follows the description of the
-// format in block.stet. It must never call the code that it judges.
+// What a block says, and when it's valid. This follows the description of the format in block.stet,
+// and must never call the code that it judges.
 
 part of chained
 
