@@ -146,7 +146,7 @@ If calls fail, `read_reply` goes through the chain once more, and copies their v
 
 ## What's proved
 For any block, whoever laid it out:
-- **The receiver accepts exactly the valid blocks,** as meaning.stet defines them. In those, the checksum is right, each wire, wait and watch names an earlier call, and a wire only joins fields that were declared with the same Type. A refused block runs no call, and is left as it was.
+- **The receiver accepts exactly the valid blocks,** as terms/blocks.stet defines them. In those, the checksum is right, each wire, wait and watch names an earlier call, and a wire only joins fields that were declared with the same Type. A refused block runs no call, and is left as it was.
 - **A call runs only once all its inputs exist and all that it waits for has succeeded, and at most once.** Calls take their turns in order, and end by the four rules above. A call fails exactly when its handler does, and with the same code.
 - **A failure skips exactly the calls that depend on it,** directly or through others.
 - **A recovery call runs exactly when a call that it watches failed or was skipped, and every call that it depends on succeeded.** None runs unless some earlier call has failed. Only a recovery call, or a call that depends on one, is ever not needed.
@@ -174,7 +174,7 @@ For any bytes at all:
 - **In any reply that a chain accepts, the outcomes keep the four rules.**
 - **Neither side can be made to panic or loop forever,** as long as memory lasts. That covers checking a block, running it, reading a reply, and looking up its outcomes, fields and arguments. Packing can't panic either.
 
-`visit` and `visit_and_ask` in proved.stet join these into claims about a whole visit. given.stet, meaning.stet and separately.stet define the claims' terms, and proofs/ only has their reasons.
+`visit` and `visit_and_ask` in proved.stet join these into claims about a whole visit. terms/ defines the claims' terms, and proofs/ only has their reasons.
 
 ### Where the proofs stop
 - **A checksum is a 64-bit hash,** which catches accidents and not forgeries. It's proved that nothing runs or is read unless the checksum is right. That damage makes it wrong is only tested, and like any such hash it can miss about one time in 2^64.

@@ -27,10 +27,3 @@ fn has_right_checksum(message: [u8]) -> Bool {
   at = message.size - checksum_size
   message.le64(at) is some(checksum) and checksum == xxh.xxh64(message[..at])
 }
-
-spec fn is_sealed(message: [u8]) -> Bool {
-  opaque
-
-  end = message.size - 8
-  end >= 0 and message.load_le64(end) == xxh.xxh64_spec(message[..end], 0)
-}

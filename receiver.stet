@@ -17,13 +17,6 @@ pub unique type Frame {
 }
   claim every pub method { @differs_only_in_result(old self) }
 
-spec fn Frame.differs_only_in_result(self, before: Frame) -> Bool {
-  @method == before.method
-    and (@arguments_at, @arguments_size) == (before.arguments_at, before.arguments_size)
-    and (@result_at, @result_size) == (before.result_at, before.result_size)
-    and is_same_outside(before.block, @block, @result_at, @result_at + @result_size)
-}
-
 inline fn Frame.arguments(self) -> [u8] {
   @block[@arguments_at..Int(@arguments_at) + @arguments_size]
 }
@@ -62,8 +55,6 @@ type State = done | broken | not_needed
 type Decision = run | skip | not_needed
 
 pub fn Receiver.new(service: Service) -> Receiver { Receiver { service } }
-
-internal spec fn Receiver.visit_count(self) -> Int { @history.count(turn => turn is :ran(_)) }
 
 // Checks the whole block, and then has `handle` run, in order, each call that's needed and whose
 // inputs exist. They all run in this task, so even recovery calls share its deadline and its
@@ -265,19 +256,4 @@ inline fn Frame.visit(
 // A claim can't name the calls of a parameter, so they go through this.
 inline fn call_handler(edit frame: Frame, handle: fn(edit Frame) fails Failure) fails Failure {
   handle(edit frame)
-}
-
-spec fn visit_between(before: Frame, after: Frame, failure: u32?) -> Visit {
-  Visit {
-    method: before.method,
-    arguments: bytes_at(before.block, before.arguments_at, before.arguments_size),
-    arguments_after: bytes_at(after.block, after.arguments_at, after.arguments_size),
-    result_before: bytes_at(before.block, before.result_at, before.result_size),
-    result: bytes_at(after.block, after.result_at, after.result_size),
-    failure,
-  }
-}
-
-spec fn bytes_at(bytes: [u8], at: Int, size: Int) -> [u8] {
-  if 0 <= at <= at + size <= bytes.size { bytes[at..at + size] } else { [] }
 }

@@ -2,52 +2,6 @@
 
 part of chained
 
-// Whether it has each of the answers' failed calls, as the chain recorded them.
-spec fn Chain.has_kept(self, answers: [Answer], failed: FailedCalls) -> Bool {
-  opaque
-
-  every call in failed.calls { @is_kept(call, failed.feeds, failed.values) }
-    and every index, answer in answers {
-      if answer.ending is :failed(_) {
-        any call in failed.calls { call.index == index }
-      }
-    }
-    and are_rising(failed.calls)
-}
-
-spec fn are_rising(calls: [FailedCall]) -> Bool {
-  every number, call in calls {
-    every earlier in 0..number { calls[earlier].index < call.index }
-  }
-}
-
-spec fn Chain.is_kept(self, call: FailedCall, feeds: [Feed], values: [u8]) -> Bool {
-  opaque
-
-  given = @given.get(call.index) else return false
-  sharing = @calls[call.index].sharing
-  call.head == (sharing?.head else 0)
-    and call.shared == (sharing?.shared else 0)
-    and appears_at(values, unshared_of(given.values, sharing), call.values_at)
-    and call.feeds_at + call.feed_count <= feeds.size
-    and @are_feeds(given.wires, feeds[call.feeds_at..call.feeds_at + call.feed_count])
-}
-
-// Whether there's a feed for each wire that has a value, and no other.
-spec fn Chain.are_feeds(self, wires: [Wire], feeds: [Feed]) -> Bool {
-  feeds.size <= wires.size and every number, wire in wires {
-    if number < feeds.size { @is_feed(wire, feeds[number]) } else { not carries_value(wire) }
-  }
-}
-
-spec fn Chain.is_feed(self, wire: Wire, feed: Feed) -> Bool {
-  carries_value(wire)
-    and feed.from_call == wire.from_call
-    and feed.to_field == wire.to_field
-    and @given.get(wire.from_call) is some(source)
-    and feed.from_offset == result_span(@service, source.method, wire.from_field).offset
-}
-
 // Whether each wire with a value comes from a field that exists, and before all those without.
 spec fn Chain.can_feed(self, wires: [Wire]) -> Bool {
   every number, wire in wires {

@@ -2,17 +2,6 @@
 
 part of chained
 
-// Whether each answer is for its call, and its result or its cause exists.
-spec fn answer_calls(service: Service, calls: [Listed], answers: [Answer], end: Int) -> Bool {
-  answers.size <= calls.size and every index, answer in answers {
-    answer.method == calls[index].method and match answer.ending {
-      :returned(at) => at + result_size(service, answer.method) <= end
-      :skipped(cause) => cause < index
-      :unrequested | :failed(_) | :not_needed => true
-    }
-  }
-}
-
 // The failure that a wire or a wait leads back to.
 spec fn cause_at(answers: [Answer], wire: Wire) -> u32? {
   if is_watch(wire) { return none }

@@ -2,29 +2,6 @@
 
 part of chained
 
-// Whether each call's method exists, and its wires are sound and in order.
-spec fn are_recorded(service: Service, given: [Given], calls: [Recorded], wires: [Wire]) -> Bool {
-  given.size == calls.size
-    and wires == given.flat_map(call => call.wires)
-    and every index, call in given {
-      calls[index].method == call.method
-        and calls[index].wire_count == call.wires.size
-        and call.method < service.layouts.size
-        and call.values.size == arguments_size(service, call.method)
-        and follows_on(service, given[..index], call)
-    }
-}
-
-spec fn follows_on(service: Service, earlier: [Given], call: Given) -> Bool {
-  opaque
-
-  every number, wire in call.wires {
-    earlier.get(wire.from_call) is some(source)
-      and can_join(service, source.method, call.method, wire)
-      and every before in 0..number { may_follow(call.wires[before], wire) }
-  }
-}
-
 proof fn wires_match_inputs(inputs: [Input]) {
   require inputs.size <= max_count
 

@@ -95,11 +95,6 @@ spec fn is_copied(links: [Link], before: [u8], after: [u8]) -> Bool {
     and every byte in 0..after.size { after[byte] == before[byte] or is_overwritten(links, byte) }
 }
 
-spec fn is_same_outside(before: [u8], after: [u8], start: Int, end: Int) -> Bool {
-  after.size == before.size
-    and every byte in 0..after.size { start <= byte < end or after[byte] == before[byte] }
-}
-
 // Whether the calls are all sound. It's a part of being valid that's cheap to pass around.
 spec fn are_sound(service: Service, calls: [Listed], size: Int) -> Bool {
   opaque

@@ -190,11 +190,3 @@ spec fn wire_count_of(block: [u8], index: Int) -> Int { number16(block, 24 + 13 
 spec fn data_start(block: [u8]) -> Int { 24 + 13 * number32(block, 16) + 8 * number32(block, 20) }
 
 spec fn data_end(block: [u8]) -> Int { block.size - 8 }
-
-spec fn number16(block: [u8], at: Int) -> Int {
-  if 0 <= at <= block.size - 2 { block[at] + 256 * block[at + 1] } else { 0 }
-}
-
-spec fn number32(block: [u8], at: Int) -> Int {
-  number16(block, at) + 65536 * number16(block, at + 2)
-}

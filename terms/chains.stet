@@ -45,16 +45,25 @@ spec fn Chain.fits(self, input: Input, argument: Field) -> Bool {
   }
 }
 
-// Whether the block lists the chain's calls and no others, with the values that they were given.
-spec fn Chain.is_packed_in(self, block: [u8]) -> Bool {
-  calls = calls_in(block)
-  calls.size == @given.size and every index, call in calls {
-    call.method == @given[index].method
-      and call.wires == @given[index].wires
-      and (call.requested == 1) == @calls[index].is_requested
-      and every offset, byte in @given[index].values {
-        is_wired(@service, call.method, call.wires, offset)
-          or block.get(call.arguments_at + offset) == byte
-      }
+// Whether each call's method exists, and its wires are sound and in order.
+spec fn are_recorded(service: Service, given: [Given], calls: [Recorded], wires: [Wire]) -> Bool {
+  given.size == calls.size
+    and wires == given.flat_map(call => call.wires)
+    and every index, call in given {
+      calls[index].method == call.method
+        and calls[index].wire_count == call.wires.size
+        and call.method < service.layouts.size
+        and call.values.size == arguments_size(service, call.method)
+        and follows_on(service, given[..index], call)
+    }
+}
+
+spec fn follows_on(service: Service, earlier: [Given], call: Given) -> Bool {
+  opaque
+
+  every number, wire in call.wires {
+    earlier.get(wire.from_call) is some(source)
+      and can_join(service, source.method, call.method, wire)
+      and every before in 0..number { may_follow(call.wires[before], wire) }
   }
 }

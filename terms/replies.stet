@@ -2,6 +2,17 @@
 
 part of chained
 
+// Whether each answer is for its call, and its result or its cause exists.
+spec fn answer_calls(service: Service, calls: [Listed], answers: [Answer], end: Int) -> Bool {
+  answers.size <= calls.size and every index, answer in answers {
+    answer.method == calls[index].method and match answer.ending {
+      :returned(at) => at + result_size(service, answer.method) <= end
+      :skipped(cause) => cause < index
+      :unrequested | :failed(_) | :not_needed => true
+    }
+  }
+}
+
 // Whether a call is skipped exactly when it depends on a failure, and then names the earliest.
 spec fn blame_rightly(calls: [Listed], answers: [Answer]) -> Bool {
   opaque
@@ -56,6 +67,27 @@ spec fn names_block(bytes: [u8], block: [u8]) -> Bool {
   bytes.size >= 12 and bytes.load_le64(4) == xxh.xxh64_spec(block, 0)
 }
 
+// Whether this is the whole of the reply, apart from the eight bytes that name its block.
+spec fn is_reply_for(bytes: [u8], calls: [Listed], history: [Turn]) -> Bool {
+  bytes.size >= 20
+    and bytes[..4] == "CHR3".bytes
+    and bytes[12..bytes.size - 8] == reports_for(calls, history)
+    and is_sealed(bytes)
+}
+
+// These have a result only if that was requested, and its call succeeded.
+spec fn reports_for(calls: [Listed], history: [Turn]) -> [u8] {
+  last = history.last() else return []
+  is_requested = calls.get(history.size - 1) is some(call) and call.requested == 1
+  reports_for(calls, history[..history.size - 1]) + report_of(last, is_requested)
+}
+
+spec fn report_of(turn: Turn, is_requested: Bool) -> [u8] {
+  :ran(visit) = turn else return if turn is :skipped { [2] } else { [3] }
+  if visit.failure is some(code) { return [1] + code.le_bytes() }
+  if is_requested { [0] + visit.result } else { [0] }
+}
+
 // Whether these bytes could answer some block, as far as one can tell without that block.
 spec fn is_some_reply(bytes: [u8]) -> Bool {
   (bytes.size >= 12 and bytes[..4] == "CHR3".bytes)
@@ -106,4 +138,50 @@ spec fn Ending.tells(self, turn: Turn, is_requested: Bool, bytes: [u8]) -> Bool 
   } else {
     self is :unrequested
   }
+}
+
+// Whether it has each of the answers' failed calls, as the chain recorded them.
+spec fn Chain.has_kept(self, answers: [Answer], failed: FailedCalls) -> Bool {
+  opaque
+
+  every call in failed.calls { @is_kept(call, failed.feeds, failed.values) }
+    and every index, answer in answers {
+      if answer.ending is :failed(_) {
+        any call in failed.calls { call.index == index }
+      }
+    }
+    and are_rising(failed.calls)
+}
+
+spec fn are_rising(calls: [FailedCall]) -> Bool {
+  every number, call in calls {
+    every earlier in 0..number { calls[earlier].index < call.index }
+  }
+}
+
+spec fn Chain.is_kept(self, call: FailedCall, feeds: [Feed], values: [u8]) -> Bool {
+  opaque
+
+  given = @given.get(call.index) else return false
+  sharing = @calls[call.index].sharing
+  call.head == (sharing?.head else 0)
+    and call.shared == (sharing?.shared else 0)
+    and appears_at(values, unshared_of(given.values, sharing), call.values_at)
+    and call.feeds_at + call.feed_count <= feeds.size
+    and @are_feeds(given.wires, feeds[call.feeds_at..call.feeds_at + call.feed_count])
+}
+
+// Whether there's a feed for each wire that has a value, and no other.
+spec fn Chain.are_feeds(self, wires: [Wire], feeds: [Feed]) -> Bool {
+  feeds.size <= wires.size and every number, wire in wires {
+    if number < feeds.size { @is_feed(wire, feeds[number]) } else { not carries_value(wire) }
+  }
+}
+
+spec fn Chain.is_feed(self, wire: Wire, feed: Feed) -> Bool {
+  carries_value(wire)
+    and feed.from_call == wire.from_call
+    and feed.to_field == wire.to_field
+    and @given.get(wire.from_call) is some(source)
+    and feed.from_offset == result_span(@service, source.method, wire.from_field).offset
 }

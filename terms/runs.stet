@@ -16,6 +16,26 @@ spec data Visit {
   failure: u32?,
 }
 
+spec fn visit_between(before: Frame, after: Frame, failure: u32?) -> Visit {
+  Visit {
+    method: before.method,
+    arguments: bytes_at(before.block, before.arguments_at, before.arguments_size),
+    arguments_after: bytes_at(after.block, after.arguments_at, after.arguments_size),
+    result_before: bytes_at(before.block, before.result_at, before.result_size),
+    result: bytes_at(after.block, after.result_at, after.result_size),
+    failure,
+  }
+}
+
+spec fn Frame.differs_only_in_result(self, before: Frame) -> Bool {
+  @method == before.method
+    and (@arguments_at, @arguments_size) == (before.arguments_at, before.arguments_size)
+    and (@result_at, @result_size) == (before.result_at, before.result_size)
+    and is_same_outside(before.block, @block, @result_at, @result_at + @result_size)
+}
+
+internal spec fn Receiver.visit_count(self) -> Int { @history.count(turn => turn is :ran(_)) }
+
 // Whether each call in the history took its turn as a separate call would have.
 spec fn ran_separately(service: Service, sent: [u8], history: [Turn]) -> Bool {
   calls = calls_in(sent)
@@ -136,27 +156,6 @@ spec fn have_same_bytes(one: [u8], span: Span, other: [u8], other_span: Span) ->
     and 0 <= other_span.offset <= other.size - span.size
     and one[span.offset..span.offset + span.size]
       == other[other_span.offset..other_span.offset + span.size]
-}
-
-// Whether this is the whole of the reply, apart from the eight bytes that name its block.
-spec fn is_reply_for(bytes: [u8], calls: [Listed], history: [Turn]) -> Bool {
-  bytes.size >= 20
-    and bytes[..4] == "CHR3".bytes
-    and bytes[12..bytes.size - 8] == reports_for(calls, history)
-    and is_sealed(bytes)
-}
-
-// These have a result only if that was requested, and its call succeeded.
-spec fn reports_for(calls: [Listed], history: [Turn]) -> [u8] {
-  last = history.last() else return []
-  is_requested = calls.get(history.size - 1) is some(call) and call.requested == 1
-  reports_for(calls, history[..history.size - 1]) + report_of(last, is_requested)
-}
-
-spec fn report_of(turn: Turn, is_requested: Bool) -> [u8] {
-  :ran(visit) = turn else return if turn is :skipped { [2] } else { [3] }
-  if visit.failure is some(code) { return [1] + code.le_bytes() }
-  if is_requested { [0] + visit.result } else { [0] }
 }
 
 // Whether a call has a wire from, or waits for, the other or a call that depends on it.
