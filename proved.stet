@@ -8,6 +8,10 @@ import xxh
 
 // What a handler does in one call. Any value is some bytes, so a list of these can do to a block
 // whatever a handler can do through its Frame. The other two kinds try a number and a Raw.
+//
+// Generic code is only proved for the sizes that are named, so one Raw stands for the rest. Any
+// would do. This one has 19 bytes, as that's wider than any number and isn't a whole count of
+// words. `fields_are_read_alike` names the same size.
 pub data Behavior {
   bytes: Fields<u8> = Fields {},
   numbers: Fields<u64> = Fields {},
@@ -134,8 +138,8 @@ pub fn visit<T: Value>(
     and output.method == call.method
   claim never panics
   claim succeeds and receiver.has_run(chain)
-  claim succeeds and receiver.has_outcome(chain, call, result.0)
-  claim succeeds and receiver.has_field(chain, call, output, result.1)
+  claim succeeds and receiver.confirms_outcome(chain, call, result.0)
+  claim succeeds and receiver.confirms_field(chain, call, output, result.1)
 
   var block = chain.pack(), bytes = List<u8>()
   spec sent = block
@@ -158,7 +162,7 @@ pub fn visit_and_ask<T: Value>(
     and chain.service.is_whole_argument(argument)
     and argument.method == call.method
   claim never panics
-  claim succeeds and receiver.has_argument(chain, call, argument, result.0, result.1)
+  claim succeeds and receiver.confirms_argument(chain, call, argument, result.0, result.1)
 
   var block = chain.pack(), bytes = List<u8>()
   spec sent = block

@@ -50,11 +50,11 @@ pub fn Chain.read_reply(self, bytes: [u8]) -> Reply fails BadReply {
 
   // Nothing is learned from a damaged reply, or from another block's, whatever follows its header.
   claim if succeeds or fails :refused(_) { is_sealed(bytes) and names_block(bytes, block) }
-  claim (fails :other_block) == (is_some_reply(bytes) and not names_block(bytes, block))
+  claim (fails :other_block) == (looks_like_reply(bytes) and not names_block(bytes, block))
 
   // What a receiver really sends is accepted, and is read as it was meant.
   claim every history: List<Turn> {
-    if @is_reply(history, bytes) and names_block(bytes, block) {
+    if @is_true_reply(history, bytes) and names_block(bytes, block) {
       succeeds and @is_told(history, bytes, result.answers)
     }
   }
@@ -98,7 +98,7 @@ inline fn Chain.read_answers(self, bytes: [u8]) -> (List<Answer>, Bool) fails Ba
       or every answer in answers { answer.ending is :returned(_) | :unrequested | :not_needed }
 
     invariant every history: List<Turn> {
-      if @is_reply(history, bytes) {
+      if @is_true_reply(history, bytes) {
         at == @report_at(history, index) and @is_told(history, bytes, answers)
       }
     }

@@ -80,7 +80,7 @@ pub fn Receiver.run(
     @history.size == calls.size and ran_separately(@service, sent, @history)
   }
 
-  claim if succeeds { is_reply_for(reply, calls, @history) }
+  claim if succeeds { encodes_history(reply, calls, @history) }
 
   reply.clear()
   @plan.load(@service, block) catch refusal {

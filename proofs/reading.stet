@@ -83,7 +83,7 @@ spec fn is_report(
 }
 
 proof fn report_is_next(chain: Chain, history: [Turn], bytes: [u8], index: Int) {
-  require chain.is_reply(history, bytes), 0 <= index < chain.calls.size
+  require chain.is_true_reply(history, bytes), 0 <= index < chain.calls.size
 
   spec call = chain.calls[index]
   spec at = chain.report_at(history, index)
@@ -105,7 +105,7 @@ proof fn report_is_next(chain: Chain, history: [Turn], bytes: [u8], index: Int) 
 proof fn skips_agree(chain: Chain, history: [Turn], bytes: [u8], answers: [Answer]) {
   spec index = answers.size
 
-  require chain.is_reply(history, bytes),
+  require chain.is_true_reply(history, bytes),
     chain.is_told(history, bytes, answers),
     index < chain.calls.size
 
@@ -127,7 +127,7 @@ proof fn reports_are_next(chain: Chain, bytes: [u8], answers: [Answer]) {
   spec call = chain.calls[index]
   spec is_skipped = has_cause(answers, chain.given[index].wires)
   claim every history: List<Turn> {
-    if chain.is_reply(history, bytes) and chain.is_told(history, bytes, answers) {
+    if chain.is_true_reply(history, bytes) and chain.is_told(history, bytes, answers) {
       index < history.size
         and (history[index] is :skipped) == is_skipped
         and (history[index] is :not_needed)

@@ -7,9 +7,9 @@ internal proof fn receiver_ran_chain(chain: Chain, sent: [u8], receiver: Receive
 
   require chain.is_packed_in(sent), calls_in(sent) == chain.listed()
   require history.size == chain.calls.size, ran_separately(chain.service, sent, history)
-  require is_reply_for(reply, calls_in(sent), history)
+  require encodes_history(reply, calls_in(sent), history)
 
-  claim receiver.has_run(chain) and chain.is_reply(history, reply)
+  claim receiver.has_run(chain) and chain.is_true_reply(history, reply)
 }
 
 // Whether each of the reply's answers says what became of its call.

@@ -68,7 +68,7 @@ spec fn names_block(bytes: [u8], block: [u8]) -> Bool {
 }
 
 // Whether this is the whole of the reply, apart from the eight bytes that name its block.
-spec fn is_reply_for(bytes: [u8], calls: [Listed], history: [Turn]) -> Bool {
+spec fn encodes_history(bytes: [u8], calls: [Listed], history: [Turn]) -> Bool {
   bytes.size >= 20
     and bytes[..4] == "CHR3".bytes
     and bytes[12..bytes.size - 8] == reports_for(calls, history)
@@ -89,7 +89,7 @@ spec fn report_of(turn: Turn, is_requested: Bool) -> [u8] {
 }
 
 // Whether these bytes could answer some block, as far as one can tell without that block.
-spec fn is_some_reply(bytes: [u8]) -> Bool {
+spec fn looks_like_reply(bytes: [u8]) -> Bool {
   (bytes.size >= 12 and bytes[..4] == "CHR3".bytes)
     or (bytes.size == 25 and bytes[..4] == "CHX3".bytes and bytes[12] < Fault.all.size)
 }
@@ -106,12 +106,12 @@ spec fn is_refusal(bytes: [u8], refusal: Refusal) -> Bool {
 
 // Whether these bytes are what a receiver sends, if that's what became of the chain's calls. It
 // leaves open which block they name.
-spec fn Chain.is_reply(self, history: [Turn], bytes: [u8]) -> Bool {
+spec fn Chain.is_true_reply(self, history: [Turn], bytes: [u8]) -> Bool {
   opaque
 
   calls = @listed()
   history.size == calls.size
-    and is_reply_for(bytes, calls, history)
+    and encodes_history(bytes, calls, history)
     and every index, turn in history {
       follows_rules(calls[index].wires, history[..index], turn)
         and if turn is :ran(visit) {

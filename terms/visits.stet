@@ -17,7 +17,12 @@ spec fn Given.alone(self) -> Listed {
 
 // Whether that's how the call ended. If it was skipped, the cause is the earliest failure behind
 // it.
-internal spec fn Receiver.has_outcome(self, chain: Chain, call: Call, outcome: Outcome) -> Bool {
+internal spec fn Receiver.confirms_outcome(
+  self,
+  chain: Chain,
+  call: Call,
+  outcome: Outcome,
+) -> Bool {
   index = call.index
   match outcome {
     :done => has_succeeded(@history, index)
@@ -37,7 +42,7 @@ internal spec fn Receiver.has_outcome(self, chain: Chain, call: Call, outcome: O
 
 // Whether there's a value exactly when the call was requested and succeeded, and it's what the
 // handler left in that field.
-internal spec fn Receiver.has_field<T: Value>(
+internal spec fn Receiver.confirms_field<T: Value>(
   self,
   chain: Chain,
   call: Call,
@@ -56,7 +61,7 @@ internal spec fn Receiver.has_field<T: Value>(
 // Whether a value is only read from a call that failed, and is what its handler was given there. A
 // failed call keeps one back exactly when it's wired from an unrequested result, and names that
 // one.
-internal spec fn Receiver.has_argument<T: Value>(
+internal spec fn Receiver.confirms_argument<T: Value>(
   self,
   chain: Chain,
   call: Call,
@@ -86,7 +91,9 @@ spec fn Chain.is_withheld_by(self, index: Int, field: Int, source: Int) -> Bool 
 }
 
 // A reply reads a field from its own bytes, and a handler reads it in its record. For every kind,
-// those are the same.
+// those are the same. A claim can't range over the sizes of Raw, so it names the one that
+// proved.stet's handler uses: 19 bytes, which is wider than any number and isn't a whole count of
+// words.
 pub proof fn fields_are_read_alike(record: [u8], at: Size) {
   claim is_read_alike<u8>(record, at) and is_read_alike<u16>(record, at)
   claim is_read_alike<u32>(record, at) and is_read_alike<u64>(record, at)
