@@ -1,9 +1,9 @@
 // Reading what a failed call was given.
 import chained { Call, Chain, Failure, Frame, Raw, Reply, Service, Signature, Type }
 import codec
-import ./delivery
-import ./model
-import ./shop { charged_card, charged_order }
+import ./helpers/delivery
+import ./helpers/messages
+import ./helpers/shop { charged_card, charged_order }
 
 fn order_and_card(reply: Reply, call: Call) -> (u32, u32) {
   (reply.argument(call, charged_order), reply.argument(call, charged_card))
@@ -50,7 +50,7 @@ test "a checkout that goes well sends nothing more for arguments, and its refund
       + "00000000000000000000000000000000010000000000ffff02000000000000000200000000000000"
       + "030000000100ffff0000000000000000010000000000ffff030000000100ffff"
       + "0100000000000000010000000000000000000000"
-  expect codec.hex(model.body_of(bytes)) == "006500000000004d040000000303"
+  expect codec.hex(messages.body_of(bytes)) == "006500000000004d040000000303"
   expect chain.read_reply(bytes).argument(calls[4], shop.refunded_receipt) fails :not_needed
 }
 
@@ -58,7 +58,7 @@ test "a declined charge sends nothing more for its arguments either" {
   var chain = Chain(shop.service)
   calls = shop.check_out(edit chain, customer: 1, card: 2, requested: [:open, :charge])
   bytes = shop.send(chain.pack()).reply
-  expect codec.hex(model.body_of(bytes)) == "0065000000000192010000020200"
+  expect codec.hex(messages.body_of(bytes)) == "0065000000000192010000020200"
   expect order_and_card(chain.read_reply(bytes), calls[2]) == (101, 2)
 }
 
@@ -92,7 +92,7 @@ test "a result that wasn't requested doesn't come back as a failed call's argume
   [opened, sharing] = shop.open_and_charge(edit chain, card: 2)
   copying = chain.call(shop.charge, [opened.field(shop.order), :u32(4)])
   bytes = shop.send(chain.pack()).reply
-  expect model.body_of(bytes) == [0, 1, 0x92, 1, 0, 0, 1, 0x92, 1, 0, 0]
+  expect messages.body_of(bytes) == [0, 1, 0x92, 1, 0, 0, 1, 0x92, 1, 0, 0]
 
   reply = chain.read_reply(bytes)
   (charged, card) = each((sharing, 2), (copying, 4))

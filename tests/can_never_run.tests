@@ -1,8 +1,9 @@
 // Recovery calls that could never run.
-import chained { Call, Chain }
+import chained { Chain }
 import random
-import ./model { Ending, Script, Shape, Step }
-import ./shop { charge, open, refund, ship }
+import ./helpers/messages
+import ./helpers/model { Ending, Script, Shape, Step }
+import ./helpers/shop { charge, open, refund, ship }
 
 // This customer's shipment fails.
 const unlucky: u32 = 4
@@ -69,9 +70,9 @@ test "a receiver takes such a refund from another sender, and skips it" {
   expect block.load_le64(at) == 0xffff_0001_0000_0000
   block.store_le32(at, shipped.index)
 
-  visit = shop.send(model.resealed(block))
+  visit = shop.send(messages.resealed(block))
   expect visit.handled == [open, charge, ship]
-  bytes = model.readdressed(visit.reply, chain)
+  bytes = messages.readdressed(visit.reply, chain)
   expect chain.read_reply(bytes).outcome(refunded) == :skipped(shipped)
 }
 

@@ -2,7 +2,7 @@
 import chained { Call, Chain }
 import sim
 import tasks
-import ./shop { charge, charged_order, open, order, pay, receipt }
+import ./helpers/shop { charge, charged_order, open, order, pay, receipt }
 
 test "two checkouts don't read each other's replies, and can still read their own" {
   var first = Chain(shop.service), second = Chain(shop.service)

@@ -1,9 +1,9 @@
 // Messages that changed on their way.
 import chained { BadReply, Chain, Failure, Fault, Receiver, Refusal }
 import random
-import ./delivery
-import ./model
-import ./shop
+import ./helpers/delivery
+import ./helpers/model
+import ./helpers/shop
 
 fn with_bit_flipped(take bytes: List<u8>, bit: Int) -> List<u8> {
   bytes[bit / 8] ^= u8(1 << (bit % 8))

@@ -1,7 +1,7 @@
 // A receiver that runs out of time, or is canceled, partway through a checkout.
 import chained { Chain, Failure, Frame, Outcome, Receiver }
 import tasks
-import ./shop
+import ./helpers/shop
 
 // This is a port so that the handlers below can be exactly as README.md shows them.
 port Refunds {

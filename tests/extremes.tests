@@ -1,9 +1,10 @@
 // Input that its sender wrote wrongly, and input that's as large as the format allows.
 import chained { Call, Chain, Failure, Input, Raw, Receiver, Service, Signature, Type }
 import random
-import ./bank
-import ./model
-import ./shop
+import ./helpers/bank
+import ./helpers/messages
+import ./helpers/model
+import ./helpers/shop
 
 fn garble(edit rng: random.Rng, edit bytes: List<u8>) {
   for _ in 0..=rng.below(3) {
@@ -45,12 +46,12 @@ test "a miswritten block either runs or is refused untouched, and the receiver c
   for _ in 0..50 {
     var block = chain.pack(), call_count = 0
     garble(edit rng, edit block)
-    block = model.resealed(block)
+    block = messages.resealed(block)
     sent = copy block
     receiver.run(edit block, edit reply, (edit _) => { call_count += 1 }) catch refusal {
       expect call_count == 0 and block == sent and refusal.fault != :damaged
       expect chain.read_reply(reply) fails :other_block
-      readable = model.readdressed(reply, chain)
+      readable = messages.readdressed(reply, chain)
       expect chain.read_reply(readable) fails :refused(reported) and reported == refusal
       continue
     }
@@ -72,7 +73,7 @@ test "a miswritten reply is refused, or can be read to its end" (seed: Int) {
   for _ in 0..20 {
     var bytes = bank.send(chain.pack()).reply
     garble(edit rng, edit bytes)
-    bytes = model.resealed(bytes)
+    bytes = messages.resealed(bytes)
     reply = chain.read_reply(bytes) catch _ { continue }
     if reply.outcome(audited) is :done {
       expect reply.outcome(found) is :done and reply.outcome(taken) is :done

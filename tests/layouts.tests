@@ -2,7 +2,8 @@
 // themselves, in layouts that are often wrong.
 import chained { Chain, Receiver, Refusal }
 import random
-import ./model { Script, Step, Unit }
+import ./helpers/messages
+import ./helpers/model { Script, Step, Unit }
 
 // Positions count from the start of the block's data.
 data Place { arguments: Int, result: Int }
@@ -104,7 +105,7 @@ fn pack(script: Script, places: [Place], fingerprint: [u8]) -> List<u8> {
   block.extend(fingerprint)
   block.put_le32(u32(script.steps.size))
   block.put_le32(u32(wire_count))
-  model.sealed(concat([block, calls, wires, data]))
+  messages.sealed(concat([block, calls, wires, data]))
 }
 
 test "any layout either is refused for a real conflict, or gives the separate calls' answers" (

@@ -1,10 +1,8 @@
 // A handle that's used in the wrong place would read or write another field's bytes, so it panics.
-import chained {
-  BadReply, Call, Chain, NoArgument, NoResult, Receiver, Refusal, Service, Signature,
-}
+import chained { BadReply, Chain, NoArgument, NoResult, Receiver, Refusal, Service, Signature }
 import sim
 import tasks
-import ./bank
+import ./helpers/bank
 
 type Misuse =
   | unknown_method

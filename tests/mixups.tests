@@ -1,8 +1,8 @@
 // Chains that are nearly the same, and are handed each other's things.
-import chained { Call, Chain, Service, Signature, Type }
+import chained { Chain, Service, Signature, Type }
 import random
-import ./delivery { do_nothing }
-import ./model { Script, Step }
+import ./helpers/delivery { do_nothing }
+import ./helpers/model { Script, Step }
 
 // Returns a random script, and others that each differ from an earlier one in at most one step.
 fn similar_scripts(seed: Int) -> List<Script> {

@@ -1,14 +1,14 @@
 import chained { Chain, Service, Signature, Type }
-import ./bank
-import ./model
-import ./shop { charge }
+import ./helpers/bank
+import ./helpers/messages
+import ./helpers/shop { charge }
 
 test "the block's format, worked by hand" {
   var chain = Chain(bank.service)
   found = chain.call(bank.find, [:u16(0x102)])
   chain.request(chain.call(bank.withdraw, [:u32(9), found.field(bank.found_account)]))
   fingerprint = u64(0x934a_0535_2e94_9724).le_bytes()
-  expect chain.pack() == model.sealed(concat([
+  expect chain.pack() == messages.sealed(concat([
     "CHB3",
     [82, 0, 0, 0],
     fingerprint,

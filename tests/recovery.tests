@@ -1,6 +1,6 @@
 import chained { Call, Chain, Outcome, Refusal }
-import ./model
-import ./shop { charge, hold, open, refund, release, ship }
+import ./helpers/messages
+import ./helpers/shop { charge, hold, open, release, ship }
 
 test "a checkout that goes well needs no refund and no release" {
   var chain = Chain(shop.service)
@@ -169,9 +169,9 @@ test "a block whose wait or watch isn't on an earlier call is refused" {
   expect block.load_le32(at) == target and block.load_le16(at + 6) == 0xffff
   block.store_le32(at, u32(new_target))
 
-  visit = shop.send(model.resealed(block))
+  visit = shop.send(messages.resealed(block))
   expect visit.handled.is_empty()
-  expect chain.read_reply(model.readdressed(visit.reply, chain)) fails :refused(refusal)
+  expect chain.read_reply(messages.readdressed(visit.reply, chain)) fails :refused(refusal)
     and refusal == Refusal { fault: :not_earlier, call: u32(call) }
 }
 
@@ -182,7 +182,7 @@ test "a reply can't say that a spare release was done, or that a needed one was 
   var bytes = shop.send(chain.pack()).reply
   last_mark_at = bytes.size - 9
   expect bytes[last_mark_at] == true_mark
-  expect chain.read_reply(model.resealed(bytes)) succeeds
+  expect chain.read_reply(messages.resealed(bytes)) succeeds
   bytes[last_mark_at] = u8(each(false_mark, 2, 4))
-  expect chain.read_reply(model.resealed(bytes)) fails :malformed
+  expect chain.read_reply(messages.resealed(bytes)) fails :malformed
 }

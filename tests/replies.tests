@@ -1,8 +1,9 @@
 import chained { Call, Chain, Raw, Receiver, Refusal, Service, Signature, Type }
 import random
-import ./bank
-import ./model { Ending }
-import ./shop
+import ./helpers/bank
+import ./helpers/messages
+import ./helpers/model { Ending }
+import ./helpers/shop
 
 // Records a call that ends in each way: unrequested, returned, failed, and skipped.
 fn record_every_ending(edit chain: Chain) -> [Call; 4] {
@@ -58,16 +59,21 @@ test "each reply of a reused chain has its own calls, and not the other's" {
 
 test "a refusal reaches the caller" {
   chain = Chain(bank.service)
-  expect chain.read_reply(model.readdressed(bank.send("hello".bytes).reply, chain)) fails :refused(
-    Refusal { fault: :not_a_block, call: none }
+  expect chain.read_reply(
+    messages.readdressed(bank.send("hello".bytes).reply, chain)
+  ) fails :refused(Refusal { fault: :not_a_block, call: none })
+
+  expect chain.read_reply(messages.refusal_saying(chain.pack(), [6, 2, 0, 0, 0])) fails :refused(
+    Refusal { fault: :overlap, call: some(2) }
   )
 
-  expect chain.read_reply(bank.refused(chain.pack(), [6, 2, 0, 0, 0])) fails :refused(Refusal {
-    fault: :overlap,
-    call: some(2),
-  })
-
-  expect chain.read_reply(bank.refused(chain.pack(), [each(13, 99), 2, 0, 0, 0])) fails :malformed
+  expect chain.read_reply(messages.refusal_saying(chain.pack(), [
+    each(13, 99),
+    2,
+    0,
+    0,
+    0,
+  ])) fails :malformed
 }
 
 test "a refusal speaks for one sending, and still reads as one after another sending has run" {
@@ -84,7 +90,7 @@ test "a refusal is another block's only if it's well formed" {
   expect chain.read_reply(bytes) fails :other_block
   for size in 0..bytes.size { expect chain.read_reply(bytes[..size]) fails :malformed }
   expect chain.read_reply(concat([bytes, [0]])) fails :malformed
-  expect chain.read_reply(bank.refused("hello", [99, 2, 0, 0, 0])) fails :malformed
+  expect chain.read_reply(messages.refusal_saying("hello", [99, 2, 0, 0, 0])) fails :malformed
 }
 
 test "a reply in the first format is malformed" {
@@ -92,7 +98,7 @@ test "a reply in the first format is malformed" {
   for _ in 0..20 {
     expect chain.read_reply(concat([
       "CHR1",
-      model.body_of(bank.send(chain.pack()).reply),
+      messages.body_of(bank.send(chain.pack()).reply),
     ])) fails :malformed
     expect chain.read_reply(concat(["CHX1", [2, 255, 255, 255, 255]])) fails :malformed
     _ = chain.call(bank.find, [:u16(1)])
@@ -118,10 +124,10 @@ test "each fault keeps its number in a reply, and a refusal has exactly 25 bytes
 
   chain = Chain(bank.service)
   for number, fault in faults {
-    bytes = bank.refused(chain.pack(), [u8(number), 255, 255, 255, 255])
+    bytes = messages.refusal_saying(chain.pack(), [u8(number), 255, 255, 255, 255])
     expect chain.read_reply(bytes) fails :refused(refusal) and refusal == Refusal { fault }
-    expect chain.read_reply(model.sealed(bytes[..16])) fails :malformed
-    expect chain.read_reply(model.sealed(concat([bytes[..17], [0]]))) fails :malformed
+    expect chain.read_reply(messages.sealed(bytes[..16])) fails :malformed
+    expect chain.read_reply(messages.sealed(concat([bytes[..17], [0]]))) fails :malformed
   }
 }
 
@@ -134,13 +140,13 @@ test "a reply that's too short or too long is refused" {
   expect chain.read_reply(concat([bytes, [0]])) fails :malformed
 
   // So is one that was written that way.
-  body = model.body_of(bytes)
-  expect chain.read_reply(bank.ran(chain, body)) succeeds
+  body = messages.body_of(bytes)
+  expect chain.read_reply(messages.reply_saying(chain, body)) succeeds
   for size in 0..body.size {
-    expect chain.read_reply(bank.ran(chain, body[..size])) fails :malformed
+    expect chain.read_reply(messages.reply_saying(chain, body[..size])) fails :malformed
   }
 
-  expect chain.read_reply(bank.ran(chain, concat([body, [0]]))) fails :malformed
+  expect chain.read_reply(messages.reply_saying(chain, concat([body, [0]]))) fails :malformed
 }
 
 test "a reply with any other header is refused" {
@@ -149,7 +155,7 @@ test "a reply with any other header is refused" {
   var bytes = bank.send(chain.pack()).reply
   at = each(0..12)
   bytes[at] ^= 1
-  if each(false, true) { bytes = model.resealed(bytes) }
+  if each(false, true) { bytes = messages.resealed(bytes) }
   expect chain.read_reply(bytes) fails reason
     and reason == if at < 4 { :malformed } else { :other_block }
 }
@@ -158,10 +164,13 @@ test "a reply that skips the wrong calls is refused" {
   var chain = Chain(bank.service)
   found = chain.call(bank.find, [:u16(1)])
   _ = chain.call(bank.withdraw, [:u32(1), found.field(bank.found_account)])
-  expect chain.read_reply(bank.ran(chain, concat([[1, 7, 0, 0, 0], [2]]))) succeeds
-  expect chain.read_reply(bank.ran(chain, concat([[1, 7, 0, 0, 0], [0]]))) fails :malformed
-  expect chain.read_reply(bank.ran(chain, concat([[0], [2]]))) fails :malformed
-  expect chain.read_reply(bank.ran(chain, concat([[0], [3]]))) fails :malformed
+  expect chain.read_reply(messages.reply_saying(chain, concat([[1, 7, 0, 0, 0], [2]]))) succeeds
+  expect chain.read_reply(messages.reply_saying(chain, concat([
+    [1, 7, 0, 0, 0],
+    [0],
+  ]))) fails :malformed
+  expect chain.read_reply(messages.reply_saying(chain, concat([[0], [2]]))) fails :malformed
+  expect chain.read_reply(messages.reply_saying(chain, concat([[0], [3]]))) fails :malformed
 }
 
 test "of all the ways that a few calls could end, a reply can only say those that keep the rules" (
@@ -192,7 +201,7 @@ test "of all the ways that a few calls could end, a reply can only say those tha
       endings.push(ending)
     }
 
-    bytes = bank.ran(chain, reports)
+    bytes = messages.reply_saying(chain, reports)
     if keeps_rules {
       expect chain.read_reply(bytes) succeeds
     } else {

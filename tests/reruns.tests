@@ -1,7 +1,7 @@
 // What's left of a block once it has run.
 import chained { Chain, Receiver, Refusal }
 import sim
-import ./shop
+import ./helpers/shop
 
 type Sent = checkout | shipment | failing_shipment | nothing
 

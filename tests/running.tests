@@ -1,7 +1,7 @@
 import chained { Chain, Kind, Receiver, Refusal, Service, Signature, Type }
 import xxh
-import ./bank
-import ./model
+import ./helpers/bank
+import ./helpers/messages
 
 test "a wire carries a result into a later call, and only requested results come back" {
   var chain = Chain(bank.service), receiver = Receiver(bank.service)
@@ -15,7 +15,7 @@ test "a wire carries a result into a later call, and only requested results come
   })
 
   expect accounts == [107]
-  expect reply == bank.ran(chain, concat([[0], [0, 30, 0, 0, 0]]))
+  expect reply == messages.reply_saying(chain, concat([[0], [0, 30, 0, 0, 0]]))
 }
 
 test "a failure skips the calls that depend on it, even through others, and no more" {
@@ -28,7 +28,7 @@ test "a failure skips the calls that depend on it, even through others, and no m
   unrelated = chain.call(bank.withdraw, [:u32(1), found.field(bank.found_account)])
   for call in [missing, direct, indirect, unrelated] { chain.request(call) }
   expect bank.send(chain.pack()).reply
-    == bank.ran(chain, concat([[1, 0x94, 1, 0, 0], [0], [2], [2], [0, 49, 0, 0, 0]]))
+    == messages.reply_saying(chain, concat([[1, 0x94, 1, 0, 0], [0], [2], [2], [0, 49, 0, 0, 0]]))
 }
 
 test "a failure with any code, even 0, is reported and skips what depends on it" {
@@ -39,7 +39,7 @@ test "a failure with any code, even 0, is reported and skips what depends on it"
   _ = chain.call(bank.withdraw, [:u32(1), found.field(bank.found_account)])
   var block = chain.pack(), reply = List<u8>()
   receiver.run(edit block, edit reply, (edit _) => fail chained.Failure { code })
-  expect reply == bank.ran(chain, concat([[1], code.le_bytes(), [2]]))
+  expect reply == messages.reply_saying(chain, concat([[1], code.le_bytes(), [2]]))
 }
 
 test "a sender can't plant a value in a result" {
@@ -47,9 +47,9 @@ test "a sender can't plant a value in a result" {
   chain.request(chain.call(bank.audit, [:u16(1), :u32(50)]))
   var block = chain.pack()
   block.store_le32(block.size - 12, 999)
-  block = model.resealed(block)
+  block = messages.resealed(block)
   expect bank.send(block).reply
-    == model.sealed(concat(["CHR3", xxh.xxh64(block).le_bytes(), [0, 0, 0, 0, 0]]))
+    == messages.sealed(concat(["CHR3", xxh.xxh64(block).le_bytes(), [0, 0, 0, 0, 0]]))
 }
 
 test "a fault in the last call stops the first from running, and the reply says why" {
@@ -58,14 +58,14 @@ test "a fault in the last call stops the first from running, and the reply says 
   _ = chain.call(bank.find, [:u16(2)])
   var block = chain.pack(), reply = List.filled(9, u8(9)), calls = 0
   block[24 + 13] = 99  // This is the second call's method.
-  block = model.resealed(block)
+  block = messages.resealed(block)
   expect receiver.run(edit block, edit reply, (edit _) => { calls += 1 }) fails Refusal {
     fault: :unknown_method,
     call: some(1),
   }
 
   expect calls == 0
-  expect reply == bank.refused(block, [3, 1, 0, 0, 0])
+  expect reply == messages.refusal_saying(block, [3, 1, 0, 0, 0])
 }
 
 fn service_returning(kind: Kind) -> Service {
@@ -85,11 +85,11 @@ test "a block is refused by a service whose field has another kind of the same s
 
 test "an empty chain has an empty reply" {
   chain = Chain(bank.service)
-  expect bank.send(chain.pack()).reply == bank.ran(chain, [])
+  expect bank.send(chain.pack()).reply == messages.reply_saying(chain, [])
 }
 
 test "a refusal names even an empty block, by XXH64's published hash of nothing" {
-  expect bank.send([]).reply == model.sealed(concat([
+  expect bank.send([]).reply == messages.sealed(concat([
     "CHX3",
     u64(0xef46_db37_51d8_e999).le_bytes(),
     [0, 255, 255, 255, 255],

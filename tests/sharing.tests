@@ -1,6 +1,6 @@
 // The model's tests show that sharing is harmless, and these show that it happens.
 import chained { Chain, Service, Signature, Type }
-import ./model { Given, Script, Shape, Step, Unit }
+import ./helpers/model { Given, Script, Shape, Step, Unit }
 
 // Two calls each return a medium, a wide and a left, and the given calls follow. Returns how many
 // bytes sharing saves.

@@ -1,8 +1,8 @@
 // The two sides may be on different versions.
 import chained { Chain, Receiver, Refusal }
 import codec
-import ./model
-import ./shop
+import ./helpers/messages
+import ./helpers/shop
 
 // The hashes here were worked out by another implementation of XXH64.
 test "a block and its reply have exactly these bytes" {
@@ -44,5 +44,5 @@ test "the checkout's reply and its refusal in the second format are malformed" {
   hex = each("43485232401496276d136caf00000003", "43485832401496276d136caf02ffffffff")
   bytes = codec.from_hex(hex) else never
   expect chain.read_reply(bytes) fails :malformed
-  expect chain.read_reply(model.readdressed(model.sealed(bytes), chain)) fails :malformed
+  expect chain.read_reply(messages.readdressed(messages.sealed(bytes), chain)) fails :malformed
 }

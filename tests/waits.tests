@@ -1,5 +1,5 @@
 import chained { Chain }
-import ./shop
+import ./helpers/shop
 
 test "a call waits for one that returns nothing, and its failure skips all that follow" {
   customer = u32(each(1, 3))

@@ -2,7 +2,7 @@
 // version passes each value as a list of bytes, and knows nothing about blocks.
 import chained { Call, Chain, Failure, Frame, Input, Raw, Receiver, Service, Signature, Type }
 import random
-import xxh
+import ./messages
 
 // With so few types, layouts often agree. Two have the same width, so only their names differ.
 // A token is wider than any number, and a page is wider than two words of the receiver's bit set.
@@ -277,20 +277,6 @@ pub fn record(service: Service, script: Script, edit chain: Chain) -> List<Call>
   calls
 }
 
-// Returns these bytes with their checksum after them.
-pub fn sealed(bytes: [u8]) -> List<u8> { concat([bytes, xxh.xxh64(bytes).le_bytes()]) }
-
-// Returns a message that a test has changed, as it would be if its sender had written it that way.
-pub fn resealed(message: [u8]) -> List<u8> { sealed(message[..message.size - 8]) }
-
-// Returns the reply as it would be if it named the chain's block, so that a test can read the rest.
-pub fn readdressed(reply: [u8], chain: Chain) -> List<u8> {
-  sealed(concat([reply[..4], xxh.xxh64(chain.pack()).le_bytes(), body_of(reply)]))
-}
-
-// Returns what lies between a reply's header and its checksum.
-pub fn body_of(reply: [u8]) -> [u8] { reply[12..reply.size - 8] }
-
 // Runs a block that holds the script's calls. The receiver may have run others before.
 pub fn run_block(
   service: Service,
@@ -308,7 +294,7 @@ pub fn run_block(
   )
   if not is_laid_out_by_chain {
     expect chain.read_reply(bytes) fails :other_block
-    bytes = readdressed(bytes, chain)
+    bytes = messages.readdressed(bytes, chain)
   }
 
   reply = chain.read_reply(bytes)
@@ -342,7 +328,7 @@ pub fn expect_separate_answers(
 
   expected = call_separately(script)
   expect history.ran == expected.ran
-  expect body_of(bytes) == expected.endings.flat_map(report_of)
+  expect messages.body_of(bytes) == expected.endings.flat_map(report_of)
 }
 
 fn report_of(ending: Ending) -> List<u8> {
@@ -436,21 +422,4 @@ fn ask_for_arguments(
       }
     },
   )
-}
-
-test "a chain gives the same answers as making its calls separately" (seed: Int) {
-  var rng = random.new(seed)
-  for max_steps in [3, 6, 12, 40] {
-    script = random_script(edit rng, max_steps)
-    service = service_for(script.shapes)
-    var chain = Chain(service), receiver = Receiver(service)
-    _ = record(service, script, edit chain)
-    expect run_block(service, script, edit receiver, chain.pack()) == call_separately(script)
-
-    // A shorter chain follows, so that anything left over from the first would show.
-    shorter = Script { ..script, steps: script.steps[..script.steps.size / 2].list() }
-    chain.clear()
-    _ = record(service, shorter, edit chain)
-    expect run_block(service, shorter, edit receiver, chain.pack()) == call_separately(shorter)
-  }
 }

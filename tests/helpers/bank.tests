@@ -1,8 +1,6 @@
 // A small service that the tests share.
-import chained { Chain, Failure, Frame, Service, Signature, Type }
-import xxh
+import chained { Failure, Frame, Service, Signature, Type }
 import ./delivery { Visit }
-import ./model
 
 const account = Type { name: "Account", kind: :u16 }
 const branch = Type { name: "Branch", kind: :u16 }
@@ -61,16 +59,6 @@ pub fn handle(edit frame: Frame) fails Failure {
   } else if frame.get(audit_balance) < 10 {
     frame.set(fee, 3)
   }
-}
-
-// A reply that names this chain's block, and has these reports and a right checksum.
-pub fn ran(chain: Chain, reports: [u8]) -> List<u8> {
-  model.sealed(concat(["CHR3", xxh.xxh64(chain.pack()).le_bytes(), reports]))
-}
-
-// The same for the refusal of a block.
-pub fn refused(block: [u8], reason: [u8]) -> List<u8> {
-  model.sealed(concat(["CHX3", xxh.xxh64(block).le_bytes(), reason]))
 }
 
 pub fn send(take block: List<u8>) -> Visit { delivery.send(block, service, handle) }
