@@ -1,8 +1,10 @@
 // Recovery calls that could never run.
 import chained { Chain }
 import random
+import ./helpers/driver
 import ./helpers/messages
-import ./helpers/model { Ending, Script, Shape, Step }
+import ./helpers/model { Ending }
+import ./helpers/scripts { Script, Shape, Step }
 import ./helpers/shop { charge, open, refund, ship }
 
 // This customer's shipment fails.
@@ -97,20 +99,20 @@ test "a call that follows unrelated ones is recorded exactly if it could ever ru
   shape = Shape { arguments: [:medium, :empty], result: [:medium, :empty] }
   source = Step { method: 0, inputs: [:value([0, 0, 0, 0]), :value([])], is_requested: false }
   sources = Script { shapes: [shape], steps: List.filled(1 + rng.below(4), source) }
-  service = model.service_for(sources.shapes)
+  service = driver.service_for(sources.shapes)
   for _ in 0..20 {
     var script = copy sources, chain = Chain(service)
     script.steps.push(Step {
       ..source,
-      inputs: model.random_inputs(edit rng, sources, shape.arguments),
-      waits: model.random_calls(edit rng, sources.steps.size),
-      watches: model.random_calls(edit rng, sources.steps.size),
+      inputs: scripts.random_inputs(edit rng, sources, shape.arguments),
+      waits: scripts.random_calls(edit rng, sources.steps.size),
+      watches: scripts.random_calls(edit rng, sources.steps.size),
     })
 
     if could_run(script) {
-      expect model.record(service, script, edit chain) succeeds
+      expect driver.record(service, script, edit chain) succeeds
     } else {
-      expect model.record(service, script, edit chain) fails :can_never_run
+      expect driver.record(service, script, edit chain) fails :can_never_run
     }
   }
 }

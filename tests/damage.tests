@@ -2,7 +2,9 @@
 import chained { BadReply, Chain, Failure, Fault, Receiver, Refusal }
 import random
 import ./helpers/delivery
+import ./helpers/driver
 import ./helpers/model
+import ./helpers/scripts
 import ./helpers/shop
 
 fn with_bit_flipped(take bytes: List<u8>, bit: Int) -> List<u8> {
@@ -128,11 +130,11 @@ fn after_accident(edit rng: random.Rng, sent: [u8], other: [u8]) -> List<u8> {
 
 test "no call runs from any block that changed on its way" (seed: Int) {
   var rng = random.new(seed)
-  script = model.random_script(edit rng, 6)
-  service = model.service_for(script.shapes)
+  script = scripts.random_script(edit rng, 6)
+  service = driver.service_for(script.shapes)
   var chain = Chain(service), other = Chain(service), receiver = Receiver(service)
-  _ = model.record(service, script, edit chain)
-  for call in model.record(service, script, edit other) { other.request(call) }
+  _ = driver.record(service, script, edit chain)
+  for call in driver.record(service, script, edit other) { other.request(call) }
   for _ in 0..50 {
     arrived = after_accident(edit rng, chain.pack(), other.pack())
     var block = copy arrived, reply = List<u8>()
@@ -144,7 +146,7 @@ test "no call runs from any block that changed on its way" (seed: Int) {
     expect chain.read_reply(reply) fails :other_block
   }
 
-  expect model.run_block(service, script, edit receiver, chain.pack())
+  expect driver.run_block(service, script, edit receiver, chain.pack())
     == model.call_separately(script)
 }
 
@@ -154,10 +156,10 @@ fn fail_one_time_in_four(edit rng: random.Rng) fails Failure {
 
 test "nothing is read from any reply or refusal that changed on its way" (seed: Int) {
   var rng = random.new(seed)
-  script = model.random_script(edit rng, 6)
-  service = model.service_for(script.shapes)
+  script = scripts.random_script(edit rng, 6)
+  service = driver.service_for(script.shapes)
   var chain = Chain(service)
-  _ = model.record(service, script, edit chain)
+  _ = driver.record(service, script, edit chain)
 
   // All of these name the chain's block, so only their contents tell them apart.
   replies = [service, service, shop.service].map(

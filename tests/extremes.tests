@@ -2,8 +2,10 @@
 import chained { Call, Chain, Failure, Input, Raw, Receiver, Service, Signature, Type }
 import random
 import ./helpers/bank
+import ./helpers/driver
 import ./helpers/messages
 import ./helpers/model
+import ./helpers/scripts
 import ./helpers/shop
 
 fn garble(edit rng: random.Rng, edit bytes: List<u8>) {
@@ -39,10 +41,10 @@ test "a miswritten block either runs or is refused untouched, and the receiver c
   seed: Int,
 ) {
   var rng = random.new(seed)
-  script = model.random_script(edit rng, 6)
-  service = model.service_for(script.shapes)
+  script = scripts.random_script(edit rng, 6)
+  service = driver.service_for(script.shapes)
   var chain = Chain(service), receiver = Receiver(service), reply = List<u8>()
-  _ = model.record(service, script, edit chain)
+  _ = driver.record(service, script, edit chain)
   for _ in 0..50 {
     var block = chain.pack(), call_count = 0
     garble(edit rng, edit block)
@@ -60,7 +62,7 @@ test "a miswritten block either runs or is refused untouched, and the receiver c
     if sent != chain.pack() { expect chain.read_reply(reply) fails :other_block }
   }
 
-  expect model.run_block(service, script, edit receiver, chain.pack())
+  expect driver.run_block(service, script, edit receiver, chain.pack())
     == model.call_separately(script)
 }
 

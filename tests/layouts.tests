@@ -2,8 +2,10 @@
 // themselves, in layouts that are often wrong.
 import chained { Chain, Receiver, Refusal }
 import random
+import ./helpers/driver
 import ./helpers/messages
-import ./helpers/model { Script, Step, Unit }
+import ./helpers/model
+import ./helpers/scripts { Script, Step, Unit }
 
 // Positions count from the start of the block's data.
 data Place { arguments: Int, result: Int }
@@ -112,8 +114,8 @@ test "any layout either is refused for a real conflict, or gives the separate ca
   seed: Int,
 ) {
   var rng = random.new(seed)
-  script = model.any_script(edit rng, 7)
-  service = model.service_for(script.shapes)
+  script = scripts.any_script(edit rng, 7)
+  service = driver.service_for(script.shapes)
   empty = Chain(service).pack()
   var receiver = Receiver(service)
   for _ in 0..12 {
@@ -124,10 +126,11 @@ test "any layout either is refused for a real conflict, or gives the separate ca
         fault: :overlap,
         ..,
       }
-    } else if script != model.recordable(script) {
-      model.expect_separate_answers(service, script, edit receiver, block)
+    } else if script != scripts.recordable(script) {
+      driver.expect_separate_answers(service, script, edit receiver, block)
     } else {
-      expect model.run_block(service, script, edit receiver, block) == model.call_separately(script)
+      expect driver.run_block(service, script, edit receiver, block)
+        == model.call_separately(script)
     }
   }
 }

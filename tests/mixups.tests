@@ -2,21 +2,22 @@
 import chained { Chain, Service, Signature, Type }
 import random
 import ./helpers/delivery { do_nothing }
-import ./helpers/model { Script, Step }
+import ./helpers/driver
+import ./helpers/scripts { Script, Step }
 
 // Returns a random script, and others that each differ from an earlier one in at most one step.
 fn similar_scripts(seed: Int) -> List<Script> {
   var rng = random.new(seed)
-  var first = model.random_script(edit rng, 6)
+  var first = scripts.random_script(edit rng, 6)
 
   // Each method gets a twin of the same shape, so that a step can differ in its method alone.
   first.shapes = first.shapes + first.shapes
-  var scripts: List<Script> = [first]
+  var similar: List<Script> = [first]
   for _ in 0..10 {
-    scripts.push(model.recordable(varied(edit rng, scripts[rng.below(scripts.size)])))
+    similar.push(scripts.recordable(varied(edit rng, similar[rng.below(similar.size)])))
   }
 
-  scripts
+  similar
 }
 
 type Variation =
@@ -44,14 +45,14 @@ fn varied(edit rng: random.Rng, take script: Script) -> Script {
     :method => step.method = (step.method + earlier.shapes.size / 2) % earlier.shapes.size
     :request => step.is_requested = not step.is_requested
     :length => return earlier
-    :waits => step.waits = model.random_calls(edit rng, index)
-    :watches => step.watches = model.random_calls(edit rng, index)
+    :waits => step.waits = scripts.random_calls(edit rng, index)
+    :watches => step.watches = scripts.random_calls(edit rng, index)
     :role => if step.waits.pop() is some(call) { step.watches.insert(0, call) }
     _ if units.is_empty() => {}
     :bit => if edit step.inputs[at] is :value(bytes) and not bytes.is_empty() {
       bytes[rng.below(bytes.size)] ^= u8(1 << rng.below(8))
     }
-    :source => step.inputs[at] = model.random_inputs(edit rng, earlier, units)[at]
+    :source => step.inputs[at] = scripts.random_inputs(edit rng, earlier, units)[at]
     :zeros => step.inputs[at] = :value(List.filled(units[at].size, u8(0)))  // As a wire is packed.
     :order => if units[at] == units[other] { step.inputs.swap(at, other) }
   }
@@ -62,18 +63,18 @@ fn varied(edit rng: random.Rng, take script: Script) -> Script {
 test "a chain reads a reply or a refusal exactly if it recorded the same as the sender" (
   seed: Int,
 ) {
-  scripts = similar_scripts(seed)
-  service = model.service_for(scripts[0].shapes)
+  similar = similar_scripts(seed)
+  service = driver.service_for(similar[0].shapes)
   stranger = Service([Signature { name: "stranger" }])
   var reader = Chain(service)
-  for sent in scripts {
+  for sent in similar {
     var sender = Chain(service)
-    _ = model.record(service, sent, edit sender)
+    _ = driver.record(service, sent, edit sender)
     reply = delivery.send(sender.pack(), service, do_nothing).reply
     refusal = delivery.send(sender.pack(), stranger, do_nothing).reply
-    for script in scripts {
+    for script in similar {
       reader.clear()
-      _ = model.record(service, script, edit reader)
+      _ = driver.record(service, script, edit reader)
       if script == sent {
         expect reader.read_reply(reply) succeeds
         expect reader.read_reply(refusal) fails :refused(why) and why.fault == :other_service
@@ -93,16 +94,16 @@ fn first_calls(script: Script, count: Int) -> List<Step> {
 test "a chain and its reply have a Call exactly if the same was recorded up to that call" (
   seed: Int,
 ) {
-  scripts = similar_scripts(seed)
-  service = model.service_for(scripts[0].shapes)
-  for script in scripts {
+  similar = similar_scripts(seed)
+  service = driver.service_for(similar[0].shapes)
+  for script in similar {
     var chain = Chain(service)
-    _ = model.record(service, script, edit chain)
+    _ = driver.record(service, script, edit chain)
     bytes = delivery.send(chain.pack(), service, do_nothing).reply
     reply = chain.read_reply(bytes)
-    for other_script in scripts {
+    for other_script in similar {
       var other = Chain(service)
-      for index, call in model.record(service, other_script, edit other) {
+      for index, call in driver.record(service, other_script, edit other) {
         is_same = first_calls(script, index + 1) == first_calls(other_script, index + 1)
         expect chain.has(call) == is_same and reply.has(call) == is_same
       }

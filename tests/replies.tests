@@ -1,8 +1,10 @@
 import chained { Call, Chain, Raw, Receiver, Refusal, Service, Signature, Type }
 import random
 import ./helpers/bank
+import ./helpers/driver
 import ./helpers/messages
 import ./helpers/model { Ending }
+import ./helpers/scripts
 import ./helpers/shop
 
 // Records a call that ends in each way: unrequested, returned, failed, and skipped.
@@ -177,11 +179,11 @@ test "of all the ways that a few calls could end, a reply can only say those tha
   seed: Int,
 ) {
   var rng = random.new(seed)
-  var script = model.random_script(edit rng, 4)
+  var script = scripts.random_script(edit rng, 4)
   for edit step in script.steps { step.is_requested = false }
-  service = model.service_for(script.shapes)
+  service = driver.service_for(script.shapes)
   var chain = Chain(service)
-  _ = model.record(service, script, edit chain)
+  _ = driver.record(service, script, edit chain)
   for choice in 0..1 << (2 * script.steps.size) {
     var reports = List<u8>(), endings = List<Ending>(), keeps_rules = true
     for index in 0..script.steps.size {

@@ -1,6 +1,8 @@
 // The model's tests show that sharing is harmless, and these show that it happens.
 import chained { Chain, Service, Signature, Type }
-import ./helpers/model { Given, Script, Shape, Step, Unit }
+import ./helpers/driver
+import ./helpers/model
+import ./helpers/scripts { Given, Script, Shape, Step, Unit }
 
 // Two calls each return a medium, a wide and a left, and the given calls follow. Returns how many
 // bytes sharing saves.
@@ -19,10 +21,10 @@ fn bytes_saved(calls: [(List<Unit>, List<Given>)]) -> Int {
     unshared_size += 13 + 8 * wire_count + arguments.sum(unit => unit.size) + 8
   }
 
-  service = model.service_for(script.shapes)
+  service = driver.service_for(script.shapes)
   var chain = Chain(service), receiver = chained.Receiver(service)
-  _ = model.record(service, script, edit chain)
-  expect model.run_block(service, script, edit receiver, chain.pack())
+  _ = driver.record(service, script, edit chain)
+  expect driver.run_block(service, script, edit receiver, chain.pack())
     == model.call_separately(script)
   unshared_size - chain.pack().size
 }
