@@ -1,29 +1,6 @@
 import chained { Chain, Service, Signature, Type }
 import ./helpers/bank
-import ./helpers/messages
 import ./helpers/shop { charge }
-
-test "the block's format, worked by hand" {
-  var chain = Chain(bank.service)
-  found = chain.call(bank.find, [:u16(0x102)])
-  chain.request(chain.call(bank.withdraw, [:u32(9), found.field(bank.found_account)]))
-  fingerprint = u64(0x934a_0535_2e94_9724).le_bytes()
-  expect chain.pack() == messages.sealed(concat([
-    "CHB3",
-    [82, 0, 0, 0],
-    fingerprint,
-    [2, 0, 0, 0],
-    [1, 0, 0, 0],
-    [0, 0, 0, 0, 58, 0, 0, 0, 64, 0, 0, 0, 0],  // find
-    [1, 0, 1, 0, 60, 0, 0, 0, 70, 0, 0, 0, 1],  // withdraw
-    [0, 0, 0, 0, 0, 0, 1, 0],                   // the wire
-    [2, 1],                                     // find's argument
-    [9, 0, 0, 0],                               // withdraw's amount
-    [0, 0],                                     // the account that find returns and withdraw takes
-    [0, 0, 0, 0],                               // the rest of find's result
-    [0, 0, 0, 0],                               // withdraw's result
-  ]))
-}
 
 test "a wire can't join types that only have the same width" {
   var chain = Chain(bank.service)

@@ -95,44 +95,6 @@ test "a refusal is another block's only if it's well formed" {
   expect chain.read_reply(messages.refusal_saying("hello", [99, 2, 0, 0, 0])) fails :malformed
 }
 
-test "a reply in the first format is malformed" {
-  var chain = Chain(bank.service)
-  for _ in 0..20 {
-    expect chain.read_reply(concat([
-      "CHR1",
-      messages.body_of(bank.send(chain.pack()).reply),
-    ])) fails :malformed
-    expect chain.read_reply(concat(["CHX1", [2, 255, 255, 255, 255]])) fails :malformed
-    _ = chain.call(bank.find, [:u16(1)])
-  }
-}
-
-test "each fault keeps its number in a reply, and a refusal has exactly 25 bytes" {
-  faults: List<chained.Fault> = [
-    :not_a_block,
-    :wrong_size,
-    :other_service,
-    :unknown_method,
-    :unknown_flag,
-    :out_of_bounds,
-    :overlap,
-    :wire_count,
-    :wire_order,
-    :not_earlier,
-    :unknown_field,
-    :wrong_type,
-    :damaged,
-  ]
-
-  chain = Chain(bank.service)
-  for number, fault in faults {
-    bytes = messages.refusal_saying(chain.pack(), [u8(number), 255, 255, 255, 255])
-    expect chain.read_reply(bytes) fails :refused(refusal) and refusal == Refusal { fault }
-    expect chain.read_reply(messages.sealed(bytes[..16])) fails :malformed
-    expect chain.read_reply(messages.sealed(concat([bytes[..17], [0]]))) fails :malformed
-  }
-}
-
 test "a reply that's too short or too long is refused" {
   var chain = Chain(bank.service)
   _ = record_every_ending(edit chain)

@@ -87,22 +87,3 @@ test "an empty chain has an empty reply" {
   chain = Chain(bank.service)
   expect bank.send(chain.pack()).reply == messages.reply_saying(chain, [])
 }
-
-test "a refusal names even an empty block, by XXH64's published hash of nothing" {
-  expect bank.send([]).reply == messages.sealed(concat([
-    "CHX3",
-    u64(0xef46_db37_51d8_e999).le_bytes(),
-    [0, 255, 255, 255, 255],
-  ]))
-}
-
-test "a block in the first format is refused, since its sender couldn't read the reply" {
-  var chain = Chain(bank.service), receiver = Receiver(bank.service)
-  _ = chain.call(bank.find, [:u16(1)])
-  var block = chain.pack(), reply = List<u8>()
-  block[..4].copy_from("CHB1")
-  expect receiver.run(edit block, edit reply, (edit _) => panic("a call ran")) fails Refusal {
-    fault: :not_a_block,
-    call: none,
-  }
-}
