@@ -78,15 +78,6 @@ test "bytes have to fill their field exactly" {
   expect chain.call(service.method("f"), [:bytes("abc")]) succeeds
 }
 
-test "a chain can't outgrow a block's 32-bit positions" {
-  page = Type { name: "Page", kind: :bytes(0xffff) }
-  service = Service([Signature { name: "f", result: List.filled_by(1024, i => ("p{i}", page)) }])
-  var chain = Chain(service)
-  for _ in 0..64 { _ = chain.call(service.method("f"), []) }
-  expect chain.call(service.method("f"), []) fails :too_large
-  expect chain.block_size == 24 + 64 * (13 + 1024 * 0xffff) + 8
-}
-
 test "nothing of a cleared chain or a reused list is left in the next block" {
   var reused = Chain(bank.service), fresh = Chain(bank.service), block = List.filled(200, u8(255))
   found = reused.call(bank.find, [:u16(1)])

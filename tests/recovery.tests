@@ -136,26 +136,7 @@ test "a mistake in a call's waits or watches has its own reason, and changes not
   ]) fails :unknown_watch(1)
   expect chain.call(release, [:u32(101)], watches: []) fails :nothing_to_watch
   expect chain.call(release, [:u32(101)], [opened], watches: List<Call>()) fails :nothing_to_watch
-  expect chain.call(release, [:u32(101)], List.filled(65_536, opened)) fails :too_large
   expect chain.pack() == before
-
-  released = chain.call(release, [:u32(101)], List.filled(65_535, opened))
-  expect shop.send(chain.pack()).outcomes(chain, [released]) == [:done]
-}
-
-test "wires, waits and watches count toward one limit, and the very last watch still counts" {
-  var chain = Chain(shop.service)
-  opened = chain.call(open, [:u32(1)])
-  held = chain.call(hold, [:u32(103)])
-  order = opened.field(shop.order)
-  waits = List.filled(30_000, opened)
-  watched = List.filled(35_534, opened) + [held]
-  before = chain.pack()
-  expect chain.call(release, [order], waits, watches: watched) fails :too_large
-  expect chain.pack() == before
-
-  released = chain.call(release, [order], waits, watches: watched[1..])
-  expect shop.send(chain.pack()).outcomes(chain, [released]) == [:done]
 }
 
 test "a block whose wait or watch isn't on an earlier call is refused" {

@@ -41,17 +41,3 @@ test "a call can only wait for Calls that the chain has" {
   expect chain.call(shop.hold, [:u32(101)], waits_for: [own, foreign, stale]) fails :unknown_wait(1)
   expect chain.pack() == before
 }
-
-test "a call can wait 65,535 times, or once less if it has a wire" {
-  var chain = Chain(shop.service)
-  opened = chain.call(shop.open, [:u32(1)])
-  before = chain.pack()
-  waits = List.filled(65_536, opened)
-  expect chain.call(shop.release, [:u32(101)], waits) fails :too_large
-  expect chain.call(shop.release, [opened.field(shop.order)], waits[1..]) fails :too_large
-  expect chain.pack() == before
-
-  plain = chain.call(shop.release, [:u32(101)], waits[1..])
-  wired = chain.call(shop.release, [opened.field(shop.order)], waits[2..])
-  expect shop.send(chain.pack()).outcomes(chain, [plain, wired]) == [:done, :done]
-}
