@@ -1,8 +1,6 @@
 // A checkout service has many chains in flight, nearly all of the same shape.
 import chained { Call, Chain }
-import sim
-import tasks
-import ./helpers/shop { charge, charged_order, open, order, pay, receipt }
+import ./helpers/shop { charge, open, order, pay, receipt }
 
 test "two checkouts don't read each other's replies, and can still read their own" {
   var first = Chain(shop.service), second = Chain(shop.service)
@@ -75,28 +73,6 @@ test "a charge isn't another checkout's, though it has the same method and the s
   expect first.has(first_charge) and first_reply.has(first_charge)
   expect not first.has(third_charge) and not first_reply.has(third_charge)
   expect not third.has(first_charge) and not third_reply.has(first_charge)
-}
-
-type Use = request | outcome | get | argument
-
-fn use_charge(use: Use, is_own: Bool) {
-  var first = Chain(shop.service), third = Chain(shop.service)
-  (own, foreign) = (pay(edit first, customer: 1), pay(edit third, customer: 3))
-  call = if is_own { own } else { foreign }
-  bytes = shop.send(first.pack()).reply
-  match use {
-    :request => first.request(call)
-    :outcome => _ = first.read_reply(bytes).outcome(call)
-    :get => _ = first.read_reply(bytes).get(call, receipt)
-    :argument => expect first.read_reply(bytes).argument(call, charged_order) fails :done
-  }
-}
-
-test "another checkout's charge can't be requested or looked up" {
-  use = each(Use.all)
-  expect use_charge(use, is_own: true) succeeds
-  sim.allow_panics(1)
-  expect tasks.isolated(() => use_charge(use, is_own: false)) fails tasks.StopReport { .. }
 }
 
 fn receipt_for(take chain: Chain, opened: Call) -> u32 {

@@ -3,6 +3,7 @@ import chained { BadReply, Chain, NoArgument, NoResult, Receiver, Refusal, Servi
 import sim
 import tasks
 import ./helpers/bank
+import ./helpers/shop
 
 type Misuse =
   | unknown_method
@@ -77,27 +78,36 @@ test "a call can't be asked for another method's argument, however it ended" {
 }
 
 // How a Call differs from the one that the chain has.
-type Stranger = of_other_service | of_other_method | at_later_position | of_other_generation
+type Stranger =
+  | of_other_service
+  | of_other_method
+  | of_other_customer
+  | at_later_position
+  | of_other_generation
+
 type Use = request | outcome | get | argument
 
+// Hands one checkout the charge of another, which is recorded alike unless it's a stranger.
 fn use_call(use: Use, stranger: Stranger?) {
-  var chain = Chain(bank.service)
-  chain.request(chain.call(bank.find, [:u16(1)]))
-  bytes = bank.send(chain.pack()).reply
+  var chain = Chain(shop.service)
+  _ = shop.pay(edit chain, customer: 1)
+  bytes = shop.send(chain.pack()).reply
   reply = chain.read_reply(bytes)
 
-  service = if stranger == :of_other_service { bank.newer } else { bank.service }
+  service = if stranger == :of_other_service { shop.newer } else { shop.service }
+  (open, charge) = (service.method("open"), service.method("charge"))
   var other = Chain(service)
   if stranger == :of_other_generation { other.clear() }
-  if stranger == :at_later_position { _ = other.call(bank.find, [:u16(1)]) }
+  opened = other.call(open, [:u32(if stranger == :of_other_customer { 3 } else { 1 })])
+  order = opened.field(service.output<u32>(open, "order"))
+  if stranger == :at_later_position { _ = other.call(charge, [order, :u32(1)]) }
   (call, output, argument) = if stranger == :of_other_method {
-    (other.call(bank.withdraw, [:u32(1), :u16(1)]), bank.left, bank.withdraw_account)
+    (other.call(shop.refund, [:u32(1101)]), shop.credit_note, shop.refunded_receipt)
   } else {
-    find = service.method("find")
     (
-      other.call(find, [:u16(1)]),
-      service.output<u32>(find, "balance"),
-      service.argument<u16>(find, "branch"),
+      other.call(charge, [order, :u32(1)]),
+      service.output<u32>(charge, "receipt"),
+      service.argument<u32>(charge, "order"),
     )
   }
 
