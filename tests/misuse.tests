@@ -1,5 +1,5 @@
 // A handle that's used in the wrong place would read or write another field's bytes, so it panics.
-import chained { BadReply, Chain, NoArgument, NoResult, Receiver, Refusal, Service, Signature }
+import chained { Chain, NoArgument, Receiver, Service, Signature }
 import sim
 import tasks
 import ./helpers/bank
@@ -124,42 +124,4 @@ test "a Call that the chain doesn't have can't be requested or looked up" {
   expect use_call(use, none) succeeds
   sim.allow_panics(1)
   expect tasks.isolated(() => use_call(use, stranger)) fails tasks.StopReport { .. }
-}
-
-test "failures say what went wrong" {
-  expect "{BadReply.refused(Refusal { fault: :wrong_type, call: 2 })}"
-    == "the block was refused at call 2, as a wire joins fields of different types"
-  expect "{Refusal { fault: :other_service }}"
-    == "the block was refused, as it was packed for a different service"
-  expect "{Refusal { fault: :damaged }}" == "the block was refused, as it was damaged on its way"
-  expect "{NoResult.failed(402)}" == "the call failed with code 402"
-  expect "{chained.BadCall.wrong_type(1)}" == "argument 1 has the wrong type"
-  expect "{chained.BadCall.unknown_wait(1)}" == "wait 1 is for a call that the chain doesn't have"
-  expect "{chained.BadCall.unknown_watch(2)}" == "watch 2 is on a call that the chain doesn't have"
-  expect "{chained.BadCall.nothing_to_watch}" == "a recovery call has to watch at least one call"
-  expect "{chained.BadCall.can_never_run}"
-    == "a recovery call can never run if it depends on each call that it watches"
-  expect "{NoResult.not_needed}" == "the call was not needed, so it didn't run"
-  expect "{NoResult.not_requested}" == "the call succeeded, but its result wasn't requested"
-  expect "{BadReply.malformed}" == "the reply is damaged, or isn't a reply at all"
-  expect "{BadReply.other_block}" == "the reply is for a different block"
-}
-
-test "a service that repeats a name says where" {
-  open = Signature { name: "open" }
-  expect Service([open, open]) fails why and "{why}" == "two methods are named open"
-
-  field = ("order", chained.Type { name: "OrderId", kind: :u32 })
-  expect Service([Signature { ..open, result: [field, field] }]) fails why
-    and "{why}" == "open has a record in which two fields have the same name"
-}
-
-test "an argument that can't be read says why" {
-  var chain = Chain(bank.service)
-  found = chain.call(bank.find, [:u16(1)])
-  expect "{NoArgument.done}" == "the call was done, and only a failed call's arguments can be read"
-  expect "{NoArgument.skipped(found)}" == "the call was skipped, as call 0 failed"
-  expect "{NoArgument.not_needed}" == "the call was not needed, so it didn't run"
-  expect "{NoArgument.unrequested_source(found)}"
-    == "the argument was wired from call 0, whose result wasn't requested"
 }

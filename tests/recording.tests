@@ -1,3 +1,4 @@
+// What a chain accepts as a call, and what it refuses.
 import chained { Chain, Service, Signature, Type }
 import ./helpers/bank
 import ./helpers/shop { charge }

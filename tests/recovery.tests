@@ -1,3 +1,4 @@
+// Recovery calls, which only run if a call that they watch goes wrong.
 import chained { Call, Chain, Outcome, Refusal }
 import ./helpers/messages
 import ./helpers/shop { charge, hold, open, release, ship }

@@ -1,3 +1,4 @@
+// What a caller reads from a reply, and which replies it refuses.
 import chained { Call, Chain, Raw, Receiver, Refusal, Service, Signature, Type }
 import random
 import ./helpers/bank

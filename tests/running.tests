@@ -1,7 +1,10 @@
+// How a receiver runs a block, what it replies, and what's left of the block.
 import chained { Chain, Kind, Receiver, Refusal, Service, Signature, Type }
+import sim
 import xxh
 import ./helpers/bank
 import ./helpers/messages
+import ./helpers/shop
 
 test "a wire carries a result into a later call, and only requested results come back" {
   var chain = Chain(bank.service), receiver = Receiver(bank.service)
@@ -86,4 +89,37 @@ test "a block is refused by a service whose field has another kind of the same s
 test "an empty chain has an empty reply" {
   chain = Chain(bank.service)
   expect bank.send(chain.pack()).reply == messages.reply_saying(chain, [])
+}
+
+type Sent = checkout | shipment | failing_shipment | nothing
+
+fn chain_for(sent: Sent) -> Chain {
+  var chain = Chain(shop.service)
+  match sent {
+    :checkout => _ = shop.check_out_simply(edit chain)
+    :shipment => _ = chain.call(shop.ship, [:u32(1101)])
+    :failing_shipment => _ = chain.call(shop.ship, [:u32(1104)])
+    :nothing => {}
+  }
+
+  chain
+}
+
+test "a block that has run is empty, and only a new packing runs again" {
+  chain = chain_for(each(Sent.all))
+  var receiver = Receiver(shop.service), block = chain.pack(), reply = List<u8>()
+  receiver.run(edit block, edit reply, shop.handle)
+  first_reply = copy reply
+  expect block.is_empty()
+
+  expect receiver.run(edit block, edit reply, (edit _) => panic("a call ran")) fails Refusal {
+    fault: :not_a_block,
+    call: none,
+  }
+
+  expect chain.read_reply(reply) fails :other_block
+
+  expect sim.bytes_allocated(() => chain.pack_into(edit block)) == 0
+  receiver.run(edit block, edit reply, shop.handle)
+  expect reply == first_reply
 }

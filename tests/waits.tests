@@ -1,3 +1,4 @@
+// Calls that wait for earlier ones, with no value passing between them.
 import chained { Chain }
 import ./helpers/shop
 
