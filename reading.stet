@@ -2,7 +2,9 @@
 
 part of chained
 
-// After :refused, none of the chain's calls has run. After the others, there's no telling.
+// :refused means that one sending of the chain's block ran none of its calls. If the block was sent
+// more than once, it doesn't say which sending that was, and another may have run. After the other
+// reasons, there's no telling whether any call ran.
 pub type BadReply = refused(Refusal) | malformed | other_block
 
 BadReply is Shown {
@@ -41,7 +43,7 @@ pub fn Chain.read_reply(self, bytes: [u8]) -> Reply fails BadReply {
 
   claim if succeeds { @has_kept(result.answers, result.failed) }
 
-  // A caller may send a refused block again, so a refusal is never mixed up with anything else.
+  // A caller may repeat a sending that was refused, so a refusal is never mixed up with a reply.
   claim if succeeds { bytes.starts_with("CHR3") }
   claim if fails :refused(refusal) { is_refusal(bytes, refusal) }
   claim every refusal: Refusal {

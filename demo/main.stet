@@ -75,6 +75,10 @@ fn Store.visit(edit self, take block: List<u8>) -> List<u8> {
 }
 
 // A sender can pass any value in place of a wire, so check arguments as for a lone call.
+//
+// This shop doesn't check enough, as it keeps no record of its receipts. So `ship` takes a receipt
+// that was never issued, if its number fits an order, even one whose charge was declined. `refund`
+// takes any receipt at all. A real shop has to look up each receipt, and refund it only once.
 fn Store.order(self, number: u64) -> Order fails Failure {
   if not (1 <= number <= @orders.size) { fail Failure { code: shop.no_such_order } }
   @orders[Int(number) - 1]
