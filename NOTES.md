@@ -35,6 +35,7 @@
 - A call fails with a 32-bit code and nothing else. Whatever its handler had set is dropped.
 
 ### Reading a reply
+- The refusal of a damaged block names the bytes that arrived, so the chain that sent it fails with `:other_block`.
 - Bytes with a reply's header that names another block are `:other_block`, whatever follows it, even a wrong checksum. A refusal also has to have the right size and a known reason, or it's `:malformed`.
 - A reply in an earlier format (CHR1, CHX1, CHR2 or CHX2) is `:malformed`, and so is one whose outcomes break the four rules.
 - An argument that's wired from an unrequested result can't be read even if it has no bytes.

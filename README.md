@@ -1,7 +1,12 @@
 # chained
-Packs several dependent calls into one message block, wiring fields of earlier results into the arguments of later ones. The receiver checks the block, runs it in place, and sends back how each call ended, with only the results that were requested. The package makes and reads bytes, and you carry them by whatever socket or pipe you have.
+This package makes several dependent calls to another process in one round trip. A checkout opens an order, charges that order and ships the receipt, and each call needs a number from the one before. With chained, the caller records the whole *chain*, and *wires* fields of results that don't exist yet into later calls. It sends them as one *block* of bytes. The receiver runs the calls in order, and replies with how each ended and only the results that were requested.
 
-Add it with `stet add DIR local/chained`, where DIR is this folder.
+It's worth using when the calls are small, so that the round trips cost more than the work, and when every field has a fixed size. It's no help if the caller has to compute or choose something between two calls. The package only makes and reads bytes, and you carry them by whatever socket or pipe you have.
+
+If your calls charge anyone, read [Before you move money](#before-you-move-money).
+
+## Making a chain
+Add the package with `stet add DIR local/chained`, where DIR is this folder. This whole program plays both sides.
 
 ```stet
 import local/chained { Chain, Failure, Frame, Receiver, Service, Signature, Type }
@@ -50,33 +55,18 @@ fn main() {
 }
 ```
 
-| Call | What it does |
-|-|-|
-| `chain.call(method, inputs)` | Records a call. Each input is a value, such as `:u32(300)`, or a wire, `call.field(output)`. It fails if a type doesn't match. |
-| `chain.call(method, inputs, waits_for: calls, watches: calls)` | The same, for a call that waits for earlier ones, or recovers from them. Either list can be left out. |
-| `chain.request(call)` | Asks for a call's result. That has no bearing on which calls run. |
-| `chain.pack()` | Returns the block. `pack_into` and `clear` reuse memory. |
-| `receiver.run(block, reply, handle)` | Checks the whole block, runs its calls in order, and empties `block`. A refused block is left as it was. Keep the Receiver and the lists to reuse their memory. |
-| `chain.read_reply(bytes)` | Checks a reply against the chain. It fails with `:refused` if no call ran, `:other_block` if it's another block's reply, and `:malformed` if it's damaged or no reply at all. |
-| `reply.outcome(call)` | Returns `:done`, `:failed(code)`, `:skipped(failed_call)` or `:not_needed`. |
-| `reply.get(call, output)` | Reads a field of a requested result, or fails with the reason that there's none. |
-| `reply.argument(call, argument)` | Reads an argument of a failed call, as its handler was given it, or fails with the reason that it can't. |
+- **Both sides need exactly the same service.** If a name, a kind or an order differs, or a method is added, the block is refused as `:other_service`.
+- **A field's kind** is `:u8`, `:u16`, `:u32`, `:u64`, `:i32`, `:i64` (read as an Int), `:f64`, or `:bytes(n)` (read as a `Raw<n>`). A result's field is zero unless the handler sets it.
+- **`chain.call` takes a value or a wire for each argument.** A wire needs the same kind and the same type name at both ends. A call with a mistake fails, and leaves the chain as it was.
+- **`receiver.run` checks the whole block before it runs any call.** A block ends with a checksum, so one that was damaged on its way is refused. `run` empties a block that has run, and leaves a refused one as it was.
+- **`chain.read_reply` only reads the reply to the block that the chain would pack now,** so make your requests before you pack. It fails with `:refused` if the receiver refused that block, `:other_block` if the reply is to another, and `:malformed` if it's damaged.
+- **`reply.outcome(call)`** is `:done`, `:failed(code)`, `:skipped(failed_call)` or `:not_needed`. `reply.get` reads a field of a requested result, or fails with the reason that there's none. A request has no bearing on which calls run.
+- **`chain.clear` lets you reuse a chain.** It then no longer has its earlier Calls, but a Reply that was already read keeps its own Calls and values.
 
-A field's kind is `:u8`, `:u16`, `:u32`, `:u64`, `:i32`, `:i64` (read as an Int), `:f64`, or `:bytes(n)` (read as a `Raw<n>`). A wire needs the same kind and the same type name at both ends.
-
-- **Sharing needs no setup.** If neighboring arguments are wired to neighboring fields of one result, they lie on that result's bytes, and nothing is copied. sharing.stet has the exact rule. Other wires are copied just before their call runs.
-- **A chain isn't a transaction.** Calls that succeeded stay done when a later one fails, unless a recovery call undoes them, and a block that's sent twice runs twice. A list that has run is empty and can't run again, but a copy or a new packing can.
-- **Blocks and replies end with a checksum.** A block that changed on its way is refused, and no call runs. The reason is `:damaged`, unless its header is already wrong. A reply or a refusal that changed is never read. It's `:malformed`, or `:other_block` if it now names one, and calls may have run.
-- **Update both sides together.** A block from a version without checksums is refused as `:not_a_block`, and that version's replies and refusals are `:malformed`.
-- **A handler should check its arguments as it would for a lone call,** since a sender can put any value in place of a wire.
-- **A reply names its block by a hash of its bytes.** Any chain with the same calls, values, wires, waits, watches and requests can read it, and the others get `:other_block`. So does your own after a late `request`, or if its block was damaged on the way. The chain can't tell then whether its calls ran, so only `:refused` means that it's safe to send again.
-- **A Call carries a hash of its own method, values, wires, waits and watches, and those of the calls before it.** A chain that differs in any of them doesn't have that Call, and nor does its Reply. Requests make no difference, and a copy of a chain keeps the Calls from before it was copied. A Call from before `clear` is always refused.
-- **Chains that recorded exactly the same can't be told apart, and nor can two sendings of one block.** If you need to, pass a call a value that differs, such as a request id.
-
-The formats are described at the top of block.stet and reply_format.stet. They allow 65,535 methods, 65,535 fields in a record, 65,535 bytes in a field, 65,535 wires, waits and watches in a call, and blocks of just under 4 GiB.
+It panics to use a method with another service, a field with another method, or a Call that the chain or the reply doesn't have. A wire, a wait or a watch that names such a Call fails instead.
 
 ## Waiting and recovering
-A call can wait for earlier calls. It then depends on each, just as if it had a wire from it, though no value passes. A call can also watch earlier calls, which makes it a recovery call, for when any of those fails or is skipped. Watching isn't depending. Any method can do either, with no change to the service or its handlers.
+A call *depends on* each call that it has a wire from. It can also *wait for* a call, and so depend on it though no value passes. A call that *watches* others is a *recovery call*, which only runs if one of them fails or is skipped. Watching isn't depending. Any method can wait or watch, with no change to its handler.
 
 This is from demo/, which you can build with `stet build demo/main.stet -o tmp/demo`.
 
@@ -91,22 +81,36 @@ refunded = chain.call(shop.refund, [charged.field(shop.receipt)], watches: [ship
 released = chain.call(shop.release_stock, [order], waits_for: [held], watches: [shipped])
 ```
 
-Calls take their turns in order, and the first of these that applies decides how one ends:
+Calls take their turns in order, and the first of these four rules that applies decides how one ends:
 1. It's `:skipped` if a call that it depends on failed or was skipped. It names the earliest failure that it depends on.
 2. It's `:not_needed` if a call that it depends on was not needed.
 3. It's `:not_needed` if it's a recovery call, and none of the calls that it watches failed or was skipped.
 4. Otherwise it runs, once.
 
-A call that's not needed never reaches the handler, and `get` fails with `:not_needed`. A recovery call that runs is like any other: it can fail, and be requested, wired from, waited for or watched.
+If a call failed, and only then, you can ask what it was given, with the same Argument that its handler reads:
 
-- **Nothing recovers if the receiver itself dies,** or if a handler panics. The calls that ran stay done, the later ones never run, and there's no reply.
+```stet
+if reply.outcome(charged) == :failed(shop.declined) {
+  number = reply.argument(charged, shop.charged_order)
+  amount = reply.argument(charged, shop.charged_amount)
+  Console.print("  the charge of {amount} cents for order {number} was declined")
+}
+```
+
+A wired argument is a field of an earlier result, so request that earlier call. Otherwise asking for that argument fails with `:unrequested_source`, though the others can still be read.
+
+## Before you move money
+- **A chain isn't a transaction.** A charge that succeeded stays done when a later call fails, unless a recovery call undoes it.
+- **A block that's sent twice runs twice.** After `:other_block`, `:malformed` or no reply, its calls may have run.
+- **`:refused` makes it safe to send again, but speaks for only that one sending.** Two sendings of the same bytes can't be told apart, even if two chains recorded them. If you've already retried, a late refusal may be the first sending's while the second has charged the card. To guard against that, pass a request id that your handler remembers.
+- **Nothing recovers if the receiver dies, or a handler panics.** The calls that ran stay done, the later ones never run, and there's no reply.
 - **A skip sets off a watch too, so make a recovery call depend on what it needs.** The release above waits for the hold, or it would release stock that was never held. A charge to a second card should wait for the hold as well as watch the first charge.
-- **Mistakes fail as you record them,** and leave the chain as it was. A Call that the chain doesn't have is `:unknown_wait(position)` or `:unknown_watch(position)`, and an empty `watches` is `:nothing_to_watch`.
-- **Don't depend on all that you watch.** Whatever set such a call off would also skip it. So recording fails with `:can_never_run` if each watched call is also one that it waits for or has a wire from.
-- **That check doesn't look through other calls.** A refund that has a wire from the charge, and only watches the opening of the order that was charged, is accepted, though it can never run.
+- **Don't depend on all that you watch.** Whatever set such a call off would also skip it, so recording fails with `:can_never_run`. That check doesn't look through other calls: it accepts a refund that's wired from a charge, and only watches the opening of that charge's order. A receiver doesn't check this at all.
+- **A handler has to check its arguments as it would for a lone call,** since a sender can put any value in place of a wire. The demo falls short here, as its `ship` and `refund` take a receipt that was never issued.
+- **Checksums catch accidents, and not forgeries.** So do the 64-bit hashes that tell blocks, Calls and services apart. If someone could tamper with your messages, carry them over a channel that you trust.
+- **Recovery calls share the receiver's deadline and its cancellation.** So a timeout that fails a shipment also cuts short its refund, and the customer stays charged.
 
-## When the receiver runs out of time
-**Recovery calls share the receiver's deadline and its cancellation,** since `run` calls every handler in your task. So a timeout that fails a shipment also cuts short the refund that it calls for, and the customer stays charged. Only the receiver knows which methods deserve more time. Give it to them in the handler that you pass to `run`, with `import tasks`:
+To give a refund time of its own, wrap your handler like this, with `import tasks`. Each refund can then keep `run` waiting for that long past its deadline.
 
 ```stet
 // A refund gets two seconds of its own, even if the receiver is out of time or was canceled.
@@ -119,86 +123,52 @@ fn handle_with_time_to_refund(edit frame: Frame) fails Failure {
 }
 ```
 
-Each refund can then keep `run` waiting for that long past its deadline, so keep the time short.
+## Limits and speed
+A service can have 65,535 methods. Each can have 65,535 arguments and as many fields in its result, and a field can have 65,535 bytes. A call can have 65,535 wires, waits and watches in all, and a block can be just under 4 GiB. block.stet and reply_format.stet describe the formats, which both sides have to share.
 
-## What a failed call was given
-Ask the reply, with the same Argument that the handler reads. It's the same for a value or a wire, shared or copied, and for a recovery call. The failed call needn't have been requested. This is from demo/ too.
+Where neighboring arguments are wired to neighboring fields of one result, they share its bytes, and nothing is copied. That needs no setup. To reuse memory, keep the Chain, the Receiver and the lists, and call `pack_into`. `read_reply` packs the block again to hash it, so it briefly needs that much more.
 
-```stet
-if reply.outcome(charged) == :failed(shop.declined) {
-  number = reply.argument(charged, shop.charged_order)
-  amount = reply.argument(charged, shop.charged_amount)
-  Console.print("  the charge of {amount} cents for order {number} was declined")
-}
-```
-
-- **Request the calls that its wires come from,** as the demo does with `chain.request(opened)`. A wired argument is a field of an earlier result, and only requested results come back. If that one wasn't, asking fails with `:unrequested_source(source_call)`. The call's other arguments can still be read.
-- **Only a failed call can be asked.** The others fail with `:done`, `:skipped(failed_call)` or `:not_needed`.
-- **A Reply keeps giving the same values** after its chain records more or is cleared, since it has its own copy of what it needs.
-- **Nothing more is sent.** A reply has no arguments in it, even if calls fail.
-
-## Speed
-By bench/main.stet, recording, packing, checking, running and reading a chain of four calls takes 0.36 to 0.43 µs in all, and a chain of a million takes 65 to 95 ms. The checksums take about 0.08 µs and 7 ms of those times, and over a quarter goes to telling blocks and Calls apart. The time is in proportion to the block's size.
-
-`read_reply` packs the block again to hash it, so it briefly needs that much more memory. Once its lists have grown, the package allocates only twice for each visit, both times to read the reply, unless a call fails. A block of the largest size, with 46 million calls of two wires each, took 8 s and 11 GB. One with 537 million waits and watches took 11 to 20 s and 17 GB, by slow/largest.stet.
-
-If calls fail, `read_reply` goes through the chain once more, and copies their values and wires into three more lists. That adds about 25 ns to a chain of four with one failure. slow/most_failures.stet sends two blocks of the largest size, with 62 million failed calls and with 477 million wires into failed calls, and the two took 33 s and 16 GB.
+| Program | What it records, packs, runs and reads | Time | Memory |
+|-|-|-|-|
+| bench/main.stet | 4 calls | about 0.4 µs | |
+| bench/main.stet | A million calls | 65 to 100 ms | |
+| slow/largest.stet | A 4 GiB block of waits and watches | 20 s | 17 GB |
+| slow/most_failures.stet | Two 4 GiB blocks of failed calls | 31 s | 16 GB |
 
 ## What's proved
 For any block, whoever laid it out:
-- **The receiver accepts exactly the valid blocks,** as terms/blocks.stet defines them. In those, the checksum is right, each wire, wait and watch names an earlier call, and a wire only joins fields that were declared with the same Type. A refused block runs no call, and is left as it was.
-- **A call runs only once all its inputs exist and all that it waits for has succeeded, and at most once.** Calls take their turns in order, and end by the four rules above. A call fails exactly when its handler does, and with the same code.
-- **A failure skips exactly the calls that depend on it,** directly or through others.
-- **A recovery call runs exactly when a call that it watches failed or was skipped, and every call that it depends on succeeded.** None runs unless some earlier call has failed. Only a recovery call, or a call that depends on one, is ever not needed.
-- **Sharing changes no answer.** A handler finds each wired argument as its source's handler left it, the other arguments as they were sent, and a result of zeros. Nothing that it sets changes its arguments or another call's result.
-- **Only requested results are in the reply.** It has a header, how each call ended, the results of the requested calls that succeeded, a checksum of those, and nothing else.
-- **A block that has run leaves its list empty,** however its calls ended, and running that list again calls no handler.
+- **The receiver accepts exactly the valid blocks.** In those, the checksum is right, each wire, wait and watch names an earlier call, and a wire only joins fields of the same type. A refused block runs no call, and one that has run leaves its list empty.
+- **Calls end by the four rules, and run at most once.** So a call only runs after all that it depends on has succeeded, a failure skips exactly the calls that depend on it, and no recovery call runs unless some call has failed.
+- **Sharing bytes changes no answer.** A handler finds each wired argument as its source's handler left it, the other arguments as they were sent, and a result of zeros.
+- **Only requested results are in the reply.**
 
 For any chain:
-- **A name finds the method or the field that was declared with it.**
-- **A call is only recorded if it has no mistake.** Its inputs match the method's arguments in count and type, its wires, waits and watches name calls that the chain has, and its `watches` isn't an empty list, or one of only calls that it waits for or has a wire from.
-- **A recovery call fails as `:can_never_run` exactly when it waits for or has a wire from each call that it watches,** and has no other mistake, whatever its size. By the four rules, such a call would never run.
-- **A call with no mistake is only refused for its size,** if it has more than 65,535 wires, waits and watches, or wouldn't fit in the block with nothing shared. Any refused call leaves the chain as it was.
-- **A packed chain is always a valid block,** with the calls, wires, waits, watches, values and requests that were recorded. A number such as `:i32(-2)` is read from its bytes as that same number.
-- **A chain keeps its Calls until it's cleared,** whatever else it records or requests. A Reply has exactly the Calls that its chain had when it read it.
-- **A Call from before `clear` is never taken for a later one,** by the chain or by a reply that it then reads.
-
-If a chain's block and the reply to it both arrive intact, and the chain hasn't changed:
-- **The chain accepts the reply.** If the block was refused, the chain reads that same refusal.
-- **`outcome` says how a call really ended,** and names the earliest failure behind a skip.
-- **`get` returns what the handler left in the field,** exactly when the call was requested and succeeded. Otherwise it gives the true reason.
-- **`argument` returns what the handler was given,** exactly when the call failed and that argument isn't wired from an unrequested result. Otherwise it gives the true reason, which names that source, or the same failure as `outcome` does.
+- **A call is only recorded if it has no mistake.** Its inputs match its method's arguments, it only names Calls that the chain has, and if it has `watches`, one of them is a call that it doesn't directly depend on. Such a call is only refused if it has too many wires, waits and watches, or wouldn't fit in the block with nothing shared. A refused call leaves the chain as it was.
+- **A packed chain is a valid block,** with the calls, values, wires, waits, watches and requests that were recorded.
+- **A chain keeps its Calls until it's cleared,** and never takes one from before `clear` for a later one.
+- **The caller learns what really happened,** if the block and its reply arrive intact, and the chain hasn't changed. The chain accepts the reply, or reads the same refusal. `outcome` says how a call ended, `get` returns what its handler set, and `argument` returns what its handler was given. Where those two give no value, they give the true reason.
 
 For any bytes at all:
-- **A chain only accepts a reply or a refusal that has a right checksum, and the hash of the block that it would pack now.** One with another block's hash fails as `:other_block`, and only a well-formed refusal is read as `:refused`.
-- **In any reply that a chain accepts, the outcomes keep the four rules.**
-- **Neither side can be made to panic or loop forever,** as long as memory lasts. That covers checking a block, running it, reading a reply, and looking up its outcomes, fields and arguments. Packing can't panic either.
+- **A chain only believes a reply or a refusal that has a right checksum, and the hash of its own block.** The outcomes in it keep the four rules.
+- **Neither side can be made to panic or loop forever,** as long as memory lasts.
 
-`visit` and `visit_and_ask` in proved.stet join these into claims about a whole visit. terms/ defines the claims' terms, and proofs/ only has their reasons.
+The proofs stop short in three places:
+- **They trust your handler.** They cover one that reads its arguments, sets its result, and succeeds or fails as it likes. They don't cover one that panics, or one that swaps its Frame for another, which can send its caller another block's results.
+- **They take both sides, and their fields, to come from the same Service.**
+- **They only convert a few sizes of Raw.** A field's bytes reach the right place whatever its size, but turning them into a value and back is proved only for those sizes and for numbers.
 
-### Where the proofs stop
-- **A checksum is a 64-bit hash,** which catches accidents and not forgeries. It's proved that nothing runs or is read unless the checksum is right. That damage makes it wrong is only tested, and like any such hash it can miss about one time in 2^64.
-- **Your handler.** Running is proved for a stand-in that reads any of its arguments' bytes, sets any of its result's, and succeeds or fails as it likes. A Frame offers no more than that, since `set` is proved to change nothing outside the result. The proofs don't cover a handler that panics, or one that swaps its Frame for another, which can send its caller another block's results.
-- **Raws of every size.** A field's bytes are proved to reach the right place, whatever its size. Turning them into a value and back is proved for each kind of number, but for only a few sizes of Raw. That a reply and a handler make the same Raw of them is proved for one size.
-- **Blocks, Calls and services are told apart by 64-bit hashes,** which catch accidents and not forgeries. The proofs take both sides, and their fields, to come from the same Service. To them, a chain "has" any Call of its service with the right position, method and hash, if both chains were cleared equally often. That different things get different hashes is only tested.
+proved.stet has the claims about a whole visit, and terms/ defines the terms that the package's public claims use. proofs/ only has the reasons why they hold.
 
 ## What's only tested
-- That services which differ in a name, a kind or an order have different fingerprints.
-- That a block, a reply or a refusal that changed on its way is refused, and why. That's tested on every bit of a checkout's, and on random accidents to random chains'.
-- That different blocks have different hashes, and that two chains which recorded the same pack the same block.
-- That a chain doesn't have the Call of another that differs in a method, a value, a wire, a wait or a watch up to that call.
-- That a `:bytes` input is read as a Raw of those same bytes.
-- That sharing happens at all, and picks the result that saves the most.
-- Which fault a refusal names.
-- That the last version's block is refused, and its reply and its refusal are malformed. That's tested on one checkout, against bytes that were kept from that version.
-- That a list which has run keeps its memory.
-- That a refund shares the receiver's deadline and its cancellation, and outlasts both with the handler above.
-- That a Reply gives the same arguments after its chain changes.
-- That a reply is refused if it has bytes left over, or a wrong mark for a call.
-- That a service is refused only if it repeats a name, or has too many methods or fields.
-- That building a service and recording a call don't panic, even at the format's limits.
+- A message that was damaged on its way gets a wrong checksum. Like any 64-bit hash, that can miss about one time in 2^64.
+- Different services, blocks and Calls get different hashes, and two chains that recorded the same pack the same block.
+- Bytes are shared at all, and with the result that saves the most.
+- A refusal names the right fault, and older formats are refused.
+- A reply is refused if it has bytes left over, or a wrong mark for a call.
+- A `:bytes` input is read as a Raw of those same bytes.
+- A Reply gives the same arguments after its chain changes.
+- A refund shares the receiver's deadline, and outlasts it with the handler above.
+- A list that has run keeps its memory.
+- A service is only refused for a repeated name or for its size, and neither building it nor recording a call panics at the limits.
 
-The tests also compare random chains, and random layouts of them, with a plain version that makes each call separately.
-
-## What's checked at run time
-It panics to use a method with another service, a field or an argument with another method, or a Call that the chain or the reply doesn't have. A wire, a wait or a watch that names such a Call fails instead. A Frame checks that each field is inside its record.
+The tests also compare random chains, and random layouts of them, with a plain model that makes each call separately.

@@ -1,6 +1,5 @@
 #!/bin/sh
-# The package's proofs mustn't become a user's job. This builds the README's first example in a project
-# of its own, with a handler that's recursive and runs a block of its own, and proves and runs it.
+# Checks the README's examples. The first is a whole program, so it's run in a project of its own.
 set -eu
 package=$PWD
 project=$(mktemp -d)
@@ -13,6 +12,11 @@ example() {
   awk -v wanted="$1" '/^```/ { inside = /stet$/ && ++count == wanted; next } inside' "$package/README.md"
 }
 
+example 1 >src/main.stet
+test "$(stet run src/main.stet)" = 2800
+
+# The package's proofs mustn't become a user's job. So it's also proved and run with a handler that's
+# recursive, and runs a block of its own.
 example 1 |
   sed 's/edit reply, handle)/edit reply, (edit frame) => nested(edit frame, Env.args().size))/' >src/main.stet
 grep -q 'nested(edit frame' src/main.stet
@@ -48,5 +52,5 @@ expect_example_in() {
 }
 
 expect_example_in 2 demo/main.stet
-expect_example_in 3 tests/deadlines.tests
-expect_example_in 4 demo/main.stet
+expect_example_in 3 demo/main.stet
+expect_example_in 4 tests/deadlines.tests
