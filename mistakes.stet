@@ -62,8 +62,6 @@ fn Chain.check_inputs(self, arguments: Layout, inputs: [Input]) -> u16 fails Bad
   if inputs.size != arguments.fields.size { fail :wrong_count }
   var wired_inputs = u16(0)
   for position, input in inputs {
-    invariant wired_inputs == wires_among(inputs[..position]).size
-
     field = arguments.fields[position]
     fits = match input {
       :u8(_) => field.kind is :u8

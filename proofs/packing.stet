@@ -128,8 +128,6 @@ proof fn sealing_keeps_packed(chain: Chain, before: [u8], after: [u8]) {
 
   prove every number, wire in chain.wires {
     is_wire_at(after, 24 + 13 * chain.calls.size + 8 * number, wire)
-  } by {
-    wire_is_kept(before, after, 24 + 13 * chain.calls.size + 8 * number, wire)
   }
 
   prove every index in 0..chain.calls.size {
@@ -161,10 +159,7 @@ proof fn wires_start_in_step(chain: Chain, block: [u8], index: Int) {
   claim wires_start(block, index)
     == 24 + 13 * chain.calls.size + 8 * chain.given[..index].flat_map(call => call.wires).size
 
-  if index > 0 {
-    entry_is_packed(chain, block, chain.calls.size, index - 1)
-    wires_start_in_step(chain, block, index - 1)
-  }
+  if index > 0 { wires_start_in_step(chain, block, index - 1) }
 }
 
 proof fn call_reads_back(chain: Chain, block: [u8], index: Int) {

@@ -187,7 +187,6 @@ pub proof fn skips_are_exact(service: Service, sent: [u8], history: [Turn], inde
     has_failed(history, other) and depends_on(calls, index, other)
   }
 
-  unfold is_well_wired(service, calls, index)
   prove every wire in calls[index].wires {
     wire.from_call < index
       and (history[wire.from_call] is :skipped) == any other in 0..wire.from_call {
@@ -213,7 +212,6 @@ pub proof fn runs_are_exact(service: Service, sent: [u8], history: [Turn], index
       has_succeeded(history, other) or not depends_on(calls, index, other)
     })
 
-  unfold is_well_wired(service, calls, index)
   prove every wire in wires {
     wire.from_call < index
       and if has_succeeded(history, wire.from_call) {
